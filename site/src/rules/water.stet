@@ -1,0 +1,172 @@
+// The water's surface, which follows the shallow-water wave equation. It's worked out in whole
+// numbers, so that "calm" means exactly zero and no rounding can seep through a wall.
+import math { tau }
+import ./grid { Grid }
+
+pub const steps_per_second = 120
+
+// Dry land has a depth of 0.
+pub const full_depth = 64
+pub type Depth = u8 where it <= full_depth
+
+// A wave crosses sqrt(depth / inertia) cells in a step, which is half a cell at full depth. The
+// method would be unstable above 0.7.
+const inertia = 256
+
+// Every ripple loses one part in this many at each step.
+const fade = 640
+
+// Once no ripple is as high as this, they can't be seen, and the water is made exactly flat.
+const faintest_ripple = 120
+pub const longest_settling = 60 * steps_per_second
+
+const highest = 4_000_000
+type Level = i32 where -highest <= it <= highest
+
+pub type Strength = Int where 0 <= it <= 1000
+
+// A splash makes one cell bob for a second, and the rings spread from there by themselves. A wider
+// dent could reach over a thin wall.
+pub data Splash { cell: Size, strength: Strength, age: Size = 0 }
+
+// The push at each step of a splash. It's the acceleration of a motion that starts and ends at
+// rest, so a splash adds no water to the pond.
+const bobbing: List<Int> =
+  List.filled_by(steps_per_second + 1, age => { dip(age + 1) - 2 * dip(age) + dip(age - 1) })
+
+fn dip(age: Int) -> Int {
+  seconds = (F64(age) / F64(steps_per_second)).clamp(0.0, 1.0)
+  swell = (seconds * 9.0).tanh().powi(2) * (1.0 - seconds).pow(1.3)
+  (-18_000.0 * swell * (tau * seconds * (3.4 + 0.6 * seconds)).sin()).to_int_clamped()
+}
+
+pub type Water {
+  pub readonly grid: Grid,
+  pub readonly depths: List<Depth>,
+  pub readonly heights: List<Level>,
+  rises: List<Level>,
+  pub readonly splashes: List<Splash> = [],
+  pub readonly steps_left: Int = 0,
+}
+  claim @depths.size == @grid.size()
+    and @heights.size == @depths.size
+    and @rises.size == @depths.size
+  claim every splash in @splashes { splash.cell < @depths.size }
+  // The water is a mirror at most a minute after its last splash.
+  claim 0 <= @steps_left <= longest_settling
+  claim if @steps_left == 0 {
+    every cell in 0..@depths.size { @heights[cell] == 0 }
+  }
+
+pub fn Water.new(grid: Grid, take depths: List<Depth>) -> Water {
+  require depths.size == grid.size()
+
+  flat = List.filled(depths.size, Level(0))
+  Water { grid, depths, heights: flat, rises: flat }
+}
+
+pub fn Water.is_still(self) -> Bool { @steps_left == 0 }
+
+// A pool is any set of cells. It's walled if every cell that borders it is dry.
+pub spec fn Water.is_walled(self, pool: Set<Int>) -> Bool {
+  every cell in 0..@depths.size {
+    pool.has(cell) or @depths[cell] == 0 or not borders(pool, cell, @grid.columns)
+  }
+}
+
+spec fn borders(pool: Set<Int>, cell: Int, columns: Int) -> Bool {
+  pool.has(cell - 1) or pool.has(cell + 1) or pool.has(cell - columns) or pool.has(cell + columns)
+}
+
+// A calm pool is flat, isn't moving, and has no splash going on in it.
+pub spec fn Water.is_calm(self, pool: Set<Int>) -> Bool {
+  is_zero(@heights, pool) and is_zero(@rises, pool) and is_clear_of(@splashes, pool)
+}
+
+spec fn is_zero(levels: [Level], pool: Set<Int>) -> Bool {
+  every cell in 0..levels.size {
+    if pool.has(cell) { levels[cell] == 0 }
+  }
+}
+
+spec fn is_clear_of(splashes: [Splash], pool: Set<Int>) -> Bool {
+  every splash in splashes { not pool.has(splash.cell) }
+}
+
+pub fn Water.splash(edit self, cell: Size, strength: Strength) {
+  require cell < @depths.size
+
+  claim @splashes == old @splashes + [Splash { cell, strength }]
+
+  @splashes.push(Splash { cell, strength })
+  @steps_left = longest_settling
+}
+
+pub fn Water.step(edit self) {
+  // No ripple enters a fully walled pool.
+  claim every pool: Set<Int> {
+    if old @is_walled(pool) and old @is_calm(pool) { @is_calm(pool) }
+  }
+
+  claim @steps_left <= max(old @steps_left - 1, 0)
+  claim @grid == old @grid and @depths == old @depths
+
+  if @is_still() { return }
+  bob(edit @splashes, edit @rises)
+  accelerate(@grid.columns, @depths, @heights, edit @rises)
+  tallest = move(edit @heights, @rises)
+  if @steps_left == 1 or (tallest < faintest_ripple and @splashes.is_empty()) {
+    @heights.fill(0)
+    @rises.fill(0)
+    @steps_left = 0
+  } else {
+    @steps_left -= 1
+  }
+}
+
+fn bob(edit splashes: List<Splash>, edit rises: [Level]) {
+  for edit splash in splashes {
+    rises[splash.cell] = level(rises[splash.cell] + splash.strength * bobbing[splash.age])
+    splash.age += 1
+  }
+
+  splashes.retain(splash => splash.age < bobbing.size)
+}
+
+// Each cell is pulled toward the height of its four neighbors. It's also pulled very gently toward
+// the level of the still pond, or a puddle that a splash had swamped would be slow to drain.
+fn accelerate(columns: Size, depths: [Depth], heights: [Level], edit rises: [Level]) {
+  require columns >= 1, heights.size == depths.size, rises.size == depths.size
+
+  for cell in columns..depths.size - columns {
+    total = pull(depths, heights, cell, cell - 1)
+      + pull(depths, heights, cell, cell + 1)
+      + pull(depths, heights, cell, cell - columns)
+      + pull(depths, heights, cell, cell + columns)
+      - heights[cell] / 16
+    rises[cell] = faded(rises[cell] + total / inertia)
+  }
+}
+
+// Water passes between two cells through the depth that they share. That one rule slows waves over
+// shallows, and stops them at dry land.
+inline fn pull(depths: [Depth], heights: [Level], cell: Int, neighbor: Int) -> Int {
+  Int(min(depths[cell], depths[neighbor])) * (heights[neighbor] - heights[cell])
+}
+
+// Returns the height of the tallest ripple.
+fn move(edit heights: [Level], rises: [Level]) -> Int {
+  require rises.size == heights.size
+
+  var tallest = 0
+  for cell in 0..heights.size {
+    heights[cell] = faded(heights[cell] + rises[cell])
+    tallest = max(tallest, heights[cell].abs())
+  }
+
+  tallest
+}
+
+fn faded(amount: Int) -> Level { level(amount * (fade - 1) / fade) }
+
+fn level(amount: Int) -> Level { Level(amount.clamp(-highest, highest)) }

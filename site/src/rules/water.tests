@@ -1,0 +1,96 @@
+import ./grid { Point, point }
+
+// A tank with a dry rim, whose depth elsewhere is given for each place.
+fn tank(grid: Grid, depth_at: fn(Point) -> Depth) -> Water {
+  corner = grid.far_corner()
+  Water(grid, List.filled_by(grid.size(), cell => {
+    place = grid.place_of(cell)
+    if 0.0 < place.x < corner.x and 0.0 < place.y < corner.y { depth_at(place) } else { Depth(0) }
+  }))
+}
+
+fn height_at(water: Water, place: Point) -> Int { water.heights[water.grid.cell_at(place)] }
+
+// The height at one place after each step that follows a splash at another.
+fn record(
+  take water: Water,
+  from: Point,
+  at: Point,
+  steps: Size,
+  strength: Strength = 500,
+) -> List<Int> {
+  water.splash(water.grid.cell_at(from), strength)
+  List.filled_by(steps, _ => {
+    water.step()
+    height_at(water, at)
+  })
+}
+
+fn tallest(heights: [Int]) -> Int { heights.map(height => height.abs()).max() else 0 }
+
+// The step at which the middle of a train of ripples passes.
+fn arrival(heights: [Int]) -> F64 {
+  var weighted = 0.0, total = 0.0
+  for step, height in heights {
+    weighted += F64(step * height * height)
+    total += F64(height * height)
+  }
+
+  weighted / total
+}
+
+test "ripples travel at the square root of the depth" {
+  (depth, cells_per_step) = each((Depth(64), 0.5), (Depth(36), 0.375), (Depth(25), 0.3125))
+  water = tank(Grid { columns: 200, rows: 8 }, place => if place.y == 3.0 { depth } else { 0 })
+  near = arrival(record(water, point(1, 3), point(20, 3), 450))
+  far = arrival(record(water, point(1, 3), point(80, 3), 450))
+
+  // On a grid, short ripples lag a little behind the ideal.
+  expect 0.92 * cells_per_step < 60.0 / (far - near) <= cells_per_step
+}
+
+test "one ripple changes speed where the depth changes" {
+  water = tank(Grid { columns: 300, rows: 8 }, place => {
+    if place.y != 3.0 { 0 } else { Depth((164.0 - place.x).to_int_clamped(25, 64)) }
+  })
+
+  times = [20.0, 80.0, 150.0, 210.0].map(x => arrival(record(water, point(1, 3), point(x, 3), 750)))
+  expect 120.0 < times[1] - times[0] < 126.0
+  expect 192.0 < times[3] - times[2] < 209.0
+}
+
+test "a splash that's twice as strong makes ripples twice as high" {
+  water = tank(Grid { columns: 60, rows: 60 }, _ => 64)
+  soft = tallest(record(water, point(30, 30), point(40, 30), 80, strength: 200))
+  hard = tallest(record(water, point(30, 30), point(40, 30), 80, strength: 400))
+  expect soft > 1000 and (hard - 2 * soft).abs() < soft / 100
+}
+
+test "a wall one cell thick stops every ripple, even on a slant, and one gap lets them in" {
+  has_gap = each(false, true)
+  water = tank(Grid { columns: 30, rows: 30 }, place => {
+    if place.x == place.y and not (has_gap and place.x == 15.0) { 0 } else { 64 }
+  })
+
+  behind = tallest(record(water, point(11, 10), point(10, 11), 300))
+  expect if has_gap { behind > 1000 } else { behind == 0 }
+}
+
+test "the roughest water fades by itself, before the minute that would cut it short" (
+  depths: [Depth; 7],
+) {
+  var water = tank(Grid { columns: 8, rows: 8 }, place => {
+    depths[(place.x + 3.0 * place.y).to_int_clamped() % 7]
+  })
+
+  for _ in 0..10 { water.splash(water.grid.cell_at(point(5, 5)), 1000) }
+  expect not water.is_still()
+  for _ in 0..55 * steps_per_second { water.step() }
+  expect water.is_still() and water.heights.all(height => height == 0)
+}
+
+test "a splash adds no water, even to a puddle of one cell" {
+  puddle = tank(Grid { columns: 8, rows: 8 }, place => if place == point(4, 4) { 64 } else { 0 })
+  heights = record(puddle, point(4, 4), point(4, 4), 2 * steps_per_second, strength: 100)
+  expect tallest(heights[130..]) < tallest(heights) / 50
+}
