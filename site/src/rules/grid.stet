@@ -26,3 +26,27 @@ pub fn Grid.cell_at(self, place: Point) -> Size {
   row = place.y.round().to_int_clamped(0, @rows - 1)
   row * @columns + column
 }
+
+// The nearest place that's at least `margin` inside the grid's edges.
+pub fn Grid.keep_inside(self, place: Point, margin: F64 = 0.0) -> Point {
+  place.min(@far_corner() - margin).max(point(margin, margin))
+}
+
+// Visits each cell that's within `reach` of the line between two places, with its distance from
+// that line.
+pub fn Grid.each_near(self, from: Point, to: Point, reach: F64, visit: fn(Size, F64)) {
+  first = @cell_at(from.min(to) - reach)
+  last = @cell_at(from.max(to) + reach)
+  for row in first / @columns..=last / @columns {
+    for column in first % @columns..=last % @columns {
+      distance = distance_to_line(point(F64(column), F64(row)), from, to)
+      if distance <= reach { visit(row * @columns + column, distance) }
+    }
+  }
+}
+
+pub fn distance_to_line(place: Point, from: Point, to: Point) -> F64 {
+  line = to - from
+  along = ((place - from).dot(line) / max(line.length_squared(), 1e-9)).clamp(0.0, 1.0)
+  (place - from - line * along).length()
+}

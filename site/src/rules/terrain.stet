@@ -1,0 +1,128 @@
+// The ground that a layout describes: where the turf is, where the stones are, and how deep the
+// water is between them.
+import ./grid { Grid, Point, distance_to_line, point }
+import ./layout { Brush, Layout, Mark, Stone }
+import ./water { Depth, full_depth }
+
+pub const turf_height = 3.0
+const shallow_depth = 23.0
+
+// The bed slopes over this many cells, at the pond's edge and at the edge of the shallows.
+const beach_width = 22.0
+const slope_width = 7.0
+
+// A stone's height, for each unit of its radius.
+pub const stone_rise = 0.6
+
+pub data Terrain {
+  grid: Grid,
+  // How far each cell is from the turf, which is negative on it. It's only exact near the edge.
+  shore: List<F64>,
+  // How deep each cell would be with no turf or stone on it.
+  bed: List<F64>,
+  stones: List<Stone> = [],
+}
+
+pub fn Terrain.new(layout: Layout) -> Terrain {
+  grid = layout.grid
+  shore = List.filled_by(grid.size(), cell => natural_shore(grid, cell))
+  var terrain = Terrain { grid, bed: shore.map(natural_bed), shore }
+  for mark in layout.marks { terrain.add(mark) }
+
+  terrain
+}
+
+// The empty pond is a rounded box with a wandering edge.
+fn natural_shore(grid: Grid, cell: Int) -> F64 {
+  half = grid.far_corner() / 2.0
+  place = grid.place_of(cell) - half
+  rounding = 0.85 * min(half.x, half.y)
+  corner = place.abs() - half + rounding
+  inside = rounding - corner.max(point(0, 0)).length() - min(max(corner.x, corner.y), 0.0)
+  bays = (place.x / 37.0 + place.y / 53.0 + 1.0).sin()
+  coves = (place.x / 17.0 - place.y / 21.0).sin()
+  inside - 10.0 + 5.5 * bays + 2.5 * coves
+}
+
+fn natural_bed(shore: F64) -> F64 { shelving(0.35 + shore / beach_width) }
+
+// The depth part of the way down a smooth slope, from the shallows at 0 to full depth at 1.
+fn shelving(fraction: F64) -> F64 {
+  down = fraction.clamp(0.0, 1.0)
+  shallow_depth + (F64(full_depth) - shallow_depth) * down * down * (3.0 - 2.0 * down)
+}
+
+pub fn Terrain.add(edit self, mark: Mark) {
+  match mark {
+    :stone(stone) => @stones.push(stone)
+    :stroke(brush, path) => for i, place in path { @brush(brush, path[max(i - 1, 0)], place) }
+  }
+}
+
+// Applies one straight piece of a stroke.
+pub fn Terrain.brush(edit self, brush: Brush, from: Point, to: Point) {
+  grid = copy @grid
+  grid.each_near(from, to, brush.radius + slope_width, (cell, distance) => {
+    outside = distance - brush.radius
+    match brush {
+      :bank => @shore[cell] = min(@shore[cell], outside)
+      :shallows => @bed[cell] = min(@bed[cell], shelving(0.5 + outside / slope_width))
+      :dig => @dig(cell, outside)
+    }
+  })
+
+  if brush == :dig {
+    @stones.retain(
+      stone => distance_to_line(stone.center, from, to) > max(stone.radius, brush.radius)
+    )
+  }
+}
+
+// Digging brings back the empty pond, and goes no further.
+fn Terrain.dig(edit self, cell: Size, outside: F64) {
+  natural = natural_shore(@grid, cell)
+  @shore[cell] = min(natural, max(@shore[cell], -outside))
+  @bed[cell] = min(natural_bed(natural), max(@bed[cell], shelving(1.0 - outside / slope_width)))
+}
+
+// The depth of the water in each cell.
+pub fn Terrain.depths(self) -> List<Depth> {
+  var depths = List.filled_by(@grid.size(), cell => {
+    Depth(if @shore[cell] > 0.0 { @bed[cell].round().to_int_clamped(1, full_depth) } else { 0 })
+  })
+
+  for stone in @stones {
+    @grid.each_near(stone.center, stone.center, stone.radius, (cell, _) => depths[cell] = 0)
+  }
+
+  depths
+}
+
+// What's under the balloon. `downhill` is the way that it would roll.
+pub type Ground = water | land(height: F64, downhill: Point)
+
+pub fn Ground.height(self) -> F64 {
+  if self is :land(height, _) { height } else { 0.0 }
+}
+
+// This goes by whole cells, so that it's water exactly where `depths` has some.
+pub fn Terrain.ground_at(self, place: Point) -> Ground {
+  cell = @grid.cell_at(place)
+  middle = @grid.place_of(cell)
+  if @stones.min_by(stone => stone.distance_to(middle)) is some(stone)
+      and stone.distance_to(middle) <= 0.0 {
+    outward = (place - stone.center) / stone.radius
+    dome = max(1.0 - outward.length_squared(), 0.0).sqrt()
+    return :land(stone_rise * stone.radius * dome, outward.normalize() else point(0, 1))
+  }
+
+  if @shore[cell] > 0.0 { return :water }
+  downhill = point(@shore_slope(place, point(1, 0)), @shore_slope(place, point(0, 1)))
+  :land(min(-@shore[cell], turf_height), downhill.normalize() else point(0.6, 0.8))
+}
+
+fn Terrain.shore_slope(self, place: Point, way: Point) -> F64 {
+  @shore_at(place + way) - @shore_at(place - way)
+}
+
+pub fn Terrain.shore_at(self, place: Point) -> F64 { @shore[@grid.cell_at(place)] }

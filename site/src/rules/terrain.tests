@@ -1,0 +1,86 @@
+import ./grid { Side }
+import ./water { Water }
+
+const small = Grid { columns: 121, rows: 101 }
+
+fn built(marks: [Mark]) -> Terrain { Terrain(Layout { grid: small, marks }) }
+
+fn depths_along_middle(terrain: Terrain, columns: [Int]) -> List<Int> {
+  depths = terrain.depths()
+  columns.map(column => Int(depths[50 * small.columns + column]))
+}
+
+const middle_stone = Mark.stone(Stone { center: point(60, 50), radius: 10 })
+
+fn down_the_middle(brush: Brush) -> Mark { :stroke(brush, [point(60, 0), point(60, 100)]) }
+
+test "an empty pond of any shape is deep in the middle, and has a dry rim that can't be dug away" {
+  grid = Grid { columns: each(Side(90), Side(333)), rows: each(Side(80), Side(201)) }
+  corner = grid.far_corner()
+  dug = Mark.stroke(:dig, [point(-20, 40), point(400, 40)])
+  depths = Terrain(Layout { grid, marks: [dug] }).depths()
+  expect depths[grid.cell_at(corner / 2.0)] == 64
+  for cell, depth in depths {
+    place = grid.place_of(cell)
+    expect depth == 0 or (0.0 < place.x < corner.x and 0.0 < place.y < corner.y)
+  }
+}
+
+test "stones and banks are dry, and shallows slope up to a shelf" {
+  expect depths_along_middle(built([middle_stone]), [49, 50, 70, 71]) == [64, 0, 0, 64]
+  expect depths_along_middle(built([down_the_middle(:bank)]), [55, 56, 64, 65]) == [64, 0, 0, 64]
+  shelf = built([down_the_middle(:shallows)])
+  expect depths_along_middle(shelf, [60, 71, 75, 79]) == [23, 23, 44, 64]
+}
+
+test "shallows don't cut through a bank" {
+  crossing = Mark.stroke(:shallows, [point(30, 50), point(90, 50)])
+  expect depths_along_middle(built([down_the_middle(:bank), crossing]), [50, 60]) == [23, 0]
+}
+
+test "digging clears what it touches, and leaves the rest" {
+  far_stone = Stone { center: point(85, 50), radius: 6 }
+  terrain = built([
+    middle_stone,
+    :stone(far_stone),
+    down_the_middle(:shallows),
+    down_the_middle(:bank),
+    :stroke(:dig, [point(60, 50)]),
+  ])
+  expect depths_along_middle(terrain, [52, 60, 68]) == [64, 64, 64]
+  expect terrain.stones == [far_stone] and terrain.ground_at(point(60, 38)) is :land(_, _)
+}
+
+test "the ground is water exactly where there's some depth, and land slopes to the water" {
+  terrain = built([middle_stone, :stroke(:bank, [point(30, 0), point(30, 100)])])
+  for cell, depth in terrain.depths() {
+    expect (terrain.ground_at(small.place_of(cell) + 0.4) is :water) == (depth > 0)
+  }
+
+  expect terrain.ground_at(point(32, 50)) == :land(2.0, point(1, 0))
+  expect terrain.ground_at(point(60, 50)).height() == 6.0
+}
+
+type Jitter = Int where -60 <= it <= 60
+
+test "no ripple crosses a closed bank, however hastily it's drawn" (
+  jitters: [(Jitter, Jitter); 4],
+) {
+  grid = Grid { columns: 64, rows: 64 }
+  corners = [point(22, 22), point(42, 22), point(42, 42), point(22, 42)]
+  path = List.filled_by(5, i => {
+    (x, y) = jitters[i % 4]
+    layout.Place(corners[i % 4] + point(F64(x), F64(y)) / 20.0)
+  })
+
+  var water = Water(grid, Terrain(Layout { grid, marks: [:stroke(:bank, path)] }).depths())
+  water.splash(grid.cell_at(point(32, 32)), 1000)
+  for _ in 0..50 { water.step() }
+
+  expect water.heights.any(height => height != 0)
+  for cell, height in water.heights {
+    place = grid.place_of(cell)
+    is_inside = [0, 1, 2, 3].all(i => (path[i + 1] - path[i]).cross(place - path[i]) > 0.0)
+    expect is_inside or height == 0
+  }
+}
