@@ -1,7 +1,7 @@
 // The water's surface, which follows the shallow-water wave equation. It's worked out in whole
 // numbers, so that "calm" means exactly zero and no rounding can seep through a wall.
 import math { tau }
-import ./grid { Grid }
+import ./grid { Grid, Point, point }
 
 pub const steps_per_second = 120
 
@@ -19,6 +19,10 @@ const fade = 640
 // Once no ripple is as high as this, they can't be seen, and the water is made exactly flat.
 const faintest_ripple = 120
 pub const longest_settling = 60 * steps_per_second
+
+// The push of the waves levels off toward this, and is half of it at this flow.
+const hardest_push = 14.0
+const half_push_flow = 3e10
 
 const highest = 4_000_000
 type Level = i32 where -highest <= it <= highest
@@ -122,6 +126,38 @@ pub fn Water.step(edit self) {
   } else {
     @steps_left -= 1
   }
+}
+
+// Gives the water new depths. Whatever was going on in a cell that's now dry is lost.
+pub fn Water.reshape(edit self, take depths: List<Depth>) {
+  require depths.size == @depths.size
+
+  // Building makes no ripples.
+  claim every pool: Set<Int> {
+    if old @is_calm(pool) { @is_calm(pool) }
+  }
+
+  for cell, depth in depths {
+    if depth == 0 {
+      @heights[cell] = 0
+      @rises[cell] = 0
+    }
+  }
+
+  @splashes.retain(splash => depths[splash.cell] > 0)
+  @depths = depths
+}
+
+// How hard the waves push something that floats in a cell. Water rises on the front of a wave, so
+// its rise times its slope points the way that the wave is going.
+pub fn Water.push_at(self, cell: Size) -> Point {
+  columns = @grid.columns
+  if not (columns <= cell < @depths.size - columns) { return point(0, 0) }
+  across = pull(@depths, @heights, cell, cell - 1) - pull(@depths, @heights, cell, cell + 1)
+  down =
+    pull(@depths, @heights, cell, cell - columns) - pull(@depths, @heights, cell, cell + columns)
+  flow = point(F64(across), F64(down)) * F64(@rises[cell])
+  flow * (hardest_push / (flow.length() + half_push_flow))
 }
 
 fn bob(edit splashes: List<Splash>, edit rises: [Level]) {

@@ -1,0 +1,133 @@
+// The balloon's flight. Lengths are in cells, and speeds in cells a second.
+import ./grid { Point, point }
+import ./terrain { Terrain }
+import ./water { steps_per_second }
+
+pub const radius = 15.0
+
+const tick = 1.0 / F64(steps_per_second)
+const gravity = 90.0
+
+// The share of its speed that it loses in a second, in the air and at rest on something.
+const air_drag = 0.35
+const resting_drag = 0.9
+
+// A landing keeps this much of its speed, unless it's too soft to bounce at all.
+const bounciness = 0.8
+const softest_bounce = 24.0
+
+const bat_lift = 80.0
+const bat_speed = 75.0
+
+// Bats grow weaker toward this height, so that the balloon can't be knocked out of sight.
+const ceiling = 45.0
+
+// A resting balloon follows the ground down a step of this height, and falls off a higher one.
+const ledge = 1.5
+
+const resting_tilt = 0.8
+
+pub data Balloon {
+  // The spot that it's above, and the height of its underside over the still water.
+  place: Point,
+  height: F64 = 0.0,
+  drift: Point = point(0, 0),
+  climb: F64 = 0.0,
+  is_flying: Bool = false,
+  // How far it leans, in radians. That's only for show.
+  tilt: F64 = resting_tilt,
+  spin: F64 = 0.0,
+}
+
+// Knocks it upward, and along `way`, where a length of 1 is a full swing.
+pub fn Balloon.bat(edit self, way: Point) {
+  @is_flying = true
+  @climb = bat_lift * max(1.0 - @height / ceiling, 0.0).sqrt()
+  @drift = way * bat_speed
+  @spin = (way.x * 3.0).clamp(-3.0, 3.0) - @tilt
+}
+
+// Bats it just hard enough to come down on `target`.
+pub fn Balloon.bat_toward(edit self, target: Point) {
+  @bat(point(1, 0))
+  var trial = copy self, reach = 0.0
+  loop {
+    trial.drift *= 1.0 - air_drag * tick
+    reach += trial.drift.x * tick
+    if trial.fall(0.0) is not none { break }
+  }
+
+  @bat((target - @place) / reach)
+}
+
+// Moves it up or down for one step, over ground of this height. If it lands, this returns the speed
+// of the impact.
+pub fn Balloon.fall(edit self, floor: F64) -> F64? {
+  // It lands only by coming down on the ground, and never passes through it.
+  claim if result is some(speed) { old @is_flying and speed > 0.0 and identical(@height, floor) }
+  claim not (@height < floor)
+
+  // One touch can't count twice, since the balloon then rests or is on its way up. It goes up
+  // slower than it came down.
+  claim if result is some(speed) and speed < 1e9 and @is_flying { 0.0 < @climb < 0.9 * speed }
+
+  if not @is_flying {
+    if @height > floor and @height - floor > ledge { @is_flying = true } else { @height = floor }
+    return none
+  }
+
+  @climb -= (gravity + air_drag * @climb) * tick
+  @height += @climb * tick
+  if @height > floor { return none }
+  @height = floor
+  speed = -@climb
+  if not (speed > 0.0) { return none }
+  @is_flying = speed > softest_bounce
+  @climb = if @is_flying { speed * bounciness } else { 0.0 }
+  speed
+}
+
+// Moves it across the pond for one step. `push` is what the waves under it would add to its speed
+// in a second.
+pub fn Balloon.glide(edit self, terrain: Terrain, push: Point) {
+  if @is_flying {
+    @drift *= 1.0 - air_drag * tick
+  } else {
+    slope = if terrain.ground_at(@place) is :land(_, downhill) { downhill * 25.0 } else { push }
+    @drift += (slope - @drift * resting_drag) * tick
+  }
+
+  next = @place + @drift * tick
+  if @obstacle_at(terrain, next) is some(facing) { @rebound(facing) } else { @place = next }
+
+  @sway()
+}
+
+// The way that something faces, if it's in the balloon's path.
+fn Balloon.obstacle_at(self, terrain: Terrain, next: Point) -> Point? {
+  if (terrain.grid.keep_inside(next, margin: radius) - next).normalize() is some(inward) {
+    if inward.dot(@drift) < 0.0 { return inward }
+  }
+
+  :land(height, downhill) = terrain.ground_at(next) else return none
+  if height >= @height and terrain.ground_at(@place) is :water { downhill } else { none }
+}
+
+// It always comes away a little, or a glancing blow could leave it caught on a cell's corner.
+fn Balloon.rebound(edit self, facing: Point) {
+  @drift += facing * max(-1.6 * @drift.dot(facing), 0.1 * @drift.length())
+  @drift *= 0.9
+}
+
+// The knot's weight swings it upright in the air, and at rest it lolls to one side.
+fn Balloon.sway(edit self) {
+  goal = if @is_flying { 0.0 } else { resting_tilt.copysign(@tilt) }
+  @spin += (5.0 * (goal - @tilt) - 1.8 * @spin) * tick
+  @tilt += @spin * tick
+}
+
+pub fn Balloon.is_still(self) -> Bool {
+  not @is_flying
+    and @drift.length() < 0.02
+    and @spin.abs() + (@tilt.abs() - resting_tilt).abs() < 0.002
+}

@@ -1,0 +1,74 @@
+// The balloon and the water together: landings make splashes, and waves push back.
+import ./balloon { Balloon }
+import ./terrain { Terrain }
+import ./water { Splash, Strength, Water }
+
+pub type Pond { pub readonly terrain: Terrain, pub readonly water: Water, pub balloon: Balloon }
+
+pub fn Pond.new(take terrain: Terrain, balloon: Balloon) -> Pond {
+  Pond { water: Water(terrain.grid, terrain.depths()), terrain, balloon }
+}
+
+// Changes the ground under the water, whose ripples go on.
+pub fn Pond.reshape(edit self, take terrain: Terrain) {
+  require terrain.grid == @water.grid
+
+  @water.reshape(terrain.depths())
+  @terrain = terrain
+}
+
+// Returns the splash that the balloon made in this step, if any.
+pub fn Pond.step(edit self) -> Splash? {
+  claim Water.splash.calls.size == if result is none { 0 } else { 1 }
+
+  // A calm, walled pool stays calm unless the balloon lands in it.
+  claim every pool: Set<Int> {
+    if old @water.is_walled(pool) and old @water.is_calm(pool) {
+      @water.is_calm(pool) or (result is some(splash) and pool.has(splash.cell))
+    }
+  }
+
+  @water.step()
+  @balloon.glide(@terrain, @water.push_at(@water.grid.cell_at(@balloon.place)))
+  @drop_balloon()
+}
+
+fn Pond.drop_balloon(edit self) -> Splash? {
+  // Each landing on water makes exactly one splash, under the balloon, and sized by the speed of
+  // the impact. Nothing else makes one.
+  spec is_over_water = old @terrain.ground_at(@balloon.place) is :water
+  claim if is_over_water and impact(old @balloon) is some(speed) {
+    result == Splash { cell: @water.grid.cell_at(@balloon.place), strength: strength_of(speed) }
+  } else {
+    result is none
+  }
+
+  claim if result is some(splash) {
+    @water.splashes == old @water.splashes + [splash]
+  } else {
+    identical(@water, old @water)
+  }
+
+  ground = @terrain.ground_at(@balloon.place)
+  speed = try @balloon.fall(ground.height())
+  if ground is not :water { return none }
+  splash = Splash { cell: @water.grid.cell_at(@balloon.place), strength: strength_of(speed) }
+  @water.splash(splash.cell, splash.strength)
+  splash
+}
+
+// The speed at which a balloon hits the water's level in its next step, if it does.
+spec fn impact(balloon: Balloon) -> F64? {
+  var falling = copy balloon
+  falling.fall(0.0)
+}
+
+// A fall from the highest bat is slower than 100, so no landing reaches the limit.
+fn strength_of(speed: F64) -> Strength {
+  claim if 0.0 <= speed <= 100.0 { (F64(result) - 10.0 * speed).abs() <= 1.001 }
+  claim result > 0
+
+  (10.0 * speed).to_int_clamped(1, 1000)
+}
+
+pub fn Pond.is_still(self) -> Bool { @water.is_still() and @balloon.is_still() }
