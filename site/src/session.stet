@@ -24,5 +24,5 @@ task follow_window {
 }
 
 pub fn new_tank() -> Tank {
-  Tank(@ground, Balloon { place: @ground.grid.far_corner() / 2.0, height: 30, is_flying: true })
+  Tank(@ground, Balloon { place: @ground.grid.far_corner() / 3.0, height: 30, is_flying: true })
 }

@@ -26,7 +26,7 @@ pub fn Camera.new(grid: Grid, window: Point) -> Camera {
 // A grid of the window's shape. A small screen gets fewer cells, so that they aren't too small.
 pub fn grid_for(window: Point) -> Grid {
   room = room_in(window)
-  cells = (room.x * room.y / 9.0).clamp(54_000.0, 84_000.0)
+  cells = (room.x * room.y / 9.0).clamp(54_000.0, 76_000.0)
   shape = (room.x / (room.y / squash)).clamp(0.45, 2.2)
   Grid {
     columns: Side((cells * shape).sqrt().to_int_clamped()),

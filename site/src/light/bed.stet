@@ -1,9 +1,10 @@
 // The bottom of the pond: sand and pebbles, which turn blue-green with depth.
 import random
-import shading { Rgb, Vec2, direction, noise, rgb, smoothstep, vec2 }
+import shading { Rgb, Vec2, direction, noise, rgb, saturate, smoothstep, vec2 }
 import ../rules/grid { Grid }
 import ../rules/terrain { Terrain }
-import ./image { Image, detail, fraction }
+import ./image { Image, detail }
+import ./color { Color }
 
 const sand = rgb(0.86, 0.8, 0.62)
 
@@ -29,8 +30,8 @@ pub fn pebbled(grid: Grid) -> Image {
     (size, turn) = chance.float32_pair()
     center = vec2(x * F32(bed.width), y * F32(bed.height))
     if F32(chance.float()) > stoniness(center, vec2(x, y)) { continue }
-    color = pebble_colors[chance.below(pebble_colors.size)]
-    add_pebble(edit bed, center, 2.0 + 5.5 * size * size * size, direction(turn * 3.0), color)
+    shade = pebble_colors[chance.below(pebble_colors.size)]
+    add_pebble(edit bed, center, 2.0 + 5.5 * size * size * size, direction(turn * 3.0), shade)
   }
 
   bed
@@ -41,13 +42,13 @@ fn stoniness(at: Vec2, share: Vec2) -> F32 {
   0.015 + smoothstep(0.75, 1.3, 0.7 * noise(at / 60.0 + 9.0) + 1.7 * (share - 0.5).length())
 }
 
-fn add_pebble(edit bed: Image, center: Vec2, radius: F32, turn: Vec2, color: Rgb) {
+fn add_pebble(edit bed: Image, center: Vec2, radius: F32, turn: Vec2, shade: Rgb) {
   bed.repaint_near(center, 1.8 * radius, (at, under) => {
     offset = (at - center) / radius
     distance = (offset.rotate(turn) * vec2(1, 1.3)).length()
     shadow = smoothstep(1.4, 0.6, (offset - vec2(0.2, 0.25)).length())
     lighting = 1.0 - 0.14 * (offset.x + offset.y) - 0.14 * distance * distance
-    (under * (1.0 - 0.3 * shadow)).mix(color * lighting, fraction((1.0 - distance) * radius + 0.5))
+    (under * (1.0 - 0.3 * shadow)).mix(shade * lighting, saturate((1.0 - distance) * radius + 0.5))
   })
 }
 
@@ -56,8 +57,8 @@ pub fn submerge(dry: Image, terrain: Terrain, edit wet: Image) {
   for y in 0..dry.height {
     for x in 0..dry.width {
       depth = F32(terrain.bed[y / detail * terrain.grid.columns + x / detail])
-      tint = shallow_tint.mix(deep_tint, fraction((depth - 20.0) / 44.0))
-      wet.pixels[y * dry.width + x] = dry.pixels[y * dry.width + x] * tint
+      tint = shallow_tint.mix(deep_tint, saturate((depth - 20.0) / 44.0))
+      wet.pixels[y * dry.width + x] = Color(dry.pixels[y * dry.width + x].rgb() * tint)
     }
   }
 }

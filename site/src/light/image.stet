@@ -1,17 +1,19 @@
 // A picture that lies over the pond, with a few pixels to each cell.
 import shading { Rgb, Vec2, black, vec2 }
 import ../rules/grid { Grid, Point }
+import ./color { Color }
+import ./slopes { Slope }
 
 // The pixels along each side of a cell. Pixel 0 is at the middle of cell 0.
 pub const detail = 2
 
 pub type Extent = Int where 2 <= it <= 640 * detail
 
-pub data Image { width: Extent, height: Extent, pixels: List<Rgb> }
+pub data Image { width: Extent, height: Extent, pixels: List<Color> }
 
 pub fn Image.new(grid: Grid) -> Image {
   (width, height) = (grid.columns * detail, grid.rows * detail)
-  Image { width, height, pixels: List.filled(width * height, black) }
+  Image { width, height, pixels: List.filled(width * height, Color(black)) }
 }
 
 pub fn in_pixels(place: Point) -> Vec2 { place.to_f32() * F32(detail) }
@@ -25,29 +27,25 @@ pub fn Image.repaint_near(edit self, center: Vec2, reach: F32, color_at: fn(Vec2
   (first, last) = (center - reach, center + reach + 1.0)
   for y in first.y.to_int_clamped(0, @height)..last.y.to_int_clamped(0, @height) {
     for x in first.x.to_int_clamped(0, @width)..last.x.to_int_clamped(0, @width) {
-      @pixels[y * @width + x] = color_at(vec2(F32(x), F32(y)), @pixels[y * @width + x])
+      edit pixel = @pixels[y * @width + x]
+      pixel = Color(color_at(vec2(F32(x), F32(y)), pixel.rgb()))
     }
   }
 }
 
-// A position among four pixels: the top left one, and how far it is past that.
-pub data Between { first: Size, across: F32, down: F32 }
+// A position among four pixels: the top left one, and how many 256ths it is past that.
+pub data Between { first: Size, across: Int, down: Int }
 
-pub inline fn between(at: Vec2, width: Extent, height: Extent) -> Between {
-  x = at.x.to_int_clamped(0, width - 2)
-  y = at.y.to_int_clamped(0, height - 2)
-  Between { first: y * width + x, across: fraction(at.x - F32(x)), down: fraction(at.y - F32(y)) }
+// The position that's `reach` times a slope away from a pixel. Past the end of one row it runs on
+// into the next, which the pond's dry rim hides.
+pub inline fn Image.deflect(self, pixel: Size, slope: Slope, reach: i8) -> Between {
+  (x, y) = (Int(slope.x) * reach, Int(slope.y) * reach)
+  first = pixel + (y >> 8) * @width + (x >> 8)
+  Between { first: max(min(first, @pixels.size - @width - 2), 0), across: x & 255, down: y & 255 }
 }
 
-// The nearest number from 0 to 1. In Wasm this is quicker than `clamp`, which allows for NaN.
-pub inline fn fraction(x: F32) -> F32 {
-  if x < 0.0 { 0.0 } else if x > 1.0 { 1.0 } else { x }
-}
-
-// The color at any position, blended from the nearest pixels.
-pub inline fn Image.sample(self, at: Vec2) -> Rgb {
-  Between { first, across, down } = between(at, @width, @height)
-  upper = @pixels[first].mix(@pixels[first + 1], across)
-  lower = @pixels[first + @width].mix(@pixels[first + @width + 1], across)
-  upper.mix(lower, down)
+pub inline fn Image.sample(self, at: Between) -> Color {
+  upper = @pixels[at.first].mix(@pixels[at.first + 1], at.across)
+  lower = @pixels[at.first + @width].mix(@pixels[at.first + @width + 1], at.across)
+  upper.mix(lower, at.down)
 }
