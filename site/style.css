@@ -17,3 +17,8 @@ body {
   position: absolute;
   max-width: none;
 }
+
+.stage canvas.full {
+  width: 100%;
+  height: 100%;
+}

@@ -1,11 +1,17 @@
 // The picture, and the loop that keeps it moving.
 import browser
 import ./drawing/camera { squash }
+import ./drawing/land { draw_land }
+import ./drawing/pen { Pen }
+import ./drawing/plants { lawn_tile }
 import ./light/image { detail }
 import ./session
 
 pub view Stage() {
-  <div class="stage" role="img" aria-label="The pond"><WaterLayer/></div>
+  <div class="stage" role="img" aria-label="The pond">
+    <WaterLayer/>
+    <LandLayer/>
+  </div>
 }
 
 // This canvas has a few pixels to each cell, and the browser stretches it over the pond.
@@ -36,4 +42,31 @@ fn animate(canvas: HTMLCanvasElement) {
     last_frame = now
     pen.put_image_data(ImageData(Uint8ClampedArray(tank.paint()), canvas.width), 0, 0)
   }
+}
+
+view LandLayer() {
+  var canvas: HTMLCanvasElement? = none
+  var lawn = lawn_tile()
+
+  task redraw {
+    restart on @canvas, session.ground, session.window_size
+
+    draw_land(wipe(@canvas else return), session.lens, session.ground, @lawn)
+  }
+
+  <canvas id="land" class="full" on.mount={@canvas = element}></canvas>
+}
+
+// Clears a canvas that fills the window, and returns a pen that draws on it in CSS pixels.
+fn wipe(canvas: HTMLCanvasElement) -> Pen {
+  sharpness = min(window.device_pixel_ratio, 2.0)
+  width = (session.window_size.x * sharpness).to_int_clamped()
+  height = (session.window_size.y * sharpness).to_int_clamped()
+  if canvas.width != width { canvas.width = width }
+  if canvas.height != height { canvas.height = height }
+  pen = canvas.get_context("2d") else panic("this canvas has no other kind of context")
+  pen.reset_transform()
+  pen.clear_rect(0, 0, width, height)
+  pen.scale(sharpness, sharpness)
+  pen
 }

@@ -1,0 +1,70 @@
+// Everything that stands still above the water: the lawn, the banks and the stones.
+import browser
+import ../rules/grid { Point, point }
+import ../rules/terrain { Terrain }
+import ./camera { Camera, squash }
+import ./outline { shorelines }
+import ./pen { Pen, draw_at, whim }
+import ./plants
+import ./stones { draw_stone }
+
+// How much earth shows under the turf, in cells.
+const earth_height = 1.6
+
+pub fn draw_land(pen: Pen, lens: Camera, terrain: Terrain, lawn: HTMLCanvasElement) {
+  draw_at(pen, lens.origin, lens.scale, () => {
+    draw_turf(pen, turf_shape(terrain), lawn)
+    draw_plants(pen, terrain)
+  })
+
+  for stone in terrain.stones.sorted_by(stone => stone.center.y) { draw_stone(pen, lens, stone) }
+}
+
+// A sheet that's larger than any window, with the water cut out of it.
+fn turf_shape(terrain: Terrain) -> Path2D {
+  shape = Path2D()
+  shape.rect(-9000, -9000, 18_000, 18_000)
+  for shoreline in shorelines(terrain) {
+    shape.move_to(shoreline[0].x, shoreline[0].y * squash)
+    for place in shoreline { shape.line_to(place.x, place.y * squash) }
+
+    shape.close_path()
+  }
+
+  shape
+}
+
+fn draw_turf(pen: Pen, shape: Path2D, lawn: HTMLCanvasElement) {
+  pen.line_join = :round
+  pen.stroke_style = "rgb(225 245 240 / 0.25)"
+  pen.line_width = 1.0
+  pen.stroke(shape)
+  pen.fill_style = "#41321f"
+  pen.fill(shape, :evenodd)
+
+  pen.translate(0, -earth_height)
+  grass = pen.create_pattern(lawn, "repeat") else return
+  grass.set_transform(a: 0.2, d: 0.2)
+  pen.fill_style = grass
+  pen.fill(shape, :evenodd)
+  pen.stroke_style = "hsl(88 38% 37%)"
+  pen.line_width = 0.7
+  pen.stroke(shape)
+}
+
+// Each cell decides for itself what grows on it, so building in one place moves nothing elsewhere.
+fn draw_plants(pen: Pen, terrain: Terrain) {
+  for cell, shore in terrain.shore {
+    if shore > 0.0 { continue }
+    luck = whim(cell, 0)
+    if luck > 0.3 { continue }
+    root = terrain.grid.place_of(cell) * point(1, squash)
+    if shore > -1.5 {
+      plants.draw_tuft(pen, root, cell)
+    } else if luck < 0.005 {
+      plants.draw_daisy(pen, root, cell)
+    } else if luck < 0.04 and -8.0 < shore < -4.5 and (root.x / 31.0 + root.y / 17.0).sin() > 0.6 {
+      plants.draw_reeds(pen, root, cell)
+    }
+  }
+}

@@ -1,0 +1,75 @@
+// Grass, daisies and reeds. Sizes are in cells.
+import browser
+import ../rules/grid { Point, point }
+import ./pen { Pen, fill_oval, whim }
+
+const tile_size = 512.0
+
+// A lawn that repeats without a seam, with 5 pixels to a cell.
+pub fn lawn_tile() -> HTMLCanvasElement {
+  tile = document.create_element("canvas")
+  tile.width = tile_size
+  tile.height = tile_size
+  pen = tile.get_context("2d") else panic("a new canvas has a 2D context")
+  pen.fill_style = "hsl(104 34% 28%)"
+  pen.fill_rect(0, 0, tile_size, tile_size)
+  for blade in 0..7000 {
+    root = point(whim(blade, 0), whim(blade, 1)) * tile_size
+    pen.fill_style = green(blade, lightness: 23.0)
+    for shift in [point(0, 0), point(1, 0), point(0, 1), point(1, 1)] {
+      at = root + shift * tile_size - point(10, 0)
+      if max(at.x, at.y) < tile_size + 20.0 {
+        draw_blade(pen, at, 8.0 + 9.0 * whim(blade, 2), whim(blade, 3) - 0.5, 1.3)
+      }
+    }
+  }
+
+  tile
+}
+
+fn green(seed: Int, lightness: F64 = 28.0) -> Text {
+  "hsl({82.0 + 30.0 * whim(seed, 4)} 38% {lightness + 14.0 * whim(seed, 5)}%)"
+}
+
+fn draw_blade(pen: Pen, root: Point, height: F64, lean: F64, half_width: F64) {
+  pen.begin_path()
+  pen.move_to(root.x - half_width, root.y)
+  pen.quadratic_curve_to(
+    root.x - half_width,
+    root.y - 0.6 * height,
+    root.x + lean * height,
+    root.y - height,
+  )
+  pen.quadratic_curve_to(root.x + half_width, root.y - 0.6 * height, root.x + half_width, root.y)
+  pen.fill()
+}
+
+pub fn draw_tuft(pen: Pen, root: Point, seed: Int) {
+  pen.fill_style = green(seed)
+  for blade in 0..3 {
+    draw_blade(pen, root, 2.0 + 2.5 * whim(seed, 6 + blade), 0.45 * F64(blade - 1), 0.3)
+  }
+}
+
+pub fn draw_daisy(pen: Pen, center: Point, seed: Int) {
+  pen.fill_style = if whim(seed, 6) < 0.7 { "#f3f0dd" } else { "#e9c95a" }
+  for petal in 0..3 {
+    fill_oval(pen, center, 1.1, 0.36, turn: F64(petal) * 1.05 + whim(seed, 7))
+  }
+
+  pen.fill_style = "#d99a26"
+  fill_oval(pen, center, 0.36, 0.32)
+}
+
+pub fn draw_reeds(pen: Pen, root: Point, seed: Int) {
+  for reed in seed..seed + 11 {
+    spread = whim(reed, 8) - 0.5
+    (foot, height, lean) = (root + point(5.0 * spread, 0), 9.0 + 12.0 * whim(reed, 9), 0.7 * spread)
+    pen.fill_style = green(reed, lightness: 36.0)
+    draw_blade(pen, foot, height, lean, 0.45)
+    if height > 18.0 {
+      pen.fill_style = "#6b4126"
+      fill_oval(pen, foot + point(0.8 * lean, -0.92) * height, 0.65, 2.2, turn: 1.5 * lean)
+    }
+  }
+}
