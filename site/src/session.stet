@@ -6,8 +6,17 @@ import ./rules/layout { Layout }
 import ./rules/terrain { Terrain }
 import ./tank { Tank }
 
+// A var can't hold the tank, so handlers leave their requests for the next frame.
+pub type Request = bat(way: Point) | bat_toward(target: Point)
+
+var requests: List<Request> = []
+var is_still = false
+
 pub var window_size = measure_window()
 pub var ground = Terrain(Layout { grid: grid_for(measure_window()) })
+pub var balloon = Balloon { place: @ground.grid.far_corner() / 3.0, height: 30, is_flying: true }
+pub var splash_count = 0
+pub var is_mirror = true
 
 pub live lens = Camera(@ground.grid, @window_size)
 
@@ -23,6 +32,23 @@ task follow_window {
   }
 }
 
-pub fn new_tank() -> Tank {
-  Tank(@ground, Balloon { place: @ground.grid.far_corner() / 3.0, height: 30, is_flying: true })
+pub fn ask(request: Request) { @requests.push(request) }
+
+// Moves the pond on by one frame, and returns whether it may look any different.
+pub fn advance(edit tank: Tank, seconds: F64) -> Bool {
+  if @is_still and @requests.is_empty() { return false }
+  for request in @requests {
+    match request {
+      :bat(way) => tank.bat(way)
+      :bat_toward(target) => tank.bat_toward(target)
+    }
+  }
+
+  @requests.clear()
+  report = tank.advance(seconds)
+  @balloon = report.balloon
+  @splash_count += report.splashes.size
+  @is_mirror = report.is_mirror
+  @is_still = report.is_still
+  true
 }

@@ -5,12 +5,16 @@ import ./drawing/land { draw_land }
 import ./drawing/pen { Pen }
 import ./drawing/plants { lawn_tile }
 import ./light/image { detail }
+import ./drawing/rubber { draw_balloon }
+import ./hand
 import ./session
+import ./tank { Tank }
 
 pub view Stage() {
-  <div class="stage" role="img" aria-label="The pond">
+  <div class="stage" role="img" aria-label="The pond" on.pointerdown={hand.press(event)}>
     <WaterLayer/>
     <LandLayer/>
+    <AirLayer/>
   </div>
 }
 
@@ -32,15 +36,17 @@ view WaterLayer() {
 
 fn animate(canvas: HTMLCanvasElement) {
   pen = canvas.get_context("2d") else return
-  var tank = session.new_tank()
+  var tank = Tank(session.ground, session.balloon)
   var last_frame = await Window.next_frame()
   loop {
     now = await Window.next_frame()
 
     // A hidden tab gets no frames, so a long gap counts as a short one.
-    _ = tank.advance(min(now - last_frame, 250.0) / 1000.0)
+    seconds = min(now - last_frame, 250.0) / 1000.0
     last_frame = now
-    pen.put_image_data(ImageData(Uint8ClampedArray(tank.paint()), canvas.width), 0, 0)
+    if session.advance(edit tank, seconds) {
+      pen.put_image_data(ImageData(Uint8ClampedArray(tank.paint()), canvas.width), 0, 0)
+    }
   }
 }
 
@@ -55,6 +61,18 @@ view LandLayer() {
   }
 
   <canvas id="land" class="full" on.mount={@canvas = element}></canvas>
+}
+
+view AirLayer() {
+  var canvas: HTMLCanvasElement? = none
+
+  task redraw {
+    restart on @canvas, session.balloon, session.lens, session.window_size
+
+    draw_balloon(wipe(@canvas else return), session.lens, session.balloon)
+  }
+
+  <canvas id="air" class="full" on.mount={@canvas = element}></canvas>
 }
 
 // Clears a canvas that fills the window, and returns a pen that draws on it in CSS pixels.

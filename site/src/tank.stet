@@ -1,6 +1,7 @@
 // The pond and its painter. They run as Wasm, and this is all that the page asks of them.
 import ./light/painter { Painter }
 import ./rules/balloon { Balloon }
+import ./rules/grid { Point }
 import ./rules/pond { Pond }
 import ./rules/terrain { Terrain }
 import ./rules/water { Splash, steps_per_second }
@@ -12,6 +13,10 @@ pub data Report { balloon: Balloon, splashes: List<Splash>, is_mirror: Bool, is_
 export fn Tank.new(take terrain: Terrain, balloon: Balloon) -> Tank {
   Tank { painter: Painter(terrain), pond: Pond(terrain, balloon) }
 }
+
+export fn Tank.bat(edit self, way: Point) { @pond.balloon.bat(way) }
+
+export fn Tank.bat_toward(edit self, target: Point) { @pond.balloon.bat_toward(target) }
 
 // The pond moves in steps of one length, so it behaves the same at any frame rate.
 export fn Tank.advance(edit self, seconds: F64) -> Report {

@@ -39,6 +39,8 @@ pub data Balloon {
   spin: F64 = 0.0,
 }
 
+pub fn Balloon.center_height(self) -> F64 { @height + 1.15 * radius }
+
 // Knocks it upward, and along `way`, where a length of 1 is a full swing.
 pub fn Balloon.bat(edit self, way: Point) {
   @is_flying = true
