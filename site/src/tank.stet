@@ -35,4 +35,4 @@ export fn Tank.advance(edit self, seconds: F64) -> Report {
   }
 }
 
-export fn Tank.paint(edit self) -> List<u8> { @painter.paint(@pond) }
+export fn Tank.paint(edit self) -> List<u8> { @painter.paint(@pond.water, @pond.balloon) }

@@ -5,8 +5,8 @@ import ../rules/grid { Grid, Point, Side, point }
 pub const squash = 0.8
 
 // The room that's kept for the title above the pond and the tools below it, in pixels.
-const top_bar = 64.0
-const bottom_bar = 84.0
+const top_bar = 52.0
+const bottom_bar = 64.0
 
 // `origin` is where the first cell is in the window, and `scale` is the pixels across a cell.
 pub data Camera { origin: Point, scale: F64 }

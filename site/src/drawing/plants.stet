@@ -1,7 +1,7 @@
 // Grass, daisies and reeds. Sizes are in cells.
 import browser
 import ../rules/grid { Point, point }
-import ./pen { Pen, fill_oval, whim }
+import ./pen { Pen, draw_at, fill_oval, whim }
 
 const tile_size = 512.0
 
@@ -22,6 +22,11 @@ pub fn lawn_tile() -> HTMLCanvasElement {
         draw_blade(pen, at, 8.0 + 9.0 * whim(blade, 2), whim(blade, 3) - 0.5, 1.3)
       }
     }
+  }
+
+  for daisy in 0..5 {
+    spot = point(whim(daisy, 11), whim(daisy, 12)) * (tile_size - 20.0) + 10.0
+    draw_at(pen, spot, 5.0, () => draw_daisy(pen, point(0, 0), daisy))
   }
 
   tile
@@ -64,7 +69,8 @@ pub fn draw_daisy(pen: Pen, center: Point, seed: Int) {
 pub fn draw_reeds(pen: Pen, root: Point, seed: Int) {
   for reed in seed..seed + 11 {
     spread = whim(reed, 8) - 0.5
-    (foot, height, lean) = (root + point(5.0 * spread, 0), 9.0 + 12.0 * whim(reed, 9), 0.7 * spread)
+    (foot, height, lean) =
+      (root + point(5.0 * spread, 2.5 * whim(reed, 10)), 9.0 + 12.0 * whim(reed, 9), 0.7 * spread)
     pen.fill_style = green(reed, lightness: 36.0)
     draw_blade(pen, foot, height, lean, 0.45)
     if height > 18.0 {

@@ -18,8 +18,8 @@ const pebble_colors = [
 ]
 
 // How much of each color comes back up through the water.
-const shallow_tint = rgb(0.56, 0.74, 0.7)
-const deep_tint = rgb(0.07, 0.4, 0.54)
+const shallow_tint = rgb(0.58, 0.72, 0.56)
+const deep_tint = rgb(0.03, 0.36, 0.4)
 
 // The bed as it would look with the pond drained. It's the same on each visit.
 pub fn pebbled(grid: Grid) -> Image {
@@ -52,13 +52,17 @@ fn add_pebble(edit bed: Image, center: Vec2, radius: F32, turn: Vec2, shade: Rgb
   })
 }
 
-// Colors the bed by the depth of the water over it.
-pub fn submerge(dry: Image, terrain: Terrain, edit wet: Image) {
-  for y in 0..dry.height {
-    for x in 0..dry.width {
-      depth = F32(terrain.bed[y / detail * terrain.grid.columns + x / detail])
-      tint = shallow_tint.mix(deep_tint, saturate((depth - 20.0) / 44.0))
-      wet.pixels[y * dry.width + x] = Color(dry.pixels[y * dry.width + x].rgb() * tint)
+// The bed as it's colored by the depth of the water over it.
+pub fn submerged(dry: Image, terrain: Terrain) -> Image {
+  var wet = copy dry
+  columns = terrain.grid.columns
+  for cell, depth in terrain.bed {
+    tint = shallow_tint.mix(deep_tint, saturate(F32(depth - 20.0) / 44.0))
+    first = (cell / columns * dry.width + cell % columns) * detail
+    for pixel in [first, first + 1, first + dry.width, first + dry.width + 1] {
+      wet.pixels[pixel] = Color(dry.pixels[pixel].rgb() * tint)
     }
   }
+
+  wet
 }

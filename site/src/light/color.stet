@@ -26,6 +26,10 @@ pub inline fn Color.opaque(self) -> u32 {
   @byte(0) | (@byte(20) << 8) | (@byte(40) << 16) | 0xff000000
 }
 
+pub fn Color.from_opaque(bytes: u64) -> Color {
+  Color { bits: (bytes & 0xff) | ((bytes & 0xff00) << 12) | ((bytes & 0xff0000) << 24) }
+}
+
 pub inline fn Color.plus(self, other: Color) -> Color { Color { bits: @bits +% other.bits } }
 
 pub inline fn Color.scaled(self, share: Int) -> Color { rounded(@bits *% u64.wrap(share)) }

@@ -24,11 +24,17 @@ pub fn Image.repaint(edit self, color_at: fn(Vec2, Rgb) -> Rgb) {
 }
 
 pub fn Image.repaint_near(edit self, center: Vec2, reach: F32, color_at: fn(Vec2, Rgb) -> Rgb) {
+  var pixels = replace(edit @pixels, [])
+  @each_near(center, reach, (pixel, at) => pixels[pixel] = Color(color_at(at, pixels[pixel].rgb())))
+  @pixels = pixels
+}
+
+// Visits a square of pixels, with the number and the position of each.
+pub fn Image.each_near(self, center: Vec2, reach: F32, visit: fn(Size, Vec2)) {
   (first, last) = (center - reach, center + reach + 1.0)
   for y in first.y.to_int_clamped(0, @height)..last.y.to_int_clamped(0, @height) {
     for x in first.x.to_int_clamped(0, @width)..last.x.to_int_clamped(0, @width) {
-      edit pixel = @pixels[y * @width + x]
-      pixel = Color(color_at(vec2(F32(x), F32(y)), pixel.rgb()))
+      visit(y * @width + x, vec2(F32(x), F32(y)))
     }
   }
 }

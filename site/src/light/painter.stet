@@ -1,8 +1,12 @@
 // Paints the water, a pixel at a time.
-import ../rules/pond { Pond }
+import ../rules/balloon { Balloon }
 import ../rules/terrain { Terrain }
+import ../rules/water { Water }
 import ./bed
-import ./image { Image, detail }
+import ./color { Color, whole }
+import ./image { Image }
+import ./reflection { mirror_shift }
+import ./sky
 import ./slopes { Slope }
 import ./sunlight
 
@@ -10,38 +14,55 @@ import ./sunlight
 const refraction = 3
 
 // These are kept between frames, to save making them again.
-pub type Painter { dry_bed: Image, wet_bed: Image, slopes: List<Slope>, light: List<i32> }
+pub type Painter {
+  dry_bed: Image,
+  wet_bed: Image,
+  open_sky: Image,
+  mirror: Image,
+  slopes: List<Slope>,
+  light: List<i32>,
+}
 
 pub fn Painter.new(terrain: Terrain) -> Painter {
-  grid = terrain.grid
-  var painter = Painter {
-    dry_bed: bed.pebbled(grid),
-    wet_bed: Image(grid),
-    slopes: slopes.flat(grid),
-    light: List.filled(grid.size() * detail * detail, i32(0)),
+  (dry_bed, open_sky) = (bed.pebbled(terrain.grid), sky.clouded(terrain.grid))
+  Painter {
+    wet_bed: bed.submerged(dry_bed, terrain),
+    mirror: sky.with_land(open_sky, terrain),
+    slopes: List.filled(dry_bed.pixels.size, Slope {}),
+    light: List.filled(dry_bed.pixels.size, i32(0)),
+    dry_bed,
+    open_sky,
   }
-
-  painter.reshape(terrain)
-  painter
 }
 
 pub fn Painter.reshape(edit self, terrain: Terrain) {
-  bed.submerge(@dry_bed, terrain, edit @wet_bed)
+  @wet_bed = bed.submerged(@dry_bed, terrain)
+  @mirror = sky.with_land(@open_sky, terrain)
 }
 
 // Returns four bytes for each pixel, which are red, green, blue and alpha.
-pub fn Painter.paint(edit self, pond: Pond) -> List<u8> {
-  slopes.measure(pond.water, edit @slopes)
+pub fn Painter.paint(edit self, water: Water, balloon: Balloon) -> List<u8> {
+  slopes.measure(water, edit @slopes)
   sunlight.gather(@slopes, @wet_bed, edit @light)
-  look_through(@slopes, @wet_bed, @light)
-}
+  reflection.cast_shadow(balloon, @wet_bed, @slopes, edit @light)
 
-fn look_through(surface: [Slope], bottom: Image, light: [i32]) -> List<u8> {
-  var bytes = List.filled(4 * surface.size, u8(0))
-  for pixel in bottom.width..surface.size - bottom.width {
-    seen = bottom.sample(bottom.deflect(pixel, surface[pixel], refraction))
-    bytes.store_le32(4 * pixel, sunlight.shine(light, pixel, bottom.width, seen).opaque())
+  var bytes = List.filled(4 * @slopes.size, u8(0))
+  for pixel in @mirror.width..@slopes.size - @mirror.width {
+    bytes.store_le32(4 * pixel, @color_at(pixel).opaque())
   }
 
+  reflection.reflect(balloon, @mirror, @slopes, (pixel, skin, share) => {
+    under = Color.from_opaque(bytes.load_le32(4 * pixel))
+    bytes.store_le32(4 * pixel, under.mix(skin, share).opaque())
+  })
+
   bytes
+}
+
+// Water that tilts away from the viewer mirrors more of the sky.
+inline fn Painter.color_at(self, pixel: Size) -> Color {
+  slope = @slopes[pixel]
+  below = @wet_bed.sample(@wet_bed.deflect(pixel, slope, refraction))
+  above = @mirror.pixels[@mirror.deflect(pixel, slope, mirror_shift).first]
+  sunlight.shine(@light, pixel, @mirror.width, below).plus(above.scaled(whole + Int(slope.y)))
 }

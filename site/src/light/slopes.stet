@@ -1,5 +1,5 @@
 // The slope of the water under each pixel. Everything that the ripples do to light comes from this.
-import shading { vec2 }
+import shading { Vec2, vec2 }
 import ../rules/grid { Grid }
 import ../rules/water { Water }
 import ./color { whole }
@@ -7,7 +7,7 @@ import ./image { detail }
 
 // Past this rise across two cells, the slope levels off toward 1. Otherwise the middle of a splash
 // would throw light across the pond.
-const steep_rise: F32 = 30_000.0
+const steep_rise: F32 = 38_000.0
 
 // It points uphill, and is in 256ths.
 pub data Slope { x: i16 = 0, y: i16 = 0 }
@@ -16,7 +16,7 @@ inline fn halfway(a: Slope, b: Slope) -> Slope {
   Slope { x: (a.x + b.x) >> 1, y: (a.y + b.y) >> 1 }
 }
 
-pub fn flat(grid: Grid) -> List<Slope> { List.filled(grid.size() * detail * detail, Slope {}) }
+pub fn Slope.vector(self) -> Vec2 { vec2(F32(@x), F32(@y)) / F32(whole) }
 
 pub fn measure(water: Water, edit slopes: [Slope]) {
   Grid { columns, rows } = water.grid

@@ -29,7 +29,7 @@ const exposures: List<Exposure> = List.filled_by(5 * whole, level => {
   strength = 4.0 * rays / (rays + 3.0)
   Exposure {
     gain: ((0.64 + 0.36 * strength) * F32(whole)).to_int_clamped(),
-    glow: Color(rgb(0.27, 0.22, 0.1) * max(strength - 1.0, 0.0).pow(1.5)),
+    glow: Color(rgb(0.34, 0.2, 0.07) * max(strength - 1.0, 0.0).pow(1.5)),
   }
 })
 

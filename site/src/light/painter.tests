@@ -1,0 +1,42 @@
+import ../rules/grid { Grid, point }
+import ../rules/layout { Layout, Mark }
+
+const square = Grid { columns: 90, rows: 90 }
+const hovering = Balloon { place: point(32, 20), height: 8 }
+
+// The picture a second after a splash, or of still water if its strength is 0.
+fn picture(marks: [Mark], strength: water.Strength) -> List<u8> {
+  terrain = Terrain(Layout { grid: square, marks })
+  var surface = Water(square, terrain.depths()), painter = Painter(terrain)
+  surface.splash(square.cell_at(point(32, 30)), strength)
+  for _ in 0..120 { surface.step() }
+
+  painter.paint(surface, hovering)
+}
+
+fn pixel_at(bytes: [u8], x: Int, y: Int) -> [u8] { bytes[4 * (y * 180 + x)..][..3] }
+
+// The rows at which the column below the balloon turns red, or stops being red.
+fn red_edges(bytes: [u8]) -> List<Int> {
+  is_red =
+    List.filled_by(180, y => Int(pixel_at(bytes, 64, y)[0]) > Int(pixel_at(bytes, 64, y)[1]) + 15)
+  List.filled_by(179, y => y + 1).filter(y => is_red[y] != is_red[y - 1])
+}
+
+test "still water mirrors the balloon whole, as far below as it is above" {
+  [top, bottom] = red_edges(picture([], 0)) else panic("the reflection isn't in one piece")
+
+  // Its middle is 8 + 17.25 cells up, so the mirror has it at pixel 2 × (20 + 25.25).
+  expect ((top + bottom) / 2 - 90).abs() <= 2 and 72 <= bottom - top <= 80
+}
+
+test "ripples break the reflection into pieces" { expect red_edges(picture([], 800)).size >= 4 }
+
+test "not even light from the ripples crosses a bank" {
+  marks = [Mark.stroke(:bank, [point(55, 0), point(55, 89)])]
+  (still, rough) = (picture(marks, 0), picture(marks, 1000))
+  expect pixel_at(still, 98, 90) != pixel_at(rough, 98, 90)
+  for y in 0..180 {
+    for x in 119..180 { expect pixel_at(still, x, y) == pixel_at(rough, x, y) }
+  }
+}
