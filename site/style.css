@@ -12,10 +12,13 @@ body {
   position: fixed;
   inset: 0;
   background: #16484a;
+  cursor: crosshair;
   touch-action: none;
   user-select: none;
   overflow: hidden;
 }
+
+.stage.over-balloon { cursor: pointer }
 
 .stage canvas {
   position: absolute;
@@ -58,4 +61,75 @@ hgroup p {
   font-size: 0.85rem;
   font-variant-numeric: tabular-nums;
   opacity: 0.85;
+}
+
+main > footer {
+  position: fixed;
+  inset: auto 0 0;
+  display: grid;
+  justify-items: center;
+  gap: 0.4rem;
+  padding: 2rem 0.5rem 0.6rem;
+  background: linear-gradient(transparent, rgb(10 26 16 / 0.6));
+  color: var(--cream);
+  pointer-events: none;
+}
+
+#hint {
+  margin: 0;
+  padding: 0.15rem 0.8rem;
+  border-radius: 1rem;
+  background: rgb(12 30 22 / 0.62);
+  font-size: 0.9rem;
+  text-align: center;
+  text-wrap: balance;
+}
+
+.tray {
+  display: flex;
+  gap: 2px;
+  max-width: calc(100vw - 1rem);
+  padding: 4px;
+  border-radius: 1rem;
+  background: rgb(14 32 24 / 0.9);
+  box-shadow: 0 0 0 1px rgb(247 242 223 / 0.14), 0 4px 16px rgb(0 0 0 / 0.3);
+  pointer-events: auto;
+}
+
+.tray button {
+  border: 0;
+  border-radius: 0.75rem;
+  background: none;
+  box-shadow: none;
+  color: inherit;
+}
+
+.tray button:hover:enabled { background: rgb(247 242 223 / 0.12) }
+
+.tray button[aria-pressed="true"]:enabled {
+  background: var(--cream);
+  color: #16362a;
+}
+
+footer button {
+  flex: 0 1 auto;
+  flex-direction: column;
+  gap: 2px;
+  width: 4.2rem;
+  min-width: min-content;
+  height: 3rem;
+  padding: 0 0.3rem;
+  font-size: 0.75rem;
+}
+
+.tray svg {
+  width: 1.2rem;
+  height: 1.2rem;
+}
+
+.tray hr {
+  height: auto;
+  margin: 0.5rem 2px;
+  border: 0;
+  border-left: 1px solid rgb(247 242 223 / 0.2);
 }

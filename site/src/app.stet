@@ -1,6 +1,7 @@
 import site
 import ./session
 import ./stage { Stage }
+import ./toolbar { Toolbar }
 
 const config = site.Config { base: "./", wasm: ["site/src/tank"] }
 
@@ -19,5 +20,6 @@ view Page() {
         </p>
       </hgroup>
     </header>
+    <Toolbar/>
   </main>
 }

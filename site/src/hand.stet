@@ -1,18 +1,91 @@
 // What a pointer or a finger does to the pond.
 import ./drawing/rubber { offset_on }
-import ./rules/grid { point }
+import ./rules/grid { Point, point }
+import ./rules/layout { Mark, Place, Stone }
 import ./session
+import ./workshop
+
+pub table Tool | label: Str | hint: Str {
+  bat          | "Bat"      | "Tap the balloon to bat it, or tap the water to send it there."
+  stone        | "Stone"    | "Tap to set a stone, or drag to choose its size."
+  bank         | "Bank"     | "Draw a bank. Close the loop, and no ripple gets in."
+  shallows     | "Shallows" | "Paint a sandbar. Waves slow down and bend over it."
+  dig          | "Dig"      | "Rub away stones, banks and shallows."
+}
 
 // A tap this many radii from the balloon's middle still hits it.
 const balloon_reach = 1.25
+const usual_stone = 11.0
 
+pub var tool = Tool.bat
+
+// Only one pointer builds at a time.
+var builder: Int? = none
+
+// Where a mouse is resting, in pixels.
+var hover: Point? = none
+
+pub live is_over_balloon = @hover is some(pixel) and hit_on_balloon(pixel) is not none
+
+// The mark that a press would begin.
+pub live preview: Mark? = if @hover is some(pixel) and not @is_over_balloon {
+  mark_at(pixel)
+} else {
+  none
+}
+
+pub fn choose(choice: Tool) { @tool = choice }
+
+fn hit_on_balloon(pixel: Point) -> Point? {
+  offset = offset_on(session.lens, session.balloon, pixel)
+  if offset.length() < balloon_reach { offset } else { none }
+}
+
+fn mark_at(pixel: Point) -> Mark? {
+  place = try Place.of(session.lens.on_water(pixel))
+  match @tool {
+    :bat => none
+    :stone => :stone(Stone { center: place, radius: usual_stone })
+    :bank => :stroke(:bank, [place])
+    :shallows => :stroke(:shallows, [place])
+    :dig => :stroke(:dig, [place])
+  }
+}
+
+// The balloon can be batted whichever tool is in hand.
 pub fn press(event: PointerEvent) {
   if event.button != 0 { return }
   pixel = point(event.x, event.y)
-  offset = offset_on(session.lens, session.balloon, pixel)
-  if offset.length() < balloon_reach {
+  if hit_on_balloon(pixel) is some(offset) {
     session.ask(:bat(-offset))
-  } else {
-    session.ask(:bat_toward(session.ground.grid.keep_inside(session.lens.on_water(pixel))))
+  } else if @tool == :bat {
+    session.ask(:bat_toward(workshop.ground.grid.keep_inside(session.lens.on_water(pixel))))
+  } else if @builder is none and mark_at(pixel) is some(mark) {
+    @builder = event.id
+    @hover = none
+    workshop.begin(mark)
   }
 }
+
+pub fn move(event: PointerEvent) {
+  pixel = point(event.x, event.y)
+  if @builder == event.id {
+    workshop.extend(Place.of(session.lens.on_water(pixel)) else return)
+  } else if not event.touch {
+    @hover = pixel
+  }
+}
+
+pub fn release(event: PointerEvent) {
+  if @builder != event.id { return }
+  @builder = none
+  workshop.finish()
+}
+
+pub fn interrupt(event: PointerEvent) {
+  if @builder != event.id { return }
+  @builder = none
+  workshop.cancel()
+}
+
+pub fn leave() { @hover = none }

@@ -1,4 +1,4 @@
-import test_tabs { BrowserTab, css, open_blank_tab, wait }
+import test_tabs { BrowserTab, TestColor, css, open_blank_tab, wait }
 
 pub const pond = css(".stage")
 
@@ -7,6 +7,7 @@ pub fn open_pond() -> BrowserTab {
   tab = open_blank_tab()
   tab.set_frame_rate(5)
   tab.visit("/")
+  wait(400ms)
   tab
 }
 
@@ -19,4 +20,22 @@ pub fn tap(tab: BrowserTab, x: F64, y: F64) {
 pub fn shows_balloon(tab: BrowserTab, x: F64, y: F64) -> Bool {
   color = tab.color_at(css("#air"), x, y)
   color.a == 255 and color.r > color.g + 40
+}
+
+pub fn drag(tab: BrowserTab, path: [(F64, F64)]) {
+  for i, (x, y) in path {
+    tab.point_at(pond, x, y)
+    if i == 0 { tab.pointer_down() }
+  }
+
+  tab.pointer_up()
+}
+
+pub fn is_land(tab: BrowserTab, x: F64, y: F64) -> Bool {
+  tab.color_at(css("#land"), x, y).a == 255
+}
+
+pub fn water_color(tab: BrowserTab, x: F64, y: F64) -> TestColor {
+  box = tab.bounding_box(css("#water"))
+  tab.color_at(css("#water"), x - box.x, y - box.y)
 }

@@ -1,7 +1,7 @@
 // The picture, and the loop that keeps it moving.
 import browser
 import ./drawing/camera { squash }
-import ./drawing/land { draw_land }
+import ./drawing/land { draw_land, draw_preview }
 import ./drawing/pen { Pen }
 import ./drawing/plants { lawn_tile }
 import ./light/image { detail }
@@ -9,9 +9,21 @@ import ./drawing/rubber { draw_balloon }
 import ./hand
 import ./session
 import ./tank { Tank }
+import ./viewport
+import ./workshop
 
 pub view Stage() {
-  <div class="stage" role="img" aria-label="The pond" on.pointerdown={hand.press(event)}>
+  <div
+    class="stage"
+    role="img"
+    aria-label="The pond"
+    class.over-balloon={hand.is_over_balloon}
+    on.pointerdown={hand.press(event)}
+    on.pointermove={hand.move(event)}
+    on.pointerup={hand.release(event)}
+    on.pointercancel={hand.interrupt(event)}
+    on.pointerleave={hand.leave()}
+  >
     <WaterLayer/>
     <LandLayer/>
     <AirLayer/>
@@ -20,7 +32,7 @@ pub view Stage() {
 
 // This canvas has a few pixels to each cell, and the browser stretches it over the pond.
 view WaterLayer() {
-  live grid = session.ground.grid
+  live grid = workshop.ground.grid
 
   <canvas
     id="water"
@@ -36,7 +48,7 @@ view WaterLayer() {
 
 fn animate(canvas: HTMLCanvasElement) {
   pen = canvas.get_context("2d") else return
-  var tank = Tank(session.ground, session.balloon)
+  var tank = Tank(workshop.ground, session.balloon)
   var last_frame = await Window.next_frame()
   loop {
     now = await Window.next_frame()
@@ -55,9 +67,9 @@ view LandLayer() {
   var lawn = lawn_tile()
 
   task redraw {
-    restart on @canvas, session.ground, session.window_size
+    restart on @canvas, workshop.revision, viewport.size
 
-    draw_land(wipe(@canvas else return), session.lens, session.ground, @lawn)
+    draw_land(wipe(@canvas else return), session.lens, workshop.ground, @lawn)
   }
 
   <canvas id="land" class="full" on.mount={@canvas = element}></canvas>
@@ -67,9 +79,11 @@ view AirLayer() {
   var canvas: HTMLCanvasElement? = none
 
   task redraw {
-    restart on @canvas, session.balloon, session.lens, session.window_size
+    restart on @canvas, session.balloon, session.lens, viewport.size, hand.preview
 
-    draw_balloon(wipe(@canvas else return), session.lens, session.balloon)
+    pen = wipe(@canvas else return)
+    if hand.preview is some(mark) { draw_preview(pen, session.lens, mark) }
+    draw_balloon(pen, session.lens, session.balloon)
   }
 
   <canvas id="air" class="full" on.mount={@canvas = element}></canvas>
@@ -78,8 +92,8 @@ view AirLayer() {
 // Clears a canvas that fills the window, and returns a pen that draws on it in CSS pixels.
 fn wipe(canvas: HTMLCanvasElement) -> Pen {
   sharpness = min(window.device_pixel_ratio, 2.0)
-  width = (session.window_size.x * sharpness).to_int_clamped()
-  height = (session.window_size.y * sharpness).to_int_clamped()
+  width = (viewport.size.x * sharpness).to_int_clamped()
+  height = (viewport.size.y * sharpness).to_int_clamped()
   if canvas.width != width { canvas.width = width }
   if canvas.height != height { canvas.height = height }
   pen = canvas.get_context("2d") else panic("this canvas has no other kind of context")

@@ -14,6 +14,11 @@ export fn Tank.new(take terrain: Terrain, balloon: Balloon) -> Tank {
   Tank { painter: Painter(terrain), pond: Pond(terrain, balloon) }
 }
 
+export fn Tank.reshape(edit self, take terrain: Terrain) {
+  @painter.reshape(terrain)
+  @pond.reshape(terrain)
+}
+
 export fn Tank.bat(edit self, way: Point) { @pond.balloon.bat(way) }
 
 export fn Tank.bat_toward(edit self, target: Point) { @pond.balloon.bat_toward(target) }

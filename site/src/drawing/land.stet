@@ -1,10 +1,11 @@
 // Everything that stands still above the water: the lawn, the banks and the stones.
 import browser
 import ../rules/grid { Point, point }
+import ../rules/layout { Mark }
 import ../rules/terrain { Terrain }
 import ./camera { Camera, squash }
 import ./outline { shorelines }
-import ./pen { Pen, draw_at, whim }
+import ./pen { Pen, draw_at, fill_oval, whim }
 import ./plants
 import ./stones { draw_stone }
 
@@ -67,4 +68,17 @@ fn draw_plants(pen: Pen, terrain: Terrain) {
       plants.draw_reeds(pen, root, cell)
     }
   }
+}
+
+// A ring that shows how much ground a mark would begin by covering.
+pub fn draw_preview(pen: Pen, lens: Camera, mark: Mark) {
+  (center, radius) = match mark {
+    :stone(stone) => (stone.center, F64(stone.radius))
+    :stroke(brush, path) => (path[0], brush.radius)
+  }
+
+  pen.fill_style = "rgb(255 250 230 / 0.12)"
+  fill_oval(pen, lens.on_screen(center), radius * lens.scale, radius * lens.scale * squash)
+  pen.stroke_style = "rgb(255 250 230 / 0.7)"
+  pen.stroke()
 }

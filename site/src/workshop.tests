@@ -1,0 +1,77 @@
+import test_tabs { css, wait }
+import ./helpers { drag, is_land, open_pond, pond, shows_balloon, tap, water_color }
+
+with test_tabs
+
+test "a tap sets a stone, and a drag sizes it" {
+  tab = open_pond()
+  tab.click("Stone")
+  expect tab.texts(css("#hint")) == ["Tap to set a stone, or drag to choose its size."]
+  tap(tab, 700, 500)
+  drag(tab, [(900, 400), (1100, 400), (970, 400)])
+  expect is_land(tab, 730, 500) and not is_land(tab, 745, 500)
+  expect is_land(tab, 835, 400) and not is_land(tab, 822, 400)
+}
+
+test "a bank follows the pointer, and digging opens a gap in it" {
+  tab = open_pond()
+  tab.click("Bank")
+  drag(tab, [(700, 300), (900, 300), (900, 500)])
+  expect is_land(tab, 800, 300) and is_land(tab, 900, 400) and not is_land(tab, 800, 400)
+  tab.click("Dig")
+  tap(tab, 800, 300)
+  expect not is_land(tab, 800, 300) and is_land(tab, 900, 400)
+}
+
+test "shallows show as sand" {
+  tab = open_pond()
+  deep = water_color(tab, 900, 450)
+  tab.click("Shallows")
+  tap(tab, 900, 450)
+  wait(200ms)
+  expect water_color(tab, 900, 450).r > deep.r + 60
+}
+
+test "Undo and Redo go a whole mark at a time" {
+  tab = open_pond()
+  expect tab.is_disabled("Undo") and tab.is_disabled("Redo")
+  tab.click("Bank")
+  drag(tab, [(700, 300), (800, 300), (900, 300)])
+  drag(tab, [(700, 500), (800, 500), (900, 500)])
+  tab.click("Undo")
+  expect is_land(tab, 750, 300) and not is_land(tab, 750, 500)
+  tab.click("Redo")
+  expect is_land(tab, 850, 500) and tab.is_disabled("Redo")
+}
+
+test "an interrupted touch leaves nothing, and the next one works" {
+  tab = open_pond()
+  tab.click("Bank")
+  tab.finger_down(pond, 700, 300)
+  tab.finger_move(pond, 900, 300)
+  expect is_land(tab, 800, 300)
+  tab.cancel_touch()
+  expect not is_land(tab, 800, 300) and tab.is_disabled("Undo")
+  tap(tab, 800, 500)
+  expect is_land(tab, 800, 500)
+}
+
+test "a second finger doesn't disturb the first one's stroke" {
+  tab = open_pond()
+  tab.click("Bank")
+  tab.finger_down(pond, 700, 300)
+  tab.finger_down(pond, 700, 500, finger: 2)
+  tab.finger_move(pond, 900, 500, finger: 2)
+  tab.finger_up(finger: 2)
+  tab.finger_move(pond, 900, 300)
+  tab.finger_up()
+  expect is_land(tab, 800, 300) and not is_land(tab, 700, 500) and not is_land(tab, 900, 500)
+}
+
+test "a tap on the balloon builds nothing, whichever tool is in hand" {
+  tab = open_pond()
+  tab.click("Stone")
+  expect shows_balloon(tab, 400, 140)
+  tap(tab, 400, 140)
+  expect tab.is_disabled("Undo")
+}
