@@ -133,3 +133,15 @@ footer button {
   border: 0;
   border-left: 1px solid rgb(247 242 223 / 0.2);
 }
+
+.scenes [role="menuitem"] {
+  display: grid;
+  gap: 0;
+  height: auto;
+  padding: 0.45rem 0.75rem;
+  white-space: normal;
+}
+
+.scenes [role="menuitem"]:focus { background: rgb(247 242 223 / 0.12) }
+
+.scenes { background: #10251c }

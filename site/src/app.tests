@@ -1,20 +1,20 @@
-import test_tabs { css, open_tab, wait }
-import ./helpers { open_pond, shows_balloon, tap }
+import test_tabs { BrowserTab, TestColor, css, open_tab, wait }
+import ./helpers { is_land, open_page, open_pond, shows_balloon, tap, visit_scene, water_color }
 
 with test_tabs
 
-test "the water is drawn, and moves" {
+test "the page opens on a mirror, which the falling balloon breaks" {
   tab = open_tab("/")
   wait(200ms)
-  before = tab.color_at(css("#water"), 540, 260)
-  expect before.g > before.r
+  before = water_color(tab, 540, 380)
+  expect before.g > before.r and tab.is_visible("Still as a mirror")
   wait(2s)
-  expect tab.color_at(css("#water"), 540, 260) != before
+  expect water_color(tab, 540, 380) != before and tab.is_visible("Rippling")
 }
 
 test "the lawn surrounds the water" {
   tab = open_tab("/")
-  expect tab.color_at(css("#land"), 5, 5).a == 255 and tab.color_at(css("#land"), 640, 400).a == 0
+  expect tab.color_at(css("#land"), 5, 5).a == 255 and tab.color_at(css("#land"), 640, 420).a == 0
 }
 
 test "a tap on the water sends the balloon there" {
@@ -23,4 +23,47 @@ test "a tap on the water sends the balloon there" {
   tap(tab, 900, 500)
   wait(1600ms)
   expect tab.is_visible("1 splash") and shows_balloon(tab, 900, 460)
+}
+
+test "the walled pool stays a mirror until a way is dug in" {
+  tab = open_page()
+  visit_scene(tab, "Walled pool")
+  expect tab.is_visible("The pool stays a mirror until you dig a way in.")
+  (inside, outside) = (water_row(tab, 700), water_row(tab, 480))
+  wait(4s)
+  expect water_row(tab, 700) == inside and water_row(tab, 480) != outside
+  tab.click("Dig")
+  tap(tab, 630, 394)
+  wait(2s)
+  expect water_row(tab, 700) != inside
+}
+
+fn water_row(tab: BrowserTab, left: F64) -> List<TestColor> {
+  List.filled_by(8, i => water_color(tab, left + 10.0 * F64(i), 394))
+}
+
+test "choosing a pond starts afresh, and Undo brings back what was built" {
+  tab = open_page()
+  tab.click("Stone")
+  tap(tab, 700, 550)
+  wait(1s)
+  expect tab.is_visible("1 splash")
+  visit_scene(tab, "Open water")
+  visit_scene(tab, "Open water")
+  expect tab.is_visible("0 splashes") and not is_land(tab, 700, 550)
+  tab.click("Undo")
+  expect is_land(tab, 700, 550)
+}
+
+test "a ready-made pond turns to fit a phone, and Undo can go back to a wide one" {
+  tab = open_pond()
+  tab.resize(360, 740)
+  wait(1s)
+  tall = tab.bounding_box(css("#water"))
+  expect tall.height > 600.0 and tall.width < 365.0
+  for box in tab.bounding_boxes(css("button")) { expect 0.0 <= box.x <= 360.0 - box.width }
+
+  tab.click("Undo")
+  wait(1400ms)
+  expect tab.bounding_box(css("#water")).height < 250.0 and tab.is_visible("1 splash")
 }

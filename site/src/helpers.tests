@@ -3,12 +3,25 @@ import test_tabs { BrowserTab, TestColor, css, open_blank_tab, wait }
 pub const pond = css(".stage")
 
 // The pond behaves the same at any frame rate, so a low one keeps the tests quick.
-pub fn open_pond() -> BrowserTab {
+pub fn open_page() -> BrowserTab {
   tab = open_blank_tab()
   tab.set_frame_rate(5)
   tab.visit("/")
   wait(400ms)
   tab
+}
+
+// The empty pond, with the balloon falling toward its middle.
+pub fn open_pond() -> BrowserTab {
+  tab = open_page()
+  visit_scene(tab, "Open water")
+  tab
+}
+
+pub fn visit_scene(tab: BrowserTab, title: Str) {
+  tab.click("Ponds")
+  tab.click(css("[role=menuitem]", showing: title))
+  wait(200ms)
 }
 
 pub fn tap(tab: BrowserTab, x: F64, y: F64) {

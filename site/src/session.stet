@@ -1,28 +1,38 @@
 // The pond that's on the page.
 import ./drawing/camera { Camera }
 import ./rules/balloon { Balloon }
-import ./rules/grid { Point, point }
+import ./rules/grid { Point }
+import ./rules/scenes { Scene }
 import ./tank { Tank }
 import ./viewport
 import ./workshop
 
 // A var can't hold the tank, so handlers leave their requests for the next frame.
-pub type Request = bat(way: Point) | bat_toward(target: Point)
+pub type Request = bat(way: Point) | bat_toward(target: Point) | start_over
 
 var requests: List<Request> = []
 var is_still = false
 var revision_in_tank = 0
 
-pub var balloon = Balloon {
-  place: workshop.ground.grid.far_corner() / 3.0,
-  height: 30,
-  is_flying: true,
-}
-
+pub var balloon = first_balloon()
 pub var splash_count = 0
 pub var is_mirror = true
 
 pub live lens = Camera(workshop.ground.grid, viewport.size)
+
+fn first_balloon() -> Balloon {
+  (workshop.scene else Scene.open).balloon(workshop.ground.grid)
+}
+
+pub fn visit(scene: Scene) {
+  workshop.lay_out(scene)
+  ask(:start_over)
+}
+
+pub fn new_tank() -> Tank {
+  @splash_count = 0
+  Tank(workshop.ground, first_balloon())
+}
 
 pub fn ask(request: Request) { @requests.push(request) }
 
@@ -30,7 +40,12 @@ pub fn ask(request: Request) { @requests.push(request) }
 pub fn advance(edit tank: Tank, seconds: F64) -> Bool {
   if @revision_in_tank != workshop.revision {
     @revision_in_tank = workshop.revision
-    tank.reshape(workshop.ground)
+    if tank.grid() == workshop.ground.grid {
+      tank.reshape(workshop.ground)
+    } else {
+      tank = new_tank()
+    }
+
     @is_still = false
   }
 
@@ -39,6 +54,7 @@ pub fn advance(edit tank: Tank, seconds: F64) -> Bool {
     match request {
       :bat(way) => tank.bat(way)
       :bat_toward(target) => tank.bat_toward(target)
+      :start_over => tank = new_tank()
     }
   }
 

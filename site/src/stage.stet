@@ -48,7 +48,7 @@ view WaterLayer() {
 
 fn animate(canvas: HTMLCanvasElement) {
   pen = canvas.get_context("2d") else return
-  var tank = Tank(workshop.ground, session.balloon)
+  var tank = session.new_tank()
   var last_frame = await Window.next_frame()
   loop {
     now = await Window.next_frame()

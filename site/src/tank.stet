@@ -1,7 +1,7 @@
 // The pond and its painter. They run as Wasm, and this is all that the page asks of them.
 import ./light/painter { Painter }
 import ./rules/balloon { Balloon }
-import ./rules/grid { Point }
+import ./rules/grid { Grid, Point }
 import ./rules/pond { Pond }
 import ./rules/terrain { Terrain }
 import ./rules/water { Splash, steps_per_second }
@@ -13,6 +13,8 @@ pub data Report { balloon: Balloon, splashes: List<Splash>, is_mirror: Bool, is_
 export fn Tank.new(take terrain: Terrain, balloon: Balloon) -> Tank {
   Tank { painter: Painter(terrain), pond: Pond(terrain, balloon) }
 }
+
+export fn Tank.grid(self) -> Grid { @pond.terrain.grid }
 
 export fn Tank.reshape(edit self, take terrain: Terrain) {
   @painter.reshape(terrain)

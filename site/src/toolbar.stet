@@ -11,9 +11,15 @@ table icon_of(tool: Tool) -> icons.Drawing {
   :dig      => icons.shovel
 }
 
+// A scene's caption takes the place of the first hint, except in the one that greets a newcomer.
+live hint: Text = match (hand.tool, workshop.scene) {
+  (:bat, some(scene)) if scene != :garden => scene.caption
+  else => hand.tool.hint
+}
+
 pub view Toolbar() {
   <footer>
-    <p id="hint">{hand.tool.hint}</p>
+    <p id="hint">{@hint}</p>
     <div class="tray">
       for tool in Tool.all {
         <button aria-pressed={hand.tool == tool} on.click={hand.choose(tool)}>

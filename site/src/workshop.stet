@@ -2,25 +2,53 @@
 import extra/undo
 import ./drawing/camera { grid_for }
 import ./rules/layout { Layout, Mark, Place, Stone, largest_stone, smallest_stone }
+import ./rules/scenes { Scene }
 import ./rules/terrain { Terrain }
 import ./viewport
 
 // A stroke's points are at least this far apart.
 const shortest_piece = 1.5
 
-var built = Layout { grid: grid_for(viewport.size) }
-var history = undo.History<Layout>.new(max_steps: 100)
+// `scene` is none once the person has changed the layout.
+data Design { layout: Layout, scene: Scene? }
+
+var built = ready_made(:garden)
+var history = undo.History<Design>.new(max_steps: 100)
 
 // The mark that's under the pointer. It's already in the ground, but not yet in the layout.
 var draft: Mark? = none
 
-pub var ground = Terrain(@built)
+pub var ground = Terrain(@built.layout)
 
 // This goes up whenever the ground changes, which is quicker to notice than comparing it.
 pub var revision = 0
 
+pub live scene = @built.scene
 pub live can_undo = @history.can_undo()
 pub live can_redo = @history.can_redo()
+
+fn ready_made(choice: Scene) -> Design {
+  Design { layout: choice.layout(grid_for(viewport.size)), scene: choice }
+}
+
+pub fn lay_out(choice: Scene) {
+  design = ready_made(choice)
+  @history.change(edit @built, it => it = copy design)
+  rebuild()
+}
+
+// A ready-made pond is laid out again when the window's shape has changed by much. One that
+// someone has built keeps its shape, so that its walls stay closed.
+task fit_window {
+  restart on viewport.size
+
+  await sleep(300ms)
+  fitted = ready_made(@built.scene else return)
+  if @draft is none and (fitted.layout.grid.columns - @ground.grid.columns).abs() > 25 {
+    @built = fitted
+    rebuild()
+  }
+}
 
 pub fn begin(take mark: Mark) {
   cancel()
@@ -53,7 +81,8 @@ pub fn extend(place: Place) {
 pub fn finish() {
   mark = @draft.take() else return
   @history.record(@built)
-  @built.marks.push(mark)
+  @built.layout.marks.push(mark)
+  @built.scene = none
 }
 
 pub fn cancel() {
@@ -71,6 +100,6 @@ pub fn step_forward() {
 
 fn rebuild() {
   @draft = none
-  @ground = Terrain(@built)
+  @ground = Terrain(@built.layout)
   @revision += 1
 }

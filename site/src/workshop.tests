@@ -1,5 +1,5 @@
 import test_tabs { css, wait }
-import ./helpers { drag, is_land, open_pond, pond, shows_balloon, tap, water_color }
+import ./helpers { drag, is_land, open_page, open_pond, pond, shows_balloon, tap, water_color }
 
 with test_tabs
 
@@ -16,7 +16,7 @@ test "a tap sets a stone, and a drag sizes it" {
 test "a bank follows the pointer, and digging opens a gap in it" {
   tab = open_pond()
   tab.click("Bank")
-  drag(tab, [(700, 300), (900, 300), (900, 500)])
+  drag(tab, [(740, 300), (900, 300), (900, 500)])
   expect is_land(tab, 800, 300) and is_land(tab, 900, 400) and not is_land(tab, 800, 400)
   tab.click("Dig")
   tap(tab, 800, 300)
@@ -33,7 +33,7 @@ test "shallows show as sand" {
 }
 
 test "Undo and Redo go a whole mark at a time" {
-  tab = open_pond()
+  tab = open_page()
   expect tab.is_disabled("Undo") and tab.is_disabled("Redo")
   tab.click("Bank")
   drag(tab, [(700, 300), (800, 300), (900, 300)])
@@ -45,9 +45,9 @@ test "Undo and Redo go a whole mark at a time" {
 }
 
 test "an interrupted touch leaves nothing, and the next one works" {
-  tab = open_pond()
+  tab = open_page()
   tab.click("Bank")
-  tab.finger_down(pond, 700, 300)
+  tab.finger_down(pond, 750, 300)
   tab.finger_move(pond, 900, 300)
   expect is_land(tab, 800, 300)
   tab.cancel_touch()
@@ -59,7 +59,7 @@ test "an interrupted touch leaves nothing, and the next one works" {
 test "a second finger doesn't disturb the first one's stroke" {
   tab = open_pond()
   tab.click("Bank")
-  tab.finger_down(pond, 700, 300)
+  tab.finger_down(pond, 750, 300)
   tab.finger_down(pond, 700, 500, finger: 2)
   tab.finger_move(pond, 900, 500, finger: 2)
   tab.finger_up(finger: 2)
@@ -69,9 +69,9 @@ test "a second finger doesn't disturb the first one's stroke" {
 }
 
 test "a tap on the balloon builds nothing, whichever tool is in hand" {
-  tab = open_pond()
+  tab = open_page()
   tab.click("Stone")
-  expect shows_balloon(tab, 400, 140)
-  tap(tab, 400, 140)
+  expect shows_balloon(tab, 320, 270)
+  tap(tab, 320, 270)
   expect tab.is_disabled("Undo")
 }

@@ -1,0 +1,39 @@
+// The title, the state of the water, and the menu of ponds.
+import icons { Icon }
+import widgets/menus
+import ./rules/scenes { Scene }
+import ./session
+import ./workshop
+
+pub view Header() {
+  <header>
+    <hgroup>
+      <h1>"Balloon on the Pond"</h1>
+      <p>
+        <span role="status">
+          if session.is_mirror { "Still as a mirror" } else { "Rippling" }
+        </span>
+        " · "
+        <span>{session.splash_count.with_noun("splash", "splashes")}</span>
+      </p>
+    </hgroup>
+    <div class="tray">
+      <SceneMenu/>
+    </div>
+  </header>
+}
+
+view SceneMenu() {
+  <menus.Menu aria-label="Ponds" popup_class="scenes">
+    view label() {
+      <Icon name={icons.map}/>
+      <span class="wide-only">"Ponds"</span>
+    }
+    for scene in Scene.all {
+      <menus.MenuItem on.click={session.visit(scene)}>
+        <strong>{scene.title}</strong>
+        <small>{scene.caption}</small>
+      </menus.MenuItem>
+    }
+  </menus.Menu>
+}
