@@ -1,4 +1,6 @@
 // What has been built, what's being built now, and the way back.
+import json { Json }
+import storage
 import extra/undo
 import ./drawing/camera { grid_for }
 import ./rules/layout { Layout, Mark, Place, Stone, largest_stone, smallest_stone }
@@ -11,8 +13,15 @@ const shortest_piece = 1.5
 
 // `scene` is none once the person has changed the layout.
 data Design { layout: Layout, scene: Scene? }
+Design is Json
 
-var built = ready_made(:garden)
+data Saved { design: Design? = none }
+Saved is Json
+
+// Each tab has its own pond, and the one that was changed last is kept for the next visit.
+live saved = storage.slot("pond", Saved {})
+
+var built = reopened(@saved.value.design)
 var history = undo.History<Design>.new(max_steps: 100)
 
 // The mark that's under the pointer. It's already in the ground, but not yet in the layout.
@@ -31,10 +40,18 @@ fn ready_made(choice: Scene) -> Design {
   Design { layout: choice.layout(grid_for(viewport.size)), scene: choice }
 }
 
+fn reopened(kept: Design?) -> Design {
+  design = kept else return ready_made(:garden)
+  if design.scene is some(choice) { ready_made(choice) } else { design }
+}
+
+fn save() { @saved.set(Saved { design: @built }) }
+
 pub fn lay_out(choice: Scene) {
   design = ready_made(choice)
   @history.change(edit @built, it => it = copy design)
   rebuild()
+  save()
 }
 
 // A ready-made pond is laid out again when the window's shape has changed by much. One that
@@ -83,6 +100,7 @@ pub fn finish() {
   @history.record(@built)
   @built.layout.marks.push(mark)
   @built.scene = none
+  save()
 }
 
 pub fn cancel() {
@@ -91,11 +109,17 @@ pub fn cancel() {
 
 // In the middle of a mark, this takes back only that mark.
 pub fn step_back() {
-  if @draft is not none or @history.undo(edit @built) { rebuild() }
+  if @draft is not none or @history.undo(edit @built) {
+    rebuild()
+    save()
+  }
 }
 
 pub fn step_forward() {
-  if @history.redo(edit @built) { rebuild() }
+  if @history.redo(edit @built) {
+    rebuild()
+    save()
+  }
 }
 
 fn rebuild() {

@@ -1,5 +1,7 @@
-import test_tabs { css, wait }
-import ./helpers { drag, is_land, open_page, open_pond, pond, shows_balloon, tap, water_color }
+import test_tabs { css, open_blank_tab, wait }
+import ./helpers {
+  drag, is_land, open_page, open_pond, pond, shows_balloon, tap, visit_scene, water_color,
+}
 
 with test_tabs
 
@@ -74,4 +76,42 @@ test "a tap on the balloon builds nothing, whichever tool is in hand" {
   expect shows_balloon(tab, 320, 270)
   tap(tab, 320, 270)
   expect tab.is_disabled("Undo")
+}
+
+test "what was built is there after a reload, and what was undone isn't" {
+  tab = open_pond()
+  tab.click("Bank")
+  drag(tab, [(750, 300), (900, 300)])
+  tab.click("Stone")
+  tap(tab, 400, 500)
+  tab.reload()
+  expect is_land(tab, 800, 300) and is_land(tab, 400, 500)
+  tab.click("Stone")
+  tap(tab, 900, 500)
+  tab.click("Undo")
+  tab.reload()
+  expect is_land(tab, 400, 500) and not is_land(tab, 900, 500)
+}
+
+test "a chosen pond is there after a reload" {
+  tab = open_page()
+  visit_scene(tab, "Echo oval")
+  tab.reload()
+  expect tab.is_visible("Each splash gathers again at the other end.")
+}
+
+test "a saved pond that can't be read gives way to the stone garden" {
+  tab = open_blank_tab()
+  tab.store(:local, "pond", `{"design":{"layout":{"grid":{"columns":99999,"rows":0}}}}`)
+  tab.visit("/")
+  expect is_land(tab, 640, 250) and not is_land(tab, 640, 400)
+}
+
+test "a pond that someone has built keeps its marks when the window changes shape" {
+  tab = open_pond()
+  tab.click("Stone")
+  tap(tab, 960, 394)
+  tab.resize(640, 800)
+  wait(1s)
+  expect is_land(tab, 480, 394) and not is_land(tab, 440, 394)
 }

@@ -1,4 +1,5 @@
 // The pond is divided into square cells, and every length in the rules is counted in them.
+import json { Json }
 import vectors
 
 // A place on the pond, or a direction. x runs to the right, and y toward the viewer.
@@ -10,6 +11,7 @@ pub type Side = Int where 8 <= it <= 640
 
 // Cells are numbered row by row. A cell's middle is at its column and row.
 pub data Grid { columns: Side, rows: Side }
+pub Grid is Json
 
 pub fn Grid.size(self) -> Size { @columns * @rows }
 
