@@ -12,6 +12,7 @@ body {
   position: fixed;
   inset: 0;
   background: #16484a;
+  outline: none;
   cursor: crosshair;
   touch-action: none;
   user-select: none;

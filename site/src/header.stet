@@ -1,6 +1,7 @@
 // The title, the state of the water, and the menu of ponds.
 import icons { Icon }
 import widgets/menus
+import ./keyboard
 import ./rules/scenes { Scene }
 import ./session
 import ./workshop
@@ -19,8 +20,18 @@ pub view Header() {
     </hgroup>
     <div class="tray">
       <SceneMenu/>
+      <button class="wide-only" on.click={keyboard.show_help()}>
+        <Icon name={icons.keyboard}/>
+        "Keys"
+      </button>
     </div>
   </header>
+}
+
+// The focus leaves the menu's button, where the arrow keys would open it again.
+fn visit(scene: Scene) {
+  session.visit(scene)
+  Window.focus("pond")
 }
 
 view SceneMenu() {
@@ -30,7 +41,7 @@ view SceneMenu() {
       <span class="wide-only">"Ponds"</span>
     }
     for scene in Scene.all {
-      <menus.MenuItem on.click={session.visit(scene)}>
+      <menus.MenuItem on.click={visit(scene)}>
         <strong>{scene.title}</strong>
         <small>{scene.caption}</small>
       </menus.MenuItem>

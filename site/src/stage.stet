@@ -14,7 +14,9 @@ import ./workshop
 
 pub view Stage() {
   <div
+    id="pond"
     class="stage"
+    tabindex="-1"
     role="img"
     aria-label="The pond"
     class.over-balloon={hand.is_over_balloon}

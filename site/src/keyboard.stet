@@ -1,0 +1,53 @@
+// The keys, and the sheet that lists them.
+import widgets/dialog
+import widgets/shortcuts { Command }
+import ./hand { Tool }
+import ./rules/grid { point }
+import ./session
+import ./workshop
+
+type Deed = bat(x: Int, y: Int) | choose(Tool) | undo | redo | cancel | help
+
+const commands: List<Command<Deed>> = [
+  Command { id: :bat(0, 0), label: "Bat straight up", keys: "b" },
+  Command { id: :bat(-1, 0), label: "Bat left", keys: "left" },
+  Command { id: :bat(1, 0), label: "Bat right", keys: "right" },
+  Command { id: :bat(0, -1), label: "Bat away", keys: "up" },
+  Command { id: :bat(0, 1), label: "Bat closer", keys: "down" },
+  Command { id: :choose(:bat), label: "Pick up the bat", keys: "1" },
+  Command { id: :choose(:stone), label: "Set stones", keys: "2" },
+  Command { id: :choose(:bank), label: "Draw banks", keys: "3" },
+  Command { id: :choose(:shallows), label: "Raise shallows", keys: "4" },
+  Command { id: :choose(:dig), label: "Dig things away", keys: "5" },
+  Command { id: :cancel, label: "Drop what you're drawing", keys: "escape" },
+  Command { id: :undo, label: "Undo", keys: "mod+z" },
+  Command { id: :redo, label: "Redo", keys: "mod+shift+z" },
+  Command { id: :help, label: "Show these keys", keys: "?" },
+]
+
+var listener = shortcuts.Listener()
+var shows_help = false
+
+pub fn press(event: KeyEvent) {
+  match @listener.press(event, commands) else return {
+    // A held key would keep the balloon from ever landing.
+    :bat(x, y) => if not event.repeat { session.ask(:bat(point(F64(x), F64(y)) * 0.7)) }
+    :choose(tool) => hand.choose(tool)
+    :undo => workshop.step_back()
+    :redo => workshop.step_forward()
+    :cancel => workshop.cancel()
+    :help => show_help()
+  }
+}
+
+pub fn show_help() { @shows_help = true }
+
+pub view Help() {
+  if @shows_help {
+    <dialog.Dialog aria-label="Keyboard" on.close={@shows_help = false}>
+      <h2>"Keyboard"</h2>
+      <shortcuts.Sheet commands={commands}/>
+      <button on.click={@shows_help = false}>"Back to the pond"</button>
+    </dialog.Dialog>
+  }
+}

@@ -1,0 +1,71 @@
+import test_tabs { wait }
+import ./helpers { is_land, open_page, open_pond, pond, shows_balloon, tap }
+
+with test_tabs
+
+// A full flight carries it about 68 cells, which is 260 pixels across or 208 down.
+test "an arrow bats the balloon that way" {
+  (key, x, y) = each(
+    ("left", 380.0, 335.0),
+    ("right", 900.0, 335.0),
+    ("up", 640.0, 130.0),
+    ("down", 640.0, 540.0),
+  )
+  tab = open_pond()
+  tab.press(key)
+  wait(1600ms)
+  expect shows_balloon(tab, x, y) and tab.is_visible("1 splash")
+}
+
+test "B bats it straight up, and only once while it's held" {
+  tab = open_pond()
+  tab.key_down("b")
+  wait(1s)
+  expect tab.is_visible("0 splashes")
+  tab.key_repeat("b")
+  wait(600ms)
+  expect shows_balloon(tab, 640, 335) and tab.is_visible("1 splash")
+}
+
+test "the arrows in the menu leave the balloon alone" {
+  tab = open_pond()
+  tab.click("Ponds")
+  tab.press("down")
+  wait(1s)
+  expect tab.is_visible("1 splash")
+}
+
+test "keys choose a tool, undo and redo" {
+  tab = open_page()
+  for i, tool in ["Bat", "Stone", "Bank", "Shallows", "Dig"] {
+    tab.press("{i + 1}")
+    expect tab.attribute(tool, "aria-pressed") == "true"
+  }
+
+  tap(tab, 640, 250)
+  expect not is_land(tab, 640, 250)
+  tab.press("ctrl+z")
+  expect is_land(tab, 640, 250)
+  tab.press("ctrl+shift+z")
+  expect not is_land(tab, 640, 250)
+}
+
+test "Escape or Undo in the middle of a stroke drops that stroke alone" {
+  tab = open_page()
+  tab.press("3")
+  tap(tab, 700, 600)
+  tab.point_at(pond, 500, 450)
+  tab.pointer_down()
+  tab.press(each("escape", "ctrl+z"))
+  tab.point_at(pond, 700, 450)
+  tab.pointer_up()
+  expect is_land(tab, 700, 600) and not is_land(tab, 500, 450) and not is_land(tab, 700, 450)
+}
+
+test "the keys are listed" {
+  tab = open_page()
+  tab.click("Keys")
+  expect tab.is_visible("Bat left")
+  tab.click("Back to the pond")
+  expect not tab.is_visible("Bat left")
+}
