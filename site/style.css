@@ -39,7 +39,7 @@ main > header {
   justify-content: space-between;
   align-items: start;
   gap: 0.75rem;
-  padding: 0.75rem 1.25rem 2rem;
+  padding: 0.75rem min(1.25rem, 3vw) 2rem;
   background: linear-gradient(rgb(10 26 16 / 0.7), transparent);
   color: var(--cream);
   pointer-events: none;
@@ -52,7 +52,7 @@ hgroup {
 
 h1 {
   margin: 0;
-  font: italic 500 1.6rem/1.15 "Iowan Old Style", Palatino, Georgia, serif;
+  font: italic 500 min(1.6rem, 5.8vw)/1.15 "Iowan Old Style", Palatino, Georgia, serif;
   white-space: nowrap;
 }
 

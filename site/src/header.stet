@@ -1,6 +1,7 @@
 // The title, the state of the water, and the menu of ponds.
 import icons { Icon }
 import widgets/menus
+import ./chimes
 import ./keyboard
 import ./rules/scenes { Scene }
 import ./session
@@ -20,6 +21,10 @@ pub view Header() {
     </hgroup>
     <div class="tray">
       <SceneMenu/>
+      <button aria-label="Sound" aria-pressed={chimes.is_on} on.click={chimes.toggle()}>
+        <Icon name={if chimes.is_on { icons.volume_2 } else { icons.volume_x }}/>
+        <span class="wide-only">"Sound"</span>
+      </button>
       <button class="wide-only" on.click={keyboard.show_help()}>
         <Icon name={icons.keyboard}/>
         "Keys"

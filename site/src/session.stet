@@ -1,4 +1,5 @@
 // The pond that's on the page.
+import ./chimes
 import ./drawing/camera { Camera }
 import ./rules/balloon { Balloon }
 import ./rules/grid { Point }
@@ -60,6 +61,8 @@ pub fn advance(edit tank: Tank, seconds: F64) -> Bool {
 
   @requests.clear()
   report = tank.advance(seconds)
+  for splash in report.splashes { chimes.play(splash, workshop.ground.grid) }
+
   @balloon = report.balloon
   @splash_count += report.splashes.size
   @is_mirror = report.is_mirror
