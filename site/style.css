@@ -145,4 +145,5 @@ footer button {
 
 .scenes [role="menuitem"]:focus { background: rgb(247 242 223 / 0.12) }
 
-.scenes { background: #10251c }
+.scenes,
+dialog { background: #10251c }

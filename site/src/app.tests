@@ -67,3 +67,22 @@ test "a ready-made pond turns to fit a phone, and Undo can go back to a wide one
   wait(1400ms)
   expect tab.bounding_box(css("#water")).height < 250.0 and tab.is_visible("1 splash")
 }
+
+test "left alone, the pond is the mirror that it was, and a tap wakes it" {
+  set_time_limit(120s)
+  tab = open_pond()
+  mirror = water_row(tab, 150)
+  wait(4s)
+  expect water_row(tab, 150) != mirror
+  wait(40s)
+  expect tab.is_visible("Still as a mirror") and tab.is_visible("5 splashes")
+  expect water_row(tab, 150) == mirror
+  tap(tab, 900, 500)
+  wait(2s)
+  expect tab.is_visible("Rippling") and tab.is_visible("6 splashes")
+}
+
+test "random use breaks nothing" {
+  set_time_limit(5m)
+  open_page().run_random_steps(30)
+}

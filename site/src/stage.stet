@@ -5,7 +5,7 @@ import ./drawing/land { draw_land, draw_preview }
 import ./drawing/pen { Pen }
 import ./drawing/plants { lawn_tile }
 import ./light/image { detail }
-import ./drawing/rubber { draw_balloon }
+import ./drawing/rubber { draw_balloon, draw_shadow }
 import ./hand
 import ./session
 import ./tank { Tank }
@@ -55,6 +55,9 @@ fn animate(canvas: HTMLCanvasElement) {
   loop {
     now = await Window.next_frame()
 
+    // A very fast screen gets every other frame, which is smooth enough and saves its battery.
+    if now - last_frame < 9.5 { continue }
+
     // A hidden tab gets no frames, so a long gap counts as a short one.
     seconds = min(now - last_frame, 250.0) / 1000.0
     last_frame = now
@@ -85,6 +88,12 @@ view AirLayer() {
 
     pen = wipe(@canvas else return)
     if hand.preview is some(mark) { draw_preview(pen, session.lens, mark) }
+    draw_shadow(
+      pen,
+      session.lens,
+      session.balloon,
+      workshop.ground.ground_at(session.balloon.place),
+    )
     draw_balloon(pen, session.lens, session.balloon)
   }
 

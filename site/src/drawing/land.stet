@@ -64,10 +64,16 @@ fn draw_plants(pen: Pen, terrain: Terrain) {
       plants.draw_tuft(pen, root, cell)
     } else if luck < 0.005 {
       plants.draw_daisy(pen, root, cell)
-    } else if luck < 0.04 and -8.0 < shore < -4.5 and (root.x / 31.0 + root.y / 17.0).sin() > 0.6 {
+    } else if luck < 0.04 and suits_reeds(root, shore) {
       plants.draw_reeds(pen, root, cell)
     }
   }
+}
+
+// Reeds grow in beds, a little back from the water. They keep out of the title's corner.
+fn suits_reeds(root: Point, shore: F64) -> Bool {
+  is_in_bed = (root.x / 31.0 + root.y / 17.0).sin() > 0.6
+  is_in_bed and -8.0 < shore < -4.5 and (root.x > 100.0 or root.y > 24.0)
 }
 
 // A ring that shows how much ground a mark would begin by covering.

@@ -1,7 +1,8 @@
-// The balloon itself. Its reflection and its shadow belong to the water's picture.
+// The balloon itself. Its reflection belongs to the water's picture.
 import browser
 import ../rules/balloon { Balloon, radius }
 import ../rules/grid { Point, point }
+import ../rules/terrain { Ground }
 import ./camera { Camera }
 import ./pen { Pen, draw_at, fill_oval }
 
@@ -12,6 +13,17 @@ fn center_of(lens: Camera, balloon: Balloon) -> Point {
 // How far a pixel is from the balloon's middle, where 1 is about at its skin.
 pub fn offset_on(lens: Camera, balloon: Balloon, pixel: Point) -> Point {
   (pixel - center_of(lens, balloon)) / (radius * lens.scale)
+}
+
+// Over land there's no reflection, so a shadow shows where it will come down.
+pub fn draw_shadow(pen: Pen, lens: Camera, balloon: Balloon, ground: Ground) {
+  :land(height, _) = ground else return
+  draw_at(pen, lens.on_screen(balloon.place, height: height), radius * lens.scale, () => {
+    pen.fill_style = "rgb(8 20 10 / 0.07)"
+    for ring in 4..8 {
+      fill_oval(pen, point(0.1, 0), 0.1 * F64(ring), 0.06 * F64(ring))
+    }
+  })
 }
 
 pub fn draw_balloon(pen: Pen, lens: Camera, balloon: Balloon) {

@@ -4,7 +4,6 @@ import shading { Rgb, Vec2, direction, noise, rgb, saturate, smoothstep, vec2 }
 import ../rules/grid { Grid }
 import ../rules/terrain { Terrain }
 import ./image { Image, detail }
-import ./color { Color }
 
 const sand = rgb(0.86, 0.8, 0.62)
 
@@ -18,13 +17,13 @@ const pebble_colors = [
 ]
 
 // How much of each color comes back up through the water.
-const shallow_tint = rgb(0.58, 0.72, 0.56)
+const shallow_tint = rgb(0.62, 0.68, 0.54)
 const deep_tint = rgb(0.03, 0.36, 0.4)
 
 // The bed as it would look with the pond drained. It's the same on each visit.
 pub fn pebbled(grid: Grid) -> Image {
   var bed = Image(grid), chance = random.new(7)
-  bed.repaint((at, _) => sand * (0.74 + 0.22 * noise(at / 70.0) + 0.08 * noise(at / 1.5)))
+  bed.repaint((at, _) => sand_at(at))
   for _ in 0..grid.size() / 7 {
     (x, y) = chance.float32_pair()
     (size, turn) = chance.float32_pair()
@@ -35,6 +34,12 @@ pub fn pebbled(grid: Grid) -> Image {
   }
 
   bed
+}
+
+// Sand is patchy and grainy, and lies in wandering ridges.
+fn sand_at(at: Vec2) -> Rgb {
+  ridges = (0.25 * at.x + 0.6 * at.y + 11.0 * noise(at / 38.0)).sin()
+  sand * (0.74 + 0.22 * noise(at / 70.0) + 0.08 * noise(at / 1.5) + 0.035 * ridges)
 }
 
 // Pebbles lie in drifts, mostly near the edge, which leaves sand in the middle to show the light.
@@ -52,17 +57,18 @@ fn add_pebble(edit bed: Image, center: Vec2, radius: F32, turn: Vec2, shade: Rgb
   })
 }
 
-// The bed as it's colored by the depth of the water over it.
-pub fn submerged(dry: Image, terrain: Terrain) -> Image {
-  var wet = copy dry
+// Colors the bed by the depth of the water over it, in the rows where that isn't as it was before.
+pub fn submerge(dry: Image, before: [F64], terrain: Terrain, edit wet: Image) {
   columns = terrain.grid.columns
-  for cell, depth in terrain.bed {
-    tint = shallow_tint.mix(deep_tint, saturate(F32(depth - 20.0) / 44.0))
-    first = (cell / columns * dry.width + cell % columns) * detail
-    for pixel in [first, first + 1, first + dry.width, first + dry.width + 1] {
-      wet.pixels[pixel] = Color(dry.pixels[pixel].rgb() * tint)
+  for row in 0..terrain.grid.rows - 2 {
+    (start, end) = (row * columns, (row + 1) * columns)
+    if before[start..end + columns] == terrain.bed[start..end + columns] { continue }
+    (first, last) = (start * detail * detail, end * detail * detail)
+    wet.pixels[first..last].copy_from(dry.pixels[first..last])
+    for cell in start..end {
+      wet.repaint_cell(cell, terrain.bed[cell..], (depth, drained) => {
+        drained * shallow_tint.mix(deep_tint, (depth - 20.0) / 44.0)
+      })
     }
   }
-
-  wet
 }

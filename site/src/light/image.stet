@@ -55,3 +55,23 @@ pub inline fn Image.sample(self, at: Between) -> Color {
   lower = @pixels[at.first + @width].mix(@pixels[at.first + @width + 1], at.across)
   upper.mix(lower, at.down)
 }
+
+// Repaints a cell's pixels from a value that's kept for each cell, such as its depth. `values`
+// begins with the one to use, which is blended toward its neighbors, so that edges don't show as
+// steps.
+pub inline fn Image.repaint_cell(
+  edit self,
+  cell: Size,
+  values: [F64],
+  color_of: fn(F32, Rgb) -> Rgb,
+) {
+  columns = @width / detail
+  first = (cell / columns * @width + cell % columns) * detail
+  for down in 0..detail {
+    for across in 0..detail {
+      edit pixel = @pixels[first + down * @width + across]
+      value = (values[0] + values[down * columns + across]) / 2.0
+      pixel = Color(color_of(F32(value), pixel.rgb()))
+    }
+  }
+}

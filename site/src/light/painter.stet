@@ -4,7 +4,7 @@ import ../rules/terrain { Terrain }
 import ../rules/water { Water }
 import ./bed
 import ./color { Color, whole }
-import ./image { Image }
+import ./image { Image, detail }
 import ./reflection { mirror_shift }
 import ./sky
 import ./slopes { Slope }
@@ -17,6 +17,8 @@ const refraction = 3
 pub type Painter {
   dry_bed: Image,
   wet_bed: Image,
+  tinted_depths: List<F64>,
+  in_sight: List<(Size, Size)> = [],
   open_sky: Image,
   mirror: Image,
   slopes: List<Slope>,
@@ -25,19 +27,39 @@ pub type Painter {
 
 pub fn Painter.new(terrain: Terrain) -> Painter {
   (dry_bed, open_sky) = (bed.pebbled(terrain.grid), sky.clouded(terrain.grid))
-  Painter {
-    wet_bed: bed.submerged(dry_bed, terrain),
-    mirror: sky.with_land(open_sky, terrain),
+  var painter = Painter {
+    wet_bed: dry_bed,
+    tinted_depths: List.filled(terrain.bed.size, 0.0),
+    mirror: open_sky,
     slopes: List.filled(dry_bed.pixels.size, Slope {}),
     light: List.filled(dry_bed.pixels.size, i32(0)),
     dry_bed,
     open_sky,
   }
+
+  painter.reshape(terrain)
+  painter
 }
 
 pub fn Painter.reshape(edit self, terrain: Terrain) {
-  @wet_bed = bed.submerged(@dry_bed, terrain)
+  bed.submerge(@dry_bed, @tinted_depths, terrain, edit @wet_bed)
+  @tinted_depths = terrain.bed
+  @in_sight = spans_in_sight(terrain)
   @mirror = sky.with_land(@open_sky, terrain)
+}
+
+// Each row's pixels from one shore to the other. The lawn hides the rest, so they aren't painted.
+fn spans_in_sight(terrain: Terrain) -> List<(Size, Size)> {
+  columns = terrain.grid.columns
+  var spans = List<(Size, Size)>()
+  for y in 1..terrain.grid.rows * detail - 1 {
+    shores = terrain.shore[y / detail * columns..][..columns]
+    first = shores.find_where(shore => shore > -2.0) else continue
+    last = shores.find_last_where(shore => shore > -2.0) else first
+    spans.push(((y * columns + first) * detail, (y * columns + last + 1) * detail))
+  }
+
+  spans
 }
 
 // Returns four bytes for each pixel, which are red, green, blue and alpha.
@@ -47,8 +69,8 @@ pub fn Painter.paint(edit self, water: Water, balloon: Balloon) -> List<u8> {
   reflection.cast_shadow(balloon, @wet_bed, @slopes, edit @light)
 
   var bytes = List.filled(4 * @slopes.size, u8(0))
-  for pixel in @mirror.width..@slopes.size - @mirror.width {
-    bytes.store_le32(4 * pixel, @color_at(pixel).opaque())
+  for (start, end) in @in_sight {
+    for pixel in start..end { bytes.store_le32(4 * pixel, @color_at(pixel).opaque()) }
   }
 
   reflection.reflect(balloon, @mirror, @slopes, (pixel, skin, share) => {

@@ -40,3 +40,16 @@ test "not even light from the ripples crosses a bank" {
     for x in 119..180 { expect pixel_at(still, x, y) == pixel_at(rough, x, y) }
   }
 }
+
+test "a pond that was changed looks the same as one that was built that way" {
+  marks = [
+    Mark.stroke(:shallows, [point(45, 60)]),
+    Mark.stroke(:bank, [point(0, 40), point(30, 40)]),
+  ]
+  terrains = [Terrain(Layout { grid: square }), Terrain(Layout { grid: square, marks })]
+  (from, to) = each((0, 1), (1, 0))
+  var changed = Painter(terrains[from]), fresh = Painter(terrains[to])
+  changed.reshape(terrains[to])
+  surface = Water(square, terrains[to].depths())
+  expect changed.paint(surface, hovering) == fresh.paint(surface, hovering)
+}

@@ -62,14 +62,12 @@ fn add_sliver(edit sky: Image, center: Vec2, way: Vec2, long: F32, wide: F32) {
 // The sky with the land's reflections on it, each of which hangs below the thing itself.
 pub fn with_land(sky: Image, terrain: Terrain) -> Image {
   var mirror = copy sky
-  for cell, shore in terrain.shore {
-    if not (-6.0 < shore < 1.5) { continue }
-    top_left = in_pixels(terrain.grid.place_of(cell)) + vec2(0, 3.0 * F32(detail))
-    mirror.repaint_near(
-      top_left + 0.5,
-      0.5,
-      (_, behind) => behind.mix(shade, saturate(F32(0.75 - shore / 2.0))),
-    )
+  overhang = 3 * terrain.grid.columns
+  for cell in 0..terrain.shore.size - 2 * overhang {
+    if not (-6.0 < terrain.shore[cell] < 2.5) { continue }
+    mirror.repaint_cell(cell + overhang, terrain.shore[cell..], (shore, behind) => {
+      behind.mix(shade, saturate(0.75 - shore / 2.0))
+    })
   }
 
   for stone in terrain.stones { add_stone(edit mirror, stone) }

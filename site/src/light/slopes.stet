@@ -1,7 +1,7 @@
 // The slope of the water under each pixel. Everything that the ripples do to light comes from this.
 import shading { Vec2, vec2 }
 import ../rules/grid { Grid }
-import ../rules/water { Water }
+import ../rules/water { Water, full_depth }
 import ./color { whole }
 import ./image { detail }
 
@@ -38,7 +38,10 @@ pub fn measure(water: Water, edit slopes: [Slope]) {
 inline fn slope_of(water: Water, cell: Size) -> Slope {
   if water.depths[cell] == 0 { return Slope {} }
   rise = vec2(rise_across(water, cell, 1), rise_across(water, cell, water.grid.columns))
-  eased = rise * (F32(whole) / (steep_rise * steep_rise + rise.length_squared()).sqrt())
+
+  // Light has less far to stray over shallows, so a slope counts for less there.
+  weight = F32(whole) * (0.2 + 0.8 * F32(water.depths[cell]) / F32(full_depth))
+  eased = rise * (weight / (steep_rise * steep_rise + rise.length_squared()).sqrt())
   Slope {
     x: i16(eased.x.to_int_clamped(-whole, whole)),
     y: i16(eased.y.to_int_clamped(-whole, whole)),

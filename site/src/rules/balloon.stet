@@ -16,6 +16,9 @@ const resting_drag = 0.9
 const bounciness = 0.8
 const softest_bounce = 24.0
 
+// A landing also takes the speed off a long throw, so that it stays near where it was aimed.
+const fastest_skip = 42.0
+
 const bat_lift = 80.0
 const bat_speed = 75.0
 
@@ -69,6 +72,14 @@ pub fn Balloon.fall(edit self, floor: F64) -> F64? {
   claim if result is some(speed) { old @is_flying and speed > 0.0 and identical(@height, floor) }
   claim not (@height < floor)
 
+  // No landing is missed, and its speed is within 2 of what it was a step before.
+  claim if old @is_flying and -100.0 <= old @climb < 0.0 and not (@height > floor) {
+    result is some(speed) and (speed + old @climb).abs() < 2.0
+  }
+
+  // At rest, it stays there for as long as the ground does.
+  claim if not old @is_flying and old @height <= floor { not @is_flying }
+
   // One touch can't count twice, since the balloon then rests or is on its way up. It goes up
   // slower than it came down.
   claim if result is some(speed) and speed < 1e9 and @is_flying { 0.0 < @climb < 0.9 * speed }
@@ -84,6 +95,7 @@ pub fn Balloon.fall(edit self, floor: F64) -> F64? {
   @height = floor
   speed = -@climb
   if not (speed > 0.0) { return none }
+  @drift *= fastest_skip / max(@drift.length(), fastest_skip)
   @is_flying = speed > softest_bounce
   @climb = if @is_flying { speed * bounciness } else { 0.0 }
   speed

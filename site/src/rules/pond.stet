@@ -20,6 +20,10 @@ pub fn Pond.reshape(edit self, take terrain: Terrain) {
 // Returns the splash that the balloon made in this step, if any.
 pub fn Pond.step(edit self) -> Splash? {
   claim Water.splash.calls.size == if result is none { 0 } else { 1 }
+  claim Pond.drop_balloon.calls.size == 1
+
+  // Each step without a splash brings the water nearer to being a mirror.
+  claim if result is none { @water.steps_left <= max(old @water.steps_left - 1, 0) }
 
   // A calm, walled pool stays calm unless the balloon lands in it.
   claim every pool: Set<Int> {

@@ -111,3 +111,33 @@ fn fly(edit balloon: Balloon) {
   expect speed < 100.0 and 0.0 <= balloon.height < 50.0
   expect small.keep_inside(balloon.place, margin: 10.0) == balloon.place
 }
+
+test "its own waves come back from a bank, and push it away" {
+  set_time_limit(120s)
+  start = point(75, 75)
+  layout = Layout {
+    grid: Grid { columns: 150, rows: 150 },
+    marks: [:stroke(:bank, [point(105, 0), point(105, 149)])],
+  }
+
+  var pond = Pond(Terrain(layout), dropped(2.0, place: start))
+  expect run(edit pond, 2).size == 1
+  expect pond.balloon.place.x < start.x - 1.0
+}
+
+test "a long throw slows down when it lands" {
+  var balloon = Balloon { ..dropped(0.1), climb: -50, drift: point(0, 200) }
+  expect balloon.fall(0.0) is not none and balloon.drift == point(0, 42)
+}
+
+test "a balloon that comes down on the lawn rolls back to the water" {
+  terrain = Terrain(Layout { grid: Grid { columns: 200, rows: 140 } })
+  var balloon = dropped(10.0, place: point(each(15.0, 184.0), each(15.0, 124.0)))
+  expect terrain.ground_at(balloon.place) is not :water
+  for _ in 0..10 * steps_per_second {
+    balloon.glide(terrain, point(0, 0))
+    _ = balloon.fall(terrain.ground_at(balloon.place).height())
+  }
+
+  expect terrain.ground_at(balloon.place) is :water
+}

@@ -49,10 +49,19 @@ fn Frame.shoal(self, center: Point, radius: F64) -> List<Mark> {
   [0.2, 0.6, 1.0].map(share => @oval(:shallows, center, outer * share, outer * share))
 }
 
-fn Frame.wall(self, from: F64, to: F64) -> Mark { :stroke(:bank, [@at(-0.4, from), @at(-0.4, to)]) }
+// Each gap is half a wavelength wide in a pond of any size. Wider ones throw beams, and not rings.
+fn Frame.wall_with_gaps(self) -> List<Mark> {
+  (inner, outer) = (10.5 / @unit(), 25.5 / @unit())
+  [(-2.0, -outer), (-inner, inner), (outer, 2.0)].map(((from, to)) => {
+    Mark.stroke(:bank, [@at(-0.4, from), @at(-0.4, to)])
+  })
+}
 
 fn Frame.garden(self) -> List<Mark> {
-  @shoal(point(0.62, 0.3), 0.32) + [
+  [
+    @oval(:shallows, point(0.66, 0.3), 0.2, 0.07),
+    @oval(:shallows, point(0.86, 0.48), 0.2, 0.09),
+    @oval(:shallows, point(0.95, 0.68), 0.35, 0.09),
     @stone(0.0, -0.42, 0.16),
     @stone(0.22, -0.3, 0.08),
     @stone(0.78, -0.42, 0.11),
@@ -67,7 +76,7 @@ pub fn Scene.layout(self, grid: Grid) -> Layout {
     :garden => frame.garden()
     :sandbar => frame.shoal(point(0.1, 0), 0.42)
     :oval => [frame.oval(:bank, point(0, 0), 1.1, 0.72)]
-    :gaps => [frame.wall(-2, -0.3), frame.wall(-0.15, 0.15), frame.wall(0.3, 2)]
+    :gaps => frame.wall_with_gaps()
     :pool => [frame.oval(:bank, point(0.4, 0), 0.42, 0.42)]
     :open => []
   }

@@ -21,8 +21,8 @@ const faintest_ripple = 120
 pub const longest_settling = 60 * steps_per_second
 
 // The push of the waves levels off toward this, and is half of it at this flow.
-const hardest_push = 14.0
-const half_push_flow = 3e10
+const hardest_push = 22.0
+const half_push_flow = 2e9
 
 const highest = 4_000_000
 type Level = i32 where -highest <= it <= highest
@@ -100,7 +100,7 @@ spec fn is_clear_of(splashes: [Splash], pool: Set<Int>) -> Bool {
 pub fn Water.splash(edit self, cell: Size, strength: Strength) {
   require cell < @depths.size
 
-  claim @splashes == old @splashes + [Splash { cell, strength }]
+  claim @splashes == old @splashes + [Splash { cell, strength }] and not @is_still()
 
   @splashes.push(Splash { cell, strength })
   @steps_left = longest_settling
