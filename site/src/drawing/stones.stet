@@ -2,13 +2,13 @@
 import browser
 import math { tau }
 import ../rules/grid { point }
-import ../rules/layout { Stone }
+import ../rules/layout { Stone, stone_skirt }
 import ./camera { Camera, squash }
 import ./pen { Pen, draw_at, fill_oval, whim }
 
 pub fn draw_stone(pen: Pen, lens: Camera, stone: Stone) {
   seed = (stone.center.x * 31.0 + stone.center.y * 977.0).abs().to_int_clamped()
-  draw_at(pen, lens.on_screen(stone.center), (stone.radius + 0.6) * lens.scale, () => {
+  draw_at(pen, lens.on_screen(stone.center), (stone.radius - stone_skirt) * lens.scale, () => {
     pen.fill_style = "rgb(225 245 240 / 0.3)"
     fill_oval(pen, point(0, 0.02), 1.04, 1.04 * squash)
     trace_dome(pen, seed)

@@ -9,6 +9,9 @@ pub const smallest_stone = 6.0
 pub const largest_stone = 30.0
 pub type StoneRadius = F64 where smallest_stone <= it <= largest_stone
 
+// A stone reaches this much further than it's drawn, so that two that seem to touch are sealed.
+pub const stone_skirt = 0.2
+
 pub data Stone { center: Place, radius: StoneRadius }
 pub Stone is Json
 

@@ -84,3 +84,27 @@ test "no ripple crosses a closed bank, however hastily it's drawn" (
     expect is_inside or height == 0
   }
 }
+
+test "no ripple gets out from among four stones that just seem to touch" (
+  shift: Jitter,
+  turn: Jitter,
+) {
+  grid = Grid { columns: 64, rows: 64 }
+  middle = point(32, 32) + F64(shift) / 60.0
+  way = point((F64(turn) / 70.0).cos(), (F64(turn) / 70.0).sin())
+  marks = [point(1, 1), point(1, -1), point(-1, -1), point(-1, 1)].map(corner => {
+    Mark.stone(Stone {
+      center: middle + corner.rotate(way) * (6.0 - layout.stone_skirt),
+      radius: 6,
+    })
+  })
+
+  var water = Water(grid, Terrain(Layout { grid, marks }).depths())
+  water.splash(grid.cell_at(middle), 1000)
+  for _ in 0..30 { water.step() }
+
+  expect water.heights.count(height => height != 0) > 4
+  for cell, height in water.heights {
+    expect height == 0 or (grid.place_of(cell) - middle).length() < 6.0
+  }
+}
