@@ -86,3 +86,12 @@ test "random use breaks nothing" {
   set_time_limit(5m)
   open_page().run_random_steps(30)
 }
+
+test "the water mirrors the balloon below where it's drawn" {
+  tab = open_pond()
+  expect shows_balloon(tab, 640, 262)
+
+  // The water's level is at 394, halfway between the two.
+  (below, beside) = (water_color(tab, 640, 526), water_color(tab, 740, 526))
+  expect below.r > below.g and beside.r < beside.g
+}

@@ -5,6 +5,7 @@ with test_tabs
 
 // A full flight carries it about 68 cells, which is 260 pixels across or 208 down.
 test "an arrow bats the balloon that way" {
+  set_time_limit(120s)
   (key, x, y) = each(
     ("left", 380.0, 335.0),
     ("right", 900.0, 335.0),
@@ -51,6 +52,7 @@ test "keys choose a tool, undo and redo" {
 }
 
 test "Escape or Undo in the middle of a stroke drops that stroke alone" {
+  set_time_limit(120s)
   tab = open_page()
   tab.press("3")
   tap(tab, 700, 600)

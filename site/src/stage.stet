@@ -4,11 +4,10 @@ import ./drawing/camera { squash }
 import ./drawing/land { draw_land, draw_preview }
 import ./drawing/pen { Pen }
 import ./drawing/plants { lawn_tile }
-import ./light/image { detail }
 import ./drawing/rubber { draw_balloon, draw_shadow }
 import ./hand
+import ./light/image { detail }
 import ./session
-import ./tank { Tank }
 import ./viewport
 import ./workshop
 
@@ -38,8 +37,6 @@ view WaterLayer() {
 
   <canvas
     id="water"
-    width={@grid.columns * detail}
-    height={@grid.rows * detail}
     style.left="{session.lens.origin.x}px"
     style.top="{session.lens.origin.y}px"
     style.width="{F64(@grid.columns) * session.lens.scale}px"
@@ -62,7 +59,9 @@ fn animate(canvas: HTMLCanvasElement) {
     seconds = min(now - last_frame, 250.0) / 1000.0
     last_frame = now
     if session.advance(edit tank, seconds) {
-      pen.put_image_data(ImageData(Uint8ClampedArray(tank.paint()), canvas.width), 0, 0)
+      picture = ImageData(Uint8ClampedArray(tank.paint()), tank.grid().columns * detail)
+      resize(canvas, picture.width, picture.height)
+      pen.put_image_data(picture, 0, 0)
     }
   }
 }
@@ -88,12 +87,8 @@ view AirLayer() {
 
     pen = wipe(@canvas else return)
     if hand.preview is some(mark) { draw_preview(pen, session.lens, mark) }
-    draw_shadow(
-      pen,
-      session.lens,
-      session.balloon,
-      workshop.ground.ground_at(session.balloon.place),
-    )
+    below = workshop.ground.ground_at(session.balloon.place)
+    draw_shadow(pen, session.lens, session.balloon, below)
     draw_balloon(pen, session.lens, session.balloon)
   }
 
@@ -105,11 +100,16 @@ fn wipe(canvas: HTMLCanvasElement) -> Pen {
   sharpness = min(window.device_pixel_ratio, 2.0)
   width = (viewport.size.x * sharpness).to_int_clamped()
   height = (viewport.size.y * sharpness).to_int_clamped()
-  if canvas.width != width { canvas.width = width }
-  if canvas.height != height { canvas.height = height }
+  resize(canvas, width, height)
   pen = canvas.get_context("2d") else panic("this canvas has no other kind of context")
   pen.reset_transform()
   pen.clear_rect(0, 0, width, height)
   pen.scale(sharpness, sharpness)
   pen
+}
+
+// Setting a canvas's size resets it, even if that's the size it had.
+fn resize(canvas: HTMLCanvasElement, width: Int, height: Int) {
+  if canvas.width != width { canvas.width = width }
+  if canvas.height != height { canvas.height = height }
 }

@@ -4,7 +4,8 @@ import ../rules/grid { Grid, Point }
 import ./color { Color }
 import ./slopes { Slope }
 
-// The pixels along each side of a cell. Pixel 0 is at the middle of cell 0.
+// The pixels along each side of a cell. Even pixels are at the middles of cells, and odd ones are
+// halfway between.
 pub const detail = 2
 
 pub type Extent = Int where 2 <= it <= 640 * detail
