@@ -26,7 +26,7 @@ The browser keeps your pond for next time. With several tabs open, it keeps the 
 - A bounce on a stone or on turf makes no splash, and nor does rolling gently in from the shore.
 
 **Wave speed at every spot follows the depth there.**
-- Only tested: ripples are timed at three depths, and on both sides of a slope. Their speed goes as the square root of the depth, and is at most 8% under the ideal.
+- Only tested: ripples are timed at three depths, and on both sides of a slope. Their speed goes as the square root of the depth, to within 8% in those timings.
 
 **No ripple enters a fully walled pool.**
 - Proved: any set of cells with dry cells all around it, once it's calm, stays exactly flat through every step unless the balloon lands in it. Changing the ground makes no ripple either.
@@ -36,7 +36,7 @@ The browser keeps your pond for next time. With several tabs open, it keeps the 
 - Proved: the water is exactly flat at most a minute of the pond's time after its last splash. That holds because a countdown flattens it then. A resting balloon only takes off if it's batted or the ground drops from under it.
 - Only tested: that the ripples fade out of sight by themselves before that countdown ends, and that the balloon stops bouncing.
 
-Everything else is only tested, including the waves' push on the balloon, the light, the tools and what the ready-made ponds show. The tests check each note's pitch and volume, but nobody has listened to them.
+The proofs are about steps that return, and don't rule out a panic. Everything else is only tested, including the waves' push on the balloon, the light, the tools and what the ready-made ponds show. The tests check each note's pitch and volume, but nobody has listened to them.
 
 ## How it's made
 

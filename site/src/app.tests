@@ -68,7 +68,7 @@ test "a ready-made pond turns to fit a phone, and Undo can go back to a wide one
   expect tab.bounding_box(css("#water")).height < 250.0 and tab.is_visible("1 splash")
 }
 
-test "left alone, the pond is the mirror that it was, and a tap wakes it" {
+test "left alone, the pond is the mirror that it was, and a mark or a tap wakes it" {
   set_time_limit(120s)
   tab = open_pond()
   mirror = water_row(tab, 150)
@@ -77,6 +77,11 @@ test "left alone, the pond is the mirror that it was, and a tap wakes it" {
   wait(40s)
   expect tab.is_visible("Still as a mirror") and tab.is_visible("5 splashes")
   expect water_row(tab, 150) == mirror
+  tab.click("Shallows")
+  tap(tab, 180, 394)
+  wait(200ms)
+  expect water_row(tab, 150) != mirror and tab.is_visible("Still as a mirror")
+  tab.click("Bat")
   tap(tab, 900, 500)
   wait(2s)
   expect tab.is_visible("Rippling") and tab.is_visible("6 splashes")

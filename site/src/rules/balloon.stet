@@ -80,9 +80,9 @@ pub fn Balloon.fall(edit self, floor: F64) -> F64? {
   // At rest, it stays there for as long as the ground does.
   claim if not old @is_flying and old @height <= floor { not @is_flying }
 
-  // One touch can't count twice, since the balloon then rests or is on its way up. It goes up
+  // One touch can't count twice, since the balloon then rests or is well on its way up. It goes up
   // slower than it came down.
-  claim if result is some(speed) and speed < 1e9 and @is_flying { 0.0 < @climb < 0.9 * speed }
+  claim if result is some(speed) and speed < 1e9 and @is_flying { 10.0 < @climb < 0.9 * speed }
 
   if not @is_flying {
     if @height > floor and @height - floor > ledge { @is_flying = true } else { @height = floor }
