@@ -55,6 +55,52 @@ test "a stone that's dropped on a splash smothers it" {
   expect pond.water.splashes.is_empty() and pond.water.heights[small.cell_at(middle)] == 0
 }
 
+test "a wall that's built in a running pond stops ripples, until it's taken away" {
+  set_time_limit(120s)
+  bank: List<Mark> = [:stroke(:bank, [point(45, 0), point(45, 55)])]
+  stones = List.filled_by(6, i => Mark.stone(Stone { center: point(45, 11.0 * F64(i)), radius: 6 }))
+
+  // The first rings are already on their way, and the balloon has more bounces to come.
+  var pond = Pond(terrain_with([]), dropped(30.0, place: point(22, 28)))
+  expect run(edit pond, 1).size == 1
+  pond.reshape(terrain_with(each(bank, stones)))
+  _ = run(edit pond, 2)
+  expect has_ripples(pond, 0, 45) and not has_ripples(pond, 45, 72)
+  pond.reshape(terrain_with([]))
+  _ = run(edit pond, 1)
+  expect has_ripples(pond, 52, 72)
+}
+
+fn has_ripples(pond: Pond, from_column: Int, to_column: Int) -> Bool {
+  pond.water.heights.chunks(small.columns)
+    .any(row => { row[from_column..to_column].any(height => height != 0) })
+}
+
+test "shallows that are raised in a running pond slow its ripples" {
+  long = Grid { columns: 130, rows: 70 }
+  var pond = Pond(Terrain(Layout { grid: long }), dropped(30.0, place: point(40, 35)))
+  while pond.step() is none {}
+
+  (near, far) = (point(50, 35), point(90, 35))
+  over_deep = steps_to_reach(pond, far) - steps_to_reach(pond, near)
+  sandbar = Mark.stroke(:shallows, [point(30, 35), point(100, 35)])
+  pond.reshape(Terrain(Layout { grid: long, marks: [sandbar] }))
+  over_shallows = steps_to_reach(pond, far) - steps_to_reach(pond, near)
+
+  // 40 cells take 80 steps at a depth of 64, and 133 at 23.
+  expect (over_deep - 80).abs() <= 5 and (over_shallows - 133).abs() <= 5
+}
+
+// The steps until the front of the first ring gets to a place.
+fn steps_to_reach(take pond: Pond, place: Point) -> Int {
+  for step in 0..2 * steps_per_second {
+    if pond.water.heights[pond.water.grid.cell_at(place)].abs() > 500 { return step }
+    _ = pond.step()
+  }
+
+  panic("no ripple got there")
+}
+
 test "an aimed bat comes down where it was aimed" {
   target = each(point(20, 22), point(50, 36))
   var pond = Pond(terrain_with([]), dropped(each(0.0, 25.0, 50.0)))

@@ -65,6 +65,9 @@ pub type Water {
 pub fn Water.new(grid: Grid, take depths: List<Depth>) -> Water {
   require depths.size == grid.size()
 
+  claim result.grid == grid and result.depths == depths and result.is_still()
+  claim every pool: Set<Int> { result.is_calm(pool) }
+
   flat = List.filled(depths.size, Level(0))
   Water { grid, depths, heights: flat, rises: flat }
 }
@@ -131,6 +134,16 @@ pub fn Water.step(edit self) {
 // Gives the water new depths. Whatever was going on in a cell that's now dry is lost.
 pub fn Water.reshape(edit self, take depths: List<Depth>) {
   require depths.size == @depths.size
+
+  claim @depths == old depths and @grid == old @grid and @steps_left == old @steps_left
+
+  // Ripples and splashes go on wherever there's still water, and nowhere else.
+  claim every cell, depth in @depths {
+    @heights[cell] == (if depth > 0 { old @heights[cell] } else { 0 })
+      and @rises[cell] == (if depth > 0 { old @rises[cell] } else { 0 })
+  }
+
+  claim @splashes == (old @splashes).filter(splash => @depths[splash.cell] > 0)
 
   // Building makes no ripples.
   claim every pool: Set<Int> {
