@@ -18,6 +18,8 @@ pub Stone is Json
 // How far a place is from the stone's edge, which is negative on the stone.
 pub fn Stone.distance_to(self, place: Point) -> F64 { (place - @center).length() - @radius }
 
+pub fn Stone.covers(self, place: Point) -> Bool { @distance_to(place) <= 0.0 }
+
 pub table Brush | radius: F64 {
   bank          | 4.0
   shallows      | 15.0

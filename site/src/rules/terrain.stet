@@ -1,5 +1,6 @@
 // The ground that a layout describes: where the turf is, where the stones are, and how deep the
 // water is between them.
+import ./footprint { dry_under }
 import ./grid { Grid, Point, distance_to_line, point }
 import ./layout { Brush, Layout, Mark, Stone }
 import ./water { Depth, full_depth }
@@ -85,14 +86,42 @@ fn Terrain.dig(edit self, cell: Size, outside: F64) {
   @bed[cell] = min(natural_bed(natural), max(@bed[cell], shelving(1.0 - outside / slope_width)))
 }
 
+// A cell has water unless its middle is on the turf or under a stone.
+pub spec fn Terrain.has_water(self, cell: Size) -> Bool {
+  @is_off_turf(cell) and not @stones.any(stone => stone.covers(@grid.place_of(cell)))
+}
+
+spec fn Terrain.is_off_turf(self, cell: Size) -> Bool { cell < @shore.size and @shore[cell] > 0.0 }
+
+// These are the terrain's depths if each is as deep as the bed where there's water, and 0
+// elsewhere.
+pub spec fn Terrain.has_depths(self, depths: [Depth]) -> Bool {
+  depths.size == @grid.size() and every cell, depth in depths {
+    if @has_water(cell) { @is_bed_depth(cell, depth) } else { depth == 0 }
+  }
+}
+
+spec fn Terrain.is_bed_depth(self, cell: Size, depth: Depth) -> Bool {
+  cell < @bed.size and depth == @bed[cell].round().to_int_clamped(1, 64)
+}
+
 // The depth of the water in each cell.
 pub fn Terrain.depths(self) -> List<Depth> {
+  claim @has_depths(result)
+
   var depths = List.filled_by(@grid.size(), cell => {
     Depth(if @shore[cell] > 0.0 { @bed[cell].round().to_int_clamped(1, full_depth) } else { 0 })
   })
 
-  for stone in @stones {
-    @grid.each_near(stone.center, stone.center, stone.radius, (cell, _) => depths[cell] = 0)
+  spec bare = depths
+  for i, stone in @stones {
+    invariant depths.size == @grid.size()
+    invariant every cell, depth in depths {
+      depth
+        == if @stones[..i].any(done => done.covers(@grid.place_of(cell))) { 0 } else { bare[cell] }
+    }
+
+    dry_under(stone, @grid, edit depths)
   }
 
   depths
@@ -107,18 +136,22 @@ pub fn Ground.height(self) -> F64 {
 
 // This goes by whole cells, so that it's water exactly where `depths` has some.
 pub fn Terrain.ground_at(self, place: Point) -> Ground {
+  claim (result is :water) == @has_water(@grid.cell_at(place))
+
+  // Nothing is taller than the largest stone.
+  claim 0.0 <= result.height() <= 18.01
+
   cell = @grid.cell_at(place)
   middle = @grid.place_of(cell)
-  if @stones.min_by(stone => stone.distance_to(middle)) is some(stone)
-      and stone.distance_to(middle) <= 0.0 {
+  if @stones.min_by(stone => stone.distance_to(middle)) is some(stone) and stone.covers(middle) {
     outward = (place - stone.center) / stone.radius
-    dome = max(1.0 - outward.length_squared(), 0.0).sqrt()
+    dome = (1.0 - outward.length_squared()).max_ignoring_nan(0.0).sqrt()
     return :land(stone_rise * stone.radius * dome, outward.normalize() else point(0, 1))
   }
 
   if @shore[cell] > 0.0 { return :water }
   downhill = point(@shore_slope(place, point(1, 0)), @shore_slope(place, point(0, 1)))
-  :land(min(-@shore[cell], turf_height), downhill.normalize() else point(0.6, 0.8))
+  :land(turf_height.min_ignoring_nan(-@shore[cell]), downhill.normalize() else point(0.6, 0.8))
 }
 
 fn Terrain.shore_slope(self, place: Point, way: Point) -> F64 {

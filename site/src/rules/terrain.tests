@@ -108,3 +108,36 @@ test "no ripple gets out from among four stones that just seem to touch" (
     expect height == 0 or (grid.place_of(cell) - middle).length() < 6.0
   }
 }
+
+// In quarters of a cell, from beyond one edge of a grid to beyond the other.
+type Quarters = Int where -40 <= it <= 280
+
+test "wherever marks are made, they change the cells under them and no others" (
+  ends: [(Quarters, Quarters); 3],
+  is_bank: Bool,
+) {
+  grid = Grid { columns: 60, rows: 52 }
+  [from, to, center] =
+    ends.map(((x, y)) => point(F64(x), F64(y)) / 4.0) else panic("there are three")
+  brush = if is_bank { Brush.bank } else { :shallows }
+  marks: List<Mark> = [:stroke(brush, [from, to]), :stone(Stone { center, radius: 7 })]
+  before = Terrain(Layout { grid }).depths()
+  for cell, depth in Terrain(Layout { grid, marks }).depths() {
+    place = grid.place_of(cell)
+    away = plain_distance(place, from, to)
+    if before[cell] == 0 or (place - center).length() <= 7.0 or (is_bank and away < 3.999) {
+      expect depth == 0
+    } else if away > (if is_bank { 4.001 } else { 18.5 }) {
+      expect depth == before[cell]
+    } else if not is_bank {
+      expect 23 <= depth <= (if away <= 11.5 { 23 } else { before[cell] })
+    }
+  }
+}
+
+// A place is nearest to one end of a line, or else to its side.
+fn plain_distance(place: Point, from: Point, to: Point) -> F64 {
+  if (place - from).dot(to - from) <= 0.0 { return (place - from).length() }
+  if (place - to).dot(from - to) <= 0.0 { return (place - to).length() }
+  (place - from).cross(to - from).abs() / (to - from).length()
+}
