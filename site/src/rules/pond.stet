@@ -4,14 +4,28 @@ import ./terrain { Terrain }
 import ./water { Splash, Strength, Water }
 
 pub type Pond { pub readonly terrain: Terrain, pub readonly water: Water, pub balloon: Balloon }
+  // The waves run over the ground as it is now, with every stone, bank and sandbar in place.
+  claim @water.grid == @terrain.grid and @terrain.has_depths(@water.depths)
 
 pub fn Pond.new(take terrain: Terrain, balloon: Balloon) -> Pond {
+  claim identical(result.terrain, old terrain) and identical(result.balloon, balloon)
+  claim every pool: Set<Int> { result.water.is_calm(pool) }
+
   Pond { water: Water(terrain.grid, terrain.depths()), terrain, balloon }
 }
 
 // Changes the ground under the water, whose ripples go on.
 pub fn Pond.reshape(edit self, take terrain: Terrain) {
   require terrain.grid == @water.grid
+
+  claim identical(@terrain, old terrain) and identical(@balloon, old @balloon)
+
+  // Building makes no ripples, and doesn't put off the water's settling.
+  claim every pool: Set<Int> {
+    if old @water.is_calm(pool) { @water.is_calm(pool) }
+  }
+
+  claim @water.steps_left == old @water.steps_left
 
   @water.reshape(terrain.depths())
   @terrain = terrain
@@ -40,7 +54,7 @@ pub fn Pond.step(edit self) -> Splash? {
 fn Pond.drop_balloon(edit self) -> Splash? {
   // Each landing on water makes exactly one splash, under the balloon, and sized by the speed of
   // the impact. Nothing else makes one.
-  spec is_over_water = old @terrain.ground_at(@balloon.place) is :water
+  spec is_over_water = old @water.depths[@water.grid.cell_at(@balloon.place)] > 0
   claim if is_over_water and impact(old @balloon) is some(speed) {
     result == Splash { cell: @water.grid.cell_at(@balloon.place), strength: strength_of(speed) }
   } else {
