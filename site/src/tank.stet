@@ -21,9 +21,9 @@ export fn Tank.reshape(edit self, take terrain: Terrain) {
   @pond.reshape(terrain)
 }
 
-export fn Tank.bat(edit self, way: Point) { @pond.balloon.bat(way) }
+export fn Tank.bat(edit self, way: Point) { @pond.bat(way) }
 
-export fn Tank.bat_toward(edit self, target: Point) { @pond.balloon.bat_toward(target) }
+export fn Tank.bat_toward(edit self, target: Point) { @pond.bat_toward(target) }
 
 // The pond moves in steps of one length, so it behaves the same at any frame rate.
 export fn Tank.advance(edit self, seconds: F64) -> Report {

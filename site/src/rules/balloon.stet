@@ -44,8 +44,19 @@ pub data Balloon {
 
 pub fn Balloon.center_height(self) -> F64 { @height + 1.15 * radius }
 
+// A gentle balloon has no more energy than the hardest bat from the tallest stone could give it.
+// That's counted as the square of the speed at which it would reach the water, if there were no
+// air.
+pub fn Balloon.is_gentle(self) -> Bool {
+  0.0 <= @height <= 55.0
+    and (if @is_flying { -99.0 <= @climb <= 80.0 } else { @climb == 0.0 })
+    and @climb * @climb + 2.0 * gravity * @height <= 9700.0
+}
+
 // Knocks it upward, and along `way`, where a length of 1 is a full swing.
 pub fn Balloon.bat(edit self, way: Point) {
+  claim if old @is_gentle() { @is_gentle() }
+
   @is_flying = true
   @climb = bat_lift * max(1.0 - @height / ceiling, 0.0).sqrt()
   @drift = way * bat_speed
@@ -54,6 +65,8 @@ pub fn Balloon.bat(edit self, way: Point) {
 
 // Bats it just hard enough to come down on `target`.
 pub fn Balloon.bat_toward(edit self, target: Point) {
+  claim if old @is_gentle() { @is_gentle() }
+
   @bat(point(1, 0))
   var trial = copy self, reach = 0.0
   loop {
@@ -84,6 +97,9 @@ pub fn Balloon.fall(edit self, floor: F64) -> F64? {
   // slower than it came down.
   claim if result is some(speed) and speed < 1e9 and @is_flying { 10.0 < @climb < 0.9 * speed }
 
+  // It never lands as fast as 100, even if a stone is suddenly put under it or taken away.
+  claim if old @is_gentle() and 0.0 <= floor <= 18.01 { @is_gentle() and (result else 0.0) < 100.0 }
+
   if not @is_flying {
     if @height > floor and @height - floor > ledge { @is_flying = true } else { @height = floor }
     return none
@@ -104,6 +120,8 @@ pub fn Balloon.fall(edit self, floor: F64) -> F64? {
 // Moves it across the pond for one step. `push` is what the waves under it would add to its speed
 // in a second.
 pub fn Balloon.glide(edit self, terrain: Terrain, push: Point) {
+  claim identical((@height, @climb, @is_flying), old (@height, @climb, @is_flying))
+
   if @is_flying {
     @drift *= 1.0 - air_drag * tick
   } else {

@@ -1,13 +1,21 @@
 // The balloon and the water together: landings make splashes, and waves push back.
 import ./balloon { Balloon }
+import ./grid { Point }
 import ./terrain { Terrain }
 import ./water { Splash, Strength, Water }
 
-pub type Pond { pub readonly terrain: Terrain, pub readonly water: Water, pub balloon: Balloon }
+pub type Pond {
+  pub readonly terrain: Terrain,
+  pub readonly water: Water,
+  pub readonly balloon: Balloon,
+}
   // The waves run over the ground as it is now, with every stone, bank and sandbar in place.
   claim @water.grid == @terrain.grid and @terrain.has_depths(@water.depths)
+  claim @balloon.is_gentle()
 
 pub fn Pond.new(take terrain: Terrain, balloon: Balloon) -> Pond {
+  require balloon.is_gentle()
+
   claim identical(result.terrain, old terrain) and identical(result.balloon, balloon)
   claim every pool: Set<Int> { result.water.is_calm(pool) }
 
@@ -30,6 +38,10 @@ pub fn Pond.reshape(edit self, take terrain: Terrain) {
   @water.reshape(terrain.depths())
   @terrain = terrain
 }
+
+pub fn Pond.bat(edit self, way: Point) { @balloon.bat(way) }
+
+pub fn Pond.bat_toward(edit self, target: Point) { @balloon.bat_toward(target) }
 
 // Returns the splash that the balloon made in this step, if any.
 pub fn Pond.step(edit self) -> Splash? {
@@ -62,6 +74,10 @@ fn Pond.drop_balloon(edit self) -> Splash? {
   }
 
   claim if result is some(splash) {
+    impact(old @balloon) is some(speed) and (F64(splash.strength) - 10.0 * speed).abs() <= 1.001
+  }
+
+  claim if result is some(splash) {
     @water.splashes == old @water.splashes + [splash]
   } else {
     identical(@water, old @water)
@@ -81,7 +97,7 @@ spec fn impact(balloon: Balloon) -> F64? {
   falling.fall(0.0)
 }
 
-// A fall from the highest bat is slower than 100, so no landing reaches the limit.
+// Every landing is slower than 100, so none reaches the limit.
 fn strength_of(speed: F64) -> Strength {
   claim if 0.0 <= speed <= 100.0 { (F64(result) - 10.0 * speed).abs() <= 1.001 }
   claim result > 0

@@ -48,6 +48,17 @@ test "a balloon falls in when its stone is taken away" {
   expect 300 < run(edit pond, 1)[0].strength < 330
 }
 
+test "the hardest landing follows a bat that a stone lifts, and is still sized by its speed" {
+  var pond = Pond(terrain_with([]), Balloon { place: middle })
+  pond.bat(point(0, 0))
+  pond.reshape(terrain_with([:stone(Stone { center: middle, radius: 30 })]))
+  expect pond.step() is none and pond.balloon.height == 18.0
+  pond.reshape(terrain_with([]))
+
+  // It rises to about 47, from which the air slows its fall from 92 to 81.
+  expect 800 < run(edit pond, 2)[0].strength < 820
+}
+
 test "a stone that's dropped on a splash smothers it" {
   var pond = Pond(terrain_with([]), dropped(30.0))
   _ = run(edit pond, 1)
@@ -104,7 +115,7 @@ fn steps_to_reach(take pond: Pond, place: Point) -> Int {
 test "an aimed bat comes down where it was aimed" {
   target = each(point(20, 22), point(50, 36))
   var pond = Pond(terrain_with([]), dropped(each(0.0, 25.0, 50.0)))
-  pond.balloon.bat_toward(target)
+  pond.bat_toward(target)
   expect run(edit pond, 2)[0].cell == small.cell_at(target)
 }
 
@@ -130,7 +141,7 @@ test "a floating balloon bounces off a bank" {
 test "left alone, the pond becomes a mirror and the balloon stops" {
   set_time_limit(120s)
   var pond = Pond(terrain_with([]), dropped(45.0))
-  pond.balloon.bat(point(0.7, 0.3))
+  pond.bat(point(0.7, 0.3))
   _ = run(edit pond, 45)
   expect pond.is_still() and pond.water.heights.all(height => height == 0)
 }
