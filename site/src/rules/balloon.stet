@@ -122,6 +122,11 @@ pub fn Balloon.fall(edit self, floor: F64) -> F64? {
 pub fn Balloon.glide(edit self, terrain: Terrain, push: Point) {
   claim identical((@height, @climb, @is_flying), old (@height, @climb, @is_flying))
 
+  // It can't float onto land.
+  claim if @height == 0.0 and terrain.has_water(terrain.grid.cell_at(old @place)) {
+    terrain.has_water(terrain.grid.cell_at(@place))
+  }
+
   if @is_flying {
     @drift *= 1.0 - air_drag * tick
   } else {

@@ -43,10 +43,35 @@ pub fn Pond.bat(edit self, way: Point) { @balloon.bat(way) }
 
 pub fn Pond.bat_toward(edit self, target: Point) { @balloon.bat_toward(target) }
 
+spec fn Pond.cell_under_balloon(self) -> Size { @water.grid.cell_at(@balloon.place) }
+
+spec fn Pond.is_touching_water(self) -> Bool {
+  @balloon.height == 0.0 and @terrain.has_water(@cell_under_balloon())
+}
+
+pub spec fn Pond.is_afloat(self) -> Bool { @is_touching_water() and not @balloon.is_flying }
+
 // Returns the splash that the balloon made in this step, if any.
 pub fn Pond.step(edit self) -> Splash? {
   claim Water.splash.calls.size == if result is none { 0 } else { 1 }
   claim Pond.drop_balloon.calls.size == 1
+  claim identical(@terrain, old @terrain) and @water.depths == old @water.depths
+
+  // Someone who watches the balloon never sees it come down on the water without a splash.
+  claim if old @balloon.climb < 0.0 and @is_touching_water() { result is not none }
+
+  // Nor do they see a splash at any other time or place, or of the wrong size.
+  claim if result is some(splash) {
+    old @balloon.is_flying
+      and @is_touching_water()
+      and splash.cell == @cell_under_balloon()
+      and (F64(splash.strength) + 10.0 * old @balloon.climb).abs() < 10.0
+      and @water.splashes.last() == splash
+      and splash.age == 0
+  }
+
+  // Once it's afloat, no wave can beach it or make it splash again.
+  claim if old @is_afloat() { @is_afloat() and result is none }
 
   // Each step without a splash brings the water nearer to being a mirror.
   claim if result is none { @water.steps_left <= max(old @water.steps_left - 1, 0) }
@@ -78,6 +103,10 @@ fn Pond.drop_balloon(edit self) -> Splash? {
   }
 
   claim if result is some(splash) {
+    (F64(splash.strength) + 10.0 * old @balloon.climb).abs() < 10.0
+  }
+
+  claim if result is some(splash) {
     @water.splashes == old @water.splashes + [splash]
   } else {
     identical(@water, old @water)
@@ -87,6 +116,8 @@ fn Pond.drop_balloon(edit self) -> Splash? {
   speed = try @balloon.fall(ground.height())
   if ground is not :water { return none }
   splash = Splash { cell: @water.grid.cell_at(@balloon.place), strength: strength_of(speed) }
+  prove 0.0 < speed < 100.0 and (speed + old @balloon.climb).abs() < 0.8
+  prove (F64(splash.strength) - 10.0 * speed).abs() <= 1.001
   @water.splash(splash.cell, splash.strength)
   splash
 }
