@@ -1,5 +1,7 @@
 import test_tabs { BrowserTab, TestColor, css, open_tab, wait }
-import ./helpers { is_land, open_page, open_pond, shows_balloon, tap, visit_scene, water_color }
+import ./helpers {
+  drag, is_land, open_page, open_pond, shows_balloon, tap, visit_scene, water_color,
+}
 
 with test_tabs
 
@@ -36,6 +38,22 @@ test "the walled pool stays a mirror until a way is dug in" {
   tap(tab, 630, 394)
   wait(2s)
   expect water_row(tab, 700) != inside
+}
+
+test "a bank that's drawn in a running pond keeps ripples out, until it's undone" {
+  set_time_limit(120s)
+  tab = open_pond()
+  wait(1s)
+  expect tab.is_visible("Rippling")
+  tab.click("Bank")
+  drag(tab, [(880, 300), (1100, 300), (1100, 500), (880, 500), (880, 300)])
+  wait(200ms)
+  (inside, outside) = (water_row(tab, 950), water_row(tab, 770))
+  wait(4s)
+  expect water_row(tab, 950) == inside and water_row(tab, 770) != outside
+  tab.click("Undo")
+  wait(1s)
+  expect water_row(tab, 950) != inside
 }
 
 fn water_row(tab: BrowserTab, left: F64) -> List<TestColor> {

@@ -4,32 +4,102 @@ import ./rules/balloon { Balloon }
 import ./rules/grid { Grid, Point }
 import ./rules/pond { Pond }
 import ./rules/terrain { Terrain }
-import ./rules/water { Splash, steps_per_second }
+import ./rules/water { Splash, Water, steps_per_second }
 
 pub unique type Tank { pond: Pond, painter: Painter, steps_due: F64 = 0.0 }
+  claim -0.5 <= @steps_due < 0.5
 
 pub data Report { balloon: Balloon, splashes: List<Splash>, is_mirror: Bool, is_still: Bool }
 
 export fn Tank.new(take terrain: Terrain, balloon: Balloon) -> Tank {
+  claim identical(result.pond.terrain, old terrain) and identical(result.pond.balloon, balloon)
+  claim every pool: Set<Int> { result.pond.water.is_calm(pool) }
+
   Tank { painter: Painter(terrain), pond: Pond(terrain, balloon) }
 }
 
 export fn Tank.grid(self) -> Grid { @pond.terrain.grid }
 
 export fn Tank.reshape(edit self, take terrain: Terrain) {
+  // What's built reaches the water at once.
+  claim identical(@pond.terrain, old terrain) and (old terrain).has_depths(@pond.water.depths)
+
+  // Building makes no ripples, and doesn't put off the water's settling.
+  claim every pool: Set<Int> {
+    if old @pond.water.is_calm(pool) { @pond.water.is_calm(pool) }
+  }
+
+  claim @pond.water.steps_left == old @pond.water.steps_left
+
   @painter.reshape(terrain)
   @pond.reshape(terrain)
 }
 
-export fn Tank.bat(edit self, way: Point) { @pond.bat(way) }
+export fn Tank.bat(edit self, way: Point) {
+  claim identical(@pond.water, old @pond.water)
 
-export fn Tank.bat_toward(edit self, target: Point) { @pond.bat_toward(target) }
+  @pond.bat(way)
+}
+
+export fn Tank.bat_toward(edit self, target: Point) {
+  claim identical(@pond.water, old @pond.water)
+
+  @pond.bat_toward(target)
+}
 
 // The pond moves in steps of one length, so it behaves the same at any frame rate.
 export fn Tank.advance(edit self, seconds: F64) -> Report {
+  require 0.0 <= seconds <= 1.0
+
+  // It takes 120 steps a second, and carries what's left of a step over to the next frame.
+  claim Pond.step.calls.size <= 121
+    and (F64(Pond.step.calls.size) + @steps_due - old @steps_due - 120.0 * seconds).abs() < 1e-6
+
+  // The page hears of each splash once, and no splash is made that it doesn't hear of.
+  claim result.splashes == splashes_of(Pond.step.calls)
+  claim Water.splash.calls.size == result.splashes.size
+
+  // A calm, walled pool stays calm unless the balloon lands in it.
+  claim identical(@pond.terrain, old @pond.terrain)
+  claim every pool: Set<Int> {
+    if old @pond.water.is_walled(pool) and old @pond.water.is_calm(pool) {
+      @pond.water.is_calm(pool) or result.splashes.any(splash => pool.has(splash.cell))
+    }
+  }
+
+  // A balloon that's afloat makes no more splashes, and without them the countdown runs.
+  claim if old @pond.is_afloat() { @pond.is_afloat() and result.splashes.is_empty() }
+  claim if result.splashes.is_empty() {
+    @pond.water.steps_left <= max(old @pond.water.steps_left - Pond.step.calls.size, 0)
+  }
+
+  // The page is told that it's a mirror only when it's flat, and to stop drawing only then.
+  claim result.is_mirror == (@pond.water.steps_left == 0)
+  claim if result.is_mirror { @pond.water.heights.all(height => height == 0) }
+  claim if result.is_still { result.is_mirror and not result.balloon.is_flying }
+  claim identical(result.balloon, @pond.balloon)
+
   var splashes = List<Splash>()
   @steps_due += seconds * F64(steps_per_second)
   while @steps_due >= 0.5 {
+    invariant -0.5 <= @steps_due <= 121.0 and Pond.step.calls.size <= 121
+    invariant (F64(Pond.step.calls.size) + @steps_due - old @steps_due - 120.0 * seconds).abs()
+      <= F64(Pond.step.calls.size + 1) * 1e-9
+    invariant splashes == splashes_of(Pond.step.calls)
+    invariant Water.splash.calls.size == splashes.size
+    invariant identical(@pond.terrain, old @pond.terrain)
+      and @pond.water.depths == old @pond.water.depths
+    invariant every pool: Set<Int> {
+      if old @pond.water.is_walled(pool) and old @pond.water.is_calm(pool) {
+        @pond.water.is_calm(pool) or splashes.any(splash => pool.has(splash.cell))
+      }
+    }
+
+    invariant if old @pond.is_afloat() { @pond.is_afloat() and splashes.is_empty() }
+    invariant if splashes.is_empty() {
+      @pond.water.steps_left <= max(old @pond.water.steps_left - Pond.step.calls.size, 0)
+    }
+
     @steps_due -= 1.0
     if @pond.step() is some(splash) { splashes.push(splash) }
   }
@@ -40,6 +110,10 @@ export fn Tank.advance(edit self, seconds: F64) -> Report {
     is_mirror: @pond.water.is_still(),
     is_still: @pond.is_still(),
   }
+}
+
+spec fn splashes_of(steps: [CallOf<Pond.step>]) -> [Splash] {
+  steps.flat_map(step => if step.result is some(some(splash)) { [splash] } else { [] })
 }
 
 export fn Tank.paint(edit self) -> List<u8> { @painter.paint(@pond.water, @pond.balloon) }
