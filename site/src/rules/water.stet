@@ -2,6 +2,7 @@
 // numbers, so that "calm" means exactly zero and no rounding can seep through a wall.
 import math { tau }
 import ./grid { Grid, Point, point }
+import ./wave_law { Column, Patch, damped }
 
 pub const steps_per_second = 120
 
@@ -100,6 +101,41 @@ spec fn is_clear_of(splashes: [Splash], pool: Set<Int>) -> Bool {
   every splash in splashes { not pool.has(splash.cell) }
 }
 
+spec fn patch_at(cell: Int, columns: Int, depths: [Depth], heights: [Level]) -> Patch {
+  require 1 <= columns <= cell < depths.size - columns, heights.size == depths.size
+
+  Patch {
+    here: Column { depth: depths[cell], height: heights[cell] },
+    left: Column { depth: depths[cell - 1], height: heights[cell - 1] },
+    right: Column { depth: depths[cell + 1], height: heights[cell + 1] },
+    up: Column { depth: depths[cell - columns], height: heights[cell - columns] },
+    down: Column { depth: depths[cell + columns], height: heights[cell + columns] },
+  }
+}
+
+// A cell's rise once each splash in it has pushed, in proportion to its strength.
+spec fn pushed(rise: Int, cell: Int, splashes: [Splash]) -> Int {
+  splash = splashes.last() else return rise
+  before = pushed(rise, cell, splashes[..splashes.size - 1])
+  if splash.cell != cell or splash.age >= bobbing.size { return before }
+  max(min(before + splash.strength * bobbing[splash.age], highest), -highest)
+}
+
+spec fn aged(splashes: [Splash]) -> [Splash] {
+  splashes
+    .map(splash => Splash { ..splash, age: min(splash.age + 1, 121) })
+    .filter(splash => splash.age < 121)
+}
+
+// A cell's next rise and height, by the wave equation.
+spec fn Water.foretold(self, cell: Int) -> (Int, Int) {
+  require @grid.columns <= cell < @depths.size - @grid.columns
+
+  patch = patch_at(cell, @grid.columns, @depths, @heights)
+  rise = pushed(@rises[cell], cell, @splashes)
+  (patch.next_rise(rise), patch.next_height(rise))
+}
+
 pub fn Water.splash(edit self, cell: Size, strength: Strength) {
   require cell < @depths.size
 
@@ -115,6 +151,24 @@ pub fn Water.step(edit self) {
     if old @is_walled(pool) and old @is_calm(pool) { @is_calm(pool) }
   }
 
+  // Wave speed at every spot follows the depth there. The first and last rows are the pond's rim.
+  claim if not @is_still() {
+    every cell in @grid.columns..@depths.size - @grid.columns {
+      (Int(@rises[cell]), Int(@heights[cell])) == (old self).foretold(cell)
+    }
+  }
+
+  // Until the countdown ends, only ripples that are too faint to see are flattened.
+  claim if @is_still() and old @steps_left > 1 {
+    every cell in @grid.columns..@depths.size - @grid.columns {
+      (old self).foretold(cell).1.abs() < 120
+    }
+  }
+
+  // Each splash pushes once through, for a second.
+  claim old @is_still() or @splashes == aged(old @splashes)
+
+  claim @is_still() or @steps_left == old @steps_left - 1
   claim @steps_left <= max(old @steps_left - 1, 0)
   claim @grid == old @grid and @depths == old @depths
 
@@ -174,7 +228,20 @@ pub fn Water.push_at(self, cell: Size) -> Point {
 }
 
 fn bob(edit splashes: List<Splash>, edit rises: [Level]) {
-  for edit splash in splashes {
+  claim every cell, rise in rises { rise == pushed(old rises[cell], cell, old splashes) }
+  claim splashes == aged(old splashes)
+  claim every pool: Set<Int> {
+    if is_zero(old rises, pool) and is_clear_of(old splashes, pool) {
+      is_zero(rises, pool) and is_clear_of(splashes, pool)
+    }
+  }
+
+  for i, edit splash in splashes {
+    invariant every later in i..splashes.size { splashes[later] == old splashes[later] }
+    invariant every cell, rise in rises {
+      rise == pushed(old rises[cell], cell, (old splashes)[..i])
+    }
+
     rises[splash.cell] = level(rises[splash.cell] + splash.strength * bobbing[splash.age])
     splash.age += 1
   }
@@ -186,6 +253,10 @@ fn bob(edit splashes: List<Splash>, edit rises: [Level]) {
 // the level of the still pond, or a puddle that a splash had swamped would be slow to drain.
 fn accelerate(columns: Size, depths: [Depth], heights: [Level], edit rises: [Level]) {
   require columns >= 1, heights.size == depths.size, rises.size == depths.size
+
+  claim every cell in columns..depths.size - columns {
+    rises[cell] == patch_at(cell, columns, depths, heights).next_rise(old rises[cell])
+  }
 
   for cell in columns..depths.size - columns {
     total = pull(depths, heights, cell, cell - 1)
@@ -206,6 +277,10 @@ inline fn pull(depths: [Depth], heights: [Level], cell: Int, neighbor: Int) -> I
 // Returns the height of the tallest ripple.
 fn move(edit heights: [Level], rises: [Level]) -> Int {
   require rises.size == heights.size
+
+  claim every cell, height in heights {
+    height == damped(old heights[cell] + rises[cell]) and height.abs() <= result
+  }
 
   var tallest = 0
   for cell in 0..heights.size {

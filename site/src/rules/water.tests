@@ -40,7 +40,8 @@ fn arrival(heights: [Int]) -> F64 {
 }
 
 test "ripples travel at the square root of the depth" {
-  (depth, cells_per_step) = each((Depth(64), 0.5), (Depth(36), 0.375), (Depth(25), 0.3125))
+  (depth, cells_per_step) =
+    each((Depth(64), 0.5), (Depth(36), 0.375), (Depth(25), 0.3125), (Depth(23), 0.2997))
   water = tank(Grid { columns: 200, rows: 8 }, place => if place.y == 3.0 { depth } else { 0 })
   near = arrival(record(water, point(1, 3), point(20, 3), 450))
   far = arrival(record(water, point(1, 3), point(80, 3), 450))
@@ -49,12 +50,52 @@ test "ripples travel at the square root of the depth" {
   expect 0.92 * cells_per_step < 60.0 / (far - near) <= cells_per_step
 }
 
-test "one ripple changes speed where the depth changes" {
-  water = tank(Grid { columns: 300, rows: 8 }, place => {
-    if place.y != 3.0 { 0 } else { Depth((164.0 - place.x).to_int_clamped(25, 64)) }
+test "rings spread at that speed in every direction, from the shallows' depth to the deepest" {
+  set_time_limit(120s)
+  (depth, cells_per_step) = each((Depth(23), 0.2997), (Depth(44), 0.4146), (Depth(64), 0.5))
+  var water = tank(Grid { columns: 161, rows: 161 }, _ => depth)
+  middle = point(80, 80)
+  water.splash(water.grid.cell_at(middle), 500)
+
+  // These are along the grid, across its corners and in between, on each of its four sides.
+  ways = [point(1, 0), point(0, 1), point(-1, 0), point(0, -1)].flat_map(side => {
+    [point(15, 0), point(13, 6), point(10, 10), point(6, 13)].map(way => way.rotate(side))
   })
 
-  times = [20.0, 80.0, 150.0, 210.0].map(x => arrival(record(water, point(1, 3), point(x, 3), 750)))
+  var near = ways.map(_ => List<Int>()), far = ways.map(_ => List<Int>())
+  for _ in 0..(45.0 / cells_per_step).to_int_clamped() + 135 {
+    water.step()
+    for i, way in ways {
+      near[i].push(height_at(water, middle + way))
+      far[i].push(height_at(water, middle + way * 3.0))
+    }
+  }
+
+  for i, way in ways {
+    speed = 2.0 * way.length() / (arrival(far[i]) - arrival(near[i]))
+    expect 0.92 * cells_per_step < speed <= cells_per_step
+  }
+}
+
+test "one ripple changes speed where the depth changes" {
+  set_time_limit(120s)
+  (wide, tall) = (Grid { columns: 300, rows: 8 }, Grid { columns: 8, rows: 300 })
+  (grid, end, way) = each(
+    (wide, point(0, 3), point(1, 0)),
+    (wide, point(299, 3), point(-1, 0)),
+    (tall, point(3, 0), point(0, 1)),
+    (tall, point(3, 299), point(0, -1)),
+  )
+
+  water = tank(grid, place => {
+    if (place - end).cross(way) != 0.0 { return 0 }
+    Depth((164.0 - (place - end).dot(way)).to_int_clamped(25, 64))
+  })
+
+  times = [20.0, 80.0, 150.0, 210.0].map(along => {
+    arrival(record(water, end + way, end + way * along, 750))
+  })
+
   expect 120.0 < times[1] - times[0] < 126.0
   expect 192.0 < times[3] - times[2] < 209.0
 }
