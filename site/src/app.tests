@@ -27,6 +27,23 @@ test "a tap on the water sends the balloon there" {
   expect tab.is_visible("1 splash") and shows_balloon(tab, 900, 460)
 }
 
+test "a balloon that's batted at the far bank rises, and stays whole in the window" {
+  set_time_limit(120s)
+  tab = open_pond()
+  tap(tab, 640, 110)
+  wait(2200ms)
+  tab.press("b")
+  var tops = List<Int>()
+  for _ in 0..8 {
+    wait(200ms)
+    rows = List.filled_by(25, i => shows_balloon(tab, 640, 10.0 * F64(i)))
+    expect not rows[0] and rows.count(is_red => is_red) >= 11
+    tops.push(10 * (rows.find(true) else panic("it was seen")))
+  }
+
+  expect tops.any(top => top >= tops[2] + 20)
+}
+
 test "the walled pool stays a mirror until a way is dug in" {
   tab = open_page()
   visit_scene(tab, "Walled pool")
@@ -35,7 +52,7 @@ test "the walled pool stays a mirror until a way is dug in" {
   wait(4s)
   expect water_row(tab, 700) == inside and water_row(tab, 480) != outside
   tab.click("Dig")
-  tap(tab, 630, 394)
+  tap(tab, 630, 415)
   wait(2s)
   expect water_row(tab, 700) != inside
 }
@@ -57,7 +74,7 @@ test "a bank that's drawn in a running pond keeps ripples out, until it's undone
 }
 
 fn water_row(tab: BrowserTab, left: F64) -> List<TestColor> {
-  List.filled_by(8, i => water_color(tab, left + 10.0 * F64(i), 394))
+  List.filled_by(8, i => water_color(tab, left + 10.0 * F64(i), 415))
 }
 
 test "choosing a pond starts afresh, and Undo brings back what was built" {
@@ -89,16 +106,16 @@ test "a ready-made pond turns to fit a phone, and Undo can go back to a wide one
 test "left alone, the pond is the mirror that it was, and a mark or a tap wakes it" {
   set_time_limit(120s)
   tab = open_pond()
-  mirror = water_row(tab, 150)
+  mirror = water_row(tab, 180)
   wait(4s)
-  expect water_row(tab, 150) != mirror
+  expect water_row(tab, 180) != mirror
   wait(40s)
   expect tab.is_visible("Still as a mirror") and tab.is_visible("5 splashes")
-  expect water_row(tab, 150) == mirror
+  expect water_row(tab, 180) == mirror
   tab.click("Shallows")
-  tap(tab, 180, 394)
+  tap(tab, 208, 415)
   wait(200ms)
-  expect water_row(tab, 150) != mirror and tab.is_visible("Still as a mirror")
+  expect water_row(tab, 180) != mirror and tab.is_visible("Still as a mirror")
   tab.click("Bat")
   tap(tab, 900, 500)
   wait(2s)
@@ -112,9 +129,9 @@ test "random use breaks nothing" {
 
 test "the water mirrors the balloon below where it's drawn" {
   tab = open_pond()
-  expect shows_balloon(tab, 640, 262)
+  expect shows_balloon(tab, 640, 290)
 
-  // The water's level is at 394, halfway between the two.
-  (below, beside) = (water_color(tab, 640, 526), water_color(tab, 740, 526))
+  // The water's level is at 415, halfway between the two.
+  (below, beside) = (water_color(tab, 640, 539), water_color(tab, 740, 539))
   expect below.r > below.g and beside.r < beside.g
 }

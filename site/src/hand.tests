@@ -6,8 +6,8 @@ with test_tabs
 test "a tap on one side of the balloon bats it the other way" {
   side = each(-1.0, 1.0)
   tab = open_pond()
-  expect shows_balloon(tab, 640.0 + 40.0 * side, 262)
-  tap(tab, 640.0 + 40.0 * side, 262)
+  expect shows_balloon(tab, 640.0 + 40.0 * side, 290)
+  tap(tab, 640.0 + 40.0 * side, 290)
   wait(1600ms)
-  expect shows_balloon(tab, 640.0 - 260.0 * side, 335)
+  expect shows_balloon(tab, 640.0 - 244.0 * side, 359)
 }

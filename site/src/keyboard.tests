@@ -3,14 +3,14 @@ import ./helpers { is_land, open_page, open_pond, pond, shows_balloon, tap }
 
 with test_tabs
 
-// A full flight carries it about 68 cells, which is 260 pixels across or 208 down.
+// A full flight carries it about 68 cells, which is 244 pixels across or 195 down.
 test "an arrow bats the balloon that way" {
   set_time_limit(120s)
   (key, x, y) = each(
-    ("left", 380.0, 335.0),
-    ("right", 900.0, 335.0),
-    ("up", 640.0, 130.0),
-    ("down", 640.0, 540.0),
+    ("left", 396.0, 359.0),
+    ("right", 884.0, 359.0),
+    ("up", 640.0, 166.0),
+    ("down", 640.0, 552.0),
   )
   tab = open_pond()
   tab.press(key)
@@ -25,7 +25,7 @@ test "B bats it straight up, and only once while it's held" {
   expect tab.is_visible("0 splashes")
   tab.key_repeat("b")
   wait(600ms)
-  expect shows_balloon(tab, 640, 335) and tab.is_visible("1 splash")
+  expect shows_balloon(tab, 640, 359) and tab.is_visible("1 splash")
 }
 
 test "the arrows in the menu leave the balloon alone" {
@@ -43,12 +43,12 @@ test "keys choose a tool, undo and redo" {
     expect tab.attribute(tool, "aria-pressed") == "true"
   }
 
-  tap(tab, 640, 250)
-  expect not is_land(tab, 640, 250)
+  tap(tab, 640, 279)
+  expect not is_land(tab, 640, 279)
   tab.press("ctrl+z")
-  expect is_land(tab, 640, 250)
+  expect is_land(tab, 640, 279)
   tab.press("ctrl+shift+z")
-  expect not is_land(tab, 640, 250)
+  expect not is_land(tab, 640, 279)
 }
 
 test "Escape or Undo in the middle of a stroke drops that stroke alone" {

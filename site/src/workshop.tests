@@ -73,8 +73,8 @@ test "a second finger doesn't disturb the first one's stroke" {
 test "a tap on the balloon builds nothing, whichever tool is in hand" {
   tab = open_page()
   tab.click("Stone")
-  expect shows_balloon(tab, 320, 270)
-  tap(tab, 320, 270)
+  expect shows_balloon(tab, 339, 298)
+  tap(tab, 339, 298)
   expect tab.is_disabled("Undo")
 }
 
@@ -104,13 +104,23 @@ test "a saved pond that can't be read gives way to the stone garden" {
   tab = open_blank_tab()
   tab.store(:local, "pond", `{"design":{"layout":{"grid":{"columns":99999,"rows":0}}}}`)
   tab.visit("/")
-  expect is_land(tab, 640, 250) and not is_land(tab, 640, 400)
+  expect is_land(tab, 640, 279) and not is_land(tab, 640, 400)
+}
+
+test "a saved pond that's smaller than the balloon still opens, and another can be chosen" {
+  tab = open_blank_tab()
+  tab.store(:local, "pond", `{"design":{"layout":{"grid":{"columns":8,"rows":8},"marks":[]}}}`)
+  tab.visit("/")
+  wait(100ms)
+  expect is_land(tab, 640, 400)
+  visit_scene(tab, "Open water")
+  expect shows_balloon(tab, 640, 290)
 }
 
 test "a pond that someone has built keeps its marks when the window changes shape" {
   tab = open_pond()
   tab.click("Stone")
-  tap(tab, 960, 394)
+  tap(tab, 941, 415)
   tab.resize(640, 800)
   wait(1s)
   expect is_land(tab, 480, 394) and not is_land(tab, 440, 394)

@@ -6,9 +6,25 @@ test "the pond fits any window, and a pixel leads back to its place" (
 ) {
   window = point(F64(width), F64(height))
   grid = grid_for(window)
+  expect grid.columns > 30 and grid.rows > 30
   camera = Camera(grid, window)
   corner = camera.on_screen(grid.far_corner())
   expect camera.origin.x >= -0.001 and corner.x <= max(window.x, 100.0) + 0.001
   expect camera.origin.y >= 0.0 and corner.y <= max(window.y, 200.0)
   expect (camera.on_water(camera.on_screen(point(30, 70))) - point(30, 70)).length() < 1e-6
+}
+
+test "a higher balloon is always drawn higher, and at its true height away from the far bank" {
+  camera = Camera { origin: point(0, 0), scale: 1 }
+  row = each(15.0, 40.0, 115.0)
+  drawn = List.filled_by(55, height => {
+    camera.center_of(Balloon { place: point(50, row), height: F64(height) }).y
+  })
+
+  for height in 1..55 {
+    expect drawn[height] < drawn[height - 1]
+    if height <= 5 or row == 115.0 {
+      expect (drawn[0] - drawn[height] - 0.8 * F64(height)).abs() < 1e-9
+    }
+  }
 }

@@ -6,13 +6,9 @@ import ../rules/terrain { Ground }
 import ./camera { Camera }
 import ./pen { Pen, draw_at, fill_oval }
 
-fn center_of(lens: Camera, balloon: Balloon) -> Point {
-  lens.on_screen(balloon.place, height: balloon.center_height())
-}
-
 // How far a pixel is from the balloon's middle, where 1 is about at its skin.
 pub fn offset_on(lens: Camera, balloon: Balloon, pixel: Point) -> Point {
-  (pixel - center_of(lens, balloon)) / (radius * lens.scale)
+  (pixel - lens.center_of(balloon)) / (radius * lens.scale)
 }
 
 // Over land there's no reflection, so a shadow shows where it will come down.
@@ -27,7 +23,7 @@ pub fn draw_shadow(pen: Pen, lens: Camera, balloon: Balloon, ground: Ground) {
 }
 
 pub fn draw_balloon(pen: Pen, lens: Camera, balloon: Balloon) {
-  draw_at(pen, center_of(lens, balloon), radius * lens.scale, () => {
+  draw_at(pen, lens.center_of(balloon), radius * lens.scale, () => {
     // The shape leans, but the light on it stays where the sun is.
     pen.rotate(balloon.tilt)
     draw_knot(pen)

@@ -1,5 +1,5 @@
 // The balloon's flight. Lengths are in cells, and speeds in cells a second.
-import ./grid { Point, point }
+import ./grid { Grid, Point, point }
 import ./terrain { Terrain }
 import ./water { steps_per_second }
 
@@ -22,8 +22,11 @@ const fastest_skip = 42.0
 const bat_lift = 80.0
 const bat_speed = 75.0
 
-// Bats grow weaker toward this height, so that the balloon can't be knocked out of sight.
+// Bats grow weaker toward this height, so that the balloon can't be knocked ever higher.
 const ceiling = 45.0
+
+// The picture has room for this much of its height at the far bank, and more toward the viewer.
+const least_headroom = 10.0
 
 // A resting balloon follows the ground down a step of this height, and falls off a higher one.
 const ledge = 1.5
@@ -42,7 +45,20 @@ pub data Balloon {
   spin: F64 = 0.0,
 }
 
-pub fn Balloon.center_height(self) -> F64 { @height + 1.15 * radius }
+// How high its middle is drawn. Past half of the headroom a flight is flattened, to stay in sight.
+pub fn Balloon.center_height(self) -> F64 {
+  claim if @is_gentle() and radius <= @place.y <= 640.0 { 17.0 <= result <= @place.y + 12.3 }
+
+  room = least_headroom + max(@place.y - radius, 0.0)
+  shown = if @height <= room / 2.0 { @height } else { room - room * room / (4.0 * @height) }
+  shown + 1.15 * radius
+}
+
+// The balloon keeps its own radius away from the grid's edges, if the grid is large enough.
+pub fn is_in_bounds(place: Point, area: Grid) -> Bool {
+  radius <= place.x <= max(area.far_corner().x - radius, radius)
+    and radius <= place.y <= max(area.far_corner().y - radius, radius)
+}
 
 // A gentle balloon has no more energy than the hardest bat from the tallest stone could give it.
 // That's counted as the square of the speed at which it would reach the water, if there were no
@@ -121,6 +137,7 @@ pub fn Balloon.fall(edit self, floor: F64) -> F64? {
 // in a second.
 pub fn Balloon.glide(edit self, terrain: Terrain, push: Point) {
   claim identical((@height, @climb, @is_flying), old (@height, @climb, @is_flying))
+  claim if is_in_bounds(old @place, terrain.grid) { is_in_bounds(@place, terrain.grid) }
 
   // It can't float onto land.
   claim if @height == 0.0 and terrain.has_water(terrain.grid.cell_at(old @place)) {
@@ -142,8 +159,8 @@ pub fn Balloon.glide(edit self, terrain: Terrain, push: Point) {
 
 // The way that something faces, if it's in the balloon's path.
 fn Balloon.obstacle_at(self, terrain: Terrain, next: Point) -> Point? {
-  if (terrain.grid.keep_inside(next, margin: radius) - next).normalize() is some(inward) {
-    if inward.dot(@drift) < 0.0 { return inward }
+  if not is_in_bounds(next, terrain.grid) {
+    return (terrain.grid.keep_inside(next, margin: radius) - next).normalize_or_zero()
   }
 
   :land(height, downhill) = terrain.ground_at(next) else return none

@@ -1,5 +1,5 @@
 // The balloon and the water together: landings make splashes, and waves push back.
-import ./balloon { Balloon }
+import ./balloon { Balloon, is_in_bounds }
 import ./grid { Point }
 import ./terrain { Terrain }
 import ./water { Splash, Strength, Water }
@@ -11,10 +11,10 @@ pub type Pond {
 }
   // The waves run over the ground as it is now, with every stone, bank and sandbar in place.
   claim @water.grid == @terrain.grid and @terrain.has_depths(@water.depths)
-  claim @balloon.is_gentle()
+  claim @balloon.is_gentle() and is_in_bounds(@balloon.place, @terrain.grid)
 
 pub fn Pond.new(take terrain: Terrain, balloon: Balloon) -> Pond {
-  require balloon.is_gentle()
+  require balloon.is_gentle(), is_in_bounds(balloon.place, terrain.grid)
 
   claim identical(result.terrain, old terrain) and identical(result.balloon, balloon)
   claim every pool: Set<Int> { result.water.is_calm(pool) }

@@ -149,7 +149,7 @@ test "left alone, the pond becomes a mirror and the balloon stops" {
 type Swing = Int where -4 <= it <= 4
 const stony = terrain_with([stone])
 
-test "however it's batted, the balloon stays in sight, lands under the top speed, and comes to rest" (
+test "however it's batted, the balloon stays over the grid, lands under the top speed, and comes to rest" (
   bats: [(Swing, Swing, u8); 8],
 ) {
   var balloon = Balloon { place: point(20, 28) }

@@ -89,5 +89,6 @@ pub fn Scene.balloon(self, grid: Grid) -> Balloon {
   frame = Frame(grid)
   drift = if self == :garden { frame.along * 0.36 + frame.across * 0.08 } else { point(0, 0) }
   along = if self == :open { 0.0 } else { -0.81 }
-  Balloon { place: frame.at(along, 0), height: 28, drift, is_flying: true, tilt: 0.2 }
+  place = grid.keep_inside(frame.at(along, 0), margin: balloon.radius)
+  Balloon { place, height: 28, drift, is_flying: true, tilt: 0.2 }
 }
