@@ -146,6 +146,25 @@ test "left alone, the pond becomes a mirror and the balloon stops" {
   expect pond.is_still() and pond.water.heights.all(height => height == 0)
 }
 
+type Spot = Int where 10 <= it <= 60
+
+test "whatever is built under it, the balloon stops bouncing and splashing" (
+  stones: [(Spot, Spot, Spot); 3],
+  bank: [(Spot, Spot); 2],
+) {
+  set_time_limit(120s)
+  var marks = stones.map(((x, y, size)) => {
+    Mark.stone(Stone { center: point(F64(x), F64(y)), radius: max(F64(size) / 2.0, 6.0) })
+  })
+
+  marks.push(:stroke(:bank, bank.map(((x, y)) => layout.Place(point(F64(x), F64(y))))))
+  var pond = Pond(terrain_with([]), dropped(30.0))
+  _ = run(edit pond, 1)
+  pond.reshape(terrain_with(marks))
+  _ = run(edit pond, 15)
+  expect run(edit pond, 3).is_empty() and not pond.balloon.is_flying
+}
+
 type Swing = Int where -4 <= it <= 4
 const stony = terrain_with([stone])
 
