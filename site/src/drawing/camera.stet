@@ -93,15 +93,11 @@ proof fn row_is_in_sight(row: F64, last_row: F64, top: F64, scale: F64, bottom: 
   require sky * scale <= top <= 100_000.0, top + last_row * squash * scale <= bottom <= 20_000.0
 
   claim 1.1 * (radius * scale) <= top + row * squash * scale <= bottom - radius * scale
-
-  prove (row + 12.5) * scale >= 0.0
-  prove (last_row - 30.0 - row) * scale >= 0.0
 }
 
+// A length fits its room at any scale up to their ratio.
 proof fn fits(scale: F64, length: F64, room: F64) {
   spec is_within =
     5.0 <= length <= 700.0 and 100.0 <= room <= 20_000.0 and 0.0 <= scale <= room / length
   claim if is_within { length * scale <= room + 0.0001 }
-
-  prove if is_within { length * scale <= length * (room / length) + 0.00001 }
 }

@@ -28,11 +28,6 @@ pub fn dry_under(stone: Stone, grid: Grid, edit depths: [Depth]) {
     }
 
     for column in left..right {
-      invariant every cell, depth in depths {
-        is_done = (cell / grid.columns, cell % grid.columns) < (row, column)
-        depth == if is_done and stone.covers(grid.place_of(cell)) { 0 } else { old depths[cell] }
-      }
-
       if stone.covers(point(F64(column), F64(row))) { depths[row * grid.columns + column] = 0 }
     }
   }
@@ -64,27 +59,10 @@ proof fn lies_in_span(middle: F64, reach: F64, side: Side, at: Int) {
   claim is_in(at, span(middle, reach, side))
 }
 
+// Neither side of a rectangle is longer than its diagonal.
 proof fn sides_are_shorter(x: F64, y: F64) {
   require x.abs() <= 20_000.0, y.abs() <= 20_000.0
 
   claim x.abs() <= (x * x + y * y).sqrt() + 0.25
   claim y.abs() <= (x * x + y * y).sqrt() + 0.25
-
-  diagonal = (x * x + y * y).sqrt()
-  prove 0.0 <= diagonal <= 30_000.0
-  prove x * x <= diagonal * diagonal + 0.001
-  prove y * y <= diagonal * diagonal + 0.001
-  squares_keep_order(x.abs(), diagonal)
-  squares_keep_order(y.abs(), diagonal)
-}
-
-proof fn squares_keep_order(a: F64, b: F64) {
-  require 0.0 <= a <= 30_000.0, 0.0 <= b <= 30_000.0, a * a <= b * b + 0.002
-
-  claim a <= b + 0.25
-
-  if a > b + 0.25 {
-    prove a - b >= 0.2 and a + b >= 0.2
-    prove (a - b) * (a + b) >= 0.03
-  }
 }

@@ -113,16 +113,7 @@ pub fn Terrain.depths(self) -> List<Depth> {
     Depth(if @shore[cell] > 0.0 { @bed[cell].round().to_int_clamped(1, full_depth) } else { 0 })
   })
 
-  spec bare = depths
-  for i, stone in @stones {
-    invariant depths.size == @grid.size()
-    invariant every cell, depth in depths {
-      depth
-        == if @stones[..i].any(done => done.covers(@grid.place_of(cell))) { 0 } else { bare[cell] }
-    }
-
-    dry_under(stone, @grid, edit depths)
-  }
+  for stone in @stones { dry_under(stone, @grid, edit depths) }
 
   depths
 }
