@@ -21,22 +21,33 @@ The browser keeps your pond for next time. With several tabs open, it keeps the 
 ## The rules that it keeps
 
 **Each landing makes exactly one splash, sized by the speed of impact.**
-- Proved: when the balloon comes down on water, one splash is made in the cell under it, and a step of the pond makes no other. Up to a speed of 100 cells a second, no landing is missed, the splash's strength is ten times the speed, give or take rounding, and the balloon then rests or rises more slowly than it fell, so one touch can't count twice.
-- Only tested: that no landing is faster than that, that water is told from land correctly, and that a stronger splash makes higher ripples.
+- Proved: when the balloon comes down on water, one splash is made in the cell under it, and a step of the pond makes no other. Its strength is ten times the speed, give or take rounding. The balloon then rests or rises more slowly than it fell, so one touch can't count twice. Each frame reports every splash once.
+- Proved: no landing is as fast as 100 cells a second, however the balloon is batted and whatever is built under it. The balloon finds water in just the cells where the waves do.
+- Proved: a splash pushes its cell for a second, in proportion to its strength, up to a limit on the water's speed.
+- Only tested: that this makes ripples twice as high for twice the strength, and the count that the page shows.
 - A bounce on a stone or on turf makes no splash, and nor does rolling gently in from the shore.
 
 **Wave speed at every spot follows the depth there.**
-- Only tested: ripples are timed at three depths, and on both sides of a slope. Their speed goes as the square root of the depth, to within 8% in those timings.
+- Proved: the water's depths are always those of the pond's terrain, even when that changes while it runs. They're 0 on turf and under stones, and as deep as the bed elsewhere.
+- Proved: until the water is flattened, each step moves every cell by the wave equation, at the depths that it shares with its four neighbors. That leaves out the first and last rows, which are the rim. Over a level bed, it's the equation for a speed of √depth / 16 cells a step, apart from damping, rounding and that limit.
+- Only tested: the speed at which whole ripples then travel, which is up to 8% less on a grid. They're timed in 16 directions at depths of 23 (the shallows), 44 and 64, each way along a slope, and over a sandbar that's raised in a running pond. The bed and the turf that each brush leaves are only tested too, and so is the rim's being dry.
 
 **No ripple enters a fully walled pool.**
-- Proved: any set of cells with dry cells all around it, once it's calm, stays exactly flat through every step unless the balloon lands in it. Changing the ground makes no ripple either.
+- Proved: any set of cells with dry cells all around it, once it's calm, stays exactly flat through every frame unless the balloon lands in it. New turf and stones are dry at once. Batting leaves the water alone, and changing the ground leaves calm water calm.
 - Only tested: that a closed bank, or a ring of stones that touch, makes such a wall, and that the ripples' light doesn't cross a bank.
 
 **Left alone, the pond settles back into a mirror.**
-- Proved: the water is exactly flat at most a minute of the pond's time after its last splash. That holds because a countdown flattens it then. A resting balloon only takes off if it's batted or the ground drops from under it.
+- Proved: the water is exactly flat at most a minute of the pond's time after its last splash. That holds because a countdown flattens it then. It's flattened sooner only if every ripple is very faint, and a frame reports a mirror only when it's flat.
+- Proved: a resting balloon only takes off if it's batted or the ground drops from under it. Once it's afloat and left alone, it never splashes again.
 - Only tested: that the ripples fade out of sight by themselves before that countdown ends, and that the balloon stops bouncing.
 
-The proofs are about steps that return, and don't rule out a panic. Everything else is only tested, including the waves' push on the balloon, the light, the tools and what the ready-made ponds show. The tests check each note's pitch and volume, but nobody has listened to them.
+**The balloon stays in sight.** Near the far bank, a high flight is drawn flatter than it is, and so is its reflection. That doesn't change its splash.
+- Proved: its middle is always at least its radius inside the window, give or take rounding. That's for a window from 100 by 216 pixels to 20,000 each way, and a pond of over 30 cells each way.
+- Only tested: that the page makes no smaller pond, and that the balloon is drawn around that middle. The title and the buttons can still cover part of it, and its knot can poke past a side when it leans.
+
+**Where the proofs stop.** They reach the tank, which is all that the page calls to run the pond, and which is proved to take 120 steps for each second that it's given. They're about calls that return, and don't rule out a panic.
+- Checked at run time: that a new pond's balloon starts within its limits of place, height and speed, that new ground has the pond's grid, and that a frame is at most a second long.
+- Everything else is only tested, including that the page hands the tank each mark, bat and frame, the waves' push on the balloon, the light, the tools and what the ready-made ponds show. The tests check each note's pitch and volume, but nobody has listened to them.
 
 ## How it's made
 
@@ -44,8 +55,8 @@ The proofs are about steps that return, and don't rule out a panic. Everything e
 |-|-|
 | rules/ | The water, the terrain, the balloon and the ready-made ponds, with the claims. It has no vars or views. |
 | light/ | The water's picture, a pixel at a time: the bed, the sunlight and the reflections. |
-| tank.stet | Runs those two as Wasm. |
-| drawing/ | The lawn, the stones and the balloon, as shapes on a 2D canvas. |
+| tank.stet | Runs those two as Wasm, with the claims about a whole frame. |
+| drawing/ | The lawn, the stones and the balloon, as shapes on a 2D canvas. camera.stet has the claim that the balloon stays in sight. |
 | session, workshop, hand, viewport | The state: the running pond, what's built, the pointer and the window. |
 | app, stage, header, toolbar, keyboard, chimes | The views, the keys and the sound. |
 
