@@ -42,6 +42,14 @@ test "a bounce on a stone makes no splash, and the balloon ends up in the water"
   expect pond.terrain.ground_at(pond.balloon.place) is :water
 }
 
+test "a balloon that rolls off a stone or a bank makes one splash, on whichever side" {
+  terrain = terrain_with([each(stone, Mark.stroke(:bank, [middle]))])
+  angle = F64(each(0..6))
+  var pond = Pond(terrain, dropped(0.0, place: middle + point(angle.cos(), angle.sin())))
+  expect pond.step() is none and pond.balloon.height >= 2.0
+  expect run(edit pond, 2).size == 1 and pond.terrain.ground_at(pond.balloon.place) is :water
+}
+
 test "a balloon falls in when its stone is taken away" {
   var pond = Pond(terrain_with([stone]), Balloon { place: middle, height: 6.0 })
   pond.reshape(terrain_with([]))
