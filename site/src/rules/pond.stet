@@ -59,6 +59,7 @@ pub fn Pond.step(edit self) -> Splash? {
 
   // Someone who watches the balloon never sees it come down on the water without a splash.
   claim if old @balloon.climb < 0.0 and @is_touching_water() { result is not none }
+  claim if old @balloon.height > 0.0 and @balloon.height == 0.0 { result is not none }
 
   // Nor do they see a splash at any other time or place, or of the wrong size.
   claim if result is some(splash) {
