@@ -25,7 +25,7 @@ The browser keeps your pond for next time. With several tabs open, it keeps the 
 - Proved: no landing is as fast as 100 cells a second, however the balloon is batted and whatever is built under it. The balloon finds water in just the cells where the waves do.
 - Proved: a splash pushes its cell for a second, in proportion to its strength, up to a limit on the water's speed.
 - Only tested: that this makes ripples twice as high for twice the strength, and the count that the page shows.
-- A bounce on a stone or on turf makes no splash, and nor does rolling gently in from the shore.
+- A bounce on a stone or on turf makes no splash. Rolling off one into the water is a landing, and makes a small one.
 
 **Wave speed at every spot follows the depth there.**
 - Proved: the water's depths are always those of the pond's terrain, even when that changes while it runs. They're 0 on turf and under stones, and as deep as the bed elsewhere.

@@ -28,7 +28,8 @@ const ceiling = 45.0
 // The picture has room for this much of its height at the far bank, and more toward the viewer.
 const least_headroom = 10.0
 
-// A resting balloon follows the ground down a step of this height, and falls off a higher one.
+// A resting balloon follows the ground down a step of this height, and falls off a higher one. It
+// always falls to the water, so that it lands there with a speed.
 const ledge = 1.5
 
 const resting_tilt = 0.8
@@ -106,6 +107,11 @@ pub fn Balloon.fall(edit self, floor: F64) -> F64? {
     result is some(speed) and (speed + old @climb).abs() < 2.0
   }
 
+  // It can't get down to the water's level without landing.
+  claim if old @is_gentle() and old @height > 0.0 and floor >= 0.0 and @height == 0.0 {
+    result is not none
+  }
+
   // At rest, it stays there for as long as the ground does.
   claim if not old @is_flying and old @height <= floor { not @is_flying }
 
@@ -117,7 +123,8 @@ pub fn Balloon.fall(edit self, floor: F64) -> F64? {
   claim if old @is_gentle() and 0.0 <= floor <= 18.01 { @is_gentle() and (result else 0.0) < 100.0 }
 
   if not @is_flying {
-    if @height > floor and @height - floor > ledge { @is_flying = true } else { @height = floor }
+    is_over_drop = @height > floor and (floor == 0.0 or @height - floor > ledge)
+    if is_over_drop { @is_flying = true } else { @height = floor }
     return none
   }
 

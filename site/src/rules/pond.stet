@@ -99,6 +99,7 @@ fn Pond.drop_balloon(edit self) -> Splash? {
     result is none
   }
 
+  claim if old @balloon.height > 0.0 and @balloon.height == 0.0 { result is not none }
   claim if result is some(splash) {
     impact(old @balloon) is some(speed) and (F64(splash.strength) - 10.0 * speed).abs() <= 1.001
   }

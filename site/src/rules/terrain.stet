@@ -6,6 +6,7 @@ import ./layout { Brush, Layout, Mark, Stone }
 import ./water { Depth, full_depth }
 
 pub const turf_height = 3.0
+const lowest_land = 0.25
 const shallow_depth = 23.0
 
 // The bed slopes over this many cells, at the pond's edge and at the edge of the shallows.
@@ -129,6 +130,9 @@ pub fn Ground.height(self) -> F64 {
 pub fn Terrain.ground_at(self, place: Point) -> Ground {
   claim (result is :water) == @has_water(@grid.cell_at(place))
 
+  // Even the very edge of the land stands above the water.
+  claim (result is :water) == (result.height() == 0.0)
+
   // Nothing is taller than the largest stone.
   claim 0.0 <= result.height() <= 18.01
 
@@ -137,12 +141,14 @@ pub fn Terrain.ground_at(self, place: Point) -> Ground {
   if @stones.min_by(stone => stone.distance_to(middle)) is some(stone) and stone.covers(middle) {
     outward = (place - stone.center) / stone.radius
     dome = (1.0 - outward.length_squared()).max_ignoring_nan(0.0).sqrt()
-    return :land(stone_rise * stone.radius * dome, outward.normalize() else point(0, 1))
+    height = max(stone_rise * stone.radius * dome, lowest_land)
+    return :land(height, outward.normalize() else point(0, 1))
   }
 
   if @shore[cell] > 0.0 { return :water }
   downhill = point(@shore_slope(place, point(1, 0)), @shore_slope(place, point(0, 1)))
-  :land(turf_height.min_ignoring_nan(-@shore[cell]), downhill.normalize() else point(0.6, 0.8))
+  height = max(turf_height.min_ignoring_nan(-@shore[cell]), lowest_land)
+  :land(height, downhill.normalize() else point(0.6, 0.8))
 }
 
 fn Terrain.shore_slope(self, place: Point, way: Point) -> F64 {
