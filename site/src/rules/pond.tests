@@ -154,6 +154,23 @@ test "left alone, the pond becomes a mirror and the balloon stops" {
   expect pond.is_still() and pond.water.heights.all(height => height == 0)
 }
 
+// Whether the pond has stopped moving by then, so that the page can stop drawing it.
+fn is_still_after(take pond: Pond, seconds: Int) -> Bool {
+  _ = run(edit pond, seconds)
+  pond.is_still()
+}
+
+// Three stones with a hollow between them, at the middle.
+const cradle = [
+  Mark.stone(Stone { center: point(36, 19), radius: 11 }),
+  Mark.stone(Stone { center: point(32, 31), radius: 7 }),
+  Mark.stone(Stone { center: point(43.2, 33.4), radius: 11 }),
+]
+
+test "a balloon that's caught among three stones stops there" {
+  expect is_still_after(Pond(terrain_with(cradle), Balloon { place: middle }), 30)
+}
+
 type Spot = Int where 10 <= it <= 60
 
 test "whatever is built under it, the balloon stops bouncing and splashing" (
