@@ -171,6 +171,35 @@ test "a balloon that's caught among three stones stops there" {
   expect is_still_after(Pond(terrain_with(cradle), Balloon { place: middle }), 30)
 }
 
+type Girth = Int where 6 <= it <= 30
+type Overlap = Int where 1 <= it <= 3
+
+test "in any hollow of stones and turf, the balloon stops or gets to the water" (
+  sides: [(Girth, Overlap, Bool); 3],
+) {
+  set_time_limit(120s)
+  ways = [point(0, -1), point(-0.8, 0.6), point(0.8, 0.6)]
+  terrain = terrain_with(List.filled_by(3, i => {
+    (girth, overlap, is_turf) = sides[i]
+    edge = middle - ways[i] * F64(overlap)
+    if is_turf {
+      Mark.stroke(:bank, [
+        edge + point(4, -20).rotate(ways[i]),
+        edge + point(4, 20).rotate(ways[i]),
+      ])
+    } else {
+      Mark.stone(Stone { center: edge + ways[i] * F64(girth), radius: F64(girth) })
+    }
+  }))
+
+  var pond = Pond(terrain, Balloon { place: middle })
+  for _ in 0..30 * steps_per_second {
+    if pond.step() is not none { return }
+  }
+
+  expect pond.is_still()
+}
+
 type Spot = Int where 10 <= it <= 60
 
 test "whatever is built under it, the balloon stops bouncing and splashing" (
