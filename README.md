@@ -39,7 +39,7 @@ The browser keeps your pond for next time. With several tabs open, it keeps the 
 **Left alone, the pond settles back into a mirror.**
 - Proved: the water is exactly flat at most a minute of the pond's time after its last splash. That holds because a countdown flattens it then. It's flattened sooner only if every ripple is very faint, and a frame reports a mirror only when it's flat.
 - Proved: a resting balloon only takes off if it's batted or the ground drops from under it. Once it's afloat and left alone, it never splashes again.
-- Only tested: that the ripples fade out of sight by themselves before that countdown ends, and that the balloon stops bouncing.
+- Only tested: that the ripples fade out of sight by themselves before that countdown ends, that the balloon stops bouncing, and that it stops in a hollow of stones or turf. It lodges after 10 seconds of rolling on land, until it's batted or the ground changes.
 
 **The balloon stays in sight.** Near the far bank, a high flight is drawn flatter than it is, and so is its reflection. That doesn't change its splash.
 - Proved: its middle is always at least its radius inside the window, give or take rounding. That's for a window from 100 by 216 pixels to 20,000 each way, and a pond of over 30 cells each way.

@@ -32,6 +32,10 @@ const least_headroom = 10.0
 // always falls to the water, so that it lands there with a speed.
 const ledge = 1.5
 
+// This is ample time to roll to the water. After it the balloon is taken to be lodged in a hollow,
+// whose sides would otherwise pass it round for ever.
+const longest_roll = 10 * steps_per_second
+
 const resting_tilt = 0.8
 
 pub data Balloon {
@@ -41,6 +45,8 @@ pub data Balloon {
   drift: Point = point(0, 0),
   climb: F64 = 0.0,
   is_flying: Bool = false,
+  // How long it has rolled on land, since it was batted or the ground changed.
+  steps_rolled: Int = 0,
   // How far it leans, in radians. That's only for show.
   tilt: F64 = resting_tilt,
   spin: F64 = 0.0,
@@ -75,6 +81,7 @@ pub fn Balloon.bat(edit self, way: Point) {
   claim if old @is_gentle() { @is_gentle() }
 
   @is_flying = true
+  @steps_rolled = 0
   @climb = bat_lift * max(1.0 - @height / ceiling, 0.0).sqrt()
   @drift = way * bat_speed
   @spin = (way.x * 3.0).clamp(-3.0, 3.0) - @tilt
@@ -154,7 +161,7 @@ pub fn Balloon.glide(edit self, terrain: Terrain, push: Point) {
   if @is_flying {
     @drift *= 1.0 - air_drag * tick
   } else {
-    slope = if terrain.ground_at(@place) is :land(_, downhill) { downhill * 25.0 } else { push }
+    slope = if terrain.ground_at(@place) is :land(_, downhill) { @roll(downhill) } else { push }
     @drift += (slope - @drift * resting_drag) * tick
   }
 
@@ -162,6 +169,13 @@ pub fn Balloon.glide(edit self, terrain: Terrain, push: Point) {
   if @obstacle_at(terrain, next) is some(facing) { @rebound(facing) } else { @place = next }
 
   @sway()
+}
+
+// Counts a step on land, and returns what the slope would add to its speed in a second.
+fn Balloon.roll(edit self, downhill: Point) -> Point {
+  if @steps_rolled >= longest_roll { return point(0, 0) }
+  @steps_rolled += 1
+  downhill * 25.0
 }
 
 // The way that something faces, if it's in the balloon's path.

@@ -26,7 +26,8 @@ pub fn Pond.new(take terrain: Terrain, balloon: Balloon) -> Pond {
 pub fn Pond.reshape(edit self, take terrain: Terrain) {
   require terrain.grid == @water.grid
 
-  claim identical(@terrain, old terrain) and identical(@balloon, old @balloon)
+  claim identical(@terrain, old terrain)
+  claim identical(@balloon, Balloon { ..old @balloon, steps_rolled: 0 })
 
   // Building makes no ripples, and doesn't put off the water's settling.
   claim every pool: Set<Int> {
@@ -37,6 +38,7 @@ pub fn Pond.reshape(edit self, take terrain: Terrain) {
 
   @water.reshape(terrain.depths())
   @terrain = terrain
+  @balloon.steps_rolled = 0
 }
 
 pub fn Pond.bat(edit self, way: Point) { @balloon.bat(way) }

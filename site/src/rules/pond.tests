@@ -154,12 +154,6 @@ test "left alone, the pond becomes a mirror and the balloon stops" {
   expect pond.is_still() and pond.water.heights.all(height => height == 0)
 }
 
-// Whether the pond has stopped moving by then, so that the page can stop drawing it.
-fn is_still_after(take pond: Pond, seconds: Int) -> Bool {
-  _ = run(edit pond, seconds)
-  pond.is_still()
-}
-
 // Three stones with a hollow between them, at the middle.
 const cradle = [
   Mark.stone(Stone { center: point(36, 19), radius: 11 }),
@@ -167,8 +161,11 @@ const cradle = [
   Mark.stone(Stone { center: point(43.2, 33.4), radius: 11 }),
 ]
 
-test "a balloon that's caught among three stones stops there" {
-  expect is_still_after(Pond(terrain_with(cradle), Balloon { place: middle }), 30)
+test "a balloon that's caught among three stones stops there, until it's freed" {
+  var pond = Pond(terrain_with(cradle), Balloon { place: middle })
+  expect run(edit pond, 30).is_empty() and pond.is_still()
+  if each(true, false) { pond.reshape(terrain_with([stone])) } else { pond.bat(point(0.1, 0.1)) }
+  expect not run(edit pond, 8).is_empty()
 }
 
 type Girth = Int where 6 <= it <= 30
