@@ -1,15 +1,15 @@
 import ../rules/grid { Grid, point }
-import ../rules/layout { Layout, Mark }
+import ../rules/layout { Layout, Mark, Stone }
 
 const square = Grid { columns: 90, rows: 90 }
 const hovering = Balloon { place: point(32, 20), height: 8 }
 
-// The picture a second after a splash, or of still water if its strength is 0.
-fn picture(marks: [Mark], strength: water.Strength) -> List<u8> {
+// The picture some steps after a splash, or of still water if its strength is 0.
+fn picture(marks: [Mark], strength: water.Strength, steps: Int = 120) -> List<u8> {
   terrain = Terrain(Layout { grid: square, marks })
   var surface = Water(square, terrain.depths()), painter = Painter(terrain)
   surface.splash(square.cell_at(point(32, 30)), strength)
-  for _ in 0..120 { surface.step() }
+  for _ in 0..steps { surface.step() }
 
   painter.paint(surface, hovering)
 }
@@ -38,6 +38,18 @@ test "not even light from the ripples crosses a bank" {
   expect pixel_at(still, 98, 90) != pixel_at(rough, 98, 90)
   for y in 0..180 {
     for x in 119..180 { expect pixel_at(still, x, y) == pixel_at(rough, x, y) }
+  }
+}
+
+test "no light from the ripples gets between stones that touch" {
+  marks = List.filled_by(9, i => {
+    Mark.stone(Stone { center: point(42, 1.5 + 11.4 * F64(i)), radius: 6 })
+  })
+
+  (still, rough) = (picture(marks, 0, steps: 0), picture(marks, 700, steps: each(40, 50, 60, 70)))
+  expect pixel_at(still, 70, 60) != pixel_at(rough, 70, 60)
+  for y in 0..180 {
+    for x in 86..180 { expect pixel_at(still, x, y) == pixel_at(rough, x, y) }
   }
 }
 
