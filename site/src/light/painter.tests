@@ -53,6 +53,40 @@ test "no light from the ripples gets between stones that touch" {
   }
 }
 
+type Degrees = Int where 0 <= it < 360
+type Girth = Int where 6 <= it <= 11
+
+test "behind any wall, the water looks just as it does in a still pond" (
+  turn: Degrees,
+  girth: Girth,
+  is_bank: Bool,
+) {
+  set_time_limit(120s)
+  (small, middle) = (Grid { columns: 48, rows: 48 }, point(24, 24))
+  way = point((F64(turn) / 57.3).cos(), (F64(turn) / 57.3).sin())
+  places = [-3.0, -1.0, 1.0, 3.0].map(along => {
+    layout.Place(middle + point(0, along * (F64(girth) - 0.3)).rotate(way))
+  })
+
+  stones = places.map(center => Mark.stone(Stone { center, radius: F64(girth) }))
+  marks: List<Mark> = if is_bank { [:stroke(:bank, places)] } else { stones }
+  terrain = Terrain(Layout { grid: small, marks })
+  var surface = Water(small, terrain.depths()), painter = Painter(terrain)
+  still = painter.paint(surface, hovering)
+  surface.splash(small.cell_at(middle - way * 7.0), 800)
+  for _ in 0..3 {
+    for _ in 0..20 { surface.step() }
+
+    rough = painter.paint(surface, hovering)
+    expect rough != still
+    for cell, depth in surface.depths {
+      if depth == 0 or (small.place_of(cell) - middle).dot(way) < 0.0 { continue }
+      byte = 4 * detail * (cell / 48 * 48 * detail + cell % 48)
+      expect rough[byte..][..3] == still[byte..][..3]
+    }
+  }
+}
+
 test "a pond that was changed looks the same as one that was built that way" {
   marks = [
     Mark.stroke(:shallows, [point(45, 60)]),
