@@ -34,7 +34,7 @@ The browser keeps your pond for next time. With several tabs open, it keeps the 
 
 **No ripple enters a fully walled pool.**
 - Proved: any set of cells with dry cells all around it, once it's calm, stays exactly flat through every frame unless the balloon lands in it. New turf and stones are dry at once. Batting leaves the water alone, and changing the ground leaves calm water calm.
-- Only tested: that a closed bank, or a ring of stones that touch, makes such a wall, and that the ripples' light doesn't cross a bank.
+- Only tested: that a closed bank, or a ring of stones that touch, makes such a wall, and that the ripples' light crosses neither.
 
 **Left alone, the pond settles back into a mirror.**
 - Proved: the water is exactly flat at most a minute of the pond's time after its last splash. That holds because a countdown flattens it then. It's flattened sooner only if every ripple is very faint, and a frame reports a mirror only when it's flat.

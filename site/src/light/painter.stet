@@ -66,6 +66,7 @@ fn spans_in_sight(terrain: Terrain) -> List<(Size, Size)> {
 pub fn Painter.paint(edit self, water: Water, balloon: Balloon) -> List<u8> {
   slopes.measure(water, edit @slopes)
   sunlight.gather(@slopes, @wet_bed, edit @light)
+  sunlight.even_out_calm(water, @slopes, edit @light)
   reflection.cast_shadow(balloon, @wet_bed, @slopes, edit @light)
 
   var bytes = List.filled(4 * @slopes.size, u8(0))

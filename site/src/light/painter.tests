@@ -64,7 +64,7 @@ test "behind any wall, the water looks just as it does in a still pond" (
   set_time_limit(120s)
   (small, middle) = (Grid { columns: 48, rows: 48 }, point(24, 24))
   way = point((F64(turn) / 57.3).cos(), (F64(turn) / 57.3).sin())
-  places = [-3.0, -1.0, 1.0, 3.0].map(along => {
+  places = [-5.0, -3.0, -1.0, 1.0, 3.0, 5.0].map(along => {
     layout.Place(middle + point(0, along * (F64(girth) - 0.3)).rotate(way))
   })
 
@@ -82,7 +82,7 @@ test "behind any wall, the water looks just as it does in a still pond" (
     for cell, depth in surface.depths {
       if depth == 0 or (small.place_of(cell) - middle).dot(way) < 0.0 { continue }
       byte = 4 * detail * (cell / 48 * 48 * detail + cell % 48)
-      expect rough[byte..][..3] == still[byte..][..3]
+      expect surface.heights[cell] == 0 and rough[byte..][..3] == still[byte..][..3]
     }
   }
 }

@@ -1,11 +1,12 @@
 // Sunlight on the bed. One ray falls on each pixel and is bent by the slope there, so that crests
 // gather the light into bright nets.
 import shading { rgb }
+import ../rules/water { Water }
 import ./color { Color, whole }
-import ./image { Between, Image }
+import ./image { Between, Image, detail }
 import ./slopes { Slope }
 
-// How many pixels a slope of 1 moves a ray on its way down. It's less than a bank is wide.
+// How many pixels a slope of 1 moves a ray on its way down.
 const bending = 11
 
 // Under flat water, each pixel gets one whole ray.
@@ -18,6 +19,21 @@ pub fn gather(slopes: [Slope], bed: Image, edit light: [i32]) {
     light[first + bed.width] += i32(down - both)
     light[first + 1] += i32(across - both)
     light[first + bed.width + 1] += i32(both)
+  }
+}
+
+// A ray can stray under a thin wall, so the light is made even wherever no ripple has come.
+pub fn even_out_calm(water: Water, slopes: [Slope], edit light: [i32]) {
+  columns = water.grid.columns
+  width = columns * detail
+  for row in 0..water.grid.rows {
+    for column in 0..columns {
+      pixel = (row * width + column) * detail
+      if water.heights[row * columns + column] != 0 or slopes[pixel] != Slope {} { continue }
+      for down in 0..detail {
+        for across in 0..detail { light[pixel + down * width + across] = whole }
+      }
+    }
   }
 }
 
