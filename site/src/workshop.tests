@@ -1,4 +1,4 @@
-import test_tabs { css, open_blank_tab, wait }
+import test_tabs { BrowserTab, css, open_blank_tab, wait }
 import ./helpers {
   drag, is_land, open_page, open_pond, pond, shows_balloon, tap, visit_scene, water_color,
 }
@@ -98,6 +98,21 @@ test "a chosen pond is there after a reload" {
   visit_scene(tab, "Echo oval")
   tab.reload()
   expect tab.is_visible("Each splash gathers again at the other end.")
+}
+
+test "what was built can be had back on a later visit, after a look at a ready-made pond" {
+  tab = open_pond()
+  tab.click("Stone")
+  tap(tab, 900, 500)
+  visit_scene(tab, "Echo oval")
+  tab.reload()
+  expect not is_land(tab, 900, 500) and saved_stones(tab) == 1
+  visit_scene(tab, "Your pond")
+  expect is_land(tab, 900, 500)
+}
+
+fn saved_stones(tab: BrowserTab) -> Int {
+  (tab.stored(:local, "pond") else "").split_text("radius").list().size - 1
 }
 
 test "a saved pond that can't be read gives way to the stone garden" {
