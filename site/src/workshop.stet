@@ -3,6 +3,7 @@ import json { Json }
 import storage
 import extra/undo
 import ./drawing/camera { grid_for }
+import ./rules/design { Design }
 import ./rules/layout { Layout, Mark, Place, Stone, largest_stone, smallest_stone }
 import ./rules/scenes { Scene }
 import ./rules/terrain { Terrain }
@@ -10,10 +11,6 @@ import ./viewport
 
 // A stroke's points are at least this far apart.
 const shortest_piece = 1.5
-
-// `scene` is none once the person has changed the layout.
-data Design { layout: Layout, scene: Scene? }
-Design is Json
 
 data Saved { design: Design? = none }
 Saved is Json
@@ -36,20 +33,18 @@ pub live scene = @built.scene
 pub live can_undo = @history.can_undo()
 pub live can_redo = @history.can_redo()
 
-fn ready_made(choice: Scene) -> Design {
-  Design { layout: choice.layout(grid_for(viewport.size)), scene: choice }
-}
-
 fn reopened(kept: Design?) -> Design {
-  design = kept else return ready_made(:garden)
-  if design.scene is some(choice) { ready_made(choice) } else { design }
+  grid = grid_for(viewport.size)
+  var opened = kept else Design { layout: Layout { grid }, scene: :garden }
+  if opened.scene is some(choice) { opened.lay_out(choice, grid) }
+  opened
 }
 
 fn save() { @saved.set(Saved { design: @built }) }
 
 pub fn lay_out(choice: Scene) {
-  design = ready_made(choice)
-  @history.change(edit @built, it => it = copy design)
+  grid = grid_for(viewport.size)
+  @history.change(edit @built, it => it.lay_out(choice, grid))
   rebuild()
   save()
 }
@@ -60,9 +55,10 @@ task fit_window {
   restart on viewport.size
 
   await sleep(300ms)
-  fitted = ready_made(@built.scene else return)
-  if @draft is none and (fitted.layout.grid.columns - @ground.grid.columns).abs() > 25 {
-    @built = fitted
+  choice = @built.scene else return
+  grid = grid_for(viewport.size)
+  if @draft is none and (grid.columns - @ground.grid.columns).abs() > 25 {
+    @built.lay_out(choice, grid)
     rebuild()
   }
 }
