@@ -39,11 +39,22 @@ fn visit(scene: Scene) {
   Window.focus("pond")
 }
 
+fn revisit(position: Size) {
+  session.revisit(position)
+  Window.focus("pond")
+}
+
 view SceneMenu() {
   <menus.Menu aria-label="Ponds" popup_class="scenes">
     view label() {
       <Icon name={icons.map}/>
       <span class="wide-only">"Ponds"</span>
+    }
+    for position, marks in workshop.shelved_marks key position {
+      <menus.MenuItem on.click={revisit(position)}>
+        <strong>if position == 0 { "Your pond" } else { "Your earlier pond" }</strong>
+        <small>"As you left it, with {marks.with_noun("mark", "marks")}."</small>
+      </menus.MenuItem>
     }
     for scene in Scene.all {
       <menus.MenuItem on.click={visit(scene)}>

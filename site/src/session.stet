@@ -30,6 +30,11 @@ pub fn visit(scene: Scene) {
   ask(:start_over)
 }
 
+pub fn revisit(position: Size) {
+  workshop.bring_back(position)
+  ask(:start_over)
+}
+
 pub fn new_tank() -> Tank {
   @splash_count = 0
   Tank(workshop.ground, first_balloon())

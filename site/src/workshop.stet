@@ -30,6 +30,10 @@ pub var ground = Terrain(@built.layout)
 pub var revision = 0
 
 pub live scene = @built.scene
+
+// How many marks each pond on the shelf has.
+pub live shelved_marks = @built.shelf.map(pond => pond.marks.size)
+
 pub live can_undo = @history.can_undo()
 pub live can_redo = @history.can_redo()
 
@@ -45,6 +49,12 @@ fn save() { @saved.set(Saved { design: @built }) }
 pub fn lay_out(choice: Scene) {
   grid = grid_for(viewport.size)
   @history.change(edit @built, it => it.lay_out(choice, grid))
+  rebuild()
+  save()
+}
+
+pub fn bring_back(position: Size) {
+  @history.change(edit @built, it => it.bring_back(position))
   rebuild()
   save()
 }

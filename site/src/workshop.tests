@@ -111,6 +111,33 @@ test "what was built can be had back on a later visit, after a look at a ready-m
   expect is_land(tab, 900, 500)
 }
 
+test "changing a ready-made pond doesn't cost the one that was built before" {
+  set_time_limit(120s)
+  tab = open_pond()
+  tab.click("Stone")
+  tap(tab, 900, 500)
+  visit_scene(tab, "Walled pool")
+  tap(tab, 400, 550)
+  visit_scene(tab, "Open water")
+  visit_scene(tab, "Your earlier pond")
+  expect is_land(tab, 900, 500) and not is_land(tab, 400, 550)
+  visit_scene(tab, "As you left it, with 2 marks.")
+  expect is_land(tab, 400, 550)
+  tab.click("Undo")
+  expect not is_land(tab, 400, 550) and saved_stones(tab) == 2
+}
+
+test "a pond that was saved with no shelf still opens" {
+  tab = open_blank_tab()
+  tab.store(
+    :local,
+    "pond",
+    `{"design":{"layout":{"grid":{"columns":337,"rows":225},"marks":[{"stone":{"center":{"x":240,"y":141},"radius":11}}]}}}`,
+  )
+  tab.visit("/")
+  expect is_land(tab, 900, 500) and not is_land(tab, 640, 279)
+}
+
 fn saved_stones(tab: BrowserTab) -> Int {
   (tab.stored(:local, "pond") else "").split_text("radius").list().size - 1
 }

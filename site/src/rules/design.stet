@@ -4,13 +4,16 @@ import ./grid { Grid }
 import ./layout { Layout }
 import ./scenes { Scene }
 
-// `scene` is none once the person has changed the layout.
-pub data Design { layout: Layout, scene: Scene? }
+const shelf_room = 5
+
+// `scene` is none once the person has changed the layout. The shelf has their earlier ponds, from
+// the newest.
+pub data Design { layout: Layout, scene: Scene?, shelf: List<Layout> = [] }
 pub Design is Json
 
 // The ponds that the person has built, from the one that they saw last.
 spec fn Design.own_ponds(self) -> [Layout] {
-  if @scene is none { [@layout] } else { [] }
+  if @scene is none { [@layout] + @shelf } else { @shelf }
 }
 
 pub fn Design.lay_out(edit self, choice: Scene, grid: Grid) {
@@ -20,6 +23,21 @@ pub fn Design.lay_out(edit self, choice: Scene, grid: Grid) {
   spec own = old @own_ponds()
   claim identical(@own_ponds(), own[..min(own.size, 5)])
 
+  if @scene is none { @shelf.insert(0, @layout) }
+  @shelf.truncate(shelf_room)
   @layout = choice.layout(grid)
   @scene = choice
+}
+
+// Brings back a pond from the shelf.
+pub fn Design.bring_back(edit self, position: Size) {
+  require position < @shelf.size
+
+  claim identical(@layout, old @shelf[position])
+  claim is_permutation(@own_ponds(), old @own_ponds())
+
+  chosen = @shelf.remove(position)
+  if @scene is none { @shelf.insert(0, @layout) }
+  @layout = chosen
+  @scene = none
 }
