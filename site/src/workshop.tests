@@ -138,6 +138,17 @@ test "a pond that was saved with no shelf still opens" {
   expect is_land(tab, 900, 500) and not is_land(tab, 640, 279)
 }
 
+test "building in an older tab keeps what was built in a newer one" {
+  set_time_limit(120s)
+  (older, newer) = (open_page(), open_page())
+  newer.click("Stone")
+  tap(newer, 900, 500)
+  older.click("Stone")
+  tap(older, 700, 600)
+  older.reload()
+  expect is_land(older, 900, 500) and is_land(older, 700, 600)
+}
+
 fn saved_stones(tab: BrowserTab) -> Int {
   (tab.stored(:local, "pond") else "").split_text("radius").list().size - 1
 }
