@@ -149,6 +149,39 @@ test "building in an older tab keeps what was built in a newer one" {
   expect is_land(older, 900, 500) and is_land(older, 700, 600)
 }
 
+type Deed = build | choose_pond | bring_back | undo | redo | undo_midway
+
+test "nothing that's done in one tab erases a stone that was set in another" {
+  set_time_limit(5m)
+  deed = each(Deed.all)
+
+  // This one has a pond on its shelf, and steps to undo and to redo.
+  first = open_pond()
+  first.press("3")
+  tap(first, 700, 600)
+  visit_scene(first, "Open water")
+  tap(first, 700, 600)
+  first.click("Undo")
+
+  second = open_page()
+  second.press("2")
+  tap(second, 900, 500)
+  match deed {
+    :build => tap(first, 400, 550)
+    :choose_pond => visit_scene(first, "Echo oval")
+    :bring_back => visit_scene(first, "Your pond")
+    :undo => first.press("ctrl+z")
+    :redo => first.press("ctrl+shift+z")
+    :undo_midway => {
+      first.point_at(pond, 400, 550)
+      first.pointer_down()
+      first.press("ctrl+z")
+    }
+  }
+
+  expect saved_stones(first) == 1
+}
+
 fn saved_stones(tab: BrowserTab) -> Int {
   (tab.stored(:local, "pond") else "").split_text("radius").list().size - 1
 }
