@@ -16,7 +16,7 @@ It's a web page written in Stet, and Stet's pages are experimental. It has only 
 - **Ponds** has six ready-made ponds, such as a lens, an echo and a walled pool. Choosing one puts what you've built at the top of that menu, which keeps your last five ponds.
 - **Sound** plays a note for each splash.
 
-The browser keeps your pond for next time. With several tabs open, it keeps the one that you changed last. A ready-made pond is laid out to suit the window, and one that you've changed keeps its shape.
+The browser keeps your pond for next time. With several tabs open, what you build in one appears in the others, and clears their **Undo**. A ready-made pond is laid out to suit the window, and one that you've changed keeps its shape.
 
 ## The rules that it keeps
 

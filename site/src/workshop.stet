@@ -15,8 +15,7 @@ const shortest_piece = 1.5
 data Saved { design: Design? = none }
 Saved is Json
 
-// Each tab has its own pond, and the one that was changed last is kept for the next visit.
-live saved = storage.slot("pond", Saved {})
+live saved = storage.slot("pond", Saved {}, on.outside_change: follow_other_tab())
 
 var built = reopened(@saved.value.design)
 var history = undo.History<Design>.new(max_steps: 100)
@@ -45,6 +44,13 @@ fn reopened(kept: Design?) -> Design {
 }
 
 fn save() { @saved.set(Saved { design: @built }) }
+
+// Every tab has the same ground, or one would save over what was built in another. So would Undo.
+fn follow_other_tab() {
+  @built = reopened(@saved.value.design else return)
+  @history.clear()
+  rebuild()
+}
 
 pub fn lay_out(choice: Scene) {
   grid = grid_for(viewport.size)
