@@ -64,6 +64,14 @@ test "Escape or Undo in the middle of a stroke drops that stroke alone" {
   expect is_land(tab, 700, 600) and not is_land(tab, 500, 450) and not is_land(tab, 700, 450)
 }
 
+test "a stone can be set with the keyboard alone" {
+  tab = open_pond()
+  tab.press("2")
+  tab.press("m")
+  tab.press("m")
+  expect is_land(tab, 640, 415)
+}
+
 test "the keys are listed" {
   tab = open_page()
   tab.click("Keys")
