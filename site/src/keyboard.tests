@@ -1,5 +1,7 @@
-import test_tabs { wait }
-import ./helpers { is_land, open_page, open_pond, pond, shows_balloon, tap }
+import json { Json }
+import test_tabs { BrowserTab, wait }
+import ./helpers { drag, is_land, open_page, open_pond, pond, shows_balloon, tap }
+import ./rules/design { Design }
 
 with test_tabs
 
@@ -70,6 +72,38 @@ test "a stone can be set with the keyboard alone" {
   tab.press("m")
   tab.press("m")
   expect is_land(tab, 640, 415)
+}
+
+test "whatever a tool builds with a drag, it builds with the keys" {
+  set_time_limit(5m)
+  tool = each(Tool.all.filter(tool => tool != :bat))
+  tab = open_page()
+  tab.click(tool.label)
+
+  // From 16 cells above the middle to 36 above it.
+  drag(tab, [(640, 369.07), (640, 311.32)])
+  dragged = last_mark(tab)
+  tab.press("ctrl+z")
+  for _ in 0..4 { tab.press("shift+up") }
+  tab.press("m")
+  for _ in 0..5 { tab.press("shift+up") }
+  tab.press("m")
+  expect last_mark(tab) == dragged
+}
+
+data Saved { design: Design }
+Saved is Json
+
+// The last mark that was saved, to the nearest cell.
+fn last_mark(tab: BrowserTab) -> Text {
+  saved = json.decode<Saved>(tab.stored(:local, "pond") else panic("nothing was saved"))
+  area = saved.design.layout.grid
+  match saved.design.layout.marks.last() else panic("the garden has marks") {
+    :stone(stone) => "stone of {stone.radius.round()} at {area.cell_at(stone.center)}"
+    :stroke(brush, path) => {
+      "{brush.name} from {area.cell_at(path[0])} to {area.cell_at(path[path.size - 1])}"
+    }
+  }
 }
 
 test "the keys are listed" {
