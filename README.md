@@ -12,7 +12,7 @@ It's a web page written in Stet, and Stet's pages are experimental. It has only 
 ## How to use it
 
 - **Tap the balloon** to bat it away from your finger. With **Bat** in hand, tap the water to send it there. The arrow keys and B bat it too, and ? lists the keys.
-- **Stone** sets a stone, and dragging sizes it. **Bank** draws a wall of turf. **Shallows** paints a sandbar. **Dig** rubs any of them away. Building needs a pointer or a finger.
+- **Stone** sets a stone, and dragging sizes it. **Bank** draws a wall of turf. **Shallows** paints a sandbar. **Dig** rubs any of them away. From the keyboard, Shift and the arrows move the tool, and M begins a mark and ends it.
 - **Ponds** has six ready-made ponds, such as a lens, an echo and a walled pool. Choosing one puts what you've built at the top of that menu, which keeps your last five ponds.
 - **Sound** plays a note for each splash.
 

@@ -147,3 +147,5 @@ footer button {
 
 .scenes,
 dialog { background: #10251c }
+
+dialog h2 { outline: none }

@@ -1,4 +1,4 @@
-// What a pointer or a finger does to the pond.
+// What a pointer, a finger or the keys do to the pond.
 import ./drawing/rubber { offset_on }
 import ./rules/grid { Point, point }
 import ./rules/layout { Mark, Place, Stone }
@@ -17,6 +17,9 @@ pub table Tool | label: Str | hint: Str {
 const balloon_reach = 1.25
 const usual_stone = 11.0
 
+// How many cells a key moves the cursor.
+const stride = 4.0
+
 pub var tool = Tool.bat
 
 // Only one pointer builds at a time.
@@ -25,24 +28,37 @@ var builder: Int? = none
 // Where a mouse is resting, in pixels.
 var hover: Point? = none
 
+// Where the keys build, from when they're used until the mouse moves.
+var cursor: Point? = none
+
+pub live is_using_keys = @cursor is not none and @tool != :bat
+
+// A mark that no pointer is holding was begun by a key.
+pub live is_marking_by_keys = workshop.is_drafting and @builder is none
+
 pub live is_over_balloon = @hover is some(pixel) and hit_on_balloon(pixel) is not none
 
 // The mark that a press would begin.
-pub live preview: Mark? = if @hover is some(pixel) and not @is_over_balloon {
-  mark_at(pixel)
+pub live preview: Mark? = if @cursor is some(spot) {
+  mark_at(spot)
+} else if @hover is some(pixel) and not @is_over_balloon {
+  mark_at(session.lens.on_water(pixel))
 } else {
   none
 }
 
-pub fn choose(choice: Tool) { @tool = choice }
+pub fn choose(choice: Tool) {
+  if @is_marking_by_keys { workshop.finish() }
+  @tool = choice
+}
 
 fn hit_on_balloon(pixel: Point) -> Point? {
   offset = offset_on(session.lens, session.balloon, pixel)
   if offset.length() < balloon_reach { offset } else { none }
 }
 
-fn mark_at(pixel: Point) -> Mark? {
-  place = try Place.of(session.lens.on_water(pixel))
+fn mark_at(spot: Point) -> Mark? {
+  place = try Place.of(spot)
   match @tool {
     :bat => none
     :stone => :stone(Stone { center: place, radius: usual_stone })
@@ -60,9 +76,10 @@ pub fn press(event: PointerEvent) {
     session.ask(:bat(-offset))
   } else if @tool == :bat {
     session.ask(:bat_toward(workshop.ground.grid.keep_inside(session.lens.on_water(pixel))))
-  } else if @builder is none and mark_at(pixel) is some(mark) {
+  } else if @builder is none and mark_at(session.lens.on_water(pixel)) is some(mark) {
     @builder = event.id
     @hover = none
+    @cursor = none
     workshop.begin(mark)
   }
 }
@@ -73,6 +90,7 @@ pub fn move(event: PointerEvent) {
     workshop.extend(Place.of(session.lens.on_water(pixel)) else return)
   } else if not event.touch {
     @hover = pixel
+    if not @is_marking_by_keys { @cursor = none }
   }
 }
 
@@ -89,3 +107,27 @@ pub fn interrupt(event: PointerEvent) {
 }
 
 pub fn leave() { @hover = none }
+
+// The cursor starts in the middle of the pond.
+fn cursor_after(way: Point) -> Place {
+  area = workshop.ground.grid
+  area.keep_inside((@cursor else (area.far_corner() / 2.0)) + way * stride)
+}
+
+pub fn move_cursor(way: Point) {
+  if @tool == :bat { return }
+  spot = cursor_after(way)
+  @cursor = spot
+  if @is_marking_by_keys { workshop.extend(spot) }
+}
+
+// Begins a mark at the cursor, or ends the one that was begun there.
+pub fn press_cursor() {
+  spot = cursor_after(point(0, 0))
+  if @is_marking_by_keys {
+    workshop.finish()
+  } else if @builder is none and mark_at(spot) is some(mark) {
+    @cursor = spot
+    workshop.begin(mark)
+  }
+}

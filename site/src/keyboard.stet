@@ -6,7 +6,15 @@ import ./rules/grid { point }
 import ./session
 import ./workshop
 
-type Deed = bat(x: Int, y: Int) | choose(Tool) | undo | redo | cancel | help
+type Deed =
+  | bat(x: Int, y: Int)
+  | choose(Tool)
+  | move(x: Int, y: Int)
+  | mark
+  | undo
+  | redo
+  | cancel
+  | help
 
 const commands: List<Command<Deed>> = [
   Command { id: :bat(0, 0), label: "Bat straight up", keys: "b" },
@@ -19,6 +27,11 @@ const commands: List<Command<Deed>> = [
   Command { id: :choose(:bank), label: "Draw banks", keys: "3" },
   Command { id: :choose(:shallows), label: "Raise shallows", keys: "4" },
   Command { id: :choose(:dig), label: "Dig things away", keys: "5" },
+  Command { id: :move(-1, 0), label: "Move the tool left", keys: "shift+left" },
+  Command { id: :move(1, 0), label: "Move the tool right", keys: "shift+right" },
+  Command { id: :move(0, -1), label: "Move the tool away", keys: "shift+up" },
+  Command { id: :move(0, 1), label: "Move the tool closer", keys: "shift+down" },
+  Command { id: :mark, label: "Begin or end a mark", keys: "m" },
   Command { id: :cancel, label: "Drop what you're drawing", keys: "escape" },
   Command { id: :undo, label: "Undo", keys: "mod+z" },
   Command { id: :redo, label: "Redo", keys: "mod+shift+z" },
@@ -33,6 +46,8 @@ pub fn press(event: KeyEvent) {
     // A held key would keep the balloon from ever landing.
     :bat(x, y) => if not event.repeat { session.ask(:bat(point(F64(x), F64(y)) * 0.7)) }
     :choose(tool) => hand.choose(tool)
+    :move(x, y) => hand.move_cursor(point(F64(x), F64(y)))
+    :mark => if not event.repeat { hand.press_cursor() }
     :undo => workshop.step_back()
     :redo => workshop.step_forward()
     :cancel => workshop.cancel()
@@ -45,7 +60,8 @@ pub fn show_help() { @shows_help = true }
 pub view Help() {
   if @shows_help {
     <dialog.Dialog aria-label="Keyboard" on.close={@shows_help = false}>
-      <h2>"Keyboard"</h2>
+      // With the focus on the button, a short window would open at the end of the list.
+      <h2 tabindex="-1" autofocus>"Keyboard"</h2>
       <shortcuts.Sheet commands={commands}/>
       <button on.click={@shows_help = false}>"Back to the pond"</button>
     </dialog.Dialog>

@@ -1,6 +1,6 @@
 import json { Json }
 import test_tabs { BrowserTab, wait }
-import ./helpers { drag, is_land, open_page, open_pond, pond, shows_balloon, tap }
+import ./helpers { drag, is_land, open_page, open_pond, pond, shows_balloon, tap, visit_scene }
 import ./rules/design { Design }
 
 with test_tabs
@@ -81,7 +81,7 @@ test "whatever a tool builds with a drag, it builds with the keys" {
   tab.click(tool.label)
 
   // From 16 cells above the middle to 36 above it.
-  drag(tab, [(640, 369.07), (640, 311.32)])
+  drag(tab, [(640, 370.5), (640, 313.4)])
   dragged = last_mark(tab)
   tab.press("ctrl+z")
   for _ in 0..4 { tab.press("shift+up") }
@@ -89,6 +89,23 @@ test "whatever a tool builds with a drag, it builds with the keys" {
   for _ in 0..5 { tab.press("shift+up") }
   tab.press("m")
   expect last_mark(tab) == dragged
+}
+
+test "a mark that the keys began is kept, whatever is done next" {
+  set_time_limit(5m)
+  tab = open_pond()
+  visit_scene(tab, "Echo oval")
+  for key in ["ctrl+z", "2", "shift+left", "shift+down", "m"] { tab.press(key) }
+  for _ in 0..2 { tab.press("shift+right") }
+  expect tab.is_visible("Shift and the arrows drag. M ends the mark, and Esc drops it.")
+  match each(0..4) {
+    0 => tab.press("3")
+    1 => tap(tab, 900, 500)
+    2 => visit_scene(tab, "Two gaps")
+    else => for key in ["ctrl+shift+z", "m"] { tab.press(key) }
+  }
+
+  expect (tab.stored(:local, "pond") else "").contains(`{"center":{"x":164,"y":116},"radius":8}`)
 }
 
 data Saved { design: Design }

@@ -86,10 +86,10 @@ view AirLayer() {
     restart on @canvas, session.balloon, session.lens, viewport.size, hand.preview
 
     pen = wipe(@canvas else return)
-    if hand.preview is some(mark) { draw_preview(pen, session.lens, mark) }
     below = workshop.ground.ground_at(session.balloon.place)
     draw_shadow(pen, session.lens, session.balloon, below)
     draw_balloon(pen, session.lens, session.balloon)
+    if hand.preview is some(mark) { draw_preview(pen, session.lens, mark) }
   }
 
   <canvas id="air" class="full" on.mount={@canvas = element}></canvas>

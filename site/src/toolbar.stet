@@ -14,6 +14,8 @@ table icon_of(tool: Tool) -> icons.Drawing {
 // A scene's caption takes the place of the first hint, except in the one that greets a newcomer.
 live hint: Text = match (hand.tool, workshop.scene) {
   (:bat, some(scene)) if scene != :garden => scene.caption
+  _ if hand.is_marking_by_keys => "Shift and the arrows drag. M ends the mark, and Esc drops it."
+  _ if hand.is_using_keys => "Shift and the arrows move the ring, and M begins a mark."
   else => hand.tool.hint
 }
 

@@ -20,7 +20,7 @@ live saved = storage.slot("pond", Saved {}, on.outside_change: follow_other_tab(
 var built = reopened(@saved.value.design)
 var history = undo.History<Design>.new(max_steps: 100)
 
-// The mark that's under the pointer. It's already in the ground, but not yet in the layout.
+// The mark that's being made. It's already in the ground, but not yet in the layout.
 var draft: Mark? = none
 
 pub var ground = Terrain(@built.layout)
@@ -33,6 +33,7 @@ pub live scene = @built.scene
 // How many marks each pond on the shelf has.
 pub live shelved_marks = @built.shelf.map(pond => pond.marks.size)
 
+pub live is_drafting = @draft is not none
 pub live can_undo = @history.can_undo()
 pub live can_redo = @history.can_redo()
 
@@ -53,6 +54,7 @@ fn follow_other_tab() {
 }
 
 pub fn lay_out(choice: Scene) {
+  finish()
   grid = grid_for(viewport.size)
   @history.change(edit @built, it => it.lay_out(choice, grid))
   rebuild()
@@ -60,6 +62,7 @@ pub fn lay_out(choice: Scene) {
 }
 
 pub fn bring_back(position: Size) {
+  finish()
   @history.change(edit @built, it => it.bring_back(position))
   rebuild()
   save()
@@ -80,7 +83,7 @@ task fit_window {
 }
 
 pub fn begin(take mark: Mark) {
-  cancel()
+  finish()
   @ground.add(mark)
   @draft = mark
   @revision += 1
@@ -128,7 +131,7 @@ pub fn step_back() {
 }
 
 pub fn step_forward() {
-  if @history.redo(edit @built) {
+  if @draft is none and @history.redo(edit @built) {
     rebuild()
     save()
   }
