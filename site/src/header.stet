@@ -52,7 +52,9 @@ view SceneMenu() {
     }
     for position, marks in workshop.shelved_marks key position {
       <menus.MenuItem on.click={revisit(position)}>
-        <strong>if position == 0 { "Your pond" } else { "Your earlier pond" }</strong>
+        <strong>
+          if position == 0 { "Your pond" } else { "Your earlier pond" }
+        </strong>
         <small>"As you left it, with {marks.with_noun("mark", "marks")}."</small>
       </menus.MenuItem>
     }

@@ -116,4 +116,8 @@ spec fn splashes_of(steps: [CallOf<Pond.step>]) -> [Splash] {
   steps.flat_map(step => if step.result is some(some(splash)) { [splash] } else { [] })
 }
 
-export fn Tank.paint(edit self) -> List<u8> { @painter.paint(@pond.water, @pond.balloon) }
+export fn Tank.paint(edit self) -> List<u8> {
+  claim identical(@pond, old @pond)
+
+  @painter.paint(@pond.water, @pond.balloon)
+}

@@ -23,6 +23,10 @@ pub fn Grid.place_of(self, cell: Int) -> Point { point(F64(cell % @columns), F64
 // The cell that's nearest to a place, even if that's off the grid.
 pub fn Grid.cell_at(self, place: Point) -> Size {
   claim result < @size()
+  claim if 0.0 <= place.x <= F64(@columns - 1) and 0.0 <= place.y <= F64(@rows - 1) {
+    (F64(result % @columns) - place.x).abs() <= 0.501
+      and (F64(result / @columns) - place.y).abs() <= 0.501
+  }
 
   column = place.x.round().to_int_clamped(0, @columns - 1)
   row = place.y.round().to_int_clamped(0, @rows - 1)

@@ -56,7 +56,7 @@ pub spec fn Pond.is_afloat(self) -> Bool { @is_touching_water() and not @balloon
 // Returns the splash that the balloon made in this step, if any.
 pub fn Pond.step(edit self) -> Splash? {
   claim Water.splash.calls.size == if result is none { 0 } else { 1 }
-  claim Pond.drop_balloon.calls.size == 1
+  claim Water.step.calls.size == 1 and Pond.drop_balloon.calls.size == 1
   claim identical(@terrain, old @terrain) and @water.depths == old @water.depths
 
   // Someone who watches the balloon never sees it come down on the water without a splash.

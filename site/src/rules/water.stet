@@ -58,7 +58,7 @@ pub type Water {
     and @rises.size == @depths.size
   claim every splash in @splashes { splash.cell < @depths.size }
   // The water is a mirror at most a minute after its last splash.
-  claim 0 <= @steps_left <= longest_settling
+  claim 0 <= @steps_left <= 60 * 120
   claim if @steps_left == 0 {
     every cell in 0..@depths.size { @heights[cell] == 0 }
   }
@@ -141,6 +141,9 @@ pub fn Water.splash(edit self, cell: Size, strength: Strength) {
 
   claim @splashes == old @splashes + [Splash { cell, strength }] and not @is_still()
 
+  // Every splash gets its full minute.
+  claim @steps_left == 60 * 120
+
   @splashes.push(Splash { cell, strength })
   @steps_left = longest_settling
 }
@@ -159,6 +162,7 @@ pub fn Water.step(edit self) {
   }
 
   // Until the countdown ends, only ripples that are too faint to see are flattened.
+  claim if @is_still() and old @steps_left > 1 { @splashes.is_empty() }
   claim if @is_still() and old @steps_left > 1 {
     every cell in @grid.columns..@depths.size - @grid.columns {
       (old self).foretold(cell).1.abs() < 120
