@@ -9,6 +9,13 @@ It's a web page written in Stet, and Stet's pages are experimental. It has only 
     stet prove
     stet release        # writes the site to site/dist
 
+## Questions for the owner
+
+- **Should a gap that can't be seen be sealed?** The pond is seen at a slant, so a bank or a stone hides a few cells of water behind it. A loop that stops there looks closed, and lets ripples in. Sealing such gaps would change saved ponds, and close slits that were meant.
+- **Are five kept ponds enough?** Shelving a sixth drops the one that was seen longest ago, with no warning. Keeping them all would need a way to name and delete them.
+- **May the buttons cover the balloon?** In a phone's far right corner they hide most of it for part of a flight. Keeping it clear of them would shrink the pond.
+- **Should Undo refit a ready-made pond?** After the window has changed shape, it brings one back in its old shape, which is small on a phone that has been turned.
+
 ## How to use it
 
 - **Tap the balloon** to bat it away from your finger. With **Bat** in hand, tap the water to send it there. The arrow keys and B bat it too, and ? lists the keys.
@@ -21,23 +28,23 @@ The browser keeps your pond for next time. With several tabs open, what you buil
 ## The rules that it keeps
 
 **Each landing makes exactly one splash, sized by the speed of impact.**
-- Proved: when the balloon comes down on water, one splash is made in the cell under it, and a step of the pond makes no other. Its strength is ten times the speed, give or take rounding. The balloon then rests or rises more slowly than it fell, so one touch can't count twice. Each frame reports every splash once.
+- Proved: when the balloon comes down on water, from the air or off the land, one splash is made in the cell under it, and a step of the pond makes no other. Its strength is ten times the speed, give or take rounding. The balloon then rests or rises more slowly than it fell, so one touch can't count twice. Each frame reports every splash once.
 - Proved: no landing is as fast as 100 cells a second, however the balloon is batted and whatever is built under it. The balloon finds water in just the cells where the waves do.
 - Proved: a splash pushes its cell for a second, in proportion to its strength, up to a limit on the water's speed.
 - Only tested: that this makes ripples twice as high for twice the strength, and the count that the page shows.
-- A bounce on a stone or on turf makes no splash. Rolling off one into the water is a landing, and makes a small one.
+- A bounce on a stone or on turf makes no splash. Rolling off into the water makes a small one, sized by the last drop alone.
 
 **Wave speed at every spot follows the depth there.**
 - Proved: the water's depths are always those of the pond's terrain, even when that changes while it runs. They're 0 on turf and under stones, and as deep as the bed elsewhere.
-- Proved: until the water is flattened, each step moves every cell by the wave equation, at the depths that it shares with its four neighbors. That leaves out the first and last rows, which are the rim. Over a level bed, it's the equation for a speed of √depth / 16 cells a step, apart from damping, rounding and that limit.
+- Proved: until the water is flattened, each step of the pond moves every cell once by the wave equation, at the depths that it shares with its four neighbors. That leaves out the first and last rows, which are the rim. Over a level bed, it's the equation for a speed of √depth / 16 cells a step, apart from damping, rounding and that limit.
 - Only tested: the speed at which whole ripples then travel, which is up to 8% less on a grid. They're timed in 16 directions at depths of 23 (the shallows), 44 and 64, each way along a slope, and over a sandbar that's raised in a running pond. The bed and the turf that each brush leaves are only tested too, and so is the rim's being dry.
 
 **No ripple enters a fully walled pool.**
 - Proved: any set of cells with dry cells all around it, once it's calm, stays exactly flat through every frame unless the balloon lands in it. New turf and stones are dry at once. Batting leaves the water alone, and changing the ground leaves calm water calm.
-- Only tested: that a closed bank, or a ring of stones that touch, makes such a wall, and that the ripples' light crosses neither.
+- Only tested: that a closed bank, or a ring of stones that touch at the waterline, makes such a wall, and that the ripples' light crosses neither.
 
 **Left alone, the pond settles back into a mirror.**
-- Proved: the water is exactly flat at most a minute of the pond's time after its last splash. That holds because a countdown flattens it then. It's flattened sooner only if every ripple is very faint, and a frame reports a mirror only when it's flat.
+- Proved: the water is exactly flat at most a minute of the pond's time after its last splash. That holds because a countdown flattens it then. It's flattened sooner only if every ripple is very faint and no splash is still pushing, and a frame reports a mirror only when it's flat.
 - Proved: a resting balloon only takes off if it's batted or the ground drops from under it. Once it's afloat and left alone, it never splashes again.
 - Only tested: that the ripples fade out of sight by themselves before that countdown ends, that the balloon stops bouncing, and that it stops in a hollow of stones or turf. It lodges after 10 seconds of rolling on land, until it's batted or the ground changes.
 
@@ -45,15 +52,20 @@ The browser keeps your pond for next time. With several tabs open, what you buil
 - Proved: its middle is always at least its radius inside the window, give or take rounding. That's for a window from 100 by 216 pixels to 20,000 each way, and a pond of over 30 cells each way.
 - Only tested: that the page makes no smaller pond, and that the balloon is drawn around that middle. The title and the buttons can still cover part of it, and its knot can poke past a side when it leans.
 
+**What you build is kept.**
+- Proved: laying out a ready-made pond keeps your last five, and bringing one of them back loses none.
+- Only tested: that the page saves them and offers them back, and that one tab doesn't erase what another built.
+- A mark is saved when it ends, so a reload in the middle of one loses it. A browser that's killed can lose its last minute of saves.
+
 **Where the proofs stop.** They reach the tank, which is all that the page calls to run the pond, and which is proved to take 120 steps for each second that it's given. They're about calls that return, and don't rule out a panic.
-- Checked at run time: that a new pond's balloon starts within its limits of place, height and speed, that new ground has the pond's grid, and that a frame is at most a second long.
-- Everything else is only tested, including that the page hands the tank each mark, bat and frame, the waves' push on the balloon, the light, the tools and what the ready-made ponds show. The tests check each note's pitch and volume, but nobody has listened to them.
+- Checked at run time: that a new pond's balloon starts within its limits of place, height and speed, that new ground has the pond's grid, that a frame is at most a second long, and that a pond that's brought back is on the shelf.
+- Everything else is only tested, including that the page hands the tank each mark, bat and frame, that a bat moves the balloon, the waves' push on it, the light, the tools and what the ready-made ponds show. The tests check each note's pitch and volume, but nobody has listened to them.
 
 ## How it's made
 
 | In site/src | |
 |-|-|
-| rules/ | The water, the terrain, the balloon and the ready-made ponds, with the claims. It has no vars or views. |
+| rules/ | The water, the terrain, the balloon, the ready-made ponds and the shelf of your own, with the claims. It has no vars or views. |
 | light/ | The water's picture, a pixel at a time: the bed, the sunlight and the reflections. |
 | tank.stet | Runs those two as Wasm, with the claims about a whole frame. |
 | drawing/ | The lawn, the stones and the balloon, as shapes on a 2D canvas. camera.stet has the claim that the balloon stays in sight. |
