@@ -114,6 +114,9 @@ pub fn Balloon.fall(edit self, floor: F64) -> F64? {
     result is some(speed) and (speed + old @climb).abs() < 2.0
   }
 
+  // For a gentle balloon, that's within 0.8.
+  claim if old @is_gentle() and result is some(speed) { (speed + old @climb).abs() < 0.8 }
+
   // It can't get down to the water's level without landing.
   claim if old @is_gentle() and old @height > 0.0 and floor >= 0.0 and @height == 0.0 {
     result is not none
