@@ -73,8 +73,29 @@ test "a bank that's drawn in a running pond keeps ripples out, until it's undone
   expect water_row(tab, 950) != inside
 }
 
-fn water_row(tab: BrowserTab, left: F64) -> List<TestColor> {
-  List.filled_by(8, i => water_color(tab, left + 10.0 * F64(i), 415))
+// The first two leave about 2.5 and 4.6 cells of water, and the last about 11.
+test "a loop that looks closed keeps ripples out, and one with a wide gap lets them in" {
+  set_time_limit(5m)
+  (last, is_closed) = each((510.0, true), (516.0, true), (534.0, false))
+  tab = open_pond()
+  tab.click("Bank")
+  drag(tab, [(780, 480), (780, 420), (910, 420), (910, 600), (780, 600), (780, last)])
+  expect keeps_ripples_from(tab, 810, 500) == is_closed and is_land(tab, 770, 495) == is_closed
+  tab.reload()
+  expect keeps_ripples_from(tab, 810, 500) == is_closed
+}
+
+// Watches a row of water while the balloon makes its first splashes, in the middle of the pond.
+fn keeps_ripples_from(tab: BrowserTab, left: F64, y: F64) -> Bool {
+  wait(200ms)
+  (watched, outside) = (water_row(tab, left, y: y), water_row(tab, 480))
+  wait(3s)
+  expect water_row(tab, 480) != outside
+  water_row(tab, left, y: y) == watched
+}
+
+fn water_row(tab: BrowserTab, left: F64, y: F64 = 415.0) -> List<TestColor> {
+  List.filled_by(8, i => water_color(tab, left + 10.0 * F64(i), y))
 }
 
 test "choosing a pond starts afresh, and Undo brings back what was built" {
