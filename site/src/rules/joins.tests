@@ -1,0 +1,125 @@
+import math { tau }
+import ./grid { Grid, Point, point }
+import ./layout { Layout, Mark, Stone }
+
+const area = Grid { columns: 100, rows: 100 }
+
+// In hundredths of a cell. Turf that overlaps by a hair can still leak.
+type Gap = Int where -50 <= it <= 1200
+type Degrees = Int where 0 <= it < 360
+type Tenths = Int where 0 <= it < 10
+type Pieces = Int where 4 <= it <= 60
+
+fn cells(gap: Gap) -> F64 { F64(gap) / 100.0 }
+
+fn heading(degrees: F64) -> Point {
+  point((tau * degrees / 360.0).cos(), (tau * degrees / 360.0).sin())
+}
+
+fn near_middle(shift: (Tenths, Tenths)) -> Point { point(F64(shift.0), F64(shift.1)) / 10.0 + 50.0 }
+
+// The ground once a bank has been finished among these marks.
+fn with_bank(marks: [Mark], path: [Place]) -> Terrain {
+  var ground = Terrain(Layout { grid: area, marks })
+  ground.add(:stroke(:bank, joined(path, ground)))
+  ground
+}
+
+// Whether two places are in one stretch of water, or on one piece of land. This goes from each cell
+// to its four neighbors, as a ripple does.
+fn are_linked(ground: Terrain, from: Point, to: Point) -> Bool {
+  is_wet = ground.depths().map(depth => depth > 0)
+  var is_reached = List.filled(area.size(), false), waiting: List<Int> = [area.cell_at(from)]
+  while waiting.pop() is some(cell) {
+    for next in [cell - 1, cell + 1, cell - area.columns, cell + area.columns] {
+      if is_wet.get(next) == is_wet[cell] and not is_reached[next] {
+        is_reached[next] = true
+        waiting.push(next)
+      }
+    }
+  }
+
+  is_reached[area.cell_at(to)]
+}
+
+test "a loop is walled just when its ends have less than 6 cells of water between them" (
+  gap: Gap,
+  turn: Degrees,
+  shift: (Tenths, Tenths),
+  pieces: Pieces,
+) {
+  set_time_limit(120s)
+  middle = near_middle(shift)
+  opening = 720.0 / tau * ((8.0 + cells(gap)) / 40.0).asin()
+  path = List.filled_by(pieces + 1, i => {
+    Place(middle + heading(F64(turn) + (360.0 - opening) * F64(i) / F64(pieces)) * 20.0)
+  })
+
+  // At exactly 6, the rounding of these sines decides.
+  expect gap == 600 or are_linked(with_bank([], path), middle, point(22, 50)) == (gap > 600)
+}
+
+type Land = stone | dab | bank
+
+// Its nearest edge is at `edge`, and the rest of it lies further that way.
+fn Land.mark(self, edge: Point, way: Point) -> Mark {
+  aside = point(-way.y, way.x)
+  match self {
+    :stone => :stone(Stone { center: edge + way * 6.0, radius: 6 })
+    :dab => :stroke(:bank, [edge + way * 4.0])
+    :bank => :stroke(:bank, [edge + way * 4.0 - aside * 3.0, edge + way * 4.0 + aside * 3.0])
+  }
+}
+
+test "an end joins all the land that's less than 6 cells away, and none that's further" (
+  lands: [(Land, Gap); 3],
+  turn: Degrees,
+  shift: (Tenths, Tenths),
+  is_first: Bool,
+) {
+  set_time_limit(120s)
+  end = near_middle(shift)
+  ways = [90.0, 180.0, 270.0].map(angle => heading(F64(turn) + angle))
+  edges = List.filled_by(3, i => end + ways[i] * (4.0 + cells(lands[i].1)))
+  marks = List.filled_by(3, i => lands[i].0.mark(edges[i], ways[i]))
+  path: List<Place> = [end, end + heading(F64(turn)) * 16.0]
+  ground = with_bank(marks, if is_first { path } else { path.reversed() })
+  for i, (_, gap) in lands {
+    // Other turf is measured to a tenth of a cell.
+    expect 600 <= gap <= 610 or are_linked(ground, end, edges[i] + ways[i] * 4.0) == (gap < 600)
+  }
+}
+
+test "a bank across the pond is a wall just when both ends are near the shore" (
+  turn: Degrees,
+  gaps: [Gap; 2],
+) {
+  set_time_limit(120s)
+  empty = Terrain(Layout { grid: area })
+  middle = point(50, 50)
+  var path = List<Place>(), furthest = 0.0
+  for i, gap in gaps {
+    way = heading(F64(turn + 180 * i))
+    var edge = middle
+    while empty.shore_at(edge) > 0.0 { edge += way * 0.25 }
+
+    path.push(edge - way * (4.0 + cells(gap)))
+    furthest = max(furthest, distance_to_turf(empty, path[i]))
+  }
+
+  // The shore itself is up to a cell nearer than its first dry cell.
+  aside = heading(F64(turn + 90)) * 20.0
+  is_open = are_linked(with_bank([], path), middle - aside, middle + aside)
+  expect 10.0 <= furthest <= 11.1 or is_open == (furthest > 10.0)
+}
+
+fn distance_to_turf(ground: Terrain, place: Point) -> F64 {
+  var nearest = 1000.0
+  for cell, shore in ground.shore {
+    if shore <= 0.0 {
+      nearest = min(nearest, (area.place_of(cell) - place).length())
+    }
+  }
+
+  nearest
+}
