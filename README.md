@@ -11,7 +11,6 @@ It's a web page written in Stet, and Stet's pages are experimental. It has only 
 
 ## Questions for the owner
 
-- **Should a gap that can't be seen be sealed?** The pond is seen at a slant, so a bank or a stone hides a few cells of water behind it. A loop that stops there looks closed, and lets ripples in. Sealing such gaps would change saved ponds, and close slits that were meant.
 - **Are five kept ponds enough?** Shelving a sixth drops the one that was seen longest ago, with no warning. Keeping them all would need a way to name and delete them.
 - **May the buttons cover the balloon?** In a phone's far right corner they hide most of it for part of a flight. Keeping it clear of them would shrink the pond.
 - **Should Undo refit a ready-made pond?** After the window has changed shape, it brings one back in its old shape, which is small on a phone that has been turned.
@@ -20,6 +19,7 @@ It's a web page written in Stet, and Stet's pages are experimental. It has only 
 
 - **Tap the balloon** to bat it away from your finger. With **Bat** in hand, tap the water to send it there. The arrow keys and B bat it too, and ? lists the keys.
 - **Stone** sets a stone, and dragging sizes it. **Bank** draws a wall of turf. **Shallows** paints a sandbar. **Dig** rubs any of them away. From the keyboard, Shift and the arrows move the tool, and M begins a mark and ends it.
+- **A bank's ends are joined** as it's finished. If one has less than 6 cells of water between its edge and the shore, a stone, another bank or another stretch of itself, turf fills each such gap, as part of that mark. A bank is 8 cells wide. Wider gaps stay open, give or take a tenth of a cell. The middle of a bank joins nothing, nor does setting a stone or digging, and saved and ready-made ponds keep their gaps.
 - **Ponds** has six ready-made ponds, such as a lens, an echo and a walled pool. Choosing one puts what you've built at the top of that menu, which keeps your last five ponds.
 - **Sound** plays a note for each splash.
 
@@ -42,6 +42,7 @@ The browser keeps your pond for next time. With several tabs open, what you buil
 **No ripple enters a fully walled pool.**
 - Proved: any set of cells with dry cells all around it, once it's calm, stays exactly flat through every frame unless the balloon lands in it. New turf and stones are dry at once. Batting leaves the water alone, and changing the ground leaves calm water calm.
 - Only tested: that a closed bank, or a ring of stones that touch at the waterline, makes such a wall, and that the ripples' light crosses neither.
+- Only tested: that a bank's ends are joined across every gap of less than 6 cells, and across no wider one. That's tried at generated widths and angles, for each kind of land.
 
 **Left alone, the pond settles back into a mirror.**
 - Proved: the water is exactly flat at most a minute of the pond's time after its last splash. That holds because a countdown flattens it then. It's flattened sooner only if every ripple is very faint and no splash is still pushing, and a frame reports a mirror only when it's flat.

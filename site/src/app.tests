@@ -85,6 +85,37 @@ test "a loop that looks closed keeps ripples out, and one with a wide gap lets t
   expect keeps_ripples_from(tab, 810, 500) == is_closed
 }
 
+test "a bank that's joined to both shores is undone, redone, shared and dug as one" {
+  set_time_limit(5m)
+  tab = open_pond()
+  tab.click("Bank")
+
+  // The shores are at 112 and 684, and each end's edge is 4 cells short of one.
+  drag(tab, [(900, 135), (900, 661)])
+  expect joins_in(tab) == (true, true) and keeps_ripples_from(tab, 930, 415)
+  tab.click("Undo")
+  expect joins_in(tab) == (false, false) and not is_land(tab, 900, 400)
+  tab.click("Redo")
+  expect joins_in(tab) == (true, true) and joins_in(open_page()) == (true, true)
+  tab.click("Dig")
+  tap(tab, 900, 116)
+  expect joins_in(tab) == (false, true)
+}
+
+fn joins_in(tab: BrowserTab) -> (Bool, Bool) { (is_land(tab, 900, 116), is_land(tab, 900, 676)) }
+
+test "a loop that was saved with a narrow gap still has it" {
+  set_time_limit(120s)
+  tab = open_page()
+  tab.store(
+    :local,
+    "pond",
+    `{"design":{"layout":{"grid":{"columns":337,"rows":225},"marks":[{"stroke":["bank",[{"x":207.2,"y":134.5},{"x":207.2,"y":113.5},{"x":243.6,"y":113.5},{"x":243.6,"y":176.5},{"x":207.2,"y":176.5},{"x":207.2,"y":145}]]}]}}}`,
+  )
+  tab.reload()
+  expect is_land(tab, 910, 500) and not keeps_ripples_from(tab, 810, 500)
+}
+
 // Watches a row of water while the balloon makes its first splashes, in the middle of the pond.
 fn keeps_ripples_from(tab: BrowserTab, left: F64, y: F64) -> Bool {
   wait(200ms)

@@ -108,6 +108,19 @@ test "a mark that the keys began is kept, whatever is done next" {
   expect (tab.stored(:local, "pond") else "").contains(`{"center":{"x":164,"y":116},"radius":8}`)
 }
 
+test "a bank is joined as it ends, whether by the keys or by a finger" {
+  set_time_limit(120s)
+  tab = open_pond()
+  tab.press("2")
+  tap(tab, 711, 415)
+  tab.press("3")
+  is_by_keys = each(true, false)
+  if is_by_keys { tab.press("m") } else { tab.finger_down(pond, 640, 415) }
+  expect is_land(tab, 640, 415) and not is_land(tab, 663, 415)
+  if is_by_keys { tab.press("m") } else { tab.finger_up() }
+  expect is_land(tab, 663, 415)
+}
+
 data Saved { design: Design }
 Saved is Json
 

@@ -4,6 +4,7 @@ import storage
 import extra/undo
 import ./drawing/camera { grid_for }
 import ./rules/design { Design }
+import ./rules/joins { joined }
 import ./rules/layout { Layout, Mark, Place, Stone, largest_stone, smallest_stone }
 import ./rules/scenes { Scene }
 import ./rules/terrain { Terrain }
@@ -24,6 +25,9 @@ var history = undo.History<Design>.new(max_steps: 100)
 var draft: Mark? = none
 
 pub var ground = Terrain(@built.layout)
+
+// While a bank is being drawn, this is the ground without it.
+var ground_before_bank: Terrain? = none
 
 // This goes up whenever the ground changes, which is quicker to notice than comparing it.
 pub var revision = 0
@@ -84,6 +88,7 @@ task fit_window {
 
 pub fn begin(take mark: Mark) {
   finish()
+  if mark is :stroke(:bank, _) { @ground_before_bank = @ground }
   @ground.add(mark)
   @draft = mark
   @revision += 1
@@ -111,7 +116,14 @@ pub fn extend(place: Place) {
 }
 
 pub fn finish() {
-  mark = @draft.take() else return
+  var mark = @draft.take() else return
+  if mark is :stroke(:bank, path) {
+    before = @ground_before_bank.take() else panic("it's kept as a bank begins")
+    mark = :stroke(:bank, joined(path, before))
+    @ground.add(mark)
+    @revision += 1
+  }
+
   @history.record(@built)
   @built.layout.marks.push(mark)
   @built.scene = none

@@ -2,9 +2,9 @@
 import browser
 import ../rules/grid { Point, point }
 import ../rules/layout { Mark }
+import ../rules/outline { shorelines }
 import ../rules/terrain { Terrain }
 import ./camera { Camera, squash }
-import ./outline { shorelines }
 import ./pen { Pen, draw_at, fill_oval, whim }
 import ./plants
 import ./stones { draw_stone }

@@ -52,7 +52,11 @@ pub fn Grid.each_near(self, from: Point, to: Point, reach: F64, visit: fn(Size, 
 }
 
 pub fn distance_to_line(place: Point, from: Point, to: Point) -> F64 {
+  (place - from - (to - from) * share_along(place, from, to)).length()
+}
+
+// Where a line is nearest to a place, from 0 at its start to 1 at its end.
+pub fn share_along(place: Point, from: Point, to: Point) -> F64 {
   line = to - from
-  along = ((place - from).dot(line) / max(line.length_squared(), 1e-9)).clamp(0.0, 1.0)
-  (place - from - line * along).length()
+  ((place - from).dot(line) / max(line.length_squared(), 1e-9)).clamp(0.0, 1.0)
 }

@@ -59,6 +59,26 @@ test "a loop is walled just when its ends have less than 6 cells of water betwee
   expect gap == 600 or are_linked(with_bank([], path), middle, point(22, 50)) == (gap > 600)
 }
 
+type NarrowGap = Gap where it < 600
+
+test "a loop whose ends are near is walled, however they hook or cross" (
+  gap: NarrowGap,
+  turn: Degrees,
+  hooks: [(Degrees, Tenths); 4],
+) {
+  set_time_limit(120s)
+  half = heading(F64(turn)) * (4.0 + cells(gap) / 2.0)
+  (first, last) = (point(32, 50) - half, point(32, 50) + half)
+  bends = hooks.map(((angle, length)) => heading(F64(angle)) * F64(length))
+  lead: List<Place> = [first, first + bends[0], first + bends[1]]
+  tail: List<Place> = [last + bends[2], last + bends[3], last]
+  path = lead + places([(40, 35), (72, 35), (72, 65), (40, 65)]) + tail
+  ground = with_bank([], path)
+  expect are_linked(ground, point(62, 50), point(64, 50))
+  expect not are_linked(ground, point(62, 50), point(55, 27))
+  expect not are_linked(ground, point(62, 50), point(55, 73))
+}
+
 type Land = stone | dab | bank
 
 // Its nearest edge is at `edge`, and the rest of it lies further that way.
@@ -122,4 +142,46 @@ fn distance_to_turf(ground: Terrain, place: Point) -> F64 {
   }
 
   nearest
+}
+
+fn places(path: [(F64, F64)]) -> List<Place> { path.map(((x, y)) => Place(point(x, y))) }
+
+test "an end joins the side of its own bank, unless the gap is a full 6 cells" {
+  (x, is_open) = each((43.9, false), (44.0, true))
+  path = places([(30, 72), (30, 30), (66, 30), (66, 56), (x, 56)])
+  expect are_linked(with_bank([], path), point(50, 42), point(52, 68)) == is_open
+}
+
+test "an end in the corner of another bank joins both of its sides" {
+  corner = Mark.stroke(:bank, places([(35, 70), (35, 35), (70, 35)]))
+  ground = with_bank([corner], places([(48, 48), (62, 62)]))
+  expect ground.shore_at(point(41, 48)) < 0.0 and ground.shore_at(point(48, 41)) < 0.0
+}
+
+test "a dab on the end of an older bank closes its gap, however thin" {
+  last = each(50.3, 53.0, 55.5)
+  older = places([(30, 45.7), (30, 30), (66, 30), (66, 70), (30, 70), (30, last + 4.0)])
+  marks: List<Mark> = [:stroke(:bank, older)]
+  expect are_linked(Terrain(Layout { grid: area, marks }), point(50, 50), point(22, 50))
+  expect not are_linked(with_bank(marks, older[..1]), point(50, 50), point(22, 50))
+}
+
+test "nothing is added beside a bank's middle, or where it ends on land or just past it" {
+  path = places([(30, 50), (50, 50), (70, 50)])
+  mark = each(
+    Mark.stone(Stone { center: point(50, 62), radius: 6 }),
+    Mark.stone(Stone { center: point(71, 50), radius: 9 }),
+    Mark.stroke(:bank, places([(69, 40), (70, 60)])),
+    Mark.stroke(:bank, places([(60, 40), (60, 60)])),
+  )
+  expect joined(path, Terrain(Layout { grid: area, marks: [mark] })) == path
+}
+
+test "a shaky hand doesn't join a bank to itself" (shakes: [(Tenths, Tenths); 16]) {
+  set_time_limit(120s)
+  path = List.filled_by(16, i => {
+    Place(point(35.0 + 1.5 * F64(i), 50) + point(F64(shakes[i].0), F64(shakes[i].1)) / 4.0)
+  })
+
+  expect joined(path, Terrain(Layout { grid: area })) == path
 }

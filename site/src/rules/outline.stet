@@ -1,7 +1,7 @@
 // Traces the edge of the turf, by marching squares. The land is drawn from this, so it's where the
 // waves find it.
-import ../rules/grid { Point }
-import ../rules/terrain { Terrain }
+import ./grid { Point }
+import ./terrain { Terrain }
 
 // Two neighboring cells with the water's edge between them.
 data Crossing { wet: Int, dry: Int }

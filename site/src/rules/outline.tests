@@ -1,5 +1,5 @@
-import ../rules/grid { Grid, point }
-import ../rules/layout { Layout, Mark }
+import ./grid { Grid, point }
+import ./layout { Layout, Mark }
 
 fn shorelines_of(marks: [Mark]) -> List<List<Point>> {
   shorelines(Terrain(Layout { grid: Grid { columns: 80, rows: 60 }, marks }))
