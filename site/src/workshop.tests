@@ -1,4 +1,4 @@
-import test_tabs { BrowserTab, css, open_blank_tab, wait }
+import test_tabs { BoundingBox, BrowserTab, css, open_blank_tab, wait }
 import ./helpers {
   drag, is_land, open_page, open_pond, pond, shows_balloon, tap, visit_scene, water_color,
 }
@@ -211,3 +211,24 @@ test "a pond that someone has built keeps its marks when the window changes shap
   wait(1s)
   expect is_land(tab, 480, 394) and not is_land(tab, 440, 394)
 }
+
+test "Undo and Redo bring back ready-made ponds that fit a phone that has been turned" {
+  set_time_limit(120s)
+  tab = open_page()
+  turn(tab, (800, 390))
+  visit_scene(tab, "Echo oval")
+  turn(tab, (390, 800))
+  tab.click("Undo")
+  garden = water_box(tab)
+  tab.click("Redo")
+  expect tab.is_visible("Each splash gathers again at the other end.") and water_box(tab) == garden
+  visit_scene(tab, "Stone garden")
+  expect water_box(tab) == garden
+}
+
+fn turn(tab: BrowserTab, size: (Int, Int)) {
+  tab.resize(size.0, size.1)
+  wait(400ms)
+}
+
+fn water_box(tab: BrowserTab) -> BoundingBox { tab.bounding_box(css("#water")) }
