@@ -226,6 +226,32 @@ test "Undo and Redo bring back ready-made ponds that fit a phone that has been t
   expect water_box(tab) == garden
 }
 
+table WayBack | keys: Str {
+  undo_choice | "ctrl+z"
+  redo_choice | "ctrl+shift+z"
+  undo_mark   | "ctrl+z"
+  undo_midway | "ctrl+z"
+  drop_mark   | "escape"
+}
+
+test "however a ready-made pond comes back, it's as large as a fresh one" {
+  set_time_limit(5m)
+  way = each(WayBack.all)
+  tab = open_page()
+  match way {
+    :undo_choice | :redo_choice => visit_scene(tab, "Two gaps")
+    :undo_mark => for key in ["2", "m", "m"] { tab.press(key) }
+    :undo_midway | :drop_mark => for key in ["2", "m"] { tab.press(key) }
+  }
+
+  if way == :redo_choice { tab.press("ctrl+z") }
+  turn(tab, (390, 800))
+  tab.press(way.keys)
+  returned = water_box(tab)
+  visit_scene(tab, "Open water")
+  expect returned == water_box(tab)
+}
+
 fn turn(tab: BrowserTab, size: (Int, Int)) {
   tab.resize(size.0, size.1)
   wait(400ms)
