@@ -13,7 +13,6 @@ It's a web page written in Stet, and Stet's pages are experimental. It has only 
 
 - **Are five kept ponds enough?** Shelving a sixth drops the one that was seen longest ago, with no warning. Keeping them all would need a way to name and delete them.
 - **May the buttons cover the balloon?** In a phone's far right corner they hide most of it for part of a flight. Keeping it clear of them would shrink the pond.
-- **Should Undo refit a ready-made pond?** After the window has changed shape, it brings one back in its old shape, which is small on a phone that has been turned.
 
 ## How to use it
 
@@ -23,7 +22,7 @@ It's a web page written in Stet, and Stet's pages are experimental. It has only 
 - **Ponds** has six ready-made ponds, such as a lens, an echo and a walled pool. Choosing one puts what you've built at the top of that menu, which keeps your last five ponds.
 - **Sound** plays a note for each splash.
 
-The browser keeps your pond for next time. With several tabs open, what you build in one appears in the others, and clears their **Undo**. A ready-made pond is laid out to suit the window, and one that you've changed keeps its shape.
+The browser keeps your pond for next time. With several tabs open, what you build in one appears in the others, and clears their **Undo**. A ready-made pond is laid out to suit the window, even when Undo or Redo brings it back, and one that you've changed keeps its shape.
 
 ## The rules that it keeps
 

@@ -142,8 +142,11 @@ test "choosing a pond starts afresh, and Undo brings back what was built" {
   expect is_land(tab, 700, 550)
 }
 
-test "a ready-made pond turns to fit a phone, and Undo can go back to a wide one" {
+test "a ready-made pond turns to fit a phone, and Undo can go back to a wide one that was built" {
   tab = open_pond()
+  tab.click("Stone")
+  tap(tab, 900, 500)
+  visit_scene(tab, "Open water")
   tab.resize(360, 740)
   wait(1s)
   tall = tab.bounding_box(css("#water"))

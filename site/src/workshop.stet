@@ -44,7 +44,7 @@ pub live can_redo = @history.can_redo()
 fn reopened(kept: Design?) -> Design {
   grid = grid_for(viewport.size)
   var opened = kept else Design { layout: Layout { grid }, scene: :garden }
-  if opened.scene is some(choice) { opened.lay_out(choice, grid) }
+  opened.fit(grid)
   opened
 }
 
@@ -72,18 +72,22 @@ pub fn bring_back(position: Size) {
   save()
 }
 
-// A ready-made pond is laid out again when the window's shape has changed by much. One that
-// someone has built keeps its shape, so that its walls stay closed.
 task fit_window {
   restart on viewport.size
 
   await sleep(300ms)
-  choice = @built.scene else return
+  if @draft is none { show(@built) }
+}
+
+// A ready-made pond is laid out for the window. That starts its ripples afresh, so one that's
+// already on show stays as it is until the window's shape has changed by much.
+fn show(take next: Design) {
   grid = grid_for(viewport.size)
-  if @draft is none and (grid.columns - @ground.grid.columns).abs() > 25 {
-    @built.lay_out(choice, grid)
-    rebuild()
-  }
+  can_stay = next.scene == @built.scene and (grid.columns - @ground.grid.columns).abs() <= 25
+  next.fit(if can_stay { @ground.grid } else { grid })
+  is_new_ground = next.layout != @built.layout
+  @built = next
+  if is_new_ground { rebuild() }
 }
 
 pub fn begin(take mark: Mark) {
@@ -131,20 +135,26 @@ pub fn finish() {
 }
 
 pub fn cancel() {
-  if @draft is not none { rebuild() }
+  if @draft is none { return }
+  rebuild()
+  show(@built)  // The window may have changed shape during the mark.
 }
 
 // In the middle of a mark, this takes back only that mark.
 pub fn step_back() {
-  if @draft is not none or @history.undo(edit @built) {
-    rebuild()
+  var earlier = @built
+  if @draft is not none {
+    cancel()
+  } else if @history.undo(edit earlier) {
+    show(earlier)
     save()
   }
 }
 
 pub fn step_forward() {
-  if @draft is none and @history.redo(edit @built) {
-    rebuild()
+  var later = @built
+  if @draft is none and @history.redo(edit later) {
+    show(later)
     save()
   }
 }

@@ -29,6 +29,15 @@ pub fn Design.lay_out(edit self, choice: Scene, grid: Grid) {
   @scene = choice
 }
 
+// A ready-made pond takes the shape of this grid. One that someone has built keeps its own, so that
+// its walls stay closed.
+pub fn Design.fit(edit self, grid: Grid) {
+  claim @scene == old @scene and identical(@own_ponds(), old @own_ponds())
+  claim @scene is none or @layout.grid == grid
+
+  if @scene is some(choice) { @layout = choice.layout(grid) }
+}
+
 // Brings back a pond from the shelf.
 pub fn Design.bring_back(edit self, position: Size) {
   require position < @shelf.size
