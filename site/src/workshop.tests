@@ -127,6 +127,25 @@ test "changing a ready-made pond doesn't cost the one that was built before" {
   expect not is_land(tab, 400, 550) and saved_stones(tab) == 2
 }
 
+test "the first of six ponds that were built is still there" {
+  set_time_limit(5m)
+  tab = open_pond()
+  tab.click("Stone")
+  columns = [300.0, 450.0, 600.0, 750.0, 900.0]
+  for x in columns { tap(tab, x, 600) }
+  for choice in Scene.all.filter(choice => choice != :open) {
+    visit_scene(tab, choice.title)
+    tap(tab, 1000, 400)
+  }
+
+  visit_scene(tab, "Open water")
+  tab.reload()
+  tab.click("Ponds")
+  expect tab.count(css("[role=menuitem]"), showing: "As you left it") == 6
+  tab.click(css("[role=menuitem]", showing: "with 5 marks"))
+  expect columns.all(x => is_land(tab, x, 600))
+}
+
 test "a pond that was saved with no shelf still opens" {
   tab = open_blank_tab()
   tab.store(
