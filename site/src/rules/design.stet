@@ -19,9 +19,8 @@ spec fn Design.own_ponds(self) -> [Layout] {
 pub fn Design.lay_out(edit self, choice: Scene, grid: Grid) {
   claim @scene == choice
 
-  // Looking at a ready-made pond costs none of the last five that were built.
-  spec own = old @own_ponds()
-  claim identical(@own_ponds(), own[..min(own.size, 5)])
+  // Looking at a ready-made pond costs none that was built.
+  claim identical(@own_ponds(), old @own_ponds())
 
   if @scene is none { @shelf.insert(0, @layout) }
   @shelf.truncate(shelf_room)
