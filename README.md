@@ -11,7 +11,6 @@ It's a web page written in Stet, and Stet's pages are experimental. It has only 
 
 ## Questions for the owner
 
-- **Are five kept ponds enough?** Shelving a sixth drops the one that was seen longest ago, with no warning. Keeping them all would need a way to name and delete them.
 - **May the buttons cover the balloon?** In a phone's far right corner they hide most of it for part of a flight. Keeping it clear of them would shrink the pond.
 
 ## How to use it
@@ -19,7 +18,7 @@ It's a web page written in Stet, and Stet's pages are experimental. It has only 
 - **Tap the balloon** to bat it away from your finger. With **Bat** in hand, tap the water to send it there. The arrow keys and B bat it too, and ? lists the keys.
 - **Stone** sets a stone, and dragging sizes it. **Bank** draws a wall of turf. **Shallows** paints a sandbar. **Dig** rubs any of them away. From the keyboard, Shift and the arrows move the tool, and M begins a mark and ends it.
 - **A bank's ends are joined** as it's finished. If one has less than 6 cells of water between its edge and the shore, a stone, another bank or another stretch of itself, turf fills each such gap, as part of that mark. A bank is 8 cells wide. Wider gaps stay open, give or take a tenth of a cell. The middle of a bank joins nothing, nor does setting a stone or digging, and saved and ready-made ponds keep their gaps.
-- **Ponds** has six ready-made ponds, such as a lens, an echo and a walled pool. Choosing one puts what you've built at the top of that menu, which keeps your last five ponds.
+- **Ponds** has six ready-made ponds, such as a lens, an echo and a walled pool. Choosing another pond puts the one that you've built below them, first among your own.
 - **Sound** plays a note for each splash.
 
 The browser keeps your pond for next time. With several tabs open, what you build in one appears in the others, and clears their **Undo**. A ready-made pond is laid out to suit the window, even when Undo or Redo brings it back, and one that you've changed keeps its shape.
@@ -53,7 +52,7 @@ The browser keeps your pond for next time. With several tabs open, what you buil
 - Only tested: that the page makes no smaller pond, and that the balloon is drawn around that middle. The title and the buttons can still cover part of it, and its knot can poke past a side when it leans.
 
 **What you build is kept.**
-- Proved: laying out a ready-made pond keeps your last five, and bringing one of them back loses none.
+- Proved: laying out a ready-made pond keeps all of your own, and bringing one of them back loses none.
 - Only tested: that the page saves them and offers them back, and that one tab doesn't erase what another built.
 - A mark is saved when it ends, so a reload in the middle of one loses it. A browser that's killed can lose its last minute of saves.
 

@@ -50,18 +50,19 @@ view SceneMenu() {
       <Icon name={icons.map}/>
       <span class="wide-only">"Ponds"</span>
     }
+    // These come first, since there's no end to how many of the others there may be.
+    for scene in Scene.all {
+      <menus.MenuItem on.click={visit(scene)}>
+        <strong>{scene.title}</strong>
+        <small>{scene.caption}</small>
+      </menus.MenuItem>
+    }
     for position, marks in workshop.shelved_marks key position {
       <menus.MenuItem on.click={revisit(position)}>
         <strong>
           if position == 0 { "Your pond" } else { "Your earlier pond" }
         </strong>
         <small>"As you left it, with {marks.with_noun("mark", "marks")}."</small>
-      </menus.MenuItem>
-    }
-    for scene in Scene.all {
-      <menus.MenuItem on.click={visit(scene)}>
-        <strong>{scene.title}</strong>
-        <small>{scene.caption}</small>
       </menus.MenuItem>
     }
   </menus.Menu>

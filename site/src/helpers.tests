@@ -1,4 +1,6 @@
+import json { Json }
 import test_tabs { BrowserTab, TestColor, css, open_blank_tab, wait }
+import ./rules/design { Design }
 
 pub const pond = css(".stage")
 
@@ -51,4 +53,15 @@ pub fn is_land(tab: BrowserTab, x: F64, y: F64) -> Bool {
 pub fn water_color(tab: BrowserTab, x: F64, y: F64) -> TestColor {
   box = tab.bounding_box(css("#water"))
   tab.color_at(css("#water"), x - box.x, y - box.y)
+}
+
+data Saved { design: Design }
+Saved is Json
+
+pub fn saved_design(tab: BrowserTab) -> Design {
+  json.decode<Saved>(tab.stored(:local, "pond") else panic("nothing was saved")).design
+}
+
+pub fn store_design(tab: BrowserTab, design: Design) {
+  tab.store(:local, "pond", json.encode(Saved { design }))
 }

@@ -1,7 +1,7 @@
-import json { Json }
 import test_tabs { BrowserTab, wait }
-import ./helpers { drag, is_land, open_page, open_pond, pond, shows_balloon, tap, visit_scene }
-import ./rules/design { Design }
+import ./helpers {
+  drag, is_land, open_page, open_pond, pond, saved_design, shows_balloon, tap, visit_scene,
+}
 
 with test_tabs
 
@@ -121,14 +121,11 @@ test "a bank is joined as it ends, whether by the keys or by a finger" {
   expect is_land(tab, 663, 415)
 }
 
-data Saved { design: Design }
-Saved is Json
-
 // The last mark that was saved, to the nearest cell.
 fn last_mark(tab: BrowserTab) -> Text {
-  saved = json.decode<Saved>(tab.stored(:local, "pond") else panic("nothing was saved"))
-  area = saved.design.layout.grid
-  match saved.design.layout.marks.last() else panic("the garden has marks") {
+  saved = saved_design(tab).layout
+  area = saved.grid
+  match saved.marks.last() else panic("the garden has marks") {
     :stone(stone) => "stone of {stone.radius.round()} at {area.cell_at(stone.center)}"
     :stroke(brush, path) => {
       "{brush.name} from {area.cell_at(path[0])} to {area.cell_at(path[path.size - 1])}"

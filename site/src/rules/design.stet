@@ -4,8 +4,6 @@ import ./grid { Grid }
 import ./layout { Layout }
 import ./scenes { Scene }
 
-const shelf_room = 5
-
 // `scene` is none once the person has changed the layout. The shelf has their earlier ponds, from
 // the newest.
 pub data Design { layout: Layout, scene: Scene?, shelf: List<Layout> = [] }
@@ -23,7 +21,6 @@ pub fn Design.lay_out(edit self, choice: Scene, grid: Grid) {
   claim identical(@own_ponds(), old @own_ponds())
 
   if @scene is none { @shelf.insert(0, @layout) }
-  @shelf.truncate(shelf_room)
   @layout = choice.layout(grid)
   @scene = choice
 }
