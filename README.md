@@ -18,7 +18,7 @@ It's a web page written in Stet, and Stet's pages are experimental. It has only 
 - **Tap the balloon** to bat it away from your finger. With **Bat** in hand, tap the water to send it there. The arrow keys and B bat it too, and ? lists the keys.
 - **Stone** sets a stone, and dragging sizes it. **Bank** draws a wall of turf. **Shallows** paints a sandbar. **Dig** rubs any of them away. From the keyboard, Shift and the arrows move the tool, and M begins a mark and ends it.
 - **A bank's ends are joined** as it's finished. If one has less than 6 cells of water between its edge and the shore, a stone, another bank or another stretch of itself, turf fills each such gap, as part of that mark. A bank is 8 cells wide. Wider gaps stay open, give or take a tenth of a cell. The middle of a bank joins nothing, nor does setting a stone or digging, and saved and ready-made ponds keep their gaps.
-- **Ponds** has six ready-made ponds, such as a lens, an echo and a walled pool. Choosing another pond puts the one that you've built below them, first among your own.
+- **Ponds** has six ready-made ponds, such as a lens, an echo and a walled pool. Choosing another pond puts the one that you've built below them, first among your own, each of which has a small picture.
 - **Sound** plays a note for each splash.
 
 The browser keeps your pond for next time. With several tabs open, what you build in one appears in the others, and clears their **Undo**. A ready-made pond is laid out to suit the window, even when Undo or Redo brings it back, and one that you've changed keeps its shape.

@@ -143,6 +143,22 @@ footer button {
   white-space: normal;
 }
 
+.scenes .own[role="menuitem"] {
+  grid-template: 1fr 1fr / auto 1fr;
+  column-gap: 0.75rem;
+}
+
+.own canvas {
+  grid-row: span 2;
+  width: 96px;
+  height: 64px;
+  border-radius: 0.4rem;
+}
+
+.own strong { align-self: end }
+
+.own small { align-self: start }
+
 .scenes [role="menuitem"]:focus { background: rgb(247 242 223 / 0.12) }
 
 .scenes,

@@ -1,8 +1,11 @@
 // The title, the state of the water, and the menu of ponds.
+import browser
 import icons { Icon }
 import widgets/menus
 import ./chimes
+import ./drawing/miniature { draw_miniature }
 import ./keyboard
+import ./rules/layout { Layout }
 import ./rules/scenes { Scene }
 import ./session
 import ./workshop
@@ -57,13 +60,26 @@ view SceneMenu() {
         <small>{scene.caption}</small>
       </menus.MenuItem>
     }
-    for position, marks in workshop.shelved_marks key position {
-      <menus.MenuItem on.click={revisit(position)}>
+    for position, pond in workshop.shelf key position {
+      <menus.MenuItem class="own" on.click={revisit(position)}>
+        <Miniature pond={pond}/>
         <strong>
           if position == 0 { "Your pond" } else { "Your earlier pond" }
         </strong>
-        <small>"As you left it, with {marks.with_noun("mark", "marks")}."</small>
+        <small>"As you left it, with {pond.marks.size.with_noun("mark", "marks")}."</small>
       </menus.MenuItem>
     }
   </menus.Menu>
+}
+
+view Miniature(pond: Layout) {
+  var canvas: HTMLCanvasElement? = none
+
+  task redraw {
+    restart on @canvas, pond
+
+    draw_miniature(@canvas else return, pond)
+  }
+
+  <canvas width="192" height="128" aria-hidden="true" on.mount={@canvas = element}></canvas>
 }

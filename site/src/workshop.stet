@@ -33,9 +33,7 @@ var ground_before_bank: Terrain? = none
 pub var revision = 0
 
 pub live scene = @built.scene
-
-// How many marks each pond on the shelf has.
-pub live shelved_marks = @built.shelf.map(pond => pond.marks.size)
+pub live shelf = @built.shelf
 
 pub live is_drafting = @draft is not none
 pub live can_undo = @history.can_undo()

@@ -142,7 +142,13 @@ test "the first of six ponds that were built is still there" {
   tab.reload()
   tab.click("Ponds")
   expect tab.count(css("[role=menuitem]"), showing: "As you left it") == 6
-  tab.click(css("[role=menuitem]", showing: "with 5 marks"))
+  pictures = List.filled_by(6, i => {
+    picture = css(".own:nth-child({i + 1} of .own) canvas")
+    List.filled_by(24, x => tab.color_at(picture, 12.0 + 3.0 * F64(x), 32))
+  })
+
+  expect Set.of(pictures).size == 6
+  tab.click(css(".own:last-child"))
   expect columns.all(x => is_land(tab, x, 600))
 }
 

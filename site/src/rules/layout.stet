@@ -1,6 +1,6 @@
 // What has been built in the pond, as a list of marks. This is all that's saved, or undone.
 import json { Json }
-import ./grid { Grid, Point }
+import ./grid { Grid, Point, distance_to_line }
 
 // Marks stay near the pond, even in a saved layout that has been changed by hand.
 pub type Place = Point where it.x.abs() <= 10_000.0 and it.y.abs() <= 10_000.0
@@ -20,6 +20,10 @@ pub fn Stone.distance_to(self, place: Point) -> F64 { (place - @center).length()
 
 pub fn Stone.covers(self, place: Point) -> Bool { @distance_to(place) <= 0.0 }
 
+pub fn Stone.escapes_digging(self, from: Point, to: Point) -> Bool {
+  distance_to_line(@center, from, to) > max(@radius, Brush.dig.radius)
+}
+
 pub table Brush | radius: F64 {
   bank          | 4.0
   shallows      | 15.0
@@ -33,3 +37,18 @@ pub Mark is Json
 
 pub data Layout { grid: Grid, marks: List<Mark> = [] }
 pub Layout is Json
+
+// The stones that haven't been dug away.
+pub fn Layout.stones(self) -> List<Stone> {
+  var standing = List<Stone>()
+  for mark in @marks {
+    if mark is :stone(stone) { standing.push(stone) }
+    if mark is :stroke(:dig, path) {
+      for i, to in path {
+        standing.retain(it => it.escapes_digging(path[max(i - 1, 0)], to))
+      }
+    }
+  }
+
+  standing
+}

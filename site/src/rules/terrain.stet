@@ -1,7 +1,8 @@
 // The ground that a layout describes: where the turf is, where the stones are, and how deep the
 // water is between them.
+import math { tau }
 import ./footprint { dry_under }
-import ./grid { Grid, Point, distance_to_line, point }
+import ./grid { Grid, Point, point }
 import ./layout { Brush, Layout, Mark, Stone }
 import ./water { Depth, full_depth }
 
@@ -27,7 +28,7 @@ pub data Terrain {
 
 pub fn Terrain.new(layout: Layout) -> Terrain {
   grid = layout.grid
-  shore = List.filled_by(grid.size(), cell => natural_shore(grid, cell))
+  shore = List.filled_by(grid.size(), cell => natural_shore(grid, grid.place_of(cell)))
   var terrain = Terrain { grid, bed: shore.map(natural_bed), shore }
   for mark in layout.marks { terrain.add(mark) }
 
@@ -35,15 +36,30 @@ pub fn Terrain.new(layout: Layout) -> Terrain {
 }
 
 // The empty pond is a rounded box with a wandering edge.
-fn natural_shore(grid: Grid, cell: Int) -> F64 {
+fn natural_shore(grid: Grid, spot: Point) -> F64 {
   half = grid.far_corner() / 2.0
-  place = grid.place_of(cell) - half
+  place = spot - half
   rounding = 0.85 * min(half.x, half.y)
   corner = place.abs() - half + rounding
   inside = rounding - corner.max(point(0, 0)).length() - min(max(corner.x, corner.y), 0.0)
   bays = (place.x / 37.0 + place.y / 53.0 + 1.0).sin()
   coves = (place.x / 17.0 - place.y / 21.0).sin()
   inside - 10.0 + 5.5 * bays + 2.5 * coves
+}
+
+// A rough outline of the empty pond, found by halving along rays from its middle.
+pub fn natural_shoreline(grid: Grid) -> List<Point> {
+  middle = grid.far_corner() / 2.0
+  List.filled_by(64, ray => {
+    angle = tau * F64(ray) / 64.0
+    var edge = middle, step = middle * point(angle.cos(), angle.sin())
+    for _ in 0..9 {
+      if natural_shore(grid, edge + step) > 0.0 { edge += step }
+      step /= 2.0
+    }
+
+    edge
+  })
 }
 
 fn natural_bed(shore: F64) -> F64 { shelving(0.35 + shore / beach_width) }
@@ -73,16 +89,12 @@ pub fn Terrain.brush(edit self, brush: Brush, from: Point, to: Point) {
     }
   })
 
-  if brush == :dig {
-    @stones.retain(
-      stone => distance_to_line(stone.center, from, to) > max(stone.radius, brush.radius)
-    )
-  }
+  if brush == :dig { @stones.retain(stone => stone.escapes_digging(from, to)) }
 }
 
 // Digging brings back the empty pond, and goes no further.
 fn Terrain.dig(edit self, cell: Size, outside: F64) {
-  natural = natural_shore(@grid, cell)
+  natural = natural_shore(@grid, @grid.place_of(cell))
   @shore[cell] = min(natural, max(@shore[cell], -outside))
   @bed[cell] = min(natural_bed(natural), max(@bed[cell], shelving(1.0 - outside / slope_width)))
 }
