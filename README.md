@@ -18,7 +18,7 @@ It's a web page written in Stet, and Stet's pages are experimental. It has only 
 - **Tap the balloon** to bat it away from your finger. With **Bat** in hand, tap the water to send it there. The arrow keys and B bat it too, and ? lists the keys.
 - **Stone** sets a stone, and dragging sizes it. **Bank** draws a wall of turf. **Shallows** paints a sandbar. **Dig** rubs any of them away. From the keyboard, Shift and the arrows move the tool, and M begins a mark and ends it.
 - **A bank's ends are joined** as it's finished. If one has less than 6 cells of water between its edge and the shore, a stone, another bank or another stretch of itself, turf fills each such gap, as part of that mark. A bank is 8 cells wide. Wider gaps stay open, give or take a tenth of a cell. The middle of a bank joins nothing, nor does setting a stone or digging, and saved and ready-made ponds keep their gaps.
-- **Ponds** has six ready-made ponds, such as a lens, an echo and a walled pool. Choosing another pond puts the one that you've built below them, first among your own, each of which has a small picture.
+- **Ponds** has six ready-made ponds, such as a lens, an echo and a walled pool. Choosing another pond puts the one that you've built below them, first among your own, each of which has a small picture. They're kept until you remove one by its bin, and **Undo** puts that back.
 - **Sound** plays a note for each splash.
 
 The browser keeps your pond for next time. With several tabs open, what you build in one appears in the others, and clears their **Undo**. A ready-made pond is laid out to suit the window, even when Undo or Redo brings it back, and one that you've changed keeps its shape.
@@ -52,12 +52,12 @@ The browser keeps your pond for next time. With several tabs open, what you buil
 - Only tested: that the page makes no smaller pond, and that the balloon is drawn around that middle. The title and the buttons can still cover part of it, and its knot can poke past a side when it leans.
 
 **What you build is kept.**
-- Proved: laying out a ready-made pond keeps all of your own, and bringing one of them back loses none.
+- Proved: laying out a ready-made pond keeps all of your own, and bringing one of them back loses none. Removing one takes just that one, and leaves the others in order and the pond on show as it is. Fitting the window changes none of them.
 - Only tested: that the page saves them and offers them back, and that one tab doesn't erase what another built.
 - A mark is saved when it ends, so a reload in the middle of one loses it. A browser that's killed can lose its last minute of saves.
 
 **Where the proofs stop.** They reach the tank, which is all that the page calls to run the pond, and which is proved to take 120 steps for each second that it's given. They're about calls that return, and don't rule out a panic.
-- Checked at run time: that a new pond's balloon starts within its limits of place, height and speed, that new ground has the pond's grid, that a frame is at most a second long, and that a pond that's brought back is on the shelf.
+- Checked at run time: that a new pond's balloon starts within its limits of place, height and speed, that new ground has the pond's grid, that a frame is at most a second long, and that a pond that's brought back or removed is on the shelf.
 - Everything else is only tested, including that the page hands the tank each mark, bat and frame, that a bat moves the balloon, the waves' push on it, the light, the tools and what the ready-made ponds show. The tests check each note's pitch and volume, but nobody has listened to them.
 
 ## How it's made

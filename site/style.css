@@ -135,6 +135,13 @@ footer button {
   border-left: 1px solid rgb(247 242 223 / 0.2);
 }
 
+/* The menu and its veil stop short of the tools, so that Undo is in reach after a removal. */
+.scenes [role="menu"] { max-height: calc(var(--available-height) - 4.2rem) }
+
+.floating-backdrop { clip-path: inset(0 0 4.2rem) }
+
+main:has(.scenes) .stage { pointer-events: none }
+
 .scenes [role="menuitem"] {
   display: grid;
   gap: 0;
@@ -143,7 +150,18 @@ footer button {
   white-space: normal;
 }
 
-.scenes .own[role="menuitem"] {
+/* A phone on its side still shows every ready-made pond. */
+@media (max-height: 30rem) {
+  .scenes [role="menuitem"] { padding-block: 0.1rem }
+}
+
+.own {
+  display: grid;
+  grid-template-columns: 1fr auto;
+  border-top: 1px solid rgb(247 242 223 / 0.14);
+}
+
+.scenes .own .choose {
   grid-template: 1fr 1fr / auto 1fr;
   column-gap: 0.75rem;
 }

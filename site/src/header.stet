@@ -61,15 +61,33 @@ view SceneMenu() {
       </menus.MenuItem>
     }
     for position, pond in workshop.shelf key position {
-      <menus.MenuItem class="own" on.click={revisit(position)}>
-        <Miniature pond={pond}/>
-        <strong>
-          if position == 0 { "Your pond" } else { "Your earlier pond" }
-        </strong>
-        <small>"As you left it, with {pond.marks.size.with_noun("mark", "marks")}."</small>
-      </menus.MenuItem>
+      <OwnPond position={position} pond={pond}/>
     }
   </menus.Menu>
+}
+
+view OwnPond(position: Size, pond: Layout) {
+  <div class="own" role="group">
+    <menus.MenuItem class="choose" on.click={revisit(position)}>
+      <Miniature pond={pond}/>
+      <strong>
+        if position == 0 { "Your pond" } else { "Your earlier pond" }
+      </strong>
+      <small>"As you left it, with {pond.marks.size.with_noun("mark", "marks")}."</small>
+    </menus.MenuItem>
+    // Unlike a MenuItem, this leaves the menu open. The next pond then moves up into this row, so a
+    // double click or a held key mustn't count twice.
+    <button
+      class="remove"
+      role="menuitem"
+      tabindex="-1"
+      aria-label="Remove pond {position + 1}"
+      on.click={if event.click_count < 2 { workshop.remove(position) }}
+      on.keydown.enter={if event.repeat { event.prevent_default() }}
+    >
+      <Icon name={icons.trash_2}/>
+    </button>
+  </div>
 }
 
 view Miniature(pond: Layout) {

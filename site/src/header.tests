@@ -1,5 +1,5 @@
 import test_tabs { BrowserTab, css, open_blank_tab, wait }
-import ./helpers { is_land, saved_design, store_design }
+import ./helpers { open_page, saved_design, store_design, water_color }
 import ./rules/design { Design }
 import ./rules/grid { Grid, point }
 import ./rules/layout { Layout, Mark, Stone }
@@ -74,4 +74,58 @@ test "a pond's picture has its shore, banks, stones and shallows, less what was 
   dug = [70.0, 100.0, 160.0, 220.0, 280.0].map(x => pictured_at(tab, x, 140))
   expect dug == ["turf", "water", "water", "water", "sand"]
   expect pictured_at(tab, 220, 154) == "water"
+}
+
+// How many marks each of one's own ponds has, as the open menu lists them.
+fn listed(tab: BrowserTab) -> List<Int> {
+  tab.texts(css(".own small")).filter_map(text => text.split(' ').list()[5].to_int())
+}
+
+test "a pond is removed and put back while the ripples go on, and stays removed in every tab" {
+  set_time_limit(5m)
+  tab = open_with_shelf([1, 2, 3].map(with_stones))
+
+  // This is too small a change for the oval to be laid out again.
+  tab.resize(1260, 800)
+  wait(2s)
+  tab.click("Ponds")
+  tab.click("Remove pond 2")
+  expect listed(tab) == [1, 3]
+  tab.click("Undo")
+  expect listed(tab) == [1, 2, 3]
+  wait(200ms)
+  expect tab.is_visible("Rippling") and tab.is_visible("2 splashes")
+
+  tab.click("Remove pond 2")
+  second = open_page()
+  second.click("Ponds")
+  expect listed(second) == [1, 3]
+  second.click("Remove pond 1")
+  wait(200ms)
+  expect listed(tab) == [3] and tab.is_visible("Rippling") and tab.is_visible("3 splashes")
+  tab.reload()
+  tab.click("Ponds")
+  expect listed(tab) == [3]
+}
+
+test "a finger, a double click or a held key removes just one pond" {
+  set_time_limit(5m)
+  tab = open_with_shelf([1, 2, 30].map(with_stones))
+  tab.click("Ponds")
+  match each(0..3) {
+    0 => tab.tap("Remove pond 2")
+    1 => tab.double_click("Remove pond 2")
+    else => {
+      for key in ["end", "up", "up"] { tab.press(key) }
+      tab.key_down("enter")
+      tab.key_repeat("enter")
+      tab.key_up("enter")
+    }
+  }
+
+  expect listed(tab) == [1, 30]
+
+  // A pond's picture moves up with it.
+  tab.click("Remove pond 1")
+  expect pictured_at(tab, 200, 170) == "stone"
 }

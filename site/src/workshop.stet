@@ -50,9 +50,8 @@ fn save() { @saved.set(Saved { design: @built }) }
 
 // Every tab has the same ground, or one would save over what was built in another. So would Undo.
 fn follow_other_tab() {
-  @built = reopened(@saved.value.design else return)
+  show(@saved.value.design else return)
   @history.clear()
-  rebuild()
 }
 
 pub fn lay_out(choice: Scene) {
@@ -67,6 +66,12 @@ pub fn bring_back(position: Size) {
   finish()
   @history.change(edit @built, it => it.bring_back(position))
   rebuild()
+  save()
+}
+
+pub fn remove(position: Size) {
+  finish()
+  @history.change(edit @built, it => it.remove(position))
   save()
 }
 

@@ -148,7 +148,7 @@ test "the first of six ponds that were built is still there" {
   })
 
   expect Set.of(pictures).size == 6
-  tab.click(css(".own:last-child"))
+  tab.click(css(".own:last-child .choose"))
   expect columns.all(x => is_land(tab, x, 600))
 }
 

@@ -46,3 +46,13 @@ pub fn Design.bring_back(edit self, position: Size) {
   @layout = chosen
   @scene = none
 }
+
+pub fn Design.remove(edit self, position: Size) {
+  require position < @shelf.size
+
+  // Just that pond goes, and the others keep their order.
+  claim identical(@shelf[..], (old @shelf)[..position] + (old @shelf)[position + 1..])
+  claim identical(@layout, old @layout) and @scene == old @scene
+
+  _ = @shelf.remove(position)
+}
