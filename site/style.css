@@ -76,7 +76,8 @@ main > footer {
   pointer-events: none;
 }
 
-#hint {
+#hint,
+#unsaved {
   margin: 0;
   padding: 0.15rem 0.8rem;
   border-radius: 1rem;
@@ -85,6 +86,8 @@ main > footer {
   text-align: center;
   text-wrap: balance;
 }
+
+#unsaved { background: #8c2f1b }
 
 .tray {
   display: flex;

@@ -21,6 +21,11 @@ live hint: Text = match (hand.tool, workshop.scene) {
 
 pub view Toolbar() {
   <footer>
+    if workshop.is_unsaved {
+      <p id="unsaved" role="alert">
+        "The browser won't save your latest changes. Removing a pond may make room."
+      </p>
+    }
     <p id="hint">{@hint}</p>
     <div class="tray">
       for tool in Tool.all {

@@ -16,7 +16,8 @@ const shortest_piece = 1.5
 data Saved { design: Design? = none }
 Saved is Json
 
-live saved = storage.slot("pond", Saved {}, on.outside_change: follow_other_tab())
+live saved =
+  storage.slot("pond", Saved {}, shows_notice: false, on.outside_change: follow_other_tab())
 
 var built = reopened(@saved.value.design)
 var history = undo.History<Design>.new(max_steps: 100)
@@ -35,6 +36,7 @@ pub var revision = 0
 pub live scene = @built.scene
 pub live shelf = @built.shelf
 
+pub live is_unsaved = @saved.has_failed
 pub live is_drafting = @draft is not none
 pub live can_undo = @history.can_undo()
 pub live can_redo = @history.can_redo()

@@ -207,6 +207,22 @@ test "nothing that's done in one tab erases a stone that was set in another" {
   expect saved_stones(first) == 1
 }
 
+test "the page says that a save was refused until one succeeds, and what was saved stays" {
+  set_time_limit(120s)
+  tab = open_pond()
+  tab.click("Stone")
+  tap(tab, 900, 500)
+  before = tab.stored(:local, "pond")
+  expect not tab.is_visible(css("#unsaved"))
+  tab.set_storage_full(true)
+  visit_scene(tab, "Open water")
+  tap(tab, 400, 550)
+  expect tab.is_visible(css("#unsaved")) and tab.stored(:local, "pond") == before
+  tab.set_storage_full(false)
+  tap(tab, 700, 600)
+  expect not tab.is_visible(css("#unsaved")) and saved_stones(tab) == 3
+}
+
 fn saved_stones(tab: BrowserTab) -> Int {
   (tab.stored(:local, "pond") else "").split_text("radius").list().size - 1
 }
