@@ -223,6 +223,20 @@ test "the page says that a save was refused until one succeeds, and what was sav
   expect not tab.is_visible(css("#unsaved")) and saved_stones(tab) == 3
 }
 
+test "a tab whose save was refused keeps a pond that was built in another meanwhile" {
+  set_time_limit(120s)
+  first = open_pond()
+  first.press("2")
+  first.set_storage_full(true)
+  tap(first, 400, 550)
+  first.set_storage_full(false)
+  second = open_page()
+  second.press("2")
+  tap(second, 900, 500)
+  tap(first, 700, 600)
+  expect saved_stones(first) == 3
+}
+
 fn saved_stones(tab: BrowserTab) -> Int {
   (tab.stored(:local, "pond") else "").split_text("radius").list().size - 1
 }
