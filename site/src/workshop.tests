@@ -152,13 +152,11 @@ test "the first of six ponds that were built is still there" {
   expect columns.all(x => is_land(tab, x, 600))
 }
 
+const one_stone = `{"design":{"layout":{"grid":{"columns":337,"rows":225},"marks":[{"stone":{"center":{"x":240,"y":141},"radius":11}}]}}}`
+
 test "a pond that was saved with no shelf still opens" {
   tab = open_blank_tab()
-  tab.store(
-    :local,
-    "pond",
-    `{"design":{"layout":{"grid":{"columns":337,"rows":225},"marks":[{"stone":{"center":{"x":240,"y":141},"radius":11}}]}}}`,
-  )
+  tab.store(:local, "pond", one_stone)
   tab.visit("/")
   expect is_land(tab, 900, 500) and not is_land(tab, 640, 279)
 }
@@ -174,37 +172,55 @@ test "building in an older tab keeps what was built in a newer one" {
   expect is_land(older, 900, 500) and is_land(older, 700, 600)
 }
 
-type Deed = build | choose_pond | bring_back | undo | redo | undo_midway
+type Deed = build | choose_pond | bring_back | remove | undo | redo | undo_midway
+
+// It has a pond on its shelf, and steps to undo and to redo.
+fn open_for_any_deed() -> BrowserTab {
+  tab = open_pond()
+  tab.press("3")
+  tap(tab, 700, 600)
+  visit_scene(tab, "Open water")
+  tap(tab, 700, 600)
+  tab.click("Undo")
+  tab
+}
+
+fn Deed.do_in(self, tab: BrowserTab) {
+  match self {
+    :build => tap(tab, 400, 550)
+    :choose_pond => visit_scene(tab, "Echo oval")
+    :bring_back => visit_scene(tab, "Your pond")
+    :remove => for button in ["Ponds", "Remove pond 1"] { tab.click(button) }
+    :undo => tab.press("ctrl+z")
+    :redo => tab.press("ctrl+shift+z")
+    :undo_midway => {
+      tab.point_at(pond, 400, 550)
+      tab.pointer_down()
+      tab.press("ctrl+z")
+    }
+  }
+}
 
 test "nothing that's done in one tab erases a stone that was set in another" {
   set_time_limit(5m)
   deed = each(Deed.all)
-
-  // This one has a pond on its shelf, and steps to undo and to redo.
-  first = open_pond()
-  first.press("3")
-  tap(first, 700, 600)
-  visit_scene(first, "Open water")
-  tap(first, 700, 600)
-  first.click("Undo")
-
+  first = open_for_any_deed()
   second = open_page()
   second.press("2")
   tap(second, 900, 500)
-  match deed {
-    :build => tap(first, 400, 550)
-    :choose_pond => visit_scene(first, "Echo oval")
-    :bring_back => visit_scene(first, "Your pond")
-    :undo => first.press("ctrl+z")
-    :redo => first.press("ctrl+shift+z")
-    :undo_midway => {
-      first.point_at(pond, 400, 550)
-      first.pointer_down()
-      first.press("ctrl+z")
-    }
-  }
-
+  deed.do_in(first)
   expect saved_stones(first) == 1
+}
+
+test "nor does a tab that never heard of the stone, even by an Undo afterward" {
+  set_time_limit(5m)
+  deed = each(Deed.all)
+  tab = open_for_any_deed()
+  tab.store(:local, "pond", one_stone, is_heard: false)
+  deed.do_in(tab)
+  expect saved_stones(tab) == 1
+  tab.press("ctrl+z")
+  expect saved_stones(tab) == 1
 }
 
 test "the page says that a save was refused until one succeeds, and what was saved stays" {
