@@ -21,7 +21,7 @@ It's a web page written in Stet, and Stet's pages are experimental. It has only 
 - **Ponds** has six ready-made ponds, such as a lens, an echo and a walled pool. Choosing another pond puts the one that you've built below them, first among your own, each of which has a small picture. They're kept until you remove one by its bin, and **Undo** puts that back.
 - **Sound** plays a note for each splash.
 
-The browser keeps your ponds for next time. If it refuses a save, the page says so until one succeeds, and drops nothing to make room. With several tabs open, what you build in one appears in the others, and clears their **Undo**. A ready-made pond is laid out to suit the window, even when Undo or Redo brings it back, and one that you've changed keeps its shape.
+The browser keeps your ponds for next time. If it refuses a save, the page says so until one succeeds, and drops nothing to make room. With several tabs open, what you build in one appears in the others, and clears their **Undo**. A tab that missed a change, as one that can't save does, takes in the others' ponds when it next saves. A ready-made pond is laid out to suit the window, even when Undo or Redo brings it back, and one that you've changed keeps its shape.
 
 ## The rules that it keeps
 

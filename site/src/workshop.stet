@@ -16,8 +16,13 @@ const shortest_piece = 1.5
 data Saved { design: Design? = none }
 Saved is Json
 
+const saved_key = "pond"
+
 live saved =
-  storage.slot("pond", Saved {}, shows_notice: false, on.outside_change: follow_other_tab())
+  storage.slot(saved_key, Saved {}, shows_notice: false, on.outside_change: follow_other_tab())
+
+// What the browser held when this tab last looked.
+var last_seen = Storage.get(:local, saved_key)
 
 var built = reopened(@saved.value.design)
 var history = undo.History<Design>.new(max_steps: 100)
@@ -48,10 +53,24 @@ fn reopened(kept: Design?) -> Design {
   opened
 }
 
-fn save() { @saved.set(Saved { design: @built }) }
+// A tab doesn't hear the others while it's frozen or its own save has been refused, so it looks for
+// what it has missed before it saves over that.
+fn save() {
+  stored = Storage.get(:local, saved_key)
+  if stored != @last_seen and ponds_in(stored) is some(ponds) {
+    @built.catch_up(ponds_in(@last_seen) else [], ponds)
+    @history.clear()
+  }
+
+  @saved.set(Saved { design: @built })
+  @last_seen = Storage.get(:local, saved_key)
+}
+
+fn ponds_in(text: Text?) -> List<Layout>? { json.try_decode<Saved>(try text)?.design?.ponds() }
 
 // Every tab has the same ground, or one would save over what was built in another. So would Undo.
 fn follow_other_tab() {
+  @last_seen = Storage.get(:local, saved_key)
   show(@saved.value.design else return)
   @history.clear()
 }

@@ -56,3 +56,27 @@ pub fn Design.remove(edit self, position: Size) {
 
   _ = @shelf.remove(position)
 }
+
+// Another tab has changed what's saved from `before` to `after`, unknown to this one. This shelves
+// the ponds that it added, and lets go of those that it removed.
+pub fn Design.catch_up(edit self, before: [Layout], after: [Layout]) {
+  claim identical(@layout, old @layout) and @scene == old @scene
+
+  // A pond is only gone if one of the two tabs had it, and has it no more.
+  claim every pond in after { before.has(pond) or @own_ponds().has(pond) }
+  claim every pond in old @own_ponds() {
+    @own_ponds().has(pond) or (before.has(pond) and not after.has(pond))
+  }
+
+  here = @ponds()
+  added = after.filter(pond => not before.has(pond) and not here.has(pond))
+  @shelf = added + @shelf.filter(pond => after.has(pond) or not before.has(pond))
+}
+
+pub fn Design.ponds(self) -> List<Layout> {
+  claim identical(result[..], @own_ponds())
+
+  var all = @shelf
+  if @scene is none { all.insert(0, @layout) }
+  all
+}
