@@ -69,7 +69,7 @@ view SceneMenu() {
 view OwnPond(position: Size, pond: Layout) {
   <div class="own" role="group">
     <menus.MenuItem class="choose" on.click={revisit(position)}>
-      <Miniature pond={pond}/>
+      <Miniature pond={pond} delay={15ms * position}/>
       <strong>
         if position == 0 { "Your pond" } else { "Your earlier pond" }
       </strong>
@@ -90,7 +90,8 @@ view OwnPond(position: Size, pond: Layout) {
   </div>
 }
 
-view Miniature(pond: Layout) {
+// The pictures are first drawn one after another, so that a long menu needn't wait for them all.
+view Miniature(pond: Layout, delay: Duration) {
   var canvas: HTMLCanvasElement? = none
 
   task redraw {
@@ -99,5 +100,13 @@ view Miniature(pond: Layout) {
     draw_miniature(@canvas else return, pond)
   }
 
-  <canvas width="192" height="128" aria-hidden="true" on.mount={@canvas = element}></canvas>
+  <canvas
+    width="192"
+    height="128"
+    aria-hidden="true"
+    on.mount={
+      await sleep(delay)
+      @canvas = element
+    }
+  ></canvas>
 }

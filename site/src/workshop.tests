@@ -142,6 +142,7 @@ test "the first of six ponds that were built is still there" {
   tab.reload()
   tab.click("Ponds")
   expect tab.count(css("[role=menuitem]"), showing: "As you left it") == 6
+  wait(100ms)
   pictures = List.filled_by(6, i => {
     picture = css(".own:nth-child({i + 1} of .own) canvas")
     List.filled_by(24, x => tab.color_at(picture, 12.0 + 3.0 * F64(x), 32))
