@@ -144,18 +144,21 @@ pub fn extend(place: Place) {
 }
 
 pub fn finish() {
-  var mark = @draft.take() else return
-  if mark is :stroke(:bank, path) {
-    before = @ground_before_bank.take() else panic("it's kept as a bank begins")
-    mark = :stroke(:bank, joined(path, before))
-    @ground.add(mark)
-    @revision += 1
-  }
-
+  join_ends()
+  mark = @draft.take() else return
   @history.record(@built)
   @built.layout.marks.push(mark)
   @built.scene = none
   save()
+}
+
+fn join_ends() {
+  some(:stroke(:bank, drawn)) = @draft else return
+  path = joined(drawn, @ground_before_bank.take() else panic("it's kept as a bank begins"))
+  if path == drawn { return }
+  @ground.add(:stroke(:bank, path))
+  @draft = :stroke(:bank, path)
+  @revision += 1
 }
 
 pub fn cancel() {
