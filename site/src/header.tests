@@ -129,3 +129,20 @@ test "a finger, a double click or a held key removes just one pond" {
   tab.click("Remove pond 1")
   expect pictured_at(tab, 200, 170) == "stone"
 }
+
+test "a tab that missed a save acts on the pond that was picked, even in the middle of a mark" {
+  set_time_limit(5m)
+  tab = open_with_shelf([2, 3].map(with_stones))
+  missed = Design { layout: with_stones(9), scene: none, shelf: [2, 3].map(with_stones) }
+  store_design(tab, missed, is_heard: false)
+  for key in ["2", "m"] { tab.press(key) }
+  tab.click("Ponds")
+  tab.click(each(css(".own:last-child .remove"), css(".own:last-child .choose")))
+  expect [9, 2, 3].map(count => is_shelved(tab, count)) == [true, true, false]
+  tab.click("Undo")
+  expect [9, 2, 3].all(count => is_shelved(tab, count))
+}
+
+fn is_shelved(tab: BrowserTab, stones: Int) -> Bool {
+  saved_design(tab).shelf.has(with_stones(stones))
+}

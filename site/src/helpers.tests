@@ -62,6 +62,6 @@ pub fn saved_design(tab: BrowserTab) -> Design {
   json.decode<Saved>(tab.stored(:local, "pond") else panic("nothing was saved")).design
 }
 
-pub fn store_design(tab: BrowserTab, design: Design) {
-  tab.store(:local, "pond", json.encode(Saved { design }))
+pub fn store_design(tab: BrowserTab, design: Design, is_heard: Bool = true) {
+  tab.store(:local, "pond", json.encode(Saved { design }), is_heard: is_heard)
 }
