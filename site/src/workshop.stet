@@ -54,16 +54,25 @@ fn reopened(kept: Design?) -> Design {
 }
 
 // A tab doesn't hear the others while it's frozen or its own save has been refused, so it looks for
-// what it has missed before it saves over that.
+// what it has missed before it saves over that. That can move the ponds along the shelf.
 fn save() {
   stored = Storage.get(:local, saved_key)
   if stored != @last_seen and ponds_in(stored) is some(ponds) {
-    @built.catch_up(ponds_in(@last_seen) else [], ponds)
-    @history.clear()
+    catch_up(ponds_in(@last_seen) else [], ponds)
   }
 
   @saved.set(Saved { design: @built })
   @last_seen = Storage.get(:local, saved_key)
+}
+
+// Only the latest step can still be undone afterward.
+fn catch_up(before: [Layout], after: [Layout]) {
+  var earlier = @built
+  has_step = @history.undo(edit earlier)
+  earlier.catch_up(before, after)
+  @built.catch_up(before, after)
+  @history.clear()
+  if has_step { @history.record(earlier) }
 }
 
 fn ponds_in(text: Text?) -> List<Layout>? { json.try_decode<Saved>(try text)?.design?.ponds() }
@@ -76,7 +85,7 @@ fn follow_other_tab() {
 }
 
 pub fn lay_out(choice: Scene) {
-  finish()
+  keep_draft()
   grid = grid_for(viewport.size)
   @history.change(edit @built, it => it.lay_out(choice, grid))
   rebuild()
@@ -84,14 +93,14 @@ pub fn lay_out(choice: Scene) {
 }
 
 pub fn bring_back(position: Size) {
-  finish()
+  keep_draft()
   @history.change(edit @built, it => it.bring_back(position))
   rebuild()
   save()
 }
 
 pub fn remove(position: Size) {
-  finish()
+  keep_draft()
   @history.change(edit @built, it => it.remove(position))
   save()
 }
@@ -144,12 +153,17 @@ pub fn extend(place: Place) {
 }
 
 pub fn finish() {
+  if @draft is none { return }
+  keep_draft()
+  save()
+}
+
+fn keep_draft() {
   join_ends()
   mark = @draft.take() else return
   @history.record(@built)
   @built.layout.marks.push(mark)
   @built.scene = none
-  save()
 }
 
 fn join_ends() {
