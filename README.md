@@ -9,16 +9,12 @@ It's a web page written in Stet, and Stet's pages are experimental. It has only 
     stet prove
     stet release        # writes the site to site/dist
 
-## Questions for the owner
-
-- **May the buttons cover the balloon?** In a phone's far right corner they hide most of it for part of a flight. Keeping it clear of them would shrink the pond.
-
 ## How to use it
 
 - **Tap the balloon** to bat it away from your finger. With **Bat** in hand, tap the water to send it there. The arrow keys and B bat it too, and ? lists the keys.
 - **Stone** sets a stone, and dragging sizes it. **Bank** draws a wall of turf. **Shallows** paints a sandbar. **Dig** rubs any of them away. From the keyboard, Shift and the arrows move the tool, and M begins a mark and ends it.
 - **A bank's ends are joined** as it's finished. If one has less than 6 cells of water between its edge and the shore, a stone, another bank or another stretch of itself, turf fills each such gap, as part of that mark. A bank is 8 cells wide. Wider gaps stay open, give or take a tenth of a cell. The middle of a bank joins nothing, nor does setting a stone or digging, and saved and ready-made ponds keep their gaps.
-- **Ponds** has six ready-made ponds, such as a lens, an echo and a walled pool. Choosing another pond puts the one that you've built below them, first among your own, each of which has a small picture. They're kept until you remove one by its bin, and **Undo** puts that back.
+- **Ponds** has six ready-made ponds, such as a lens, an echo and a walled pool. Below them are your own, each with a small picture, from the one that you left last. The pond on show joins them when you choose another. Each is kept until you remove it with its bin, and **Undo** puts it back.
 - **Sound** plays a note for each splash.
 
 The browser keeps your ponds for next time. If it refuses a save, the page says so until one succeeds, and drops nothing to make room. With several tabs open, what you build in one appears in the others, and clears their **Undo**. A tab that missed a change, as one that can't save does, takes in the others' ponds when it next saves. A ready-made pond is laid out to suit the window, even when Undo or Redo brings it back, and one that you've changed keeps its shape.
@@ -49,12 +45,15 @@ The browser keeps your ponds for next time. If it refuses a save, the page says 
 
 **The balloon stays in sight.** Near the far bank, a high flight is drawn flatter than it is, and so is its reflection. That doesn't change its splash.
 - Proved: its middle is always at least its radius inside the window, give or take rounding. That's for a window from 100 by 216 pixels to 20,000 each way, and a pond of over 30 cells each way.
-- Only tested: that the page makes no smaller pond, and that the balloon is drawn around that middle. The title and the buttons can still cover part of it, and its knot can poke past a side when it leans.
+- Only tested: that the page makes no smaller pond, and that the balloon is drawn around that middle.
+- The title and the buttons can cover it for part of a flight, as in a phone's far right corner, and its knot can poke past a side when it leans.
 
 **What you build is kept.**
 - Proved: laying out a ready-made pond keeps all of your own, and bringing one of them back loses none. Removing one takes just that one, and leaves the others in order and the pond on show as it is. Fitting the window changes none of them.
-- Only tested: that the page saves them and offers them back, and that one tab doesn't erase what another built.
-- A mark is saved when it ends, so a reload in the middle of one loses it. A browser that's killed can lose its last minute of saves.
+- Proved: when a tab takes in a save that it missed, it's left with every pond that either tab has, except those that the other has removed or changed.
+- Only tested: that the page saves them, pictures them and offers them back, that it acts on the one that you picked, Undo, and that a tab notices each save by another.
+- A mark is saved when it ends, so a reload in the middle of one loses it. A browser that's killed can lose its last minute of saves, and if two tabs save within a few milliseconds, one change can be lost.
+- Your ponds share the browser's 5 MB or so, which is about a thousand long strokes.
 
 **Where the proofs stop.** They reach the tank, which is all that the page calls to run the pond, and which is proved to take 120 steps for each second that it's given. They're about calls that return, and don't rule out a panic.
 - Checked at run time: that a new pond's balloon starts within its limits of place, height and speed, that new ground has the pond's grid, that a frame is at most a second long, and that a pond that's brought back or removed is on the shelf.
@@ -64,11 +63,11 @@ The browser keeps your ponds for next time. If it refuses a save, the page says 
 
 | In site/src | |
 |-|-|
-| rules/ | The water, the terrain, the balloon, the ready-made ponds and the shelf of your own, with the claims. It has no vars or views. |
+| rules/ | The water, the terrain and its outline, a bank's joins, the balloon, the ready-made ponds and the shelf of your own, with the claims. It has no vars or views. |
 | light/ | The water's picture, a pixel at a time: the bed, the sunlight and the reflections. |
 | tank.stet | Runs those two as Wasm, with the claims about a whole frame. |
-| drawing/ | The lawn, the stones and the balloon, as shapes on a 2D canvas. camera.stet has the claim that the balloon stays in sight. |
+| drawing/ | The lawn, the stones, the balloon and the ponds' small pictures, as shapes on a 2D canvas. camera.stet has the claim that the balloon stays in sight. |
 | session, workshop, hand, viewport | The state: the running pond, what's built, the pointer and the window. |
 | app, stage, header, toolbar, keyboard, chimes | The views, the keys and the sound. |
 
-It uses Stet's look, icons, menus, dialog, shortcuts and extra/undo. It leaves out tooltips, since every button shows its name on a wide screen.
+It uses Stet's look, icons, menus, dialog, shortcuts and extra/undo. It leaves out tooltips, since every button but the bin shows its name on a wide screen, and toasts, since the warning of a refused save has to stay until a save succeeds.
