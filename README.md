@@ -12,10 +12,14 @@ It's a web page written in Stet, and Stet's pages are experimental. It has only 
 ## How to use it
 
 - **Tap the balloon** to bat it away from your finger. With **Bat** in hand, tap the water to send it there. The arrow keys and B bat it too, and ? lists the keys.
-- **Stone** sets a stone, and dragging sizes it. **Bank** draws a wall of turf. **Shallows** paints a sandbar. **Dig** rubs any of them away. From the keyboard, Shift and the arrows move the tool, and M begins a mark and ends it.
+- **Stone** sets a stone, and dragging sizes it. **Bank** draws a wall of turf. **Shallows** paints a sandbar. **Bobber** sets a float, and **Reeds** plants reeds. **Dig** rubs any of them away. From the keyboard, Shift and the arrows move the tool, and M begins a mark and ends it.
 - **A bank's ends are joined** as it's finished. If one has less than 6 cells of water between its edge and the shore, a stone, another bank or another stretch of itself, turf fills each such gap, as part of that mark. A bank is 8 cells wide. Wider gaps stay open, give or take a tenth of a cell. The middle of a bank joins nothing, nor does setting a stone or digging, and saved and ready-made ponds keep their gaps.
-- **Ponds** has six ready-made ponds, such as a lens, an echo and a walled pool. Below them are your own, each with a small picture, from the one that you left last. The pond on show joins them when you choose another. Each is kept until you remove it with its bin, and **Undo** puts it back.
+- **Bobbers** make steady waves. They bob 3.5 times a second, in step and equally hard, with no splash, count or note. A pond holds twelve, each on water, and the hint says why a tap set none. A stone or a bank removes those whose middles it covers when it's finished.
+- **They run for 28 seconds** from when you set one, choose their pond or open the page. Tapping one with any tool but Dig, or pressing S, stops them all, or starts them if they're at rest. Where the balloon covers one, the tap is the balloon's. Undo, Redo, a resize and another tab never start them or add to their time. A bobber that those bring in joins the run if one of its bobbers is still there, and is otherwise at rest.
+- **Reeds** soak up ripples with hardly an echo, most of all along the middle of a stroke. They aren't land, and change no depth.
+- **Ponds** has seven ready-made ponds, such as a lens, a pair of bobbers and a walled pool. Below them are your own, each with a small picture, from the one that you left last. The pond on show joins them when you choose another. Each is kept until you remove it with its bin, and **Undo** puts it back.
 - **Sound** plays a note for each splash.
+- **Glow**, or G, tints the water by how much it has moved in the last two seconds or so. It's off when the page opens, and changes only the picture.
 
 The browser keeps your ponds for next time. If it refuses a save, the page says so until one succeeds, and drops nothing to make room. With several tabs open, what you build in one appears in the others, and clears their **Undo**. A tab that missed a change, as one that can't save does, takes in the others' ponds when it next saves. A ready-made pond is laid out to suit the window, even when Undo or Redo brings it back, and one that you've changed keeps its shape.
 
@@ -33,12 +37,14 @@ The browser keeps your ponds for next time. If it refuses a save, the page says 
 - Proved: until the water is flattened, each step of the pond moves every cell once by the wave equation, at the depths that it shares with its four neighbors. That leaves out the first and last rows, which are the rim. Over a level bed, it's the equation for a speed of √depth / 16 cells a step, apart from damping, rounding and that limit.
 - Only tested: the speed at which whole ripples then travel, which is up to 8% less on a grid. They're timed in 16 directions at depths of 23 (the shallows), 44 and 64, each way along a slope, and over a sandbar that's raised in a running pond. The bed and the turf that each brush leaves are only tested too, and so is the rim's being dry.
 
-**No ripple enters a fully walled pool.**
+**No ripple enters a fully walled pool.** A calm one stays exactly flat unless the balloon lands in it or a bobber runs in it.
 - Proved: any set of cells with dry cells all around it, once it's calm, stays exactly flat through every frame unless the balloon lands in it. New turf and stones are dry at once. Batting leaves the water alone, and changing the ground leaves calm water calm.
 - Only tested: that a closed bank, or a ring of stones that touch at the waterline, makes such a wall, and that the ripples' light crosses neither.
 - Only tested: that a bank's ends are joined across every gap of less than 6 cells, and across no wider one. That's tried at generated widths and angles, for each kind of land.
 
-**Left alone, the pond settles back into a mirror.**
+**Left alone, bobbers stop within 30 seconds of their last start.**
+
+**Left alone, the pond settles back into a mirror,** at most a minute after the last bob or splash.
 - Proved: the water is exactly flat at most a minute of the pond's time after its last splash. That holds because a countdown flattens it then. It's flattened sooner only if every ripple is very faint and no splash is still pushing, and a frame reports a mirror only when it's flat.
 - Proved: a resting balloon only takes off if it's batted or the ground drops from under it. Once it's afloat and left alone, it never splashes again.
 - Only tested: that the ripples fade out of sight by themselves before that countdown ends, that the balloon stops bouncing, and that it stops in a hollow of stones or turf. It lodges after 10 seconds of rolling on land, until it's batted or the ground changes.
