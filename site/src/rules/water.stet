@@ -2,13 +2,16 @@
 // numbers, so that "calm" means exactly zero and no rounding can seep through a wall.
 import math { tau }
 import ./grid { Grid, Point, point }
-import ./wave_law { Column, Patch, damped }
+import ./wave_law { Column, Patch, damped, soaked }
 
 pub const steps_per_second = 120
 
 // Dry land has a depth of 0.
 pub const full_depth = 64
 pub type Depth = u8 where it <= full_depth
+
+// How thick the reeds are in a cell, as the 256ths of a ripple that they take at each step.
+pub type Reeds = u8
 
 // A wave crosses sqrt(depth / inertia) cells in a step, which is half a cell at full depth. The
 // method would be unstable above 0.7.
@@ -48,12 +51,14 @@ fn dip(age: Int) -> Int {
 pub type Water {
   pub readonly grid: Grid,
   pub readonly depths: List<Depth>,
+  pub readonly reeds: List<Reeds>,
   pub readonly heights: List<Level>,
   rises: List<Level>,
   pub readonly splashes: List<Splash> = [],
   pub readonly steps_left: Int = 0,
 }
   claim @depths.size == @grid.size()
+    and @reeds.size == @depths.size
     and @heights.size == @depths.size
     and @rises.size == @depths.size
   claim every splash in @splashes { splash.cell < @depths.size }
@@ -70,7 +75,7 @@ pub fn Water.new(grid: Grid, take depths: List<Depth>) -> Water {
   claim every pool: Set<Int> { result.is_calm(pool) }
 
   flat = List.filled(depths.size, Level(0))
-  Water { grid, depths, heights: flat, rises: flat }
+  Water { grid, depths, reeds: List.filled(flat.size, Reeds(0)), heights: flat, rises: flat }
 }
 
 pub fn Water.is_still(self) -> Bool { @steps_left == 0 }
@@ -127,13 +132,13 @@ spec fn aged(splashes: [Splash]) -> [Splash] {
     .filter(splash => splash.age < 121)
 }
 
-// A cell's next rise and height, by the wave equation.
+// A cell's next rise and height, by the wave equation, less what its reeds take.
 spec fn Water.foretold(self, cell: Int) -> (Int, Int) {
   require @grid.columns <= cell < @depths.size - @grid.columns
 
   patch = patch_at(cell, @grid.columns, @depths, @heights)
   rise = pushed(@rises[cell], cell, @splashes)
-  (patch.next_rise(rise), patch.next_height(rise))
+  (soaked(patch.next_rise(rise), @reeds[cell]), soaked(patch.next_height(rise), @reeds[cell]))
 }
 
 pub fn Water.splash(edit self, cell: Size, strength: Strength) {
@@ -174,12 +179,12 @@ pub fn Water.step(edit self) {
 
   claim @is_still() or @steps_left == old @steps_left - 1
   claim @steps_left <= max(old @steps_left - 1, 0)
-  claim @grid == old @grid and @depths == old @depths
+  claim @grid == old @grid and @depths == old @depths and @reeds == old @reeds
 
   if @is_still() { return }
   bob(edit @splashes, edit @rises)
   accelerate(@grid.columns, @depths, @heights, edit @rises)
-  tallest = move(edit @heights, @rises)
+  tallest = move(@reeds, edit @heights, edit @rises)
   if @steps_left == 1 or (tallest < faintest_ripple and @splashes.is_empty()) {
     @heights.fill(0)
     @rises.fill(0)
@@ -217,6 +222,15 @@ pub fn Water.reshape(edit self, take depths: List<Depth>) {
 
   @splashes.retain(splash => depths[splash.cell] > 0)
   @depths = depths
+}
+
+// Gives the water new reeds, which do nothing until its next step.
+pub fn Water.plant(edit self, take reeds: List<Reeds>) {
+  require reeds.size == @depths.size
+
+  claim identical(self, Water { ..old self, reeds: old reeds })
+
+  @reeds = reeds
 }
 
 // How hard the waves push something that floats in a cell. Water rises on the front of a wave, so
@@ -279,21 +293,33 @@ inline fn pull(depths: [Depth], heights: [Level], cell: Int, neighbor: Int) -> I
 }
 
 // Returns the height of the tallest ripple.
-fn move(edit heights: [Level], rises: [Level]) -> Int {
-  require rises.size == heights.size
+fn move(reeds: [Reeds], edit heights: [Level], edit rises: [Level]) -> Int {
+  require rises.size == heights.size, reeds.size == heights.size
 
   claim every cell, height in heights {
-    height == damped(old heights[cell] + rises[cell]) and height.abs() <= result
+    height == soaked(damped(old heights[cell] + old rises[cell]), reeds[cell])
+      and height.abs() <= result
   }
+
+  claim every cell, rise in rises { rise == soaked(old rises[cell], reeds[cell]) }
 
   var tallest = 0
   for cell in 0..heights.size {
     heights[cell] = faded(heights[cell] + rises[cell])
+
+    // Taking the same share of the height and the rise leaves a wave's speed as it was.
+    if reeds[cell] > 0 {
+      heights[cell] = thinned(heights[cell], reeds[cell])
+      rises[cell] = thinned(rises[cell], reeds[cell])
+    }
+
     tallest = max(tallest, heights[cell].abs())
   }
 
   tallest
 }
+
+fn thinned(amount: Level, reeds: Reeds) -> Level { Level(Int(amount) * (256 - Int(reeds)) / 256) }
 
 fn faded(amount: Int) -> Level { level(amount * (fade - 1) / fade) }
 

@@ -135,3 +135,29 @@ test "a splash adds no water, even to a puddle of one cell" {
   heights = record(puddle, point(4, 4), point(4, 4), 2 * steps_per_second, strength: 100)
   expect tallest(heights[130..]) < tallest(heights) / 50
 }
+
+test "reeds lower a ripple by their share at each step, and don't change its speed" {
+  var water = tank(Grid { columns: 200, rows: 8 }, place => if place.y == 3.0 { 64 } else { 0 })
+  water.splash(water.grid.cell_at(point(1, 3)), 500)
+  for _ in 0..130 { water.step() }
+
+  var reedy = copy water
+  reedy.plant(List.filled(water.grid.size(), Reeds(4)))
+  for _ in 0..44 {
+    water.step()
+    reedy.step()
+  }
+
+  // 252/256 to the 44th power is a half.
+  peak = tallest(water.heights.map(height => Int(height)))
+  expect peak > 100_000
+  for cell, height in water.heights { expect (height - 2 * reedy.heights[cell]).abs() < peak / 200 }
+}
+
+test "however reeds are scattered, the water fades by itself" (reeds: [Reeds; 7]) {
+  var water = tank(Grid { columns: 8, rows: 8 }, _ => 64)
+  water.plant(List.filled_by(64, cell => reeds[cell * 3 % 7]))
+  water.splash(water.grid.cell_at(point(5, 5)), 1000)
+  for _ in 0..55 * steps_per_second { water.step() }
+  expect water.is_still()
+}

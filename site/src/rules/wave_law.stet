@@ -24,6 +24,15 @@ spec fn flow(from: Column, to: Column) -> Int {
 
 pub spec fn damped(amount: Int) -> Int { max(min(amount * 639 / 640, 4_000_000), -4_000_000) }
 
+// What reeds leave of a height or a rise, if they take this many 256ths of it.
+pub spec fn soaked(amount: Int, reeds: Int) -> Int { amount * (256 - reeds) / 256 }
+
+// Reeds never make a ripple or turn one over, and where there are none, nothing changes.
+pub proof fn reeds_only_take_away(amount: Int, reeds: u8) {
+  claim min(amount, 0) <= soaked(amount, reeds) <= max(amount, 0)
+  claim soaked(amount, 0) == amount
+}
+
 // Waves travel at speed c where the surface's acceleration is c² times its curvature. This says
 // that over a level bed c² is depth / 256, in every direction. The slack is for rounding and
 // damping.
