@@ -2,7 +2,10 @@
 
 @palette { color: #2f8f83 }
 
-:root { --cream: #f7f2df }
+:root {
+  --cream: #f7f2df;
+  --undo-top: 4.2rem;
+}
 
 body {
   overflow: hidden;
@@ -68,7 +71,8 @@ main > footer {
   position: fixed;
   inset: auto 0 0;
   display: grid;
-  justify-items: center;
+  grid-template-columns: auto auto;
+  place-items: end center;
   gap: 0.4rem;
   padding: 2rem 0.5rem 0.6rem;
   background: linear-gradient(transparent, rgb(10 26 16 / 0.6));
@@ -78,6 +82,7 @@ main > footer {
 
 #hint,
 #unsaved {
+  grid-column: 1 / -1;
   margin: 0;
   padding: 0.15rem 0.8rem;
   border-radius: 1rem;
@@ -131,17 +136,40 @@ footer button {
   height: 1.2rem;
 }
 
-.tray hr {
-  height: auto;
-  margin: 0.5rem 2px;
-  border: 0;
-  border-left: 1px solid rgb(247 242 223 / 0.2);
+.tools { justify-self: end }
+
+.steps { justify-self: start }
+
+/* Nine buttons in a row would be too narrow to tap, so Undo and Redo go up beside the hint. */
+@media (max-width: 34rem) {
+  :root { --undo-top: 8.1rem }
+
+  main > footer {
+    grid-template-columns: 1fr auto;
+    grid-auto-flow: dense;
+  }
+
+  #hint {
+    grid-column: 1;
+    padding-inline: 0.6rem;
+    font-size: 0.8rem;
+  }
+
+  .tools {
+    grid-column: 1 / -1;
+    justify-self: center;
+    gap: 0;
+  }
+
+  .tools button { padding: 0 0.15rem }
+
+  .steps button { width: 2.75rem }
 }
 
 /* The menu and its veil stop short of the tools, so that Undo is in reach after a removal. */
-.scenes [role="menu"] { max-height: calc(var(--available-height) - 4.2rem) }
+.scenes [role="menu"] { max-height: calc(var(--available-height) - var(--undo-top)) }
 
-.floating-backdrop { clip-path: inset(0 0 4.2rem) }
+.floating-backdrop { clip-path: inset(0 0 var(--undo-top)) }
 
 main:has(.scenes) .stage { pointer-events: none }
 

@@ -27,14 +27,15 @@ pub view Toolbar() {
       </p>
     }
     <p id="hint">{@hint}</p>
-    <div class="tray">
+    <div class="tray tools">
       for tool in Tool.all {
         <button aria-pressed={hand.tool == tool} on.click={hand.choose(tool)}>
           <Icon name={icon_of(tool)}/>
           {tool.label}
         </button>
       }
-      <hr/>
+    </div>
+    <div class="tray steps">
       <button disabled={not workshop.can_undo} on.click={workshop.step_back()}>
         <Icon name={icons.undo_2}/>
         "Undo"
