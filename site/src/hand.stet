@@ -10,7 +10,8 @@ pub table Tool | label: Str | hint: Str {
   stone        | "Stone"    | "Tap to set a stone, or drag to choose its size."
   bank         | "Bank"     | "Draw a bank. Close the loop, and no ripple gets in."
   shallows     | "Shallows" | "Paint a sandbar. Waves slow down and bend over it."
-  dig          | "Dig"      | "Rub away stones, banks and shallows."
+  dig          | "Dig"      | "Rub away anything that you've built or planted."
+  reeds        | "Reeds"    | "Plant reeds in the water. They soak up ripples, with no echo."
 }
 
 // A tap this many radii from the balloon's middle still hits it.
@@ -65,6 +66,7 @@ fn mark_at(spot: Point) -> Mark? {
     :bank => :stroke(:bank, [place])
     :shallows => :stroke(:shallows, [place])
     :dig => :stroke(:dig, [place])
+    :reeds => :stroke(:reeds, [place])
   }
 }
 

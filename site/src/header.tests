@@ -51,6 +51,7 @@ fn pictured_at(tab: BrowserTab, x: F64, y: F64) -> Str {
   match color.r {
     0..=55 => "water"
     56..=130 => "turf"
+    _ if color.b < 100 => "reeds"
     131..=205 => "sand"
     else => "stone"
   }
@@ -74,6 +75,19 @@ test "a pond's picture has its shore, banks, stones and shallows, less what was 
   dug = [70.0, 100.0, 160.0, 220.0, 280.0].map(x => pictured_at(tab, x, 140))
   expect dug == ["turf", "water", "water", "water", "sand"]
   expect pictured_at(tab, 220, 154) == "water"
+}
+
+test "a pond's picture has its reeds, in the water alone and less what was dug" {
+  set_time_limit(120s)
+  marks: List<Mark> = [
+    :stroke(:bank, [point(100, 60), point(100, 180)]),
+    :stroke(:reeds, [point(0, 110), point(240, 110)]),
+    :stroke(:dig, [point(160, 60), point(160, 180)]),
+  ]
+  tab = open_with_shelf([Layout { grid: wide, marks }])
+  tab.click("Ponds")
+  row = [3.0, 60.0, 100.0, 160.0, 220.0, 280.0].map(x => pictured_at(tab, x, 110))
+  expect row == ["turf", "reeds", "turf", "water", "reeds", "water"]
 }
 
 // How many marks each of one's own ponds has, as the open menu lists them.

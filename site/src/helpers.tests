@@ -65,3 +65,10 @@ pub fn saved_design(tab: BrowserTab) -> Design {
 pub fn store_design(tab: BrowserTab, design: Design, is_heard: Bool = true) {
   tab.store(:local, "pond", json.encode(Saved { design }), is_heard: is_heard)
 }
+
+// Whether any straw stands near a place.
+pub fn shows_reeds(tab: BrowserTab, x: F64, y: F64) -> Bool {
+  List
+    .filled_by(40, i => tab.color_at(css("#land"), x - 20.0 + F64(i), y - 10.0 + F64(i / 2)))
+    .any(color => color.a > 100 and color.r > 150 and color.r > color.b)
+}

@@ -27,6 +27,7 @@ const commands: List<Command<Deed>> = [
   Command { id: :choose(:bank), label: "Draw banks", keys: "3" },
   Command { id: :choose(:shallows), label: "Raise shallows", keys: "4" },
   Command { id: :choose(:dig), label: "Dig things away", keys: "5" },
+  Command { id: :choose(:reeds), label: "Plant reeds", keys: "6" },
   Command { id: :move(-1, 0), label: "Move the tool left", keys: "shift+left" },
   Command { id: :move(1, 0), label: "Move the tool right", keys: "shift+right" },
   Command { id: :move(0, -1), label: "Move the tool away", keys: "shift+up" },

@@ -40,11 +40,12 @@ test "the arrows in the menu leave the balloon alone" {
 
 test "keys choose a tool, undo and redo" {
   tab = open_page()
-  for i, tool in ["Bat", "Stone", "Bank", "Shallows", "Dig"] {
+  for i, tool in ["Bat", "Stone", "Bank", "Shallows", "Dig", "Reeds"] {
     tab.press("{i + 1}")
     expect tab.attribute(tool, "aria-pressed") == "true"
   }
 
+  tab.press("5")
   tap(tab, 640, 279)
   expect not is_land(tab, 640, 279)
   tab.press("ctrl+z")

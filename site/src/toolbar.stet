@@ -9,6 +9,7 @@ table icon_of(tool: Tool) -> icons.Drawing {
   :bank     => icons.spline
   :shallows => icons.waves
   :dig      => icons.shovel
+  :reeds    => icons.wheat
 }
 
 // A scene's caption takes the place of the first hint, except in the one that greets a newcomer.

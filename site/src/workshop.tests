@@ -1,6 +1,7 @@
 import test_tabs { BoundingBox, BrowserTab, css, open_blank_tab, wait }
 import ./helpers {
-  drag, is_land, open_page, open_pond, pond, shows_balloon, tap, visit_scene, water_color,
+  drag, is_land, open_page, open_pond, pond, shows_balloon, shows_reeds, tap, visit_scene,
+  water_color,
 }
 
 with test_tabs
@@ -32,6 +33,23 @@ test "shallows show as sand" {
   tap(tab, 900, 450)
   wait(200ms)
   expect water_color(tab, 900, 450).r > deep.r + 60
+}
+
+test "reeds stand in the water, which shows between them, until they're undone or dug" {
+  set_time_limit(120s)
+  tab = open_pond()
+  tab.click("Reeds")
+  drag(tab, [(800, 500), (1000, 500)])
+  expect shows_reeds(tab, 900, 500) and not shows_reeds(tab, 900, 400)
+  expect List.filled_by(20, i => is_land(tab, 800.0 + 10.0 * F64(i), 500)).count(it => it) < 8
+  tab.click("Undo")
+  expect not shows_reeds(tab, 900, 500)
+  tab.click("Redo")
+  tab.reload()
+  expect shows_reeds(tab, 900, 500)
+  tab.click("Dig")
+  drag(tab, [(860, 505), (940, 505)])
+  expect not shows_reeds(tab, 900, 500) and shows_reeds(tab, 810, 500)
 }
 
 test "Undo and Redo go a whole mark at a time" {

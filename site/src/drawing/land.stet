@@ -1,4 +1,4 @@
-// Everything that stands still above the water: the lawn, the banks and the stones.
+// Everything that stands still above the water: the lawn, the banks, the reeds and the stones.
 import browser
 import ../rules/grid { Point, point }
 import ../rules/layout { Mark }
@@ -14,6 +14,7 @@ const earth_height = 1.6
 
 pub fn draw_land(pen: Pen, lens: Camera, terrain: Terrain, lawn: HTMLCanvasElement) {
   draw_at(pen, lens.origin, lens.scale, () => {
+    draw_reeds(pen, terrain)
     draw_turf(pen, turf_shape(terrain), lawn)
     draw_plants(pen, terrain)
   })
@@ -53,6 +54,16 @@ fn draw_turf(pen: Pen, shape: Path2D, lawn: HTMLCanvasElement) {
   pen.stroke(shape)
 }
 
+// They stand closer where they soak up more.
+fn draw_reeds(pen: Pen, terrain: Terrain) {
+  for cell, reeds in terrain.reeds {
+    if reeds == 0 or terrain.shore[cell] <= 0.0 { continue }
+    if whim(cell, 12) < 0.03 + 0.0015 * F64(reeds) {
+      plants.draw_reed(pen, terrain.grid.place_of(cell) * point(1, squash), cell)
+    }
+  }
+}
+
 // Each cell decides for itself what grows on it, so building in one place moves nothing elsewhere.
 fn draw_plants(pen: Pen, terrain: Terrain) {
   for cell, shore in terrain.shore {
@@ -64,14 +75,14 @@ fn draw_plants(pen: Pen, terrain: Terrain) {
       plants.draw_tuft(pen, root, cell)
     } else if luck < 0.005 {
       plants.draw_daisy(pen, root, cell)
-    } else if luck < 0.04 and suits_reeds(root, shore) {
-      plants.draw_reeds(pen, root, cell)
+    } else if luck < 0.04 and suits_bulrushes(root, shore) {
+      plants.draw_bulrushes(pen, root, cell)
     }
   }
 }
 
-// Reeds grow in beds, a little back from the water. They keep out of the title's corner.
-fn suits_reeds(root: Point, shore: F64) -> Bool {
+// Bulrushes grow in beds, a little back from the water. They keep out of the title's corner.
+fn suits_bulrushes(root: Point, shore: F64) -> Bool {
   is_in_bed = (root.x / 31.0 + root.y / 17.0).sin() > 0.6
   is_in_bed and -8.0 < shore < -4.5 and (root.x > 100.0 or root.y > 24.0)
 }

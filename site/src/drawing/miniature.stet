@@ -12,6 +12,9 @@ const water = "#17606c"
 const sand = "#b9c48f"
 const rock = "#e2d9cd"
 
+// The bed shows through reeds.
+const straw = "rgb(240 170 40 / 0.6)"
+
 pub fn draw_miniature(canvas: HTMLCanvasElement, layout: Layout) {
   pen = canvas.get_context("2d") else panic("this canvas has no other kind of context")
   room = point(F64(canvas.width), F64(canvas.height))
@@ -23,8 +26,9 @@ pub fn draw_miniature(canvas: HTMLCanvasElement, layout: Layout) {
   pen.translate(margin.x, margin.y)
   pen.scale(scale, scale * squash)
 
-  // Digging rubs out the banks so far. So they're drawn first, and the bed is slid in under them.
-  draw_banks(pen, layout)
+  // Digging rubs out the banks and reeds so far. So they're drawn first, and the bed is slid in
+  // under them.
+  draw_banks_and_reeds(pen, layout)
   pen.global_composite_operation = :destination_over
   draw_bed(pen, layout)
   pen.global_composite_operation = :source_over
@@ -33,19 +37,24 @@ pub fn draw_miniature(canvas: HTMLCanvasElement, layout: Layout) {
   for stone in layout.stones() { fill_oval(pen, stone.center, stone.radius, stone.radius) }
 }
 
-fn draw_banks(pen: Pen, layout: Layout) {
+fn draw_banks_and_reeds(pen: Pen, layout: Layout) {
   for mark in layout.marks {
-    if mark is :stroke(brush, path) and brush != :shallows {
-      pen.global_composite_operation = if brush == :dig { :destination_out } else { :source_over }
-      draw_stroke(pen, brush, path, turf)
+    :stroke(brush, path) = mark else continue
+    pen.global_composite_operation = match brush {
+      :bank => :source_over
+      :reeds => :destination_over
+      :dig => :destination_out
+      :shallows => continue
     }
+
+    draw_stroke(pen, brush, path, if brush == :reeds { straw } else { turf })
   }
 }
 
 // Each stroke goes under those that are already drawn, so the newest comes first.
 fn draw_bed(pen: Pen, layout: Layout) {
   for mark in reverse layout.marks {
-    if mark is :stroke(brush, path) and brush != :bank {
+    if mark is :stroke(brush, path) and brush is :shallows | :dig {
       draw_stroke(pen, brush, path, if brush == :dig { water } else { sand })
     }
   }

@@ -1,4 +1,4 @@
-// Grass, daisies and reeds. Sizes are in cells.
+// Grass, daisies and bulrushes on the lawn, and reeds in the water. Sizes are in cells.
 import browser
 import ../rules/grid { Point, point }
 import ./pen { Pen, draw_at, fill_oval, whim }
@@ -66,16 +66,27 @@ pub fn draw_daisy(pen: Pen, center: Point, seed: Int) {
   fill_oval(pen, center, 0.36, 0.32)
 }
 
-pub fn draw_reeds(pen: Pen, root: Point, seed: Int) {
-  for reed in seed..seed + 11 {
-    spread = whim(reed, 8) - 0.5
+pub fn draw_bulrushes(pen: Pen, root: Point, seed: Int) {
+  for rush in seed..seed + 11 {
+    spread = whim(rush, 8) - 0.5
     (foot, height, lean) =
-      (root + point(5.0 * spread, 2.5 * whim(reed, 10)), 9.0 + 12.0 * whim(reed, 9), 0.7 * spread)
-    pen.fill_style = green(reed, lightness: 36.0)
+      (root + point(5.0 * spread, 2.5 * whim(rush, 10)), 9.0 + 12.0 * whim(rush, 9), 0.7 * spread)
+    pen.fill_style = green(rush, lightness: 36.0)
     draw_blade(pen, foot, height, lean, 0.45)
     if height > 18.0 {
       pen.fill_style = "#6b4126"
       fill_oval(pen, foot + point(0.8 * lean, -0.92) * height, 0.65, 2.2, turn: 1.5 * lean)
     }
   }
+}
+
+// A reed is a straw-colored stem with a pale plume, and a dark dimple where it leaves the water.
+pub fn draw_reed(pen: Pen, root: Point, seed: Int) {
+  (height, lean) = (3.0 + 2.5 * whim(seed, 13), 0.5 * whim(seed, 14) - 0.15)
+  pen.fill_style = "rgb(8 40 40 / 0.4)"
+  fill_oval(pen, root, 0.7, 0.3)
+  pen.fill_style = if seed % 2 == 0 { "#d8b863" } else { "#b8964a" }
+  draw_blade(pen, root, height, lean, 0.25)
+  pen.fill_style = "#f4e7c2"
+  fill_oval(pen, root + point(lean, -1) * height, 0.32, 1.1, turn: 2.0 * lean)
 }

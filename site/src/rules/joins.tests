@@ -185,3 +185,9 @@ test "a shaky hand doesn't join a bank to itself" (shakes: [(Tenths, Tenths); 16
 
   expect joined(path, Terrain(Layout { grid: area })) == path
 }
+
+test "a bank doesn't join reeds" {
+  path = places([(40.0, 50.0), (46.0, 50.0)])
+  reeds = Mark.stroke(:reeds, [point(68, 50)])
+  expect joined(path, Terrain(Layout { grid: area, marks: [reeds] })) == path
+}

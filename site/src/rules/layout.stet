@@ -28,6 +28,7 @@ pub table Brush | radius: F64 {
   bank          | 4.0
   shallows      | 15.0
   dig           | 9.0
+  reeds         | 15.0
 }
 
 pub Brush is Json

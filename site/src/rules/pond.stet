@@ -9,8 +9,9 @@ pub type Pond {
   pub readonly water: Water,
   pub readonly balloon: Balloon,
 }
-  // The waves run over the ground as it is now, with every stone, bank and sandbar in place.
+  // The waves run over the ground as it is now, with every stone, bank, sandbar and reed in place.
   claim @water.grid == @terrain.grid and @terrain.has_depths(@water.depths)
+  claim @water.reeds == @terrain.reeds
   claim @balloon.is_gentle() and is_in_bounds(@balloon.place, @terrain.grid)
 
 pub fn Pond.new(take terrain: Terrain, balloon: Balloon) -> Pond {
@@ -19,7 +20,9 @@ pub fn Pond.new(take terrain: Terrain, balloon: Balloon) -> Pond {
   claim identical(result.terrain, old terrain) and identical(result.balloon, balloon)
   claim every pool: Set<Int> { result.water.is_calm(pool) }
 
-  Pond { water: Water(terrain.grid, terrain.depths()), terrain, balloon }
+  var water = Water(terrain.grid, terrain.depths())
+  water.plant(terrain.reeds)
+  Pond { water, terrain, balloon }
 }
 
 // Changes the ground under the water, whose ripples go on.
@@ -37,6 +40,7 @@ pub fn Pond.reshape(edit self, take terrain: Terrain) {
   claim @water.steps_left == old @water.steps_left
 
   @water.reshape(terrain.depths())
+  @water.plant(terrain.reeds)
   @terrain = terrain
   @balloon.steps_rolled = 0
 }

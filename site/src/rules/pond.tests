@@ -268,3 +268,23 @@ test "a balloon that comes down on the lawn rolls back to the water" {
 
   expect terrain.ground_at(balloon.place) is :water
 }
+
+test "a landing in reeds splashes as it would in open water, and its rings are soaked up" {
+  var open = Pond(terrain_with([]), dropped(30.0)), reedy = copy open
+  reedy.reshape(terrain_with([:stroke(:reeds, [point(36, 0), point(36, 55)])]))
+  splashes = run(edit open, 6)
+  expect splashes.size >= 4 and run(edit reedy, 6) == splashes
+  _ = (run(edit open, 4), run(edit reedy, 4))
+  expect reedy.water.is_still() and not open.water.is_still()
+}
+
+test "reeds make no ripple, and water that no ripple has crossed them to behaves as without them" {
+  var reedy = Pond(terrain_with([:stroke(:reeds, [point(60, 28)])]), Balloon { place: middle })
+  expect run(edit reedy, 1).is_empty() and reedy.is_still()
+
+  var open = Pond(terrain_with([]), Balloon { place: middle })
+  open.water.splash(small.cell_at(point(20, 28)), 500)
+  reedy.water.splash(small.cell_at(point(20, 28)), 500)
+  for _ in 0..25 { _ = (open.step(), reedy.step()) }
+  expect has_ripples(open, 25, 45) and reedy.water.heights == open.water.heights
+}

@@ -1,10 +1,10 @@
-// The ground that a layout describes: where the turf is, where the stones are, and how deep the
-// water is between them.
+// The ground that a layout describes: where the turf is, where the stones are, how deep the
+// water is between them, and what's in it.
 import math { tau }
 import ./footprint { dry_under }
 import ./grid { Grid, Point, point }
 import ./layout { Brush, Layout, Mark, Stone }
-import ./water { Depth, full_depth }
+import ./water { Depth, Reeds, full_depth }
 
 pub const turf_height = 3.0
 const lowest_land = 0.25
@@ -13,6 +13,9 @@ const shallow_depth = 23.0
 // The bed slopes over this many cells, at the pond's edge and at the edge of the shallows.
 const beach_width = 22.0
 const slope_width = 7.0
+
+// Thinner reeds would let the shore's echo back out, and thicker ones would make their own.
+const thickest_reeds = 40
 
 // A stone's height, for each unit of its radius.
 pub const stone_rise = 0.6
@@ -23,13 +26,21 @@ pub data Terrain {
   shore: List<F64>,
   // How deep each cell would be with no turf or stone on it.
   bed: List<F64>,
+  // Reeds count only where there's water.
+  reeds: List<Reeds>,
   stones: List<Stone> = [],
 }
 
 pub fn Terrain.new(layout: Layout) -> Terrain {
   grid = layout.grid
   shore = List.filled_by(grid.size(), cell => natural_shore(grid, grid.place_of(cell)))
-  var terrain = Terrain { grid, bed: shore.map(natural_bed), shore }
+  var terrain = Terrain {
+    grid,
+    bed: shore.map(natural_bed),
+    reeds: shore.map(_ => Reeds(0)),
+    shore,
+  }
+
   for mark in layout.marks { terrain.add(mark) }
 
   terrain
@@ -70,6 +81,11 @@ fn shelving(fraction: F64) -> F64 {
   shallow_depth + (F64(full_depth) - shallow_depth) * down * down * (3.0 - 2.0 * down)
 }
 
+// Reeds thicken gently from their edge at 0 to their heart at 1, since a sudden edge would echo.
+fn thickening(fraction: F64) -> Reeds {
+  Reeds((F64(thickest_reeds) * fraction.clamp(0.0, 1.0).powi(2)).ceil().to_int_clamped())
+}
+
 pub fn Terrain.add(edit self, mark: Mark) {
   match mark {
     :stone(stone) => @stones.push(stone)
@@ -86,6 +102,7 @@ pub fn Terrain.brush(edit self, brush: Brush, from: Point, to: Point) {
       :bank => @shore[cell] = min(@shore[cell], outside)
       :shallows => @bed[cell] = min(@bed[cell], shelving(0.5 + outside / slope_width))
       :dig => @dig(cell, outside)
+      :reeds => @reeds[cell] = max(@reeds[cell], thickening(-outside / brush.radius))
     }
   })
 
@@ -97,6 +114,7 @@ fn Terrain.dig(edit self, cell: Size, outside: F64) {
   natural = natural_shore(@grid, @grid.place_of(cell))
   @shore[cell] = min(natural, max(@shore[cell], -outside))
   @bed[cell] = min(natural_bed(natural), max(@bed[cell], shelving(1.0 - outside / slope_width)))
+  @reeds[cell] = min(@reeds[cell], thickening(outside / slope_width))
 }
 
 // A cell has water unless its middle is on the turf or under a stone.

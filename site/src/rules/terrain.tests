@@ -141,3 +141,23 @@ fn plain_distance(place: Point, from: Point, to: Point) -> F64 {
   if (place - to).dot(from - to) <= 0.0 { return (place - to).length() }
   (place - from).cross(to - from).abs() / (to - from).length()
 }
+
+test "reeds are as wide as their brush, change no depth, and aren't land" {
+  for under in [List<Mark>(), [down_the_middle(:shallows)], [middle_stone]] {
+    (bare, reedy) = (built(under), built(under + [down_the_middle(:reeds)]))
+    expect reedy.depths() == bare.depths() and reedy.shore == bare.shore
+    for cell, reeds in reedy.reeds { expect (reeds > 0) == (45 < cell % small.columns < 75) }
+  }
+}
+
+test "digging clears the reeds under it, and they can be planted again" {
+  (reeds, dig) = (down_the_middle(:reeds), Mark.stroke(:dig, [point(60, 50)]))
+  (whole, dug) = (built([reeds]), built([reeds, dig]))
+  for cell, left in dug.reeds {
+    away = (small.place_of(cell) - point(60, 50)).length()
+    expect (left > 0) == (away > 9.0 and whole.reeds[cell] > 0)
+    expect away < 16.0 or left == whole.reeds[cell]
+  }
+
+  expect built([reeds, dig, reeds]) == whole
+}
