@@ -131,6 +131,7 @@ fn last_mark(tab: BrowserTab) -> Text {
     :stroke(brush, path) => {
       "{brush.name} from {area.cell_at(path[0])} to {area.cell_at(path[path.size - 1])}"
     }
+    :bobber(place) => "bobber at {area.cell_at(place)}"
   }
 }
 

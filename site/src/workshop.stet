@@ -147,6 +147,7 @@ pub fn extend(place: Place) {
       @ground.brush(brush, last, place)
       @draft = :stroke(brush, path + [place])
     }
+    :bobber(_) => return
   }
 
   @revision += 1

@@ -1,7 +1,7 @@
 // Everything that stands still above the water: the lawn, the banks, the reeds and the stones.
 import browser
 import ../rules/grid { Point, point }
-import ../rules/layout { Mark }
+import ../rules/layout { Mark, bobber_radius }
 import ../rules/outline { shorelines }
 import ../rules/terrain { Terrain }
 import ./camera { Camera, squash }
@@ -92,6 +92,7 @@ pub fn draw_preview(pen: Pen, lens: Camera, mark: Mark) {
   (center, radius) = match mark {
     :stone(stone) => (stone.center, F64(stone.radius))
     :stroke(brush, path) => (path[0], brush.radius)
+    :bobber(place) => (place, bobber_radius)
   }
 
   pen.fill_style = "rgb(255 250 230 / 0.12)"

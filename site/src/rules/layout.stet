@@ -33,7 +33,10 @@ pub table Brush | radius: F64 {
 
 pub Brush is Json
 
-pub type Mark = stone(Stone) | stroke(brush: Brush, path: List<Place>)
+pub const most_bobbers = 12
+pub const bobber_radius = 3.0
+
+pub type Mark = stone(Stone) | stroke(brush: Brush, path: List<Place>) | bobber(Place)
 pub Mark is Json
 
 pub data Layout { grid: Grid, marks: List<Mark> = [] }
@@ -52,4 +55,26 @@ pub fn Layout.stones(self) -> List<Stone> {
   }
 
   standing
+}
+
+// The cells of the bobbers that haven't been dug away or built over.
+pub fn Layout.bobbers(self) -> List<Size> {
+  var afloat = List<Size>()
+  for mark in @marks {
+    afloat.retain(cell => not mark.removes_bobber_at(@grid.place_of(cell)))
+    if mark is :bobber(place) { afloat.push(@grid.cell_at(place)) }
+  }
+
+  afloat
+}
+
+fn Mark.removes_bobber_at(self, place: Point) -> Bool {
+  if self is :stone(stone) { return stone.covers(place) }
+  if self is :stroke(brush, path) and brush is :bank | :dig {
+    for i, to in path {
+      if distance_to_line(place, path[max(i - 1, 0)], to) <= brush.radius { return true }
+    }
+  }
+
+  false
 }

@@ -2,8 +2,8 @@
 // water is between them, and what's in it.
 import math { tau }
 import ./footprint { dry_under }
-import ./grid { Grid, Point, point }
-import ./layout { Brush, Layout, Mark, Stone }
+import ./grid { Grid, Point, distance_to_line, point }
+import ./layout { Brush, Layout, Mark, Stone, most_bobbers }
 import ./water { Depth, Reeds, full_depth }
 
 pub const turf_height = 3.0
@@ -29,6 +29,8 @@ pub data Terrain {
   // Reeds count only where there's water.
   reeds: List<Reeds>,
   stones: List<Stone> = [],
+  // The cell that each bobber is in.
+  bobbers: List<Size> = [],
 }
 
 pub fn Terrain.new(layout: Layout) -> Terrain {
@@ -41,7 +43,10 @@ pub fn Terrain.new(layout: Layout) -> Terrain {
     shore,
   }
 
-  for mark in layout.marks { terrain.add(mark) }
+  for mark in layout.marks {
+    terrain.add(mark)
+    terrain.finish_mark()
+  }
 
   terrain
 }
@@ -87,14 +92,37 @@ fn thickening(fraction: F64) -> Reeds {
 }
 
 pub fn Terrain.add(edit self, mark: Mark) {
+  claim @bobbers.size <= max(old @bobbers.size, 12)
+
   match mark {
     :stone(stone) => @stones.push(stone)
     :stroke(brush, path) => for i, place in path { @brush(brush, path[max(i - 1, 0)], place) }
+    :bobber(place) => if @refuses_bobber(place) is none { @bobbers.push(@grid.cell_at(place)) }
   }
+}
+
+pub type Refusal = on_land | too_many
+
+pub fn Terrain.refuses_bobber(self, place: Point) -> Refusal? {
+  claim (result is none) == (@has_water(@grid.cell_at(place)) and @bobbers.size < 12)
+  claim (result == :on_land) == not @has_water(@grid.cell_at(place))
+
+  if @ground_at(place) is not :water { return :on_land }
+  if @bobbers.size >= most_bobbers { return :too_many }
+  none
+}
+
+// A stone can still shrink while it's being set, so a bobber under one lasts until then.
+pub fn Terrain.finish_mark(edit self) { @bobbers = @bobbers_afloat() }
+
+pub fn Terrain.bobbers_afloat(self) -> List<Size> {
+  @bobbers.filter(cell => @ground_at(@grid.place_of(cell)) is :water)
 }
 
 // Applies one straight piece of a stroke.
 pub fn Terrain.brush(edit self, brush: Brush, from: Point, to: Point) {
+  claim @bobbers.size <= old @bobbers.size
+
   grid = copy @grid
   grid.each_near(from, to, brush.radius + slope_width, (cell, distance) => {
     outside = distance - brush.radius
@@ -106,7 +134,10 @@ pub fn Terrain.brush(edit self, brush: Brush, from: Point, to: Point) {
     }
   })
 
-  if brush == :dig { @stones.retain(stone => stone.escapes_digging(from, to)) }
+  if brush == :dig {
+    @stones.retain(stone => stone.escapes_digging(from, to))
+    @bobbers.retain(cell => distance_to_line(grid.place_of(cell), from, to) > brush.radius)
+  }
 }
 
 // Digging brings back the empty pond, and goes no further.

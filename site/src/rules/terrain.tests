@@ -161,3 +161,50 @@ test "digging clears the reeds under it, and they can be planted again" {
 
   expect built([reeds, dig, reeds]) == whole
 }
+
+fn bobber_at(x: F64, y: F64) -> Mark { :bobber(layout.Place(point(x, y))) }
+
+test "a pond holds twelve bobbers, and none on land" {
+  row = List.filled_by(13, i => bobber_at(30.0 + 5.0 * F64(i), 30))
+  expect built(row[..11]).refuses_bobber(point(60, 70)) is none
+  expect built(row[..12]).refuses_bobber(point(60, 70)) == :too_many
+  expect built(row).bobbers == List.filled_by(12, i => Size(30 * 121 + 30 + 5 * i))
+
+  on_land = each(point(60, 50), point(2, 2), point(-50, 900))
+  expect built([middle_stone]).refuses_bobber(on_land) == :on_land
+  expect built([middle_stone, bobber_at(on_land.x, on_land.y)]).bobbers.is_empty()
+}
+
+test "a stone, a bank or digging removes just the bobber under it, and shallows and reeds don't" {
+  (mark, count) = each(
+    (middle_stone, 1),
+    (down_the_middle(:bank), 1),
+    (down_the_middle(:dig), 1),
+    (down_the_middle(:shallows), 2),
+    (down_the_middle(:reeds), 2),
+  )
+
+  left = built([bobber_at(71, 50), bobber_at(63, 50), mark]).bobbers
+  expect left.size == count and left[0] == small.cell_at(point(71, 50))
+}
+
+test "a bobber that was built over stays gone when the stone is dug away" {
+  terrain = built([bobber_at(51, 50), middle_stone, :stroke(:dig, [point(68, 50)])])
+  expect terrain.stones.is_empty() and terrain.bobbers.is_empty()
+}
+
+test "the marks alone tell which bobbers are left, as the ground does" (
+  steps: [(Jitter, Jitter, Brush?, Bool); 12],
+) {
+  var plan = Layout { grid: Grid { columns: 64, rows: 64 } }, terrain = Terrain(plan)
+  for (x, y, brush, is_stone) in steps {
+    place = layout.Place(point(F64(x), F64(y)) / 4.0 + 32.0)
+    other: Mark = if is_stone { :stone(Stone { center: place, radius: 6 }) } else { :bobber(place) }
+    mark = if brush is some(chosen) { Mark.stroke(chosen, [point(20, 20), place]) } else { other }
+    if mark is :bobber(_) and terrain.refuses_bobber(place) is not none { continue }
+    plan.marks.push(mark)
+    terrain.add(mark)
+    terrain.finish_mark()
+    expect plan.bobbers() == terrain.bobbers
+  }
+}
