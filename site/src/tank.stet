@@ -9,13 +9,31 @@ import ./rules/water { Splash, Water, steps_per_second }
 pub unique type Tank { pond: Pond, painter: Painter, steps_due: F64 = 0.0 }
   claim -0.5 <= @steps_due < 0.5
 
-pub data Report { balloon: Balloon, splashes: List<Splash>, is_mirror: Bool, is_still: Bool }
+pub data Report {
+  balloon: Balloon,
+  lift: Int,
+  splashes: List<Splash>,
+  is_mirror: Bool,
+  is_still: Bool,
+}
 
 export fn Tank.new(take terrain: Terrain, balloon: Balloon) -> Tank {
   claim identical(result.pond.terrain, old terrain) and identical(result.pond.balloon, balloon)
   claim every pool: Set<Int> { result.pond.water.is_calm(pool) }
+  claim not result.pond.rhythm.is_running()
 
   Tank { painter: Painter(terrain), pond: Pond(terrain, balloon) }
+}
+
+export fn Tank.refit(edit self, take terrain: Terrain, balloon: Balloon) {
+  claim identical(@pond.terrain, old terrain) and identical(@pond.balloon, balloon)
+  claim every pool: Set<Int> { @pond.water.is_calm(pool) }
+
+  // A resize neither starts the bobbers nor changes how long they have left.
+  claim @pond.terrain.bobbers.is_empty() or @pond.rhythm == old @pond.rhythm
+
+  @painter = Painter(terrain)
+  @pond.refit(terrain, balloon)
 }
 
 export fn Tank.grid(self) -> Grid { @pond.terrain.grid }
@@ -31,21 +49,28 @@ export fn Tank.reshape(edit self, take terrain: Terrain) {
 
   claim @pond.water.steps_left == old @pond.water.steps_left
 
+  // Nor does it start the bobbers, or prolong their run.
+  claim @pond.rhythm == old @pond.rhythm or not @pond.rhythm.is_running()
+
   @painter.reshape(terrain)
   @pond.reshape(terrain)
 }
 
 export fn Tank.bat(edit self, way: Point) {
-  claim identical(@pond.water, old @pond.water)
+  claim identical(@pond.water, old @pond.water) and @pond.rhythm == old @pond.rhythm
 
   @pond.bat(way)
 }
 
 export fn Tank.bat_toward(edit self, target: Point) {
-  claim identical(@pond.water, old @pond.water)
+  claim identical(@pond.water, old @pond.water) and @pond.rhythm == old @pond.rhythm
 
   @pond.bat_toward(target)
 }
+
+export fn Tank.start_bobbers(edit self) { @pond.start_bobbers() }
+
+export fn Tank.tap_bobbers(edit self) { @pond.tap_bobbers() }
 
 // The pond moves in steps of one length, so it behaves the same at any frame rate.
 export fn Tank.advance(edit self, seconds: F64) -> Report {
@@ -59,25 +84,33 @@ export fn Tank.advance(edit self, seconds: F64) -> Report {
   claim result.splashes == splashes_of(Pond.step.calls)
   claim Water.splash.calls.size == result.splashes.size
 
-  // A calm, walled pool stays calm unless the balloon lands in it.
+  // A calm, walled pool stays calm unless the balloon lands in it or a bobber runs in it.
   claim identical(@pond.terrain, old @pond.terrain)
   claim every pool: Set<Int> {
     if old @pond.water.is_walled(pool) and old @pond.water.is_calm(pool) {
-      @pond.water.is_calm(pool) or result.splashes.any(splash => pool.has(splash.cell))
+      @pond.water.is_calm(pool)
+        or result.splashes.any(splash => pool.has(splash.cell))
+        or old @pond.has_bobber_running_in(pool)
     }
   }
+
+  // Each step takes one from the bobbers' run.
+  claim @pond.rhythm.steps_left == max(old @pond.rhythm.steps_left - Pond.step.calls.size, 0)
 
   // A balloon that's afloat makes no more splashes, and without them the countdown runs.
   claim if old @pond.is_afloat() { @pond.is_afloat() and result.splashes.is_empty() }
   claim if result.splashes.is_empty() {
-    @pond.water.steps_left <= max(old @pond.water.steps_left - Pond.step.calls.size, 0)
+    @pond.steps_to_mirror() <= max(old @pond.steps_to_mirror() - Pond.step.calls.size, 0)
   }
 
   // The page is told that it's a mirror only when it's flat, and to stop drawing only then.
   claim result.is_mirror == (@pond.water.steps_left == 0)
   claim if result.is_mirror { @pond.water.heights.all(height => height == 0) }
-  claim if result.is_still { result.is_mirror and not result.balloon.is_flying }
-  claim identical(result.balloon, @pond.balloon)
+  claim if result.is_still {
+    result.is_mirror and not result.balloon.is_flying and not @pond.rhythm.is_running()
+  }
+
+  claim identical(result.balloon, @pond.balloon) and result.lift == @pond.rhythm.lift()
 
   var splashes = List<Splash>()
   @steps_due += seconds * F64(steps_per_second)
@@ -91,14 +124,18 @@ export fn Tank.advance(edit self, seconds: F64) -> Report {
       and @pond.water.depths == old @pond.water.depths
     invariant every pool: Set<Int> {
       if old @pond.water.is_walled(pool) and old @pond.water.is_calm(pool) {
-        @pond.water.is_calm(pool) or splashes.any(splash => pool.has(splash.cell))
+        @pond.water.is_calm(pool)
+          or splashes.any(splash => pool.has(splash.cell))
+          or old @pond.has_bobber_running_in(pool)
       }
     }
 
     invariant if old @pond.is_afloat() { @pond.is_afloat() and splashes.is_empty() }
     invariant if splashes.is_empty() {
-      @pond.water.steps_left <= max(old @pond.water.steps_left - Pond.step.calls.size, 0)
+      @pond.steps_to_mirror() <= max(old @pond.steps_to_mirror() - Pond.step.calls.size, 0)
     }
+
+    invariant @pond.rhythm.steps_left == max(old @pond.rhythm.steps_left - Pond.step.calls.size, 0)
 
     @steps_due -= 1.0
     if @pond.step() is some(splash) { splashes.push(splash) }
@@ -106,6 +143,7 @@ export fn Tank.advance(edit self, seconds: F64) -> Report {
 
   Report {
     balloon: @pond.balloon,
+    lift: @pond.rhythm.lift(),
     splashes,
     is_mirror: @pond.water.is_still(),
     is_still: @pond.is_still(),

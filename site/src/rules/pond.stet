@@ -1,6 +1,7 @@
-// The balloon and the water together: landings make splashes, and waves push back.
+// The balloon and the water together: landings and bobbers make waves, and waves push back.
 import ./balloon { Balloon, is_in_bounds }
 import ./grid { Point }
+import ./rhythm { Rhythm }
 import ./terrain { Terrain }
 import ./water { Splash, Strength, Water }
 
@@ -8,21 +9,38 @@ pub type Pond {
   pub readonly terrain: Terrain,
   pub readonly water: Water,
   pub readonly balloon: Balloon,
+  pub readonly rhythm: Rhythm,
 }
   // The waves run over the ground as it is now, with every stone, bank, sandbar and reed in place.
   claim @water.grid == @terrain.grid and @terrain.has_depths(@water.depths)
   claim @water.reeds == @terrain.reeds
   claim @balloon.is_gentle() and is_in_bounds(@balloon.place, @terrain.grid)
+  // No run outlasts its bobbers, to start those that Undo or another tab may bring.
+  claim if @rhythm.is_running() { not @terrain.bobbers.is_empty() }
 
 pub fn Pond.new(take terrain: Terrain, balloon: Balloon) -> Pond {
   require balloon.is_gentle(), is_in_bounds(balloon.place, terrain.grid)
 
   claim identical(result.terrain, old terrain) and identical(result.balloon, balloon)
   claim every pool: Set<Int> { result.water.is_calm(pool) }
+  claim not result.rhythm.is_running()
 
   var water = Water(terrain.grid, terrain.depths())
   water.plant(terrain.reeds)
-  Pond { water, terrain, balloon }
+  Pond { water, terrain, balloon, rhythm: Rhythm() }
+}
+
+// Starts afresh on another grid, but for the bobbers, which keep their time.
+pub fn Pond.refit(edit self, take terrain: Terrain, balloon: Balloon) {
+  require balloon.is_gentle(), is_in_bounds(balloon.place, terrain.grid)
+
+  claim identical(@terrain, old terrain) and identical(@balloon, balloon)
+  claim every pool: Set<Int> { @water.is_calm(pool) }
+  claim @terrain.bobbers.is_empty() or @rhythm == old @rhythm
+
+  var fresh = Pond(terrain, balloon)
+  if not fresh.terrain.bobbers.is_empty() { fresh.rhythm = @rhythm }
+  self = fresh
 }
 
 // Changes the ground under the water, whose ripples go on.
@@ -39,6 +57,14 @@ pub fn Pond.reshape(edit self, take terrain: Terrain) {
 
   claim @water.steps_left == old @water.steps_left
 
+  // Nor does it start the bobbers or prolong their run, which goes on while any of them is left.
+  claim if @terrain.bobbers.any(cell => (old @terrain.bobbers).has(cell)) {
+    @rhythm == old @rhythm
+  } else {
+    not @rhythm.is_running()
+  }
+
+  if not terrain.bobbers.any(cell => @terrain.bobbers.has(cell)) { @rhythm = Rhythm() }
   @water.reshape(terrain.depths())
   @water.plant(terrain.reeds)
   @terrain = terrain
@@ -48,6 +74,34 @@ pub fn Pond.reshape(edit self, take terrain: Terrain) {
 pub fn Pond.bat(edit self, way: Point) { @balloon.bat(way) }
 
 pub fn Pond.bat_toward(edit self, target: Point) { @balloon.bat_toward(target) }
+
+pub fn Pond.start_bobbers(edit self) {
+  claim identical(self, Pond { ..old self, rhythm: @rhythm })
+  claim @terrain.bobbers.is_empty() or @rhythm.steps_left >= 26 * 120
+
+  if not @terrain.bobbers.is_empty() { @rhythm.start() }
+}
+
+pub fn Pond.tap_bobbers(edit self) {
+  claim identical(self, Pond { ..old self, rhythm: @rhythm })
+  claim if old @rhythm.is_running() {
+    @rhythm.steps_left <= min(old @rhythm.steps_left, 120)
+  } else {
+    @terrain.bobbers.is_empty() or @rhythm.steps_left >= 26 * 120
+  }
+
+  if @rhythm.is_running() { @rhythm.stop() } else { @start_bobbers() }
+}
+
+pub spec fn Pond.has_bobber_running_in(self, pool: Set<Int>) -> Bool {
+  @rhythm.is_running() and @terrain.bobbers.any(cell => pool.has(cell))
+}
+
+// The most steps that the water can take to be a mirror, if there are no more splashes. That's a
+// minute after the last bob.
+pub spec fn Pond.steps_to_mirror(self) -> Int {
+  if @rhythm.is_running() { @rhythm.steps_left + 60 * 120 } else { @water.steps_left }
+}
 
 spec fn Pond.cell_under_balloon(self) -> Size { @water.grid.cell_at(@balloon.place) }
 
@@ -81,18 +135,34 @@ pub fn Pond.step(edit self) -> Splash? {
   claim if old @is_afloat() { @is_afloat() and result is none }
 
   // Each step without a splash brings the water nearer to being a mirror.
-  claim if result is none { @water.steps_left <= max(old @water.steps_left - 1, 0) }
+  claim if result is none { @steps_to_mirror() <= max(old @steps_to_mirror() - 1, 0) }
+  claim @rhythm.steps_left == max(old @rhythm.steps_left - 1, 0)
 
-  // A calm, walled pool stays calm unless the balloon lands in it.
+  // A calm, walled pool stays calm unless the balloon lands in it or a bobber runs in it.
   claim every pool: Set<Int> {
     if old @water.is_walled(pool) and old @water.is_calm(pool) {
-      @water.is_calm(pool) or (result is some(splash) and pool.has(splash.cell))
+      @water.is_calm(pool)
+        or (result is some(splash) and pool.has(splash.cell))
+        or old @has_bobber_running_in(pool)
     }
   }
 
+  if @rhythm.is_running() { stir_all(edit @water, @terrain.bobbers, @rhythm.push()) }
+  @rhythm.step()
   @water.step()
   @balloon.glide(@terrain, @water.push_at(@water.grid.cell_at(@balloon.place)))
   @drop_balloon()
+}
+
+fn stir_all(edit water: Water, bobbers: [Size], push: Int) {
+  claim water.grid == old water.grid
+    and water.depths == old water.depths
+    and water.reeds == old water.reeds
+  claim every pool: Set<Int> {
+    if old water.is_calm(pool) and not bobbers.any(cell => pool.has(cell)) { water.is_calm(pool) }
+  }
+
+  for cell in bobbers { water.stir(cell, push) }
 }
 
 fn Pond.drop_balloon(edit self) -> Splash? {
@@ -144,4 +214,6 @@ fn strength_of(speed: F64) -> Strength {
   (10.0 * speed).to_int_clamped(1, 1000)
 }
 
-pub fn Pond.is_still(self) -> Bool { @water.is_still() and @balloon.is_still() }
+pub fn Pond.is_still(self) -> Bool {
+  @water.is_still() and @balloon.is_still() and not @rhythm.is_running()
+}

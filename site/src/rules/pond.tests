@@ -288,3 +288,52 @@ test "reeds make no ripple, and water that no ripple has crossed them to behaves
   for _ in 0..25 { _ = (open.step(), reedy.step()) }
   expect has_ripples(open, 25, 45) and reedy.water.heights == open.water.heights
 }
+
+const bobber = Mark.bobber(point(26, 28))
+
+test "bobbing makes waves and no splash, and the water is a mirror within a minute of its end" {
+  set_time_limit(120s)
+  var pond = Pond(terrain_with([bobber]), Balloon { place: middle })
+  expect run(edit pond, 1).is_empty() and pond.is_still()
+  pond.start_bobbers()
+  for _ in 0..25 * steps_per_second { expect pond.step() is none and not pond.water.is_still() }
+  expect pond.rhythm.is_running() and pond.balloon.place != middle
+  expect run(edit pond, 5).is_empty() and not pond.rhythm.is_running()
+  _ = run(edit pond, 55)
+  expect pond.water.is_still()
+}
+
+test "twelve bobbers in a puddle are a mirror in time too" {
+  set_time_limit(120s)
+  ring: List<layout.Place> = [
+    point(27, 19), point(45, 19), point(45, 37), point(27, 37), point(27, 19),
+  ]
+  crowd = List.filled_by(12, i => Mark.bobber(point(34.0 + F64(i % 4), 27.0 + F64(i / 4))))
+  var pond = Pond(terrain_with([Mark.stroke(:bank, ring)] + crowd), Balloon { place: middle })
+  pond.start_bobbers()
+  _ = run(edit pond, 85)
+  expect pond.terrain.bobbers.size == 12 and pond.water.is_still()
+}
+
+test "a run goes on while one of its bobbers is left, and new ground never starts one" {
+  other = Mark.bobber(point(46, 28))
+  var pond = Pond(terrain_with([bobber]), Balloon { place: middle })
+  pond.start_bobbers()
+  _ = run(edit pond, 1)
+  before = pond.rhythm
+  pond.reshape(terrain_with([bobber, other]))
+  pond.reshape(terrain_with([other]))
+  expect pond.rhythm == before
+  pond.reshape(terrain_with(each(List<Mark>(), [bobber])))
+  pond.reshape(terrain_with([other]))
+  expect not pond.rhythm.is_running()
+}
+
+test "a bobber moves no water while an unfinished stone is over it" {
+  var covered = terrain_with([:bobber(middle)])
+  covered.add(stone)
+  var pond = Pond(covered, Balloon { place: point(20, 28) })
+  pond.start_bobbers()
+  _ = run(edit pond, 1)
+  expect pond.rhythm.is_running() and pond.water.is_still() and not pond.is_still()
+}

@@ -62,7 +62,7 @@ pub type Water {
     and @heights.size == @depths.size
     and @rises.size == @depths.size
   claim every splash in @splashes { splash.cell < @depths.size }
-  // The water is a mirror at most a minute after its last splash.
+  // The water is a mirror at most a minute after its last bob or splash.
   claim 0 <= @steps_left <= 60 * 120
   claim if @steps_left == 0 {
     every cell in 0..@depths.size { @heights[cell] == 0 }
@@ -153,6 +153,26 @@ pub fn Water.splash(edit self, cell: Size, strength: Strength) {
   @steps_left = longest_settling
 }
 
+// A bobber's push for one step. One that's under a stone that is still being set moves nothing.
+pub fn Water.stir(edit self, cell: Size, push: Int) {
+  require cell < @depths.size
+
+  claim identical(self, Water { ..old self, rises: @rises, steps_left: @steps_left })
+  claim @steps_left == if @depths[cell] > 0 { 60 * 120 } else { old @steps_left }
+  claim every other, rise in @rises {
+    is_pushed = other == cell and @depths[cell] > 0
+    rise == max(min(old @rises[other] + (if is_pushed { push } else { 0 }), highest), -highest)
+  }
+
+  claim every pool: Set<Int> {
+    if old @is_calm(pool) and not pool.has(cell) { @is_calm(pool) }
+  }
+
+  if @depths[cell] == 0 { return }
+  @rises[cell] = level(@rises[cell] + push)
+  @steps_left = longest_settling
+}
+
 pub fn Water.step(edit self) {
   // No ripple enters a fully walled pool.
   claim every pool: Set<Int> {
@@ -174,6 +194,9 @@ pub fn Water.step(edit self) {
     }
   }
 
+  // Nor is water that a bobber has just stirred.
+  claim if old @steps_left == 60 * 120 { not @is_still() }
+
   // Each splash pushes once through, for a second.
   claim old @is_still() or @splashes == aged(old @splashes)
 
@@ -185,7 +208,8 @@ pub fn Water.step(edit self) {
   bob(edit @splashes, edit @rises)
   accelerate(@grid.columns, @depths, @heights, edit @rises)
   tallest = move(@reeds, edit @heights, edit @rises)
-  if @steps_left == 1 or (tallest < faintest_ripple and @splashes.is_empty()) {
+  is_pushed = @steps_left == longest_settling or not @splashes.is_empty()
+  if @steps_left == 1 or (tallest < faintest_ripple and not is_pushed) {
     @heights.fill(0)
     @rises.fill(0)
     @steps_left = 0

@@ -1,0 +1,110 @@
+// What bobbers and reeds do in the pond that a window of 1280 by 800 gives.
+import ./balloon { Balloon }
+import ./grid { Grid, Point, point }
+import ./layout { Layout, Mark, Place }
+import ./pond { Pond }
+import ./scenes { Scene }
+import ./terrain { Terrain, natural_shoreline }
+import ./water { steps_per_second }
+
+const wide = Grid { columns: 337, rows: 225 }
+
+// The empty pond with a stroke of reeds along its whole shoreline, and then these marks.
+fn fringed(marks: [Mark]) -> Terrain {
+  shore = natural_shoreline(wide).map(place => Place(place))
+  Terrain(Layout { grid: wide, marks: [Mark.stroke(:reeds, shore + shore[..1])] + marks })
+}
+
+fn started(take terrain: Terrain) -> Pond {
+  var pond = Pond(terrain, Balloon { place: point(60, 60) })
+  pond.start_bobbers()
+  pond
+}
+
+fn run(edit pond: Pond, steps: Int) {
+  for _ in 0..steps { expect pond.step() is none }
+}
+
+// Each place's greatest height over two seconds, from 12 seconds on.
+fn swings(edit pond: Pond, places: [Point]) -> List<Int> {
+  run(edit pond, 12 * steps_per_second)
+  var greatest = List.filled(places.size, 0)
+  for _ in 0..2 * steps_per_second {
+    run(edit pond, 1)
+    for i, place in places {
+      greatest[i] = max(greatest[i], pond.water.heights[wide.cell_at(place)])
+    }
+  }
+
+  greatest
+}
+
+test "a bobber that's set half a bob late is in step, so the pair's waves cancel in lanes" {
+  set_time_limit(5m)
+  pair: List<Mark> = [:bobber(point(130, 99)), :bobber(point(130, 125))]
+  var pond = started(fringed(pair[..1]))
+  run(edit pond, steps_per_second / 7)
+  pond.reshape(fringed(pair))
+  pond.start_bobbers()
+  found = swings(edit pond, [point(210, 112), point(210, 84), point(210, 140)])
+  expect 4 * found[1] < found[0] and 4 * found[2] < found[0]
+}
+
+test "a bobber's crests are 17 cells apart in deep water, and 10 over shallows" {
+  set_time_limit(5m)
+
+  // It goes from shore to shore, since a strip's sides would bend waves back across the crests.
+  patch = List.filled_by(5, i => {
+    Mark.stroke(:shallows, [point(140.0 + 20.0 * F64(i), 0), point(140.0 + 20.0 * F64(i), 224)])
+  })
+
+  (marks, apart) = each((List<Mark>(), 17), (patch, 10))
+  var pond = started(fringed(marks + [:bobber(point(110, 112))]))
+  run(edit pond, 12 * steps_per_second)
+  row = pond.water.heights[112 * wide.columns..]
+  crests =
+    List.filled_by(70, i => 135 + i).filter(x => row[x - 1] < row[x] and row[x] >= row[x + 1])
+  expect crests.size >= 4
+  for i in 1..crests.size { expect (crests[i] - crests[i - 1] - apart).abs() <= 1 }
+}
+
+test "a stroke of reeds lets little through, and sends little back" {
+  set_time_limit(5m)
+  bobber = Mark.bobber(point(110, 112))
+  var open = started(fringed([bobber]))
+  var screened = started(fringed([bobber, :stroke(:reeds, [point(170, 0), point(170, 224)])]))
+  places = List.filled_by(21, i => point(125.0 + F64(i), 112)) + [point(210, 112)]
+  (without, behind) = (swings(edit open, places), swings(edit screened, places))
+  expect 5 * behind[21] < without[21]
+  for i in 0..21 { expect 5 * (behind[i] - without[i]).abs() < without[i] }
+}
+
+test "a bobber's rings are about as high as a landing's" {
+  set_time_limit(5m)
+  var bobbing = started(fringed([:bobber(point(110, 112))]))
+  var landing = Pond(fringed([]), Balloon { place: point(110, 112), height: 28, is_flying: true })
+  var tallest = 0
+  for _ in 0..3 * steps_per_second {
+    _ = landing.step()
+    tallest = max(tallest, landing.water.heights[wide.cell_at(point(150, 112))])
+  }
+
+  swing = swings(edit bobbing, [point(150, 112)])[0]
+  expect tallest / 2 < swing < 2 * tallest
+}
+
+test "a bobber's waves stay on its own side of the pool's wall, even with reeds across that" {
+  set_time_limit(5m)
+  is_inside = each(false, true)
+  var walled = Scene.pool.layout(wide)
+  walled.marks.push(:bobber(point(if is_inside { 213.0 } else { 130.0 }, 112)))
+  walled.marks.push(:stroke(:reeds, [point(145, 112), point(190, 112)]))
+  var pond = started(Terrain(walled))
+  run(edit pond, 5 * steps_per_second)
+  expect not pond.water.is_still()
+
+  // The middle of the wall is 47 cells from the middle of the pool.
+  for cell, height in pond.water.heights {
+    expect height == 0 or ((wide.place_of(cell) - point(212.8, 112)).length() < 47.0) == is_inside
+  }
+}
