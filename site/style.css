@@ -22,7 +22,7 @@ body {
   overflow: hidden;
 }
 
-.stage.over-balloon { cursor: pointer }
+.stage.over-float { cursor: pointer }
 
 .stage canvas {
   position: absolute;

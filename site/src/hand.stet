@@ -1,7 +1,9 @@
 // What a pointer, a finger or the keys do to the pond.
-import ./drawing/rubber { offset_on }
+import ./drawing/bobber { middle_of }
+import ./drawing/rubber { hides, offset_on }
 import ./rules/grid { Point, point }
-import ./rules/layout { Mark, Place, Stone }
+import ./rules/layout { Mark, Place, Stone, bobber_radius }
+import ./rules/terrain { Refusal }
 import ./session
 import ./workshop
 
@@ -11,12 +13,16 @@ pub table Tool | label: Str | hint: Str {
   bank         | "Bank"     | "Draw a bank. Close the loop, and no ripple gets in."
   shallows     | "Shallows" | "Paint a sandbar. Waves slow down and bend over it."
   dig          | "Dig"      | "Rub away anything that you've built or planted."
+  bobber       | "Bobber"   | "Tap the water to set a bobber. Tap one to stop or start them all."
   reeds        | "Reeds"    | "Plant reeds in the water. They soak up ripples, with no echo."
 }
 
 // A tap this many radii from the balloon's middle still hits it.
 const balloon_reach = 1.25
 const usual_stone = 11.0
+
+// A tap this many pixels from a bobber's skin still hits it.
+const bobber_reach = 12.0
 
 // How many cells a key moves the cursor.
 const stride = 4.0
@@ -32,17 +38,28 @@ var hover: Point? = none
 // Where the keys build, from when they're used until the mouse moves.
 var cursor: Point? = none
 
+// Why no bobber was set, and the ground's revision then. It's shown until that changes.
+var refused: (Refusal, Int)? = none
+
+pub live refusal: Refusal? = if @refused is some((why, revision))
+    and revision == workshop.revision {
+  why
+} else {
+  none
+}
+
 pub live is_using_keys = @cursor is not none and @tool != :bat
 
 // A mark that no pointer is holding was begun by a key.
 pub live is_marking_by_keys = workshop.is_drafting and @builder is none
 
-pub live is_over_balloon = @hover is some(pixel) and hit_on_balloon(pixel) is not none
+pub live is_over_float =
+  @hover is some(pixel) and (hit_on_balloon(pixel) is not none or taps_bobber(pixel))
 
 // The mark that a press would begin.
 pub live preview: Mark? = if @cursor is some(spot) {
   mark_at(spot)
-} else if @hover is some(pixel) and not @is_over_balloon {
+} else if @hover is some(pixel) and not @is_over_float {
   mark_at(session.lens.on_water(pixel))
 } else {
   none
@@ -51,11 +68,35 @@ pub live preview: Mark? = if @cursor is some(spot) {
 pub fn choose(choice: Tool) {
   if @is_marking_by_keys { workshop.finish() }
   @tool = choice
+  @refused = none
 }
 
 fn hit_on_balloon(pixel: Point) -> Point? {
   offset = offset_on(session.lens, session.balloon, pixel)
-  if offset.length() < balloon_reach { offset } else { none }
+  if offset.length() < balloon_reach and not is_on_bobber(pixel) { offset } else { none }
+}
+
+// A bobber that's in sight comes before the balloon's reach, but not before the balloon itself.
+fn is_on_bobber(pixel: Point) -> Bool {
+  (lens, balloon) = (session.lens, session.balloon)
+  reach = bobber_radius * lens.scale + bobber_reach
+  not hides(lens, balloon, pixel) and workshop.bobbers.any(place => {
+    middle = middle_of(lens, place)
+    (pixel - middle).length() < reach and not hides(lens, balloon, middle)
+  })
+}
+
+fn taps_bobber(pixel: Point) -> Bool { @tool != :dig and is_on_bobber(pixel) }
+
+// Returns whether the mark was begun.
+fn begin(mark: Mark) -> Bool {
+  if mark is :bobber(place) and workshop.ground.refuses_bobber(place) is some(why) {
+    @refused = (why, workshop.revision)
+    return false
+  }
+
+  workshop.begin(mark)
+  true
 }
 
 fn mark_at(spot: Point) -> Mark? {
@@ -66,6 +107,7 @@ fn mark_at(spot: Point) -> Mark? {
     :bank => :stroke(:bank, [place])
     :shallows => :stroke(:shallows, [place])
     :dig => :stroke(:dig, [place])
+    :bobber => :bobber(place)
     :reeds => :stroke(:reeds, [place])
   }
 }
@@ -74,15 +116,19 @@ fn mark_at(spot: Point) -> Mark? {
 pub fn press(event: PointerEvent) {
   if event.button != 0 { return }
   pixel = point(event.x, event.y)
+  @refused = none
   if hit_on_balloon(pixel) is some(offset) {
     session.ask(:bat(-offset))
+  } else if taps_bobber(pixel) {
+    session.ask(:tap_bobbers)
   } else if @tool == :bat {
     session.ask(:bat_toward(workshop.ground.grid.keep_inside(session.lens.on_water(pixel))))
-  } else if @builder is none and mark_at(session.lens.on_water(pixel)) is some(mark) {
+  } else if @builder is none
+      and mark_at(session.lens.on_water(pixel)) is some(mark)
+      and begin(mark) {
     @builder = event.id
     @hover = none
     @cursor = none
-    workshop.begin(mark)
   }
 }
 
@@ -120,6 +166,7 @@ pub fn move_cursor(way: Point) {
   if @tool == :bat { return }
   spot = cursor_after(way)
   @cursor = spot
+  @refused = none
   if @is_marking_by_keys { workshop.extend(spot) }
 }
 
@@ -128,8 +175,11 @@ pub fn press_cursor() {
   spot = cursor_after(point(0, 0))
   if @is_marking_by_keys {
     workshop.finish()
+  } else if @tool == :bobber and workshop.bobbers.any(it => (it - spot).length() < bobber_radius) {
+    // As with a tap, no bobber is set on another.
+    session.ask(:tap_bobbers)
   } else if @builder is none and mark_at(spot) is some(mark) {
     @cursor = spot
-    workshop.begin(mark)
+    _ = begin(mark)
   }
 }

@@ -1,5 +1,11 @@
-import test_tabs { wait }
-import ./helpers { open_pond, shows_balloon, tap }
+import test_tabs { BrowserTab, css, open_blank_tab, wait }
+import ./helpers {
+  drag, is_bobbing, open_page, open_pond, pixel_of, pond, saved_design, shows_balloon, shows_bobber,
+  shows_reeds, store_design, tap, tap_cell,
+}
+import ./rules/design { Design }
+import ./rules/grid { Grid }
+import ./rules/layout { Layout }
 
 with test_tabs
 
@@ -10,4 +16,85 @@ test "a tap on one side of the balloon bats it the other way" {
   tap(tab, 640.0 + 40.0 * side, 290)
   wait(1600ms)
   expect shows_balloon(tab, 640.0 - 244.0 * side, 359)
+}
+
+test "where the balloon covers a bobber the tap is the balloon's, and just beside it the bobber's" {
+  set_time_limit(120s)
+  (column, is_covered) = each((176.0, true), (186.0, false))
+  tab = open_blank_tab()
+  tab.set_frame_rate(5)
+  marks: List<Mark> = [:bobber(point(column, 70)), :bobber(point(260, 140))]
+  layout = Layout { grid: Grid { columns: 337, rows: 225 }, marks }
+  store_design(tab, Design { layout, scene: none })
+  tab.visit("/")
+  wait(200ms)
+  expect shows_balloon(tab, 640, 290)
+  tap_cell(tab, column, 68)
+  wait(1s)
+  expect tab.is_visible("0 splashes") == is_covered and is_bobbing(tab, 260, 140) == is_covered
+}
+
+fn hint(tab: BrowserTab) -> Text { tab.texts(css("#hint"))[0] }
+
+fn bobbers_shown(tab: BrowserTab) -> Int {
+  List.filled_by(13, i => shows_bobber(tab, 50.0 + 20.0 * F64(i), 170)).count(it => it)
+}
+
+test "twelve bobbers are set and no more, and are built over, undone, dug and kept like any mark" {
+  set_time_limit(5m)
+  tab = open_pond()
+  tab.click("Bobber")
+  usual = hint(tab)
+  tap(tab, 20, 400)
+  expect hint(tab) == "A bobber needs water to float in."
+  for i in 0..12 { tap_cell(tab, 50.0 + 20.0 * F64(i), 170) }
+  expect hint(tab) == usual
+  tap_cell(tab, 290, 170)
+  expect hint(tab) == "A pond holds twelve bobbers. Dig one away to set another."
+  expect bobbers_shown(tab) == 12
+  tab.click("Undo")
+  expect bobbers_shown(tab) == 11 and hint(tab) == usual
+  tab.click("Redo")
+
+  wait(200ms)
+  tab.press("s")
+  wait(1s)
+  tab.click("Stone")
+  tap_cell(tab, 58, 170)
+  expect bobbers_shown(tab) == 11
+  tab.click("Undo")
+  expect bobbers_shown(tab) == 12 and not is_bobbing(tab, 50, 170)
+
+  tab.click("Dig")
+  tap_cell(tab, 70, 170)
+  tab.click("Reeds")
+  drag(tab, [(800, 300), (1000, 300)])
+  tab.reload()
+  for seen in [tab, open_page()] {
+    expect bobbers_shown(seen) == 11
+      and not shows_bobber(seen, 70, 170)
+      and shows_reeds(seen, 900, 300)
+  }
+}
+
+test "a stone or a bank removes a bobber only if it's over it when it's finished" {
+  set_time_limit(120s)
+  tab = open_pond()
+  tab.click("Bobber")
+  tap_cell(tab, 260, 140)
+  (x, y) = pixel_of(260, 140)
+  tab.click("Stone")
+  drag(tab, [(x + 50.0, y), (x + 150.0, y), (x + 80.0, y)])
+  expect is_bobbing(tab, 260, 140)
+
+  tab.click("Bank")
+  tab.finger_down(pond, x, y - 100.0)
+  tab.finger_move(pond, x, y + 100.0)
+  expect not shows_bobber(tab, 260, 140)
+  tab.cancel_touch()
+  expect is_bobbing(tab, 260, 140)
+  drag(tab, [(x, y - 100.0), (x, y + 100.0)])
+  tab.click("Dig")
+  tap(tab, x - 40.0, y)
+  expect saved_design(tab).layout.bobbers().is_empty() and not shows_bobber(tab, 260, 140)
 }

@@ -51,6 +51,7 @@ fn pictured_at(tab: BrowserTab, x: F64, y: F64) -> Str {
   match color.r {
     0..=55 => "water"
     56..=130 => "turf"
+    _ if color.g < 100 => "bobber"
     _ if color.b < 100 => "reeds"
     131..=205 => "sand"
     else => "stone"
@@ -88,6 +89,20 @@ test "a pond's picture has its reeds, in the water alone and less what was dug" 
   tab.click("Ponds")
   row = [3.0, 60.0, 100.0, 160.0, 220.0, 280.0].map(x => pictured_at(tab, x, 110))
   expect row == ["turf", "reeds", "turf", "water", "reeds", "water"]
+}
+
+test "a pond's picture has its bobbers, less those that were dug or built over" {
+  set_time_limit(120s)
+  bobbers = [60.0, 100.0, 160.0, 220.0].map(x => Mark.bobber(point(x, 110)))
+  marks: List<Mark> = [
+    :stroke(:bank, [point(100, 60), point(100, 180)]),
+    :stroke(:dig, [point(160, 60), point(160, 180)]),
+    :stone(Stone { center: point(220, 110), radius: 11 }),
+  ]
+  tab = open_with_shelf([Layout { grid: wide, marks: bobbers + marks }])
+  tab.click("Ponds")
+  row = [60.0, 100.0, 160.0, 220.0].map(x => pictured_at(tab, x, 110))
+  expect row == ["bobber", "turf", "water", "stone"]
 }
 
 // How many marks each of one's own ponds has, as the open menu lists them.

@@ -72,3 +72,34 @@ pub fn shows_reeds(tab: BrowserTab, x: F64, y: F64) -> Bool {
     .filled_by(40, i => tab.color_at(css("#land"), x - 20.0 + F64(i), y - 10.0 + F64(i / 2)))
     .any(color => color.a > 100 and color.r > 150 and color.r > color.b)
 }
+
+// The pixel of a cell, in the pond of 337 by 225 that the usual window gives.
+pub fn pixel_of(column: F64, row: F64) -> (F64, F64) {
+  (40.35 + 3.5693 * column, 96.37 + 2.8555 * row)
+}
+
+pub fn tap_cell(tab: BrowserTab, column: F64, row: F64) {
+  (x, y) = pixel_of(column, row)
+  tap(tab, x, y)
+}
+
+// The color that's three pixels above a cell, where a bobber's red meets its white.
+fn bobber_color(tab: BrowserTab, column: F64, row: F64) -> TestColor {
+  (x, y) = pixel_of(column, row)
+  tab.color_at(css("#air"), x, y - 3.0)
+}
+
+pub fn shows_bobber(tab: BrowserTab, column: F64, row: F64) -> Bool {
+  bobber_color(tab, column, row).a == 255
+}
+
+// Watches a bobber for most of a second.
+pub fn is_bobbing(tab: BrowserTab, column: F64, row: F64) -> Bool {
+  colors = List.filled_by(4, _ => {
+    wait(200ms)
+    bobber_color(tab, column, row)
+  })
+
+  expect colors.all(color => color.a == 255)
+  colors.any(color => color != colors[0])
+}

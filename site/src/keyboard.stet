@@ -11,6 +11,7 @@ type Deed =
   | choose(Tool)
   | move(x: Int, y: Int)
   | mark
+  | tap_bobbers
   | undo
   | redo
   | cancel
@@ -27,13 +28,15 @@ const commands: List<Command<Deed>> = [
   Command { id: :choose(:bank), label: "Draw banks", keys: "3" },
   Command { id: :choose(:shallows), label: "Raise shallows", keys: "4" },
   Command { id: :choose(:dig), label: "Dig things away", keys: "5" },
-  Command { id: :choose(:reeds), label: "Plant reeds", keys: "6" },
+  Command { id: :choose(:bobber), label: "Set bobbers", keys: "6" },
+  Command { id: :choose(:reeds), label: "Plant reeds", keys: "7" },
   Command { id: :move(-1, 0), label: "Move the tool left", keys: "shift+left" },
   Command { id: :move(1, 0), label: "Move the tool right", keys: "shift+right" },
   Command { id: :move(0, -1), label: "Move the tool away", keys: "shift+up" },
   Command { id: :move(0, 1), label: "Move the tool closer", keys: "shift+down" },
   Command { id: :mark, label: "Begin or end a mark", keys: "m" },
   Command { id: :cancel, label: "Drop what you're drawing", keys: "escape" },
+  Command { id: :tap_bobbers, label: "Stop or start the bobbers", keys: "s" },
   Command { id: :undo, label: "Undo", keys: "mod+z" },
   Command { id: :redo, label: "Redo", keys: "mod+shift+z" },
   Command { id: :help, label: "Show these keys", keys: "?" },
@@ -49,6 +52,7 @@ pub fn press(event: KeyEvent) {
     :choose(tool) => hand.choose(tool)
     :move(x, y) => hand.move_cursor(point(F64(x), F64(y)))
     :mark => if not event.repeat { hand.press_cursor() }
+    :tap_bobbers => if not event.repeat { session.ask(:tap_bobbers) }
     :undo => workshop.step_back()
     :redo => workshop.step_forward()
     :cancel => workshop.cancel()

@@ -1,6 +1,7 @@
 import test_tabs { BrowserTab, wait }
 import ./helpers {
-  drag, is_land, open_page, open_pond, pond, saved_design, shows_balloon, tap, visit_scene,
+  drag, is_bobbing, is_land, open_page, open_pond, pond, saved_design, shows_balloon, tap,
+  visit_scene,
 }
 
 with test_tabs
@@ -40,7 +41,7 @@ test "the arrows in the menu leave the balloon alone" {
 
 test "keys choose a tool, undo and redo" {
   tab = open_page()
-  for i, tool in ["Bat", "Stone", "Bank", "Shallows", "Dig", "Reeds"] {
+  for i, tool in ["Bat", "Stone", "Bank", "Shallows", "Dig", "Bobber", "Reeds"] {
     tab.press("{i + 1}")
     expect tab.attribute(tool, "aria-pressed") == "true"
   }
@@ -133,6 +134,24 @@ fn last_mark(tab: BrowserTab) -> Text {
     }
     :bobber(place) => "bobber at {area.cell_at(place)}"
   }
+}
+
+test "the keys say why they set no bobber on land, and set none on another" {
+  set_time_limit(120s)
+  tab = open_pond()
+  for key in ["2", "m", "m", "6", "m"] { tab.press(key) }
+  expect tab.is_visible("A bobber needs water to float in.")
+  for _ in 0..8 { tab.press("shift+down") }
+  for key in ["m", "m"] { tab.press(key) }
+  expect is_bobbing(tab, 168, 144)
+  tab.press("m")
+  wait(1s)
+  expect not is_bobbing(tab, 168, 144) and saved_design(tab).layout.marks.size == 2
+  tab.key_down("s")
+  wait(200ms)
+  tab.key_repeat("s")
+  wait(1s)
+  expect is_bobbing(tab, 168, 144)
 }
 
 test "the keys are listed" {

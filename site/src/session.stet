@@ -9,13 +9,16 @@ import ./viewport
 import ./workshop
 
 // A var can't hold the tank, so handlers leave their requests for the next frame.
-pub type Request = bat(way: Point) | bat_toward(target: Point) | start_over
+pub type Request = bat(way: Point) | bat_toward(target: Point) | tap_bobbers | start_over
 
 var requests: List<Request> = []
 var is_still = false
 var revision_in_tank = 0
+var scene_in_tank = workshop.scene
+var bobbers_started = 0
 
 pub var balloon = first_balloon()
+pub var bobbers_lift = 0
 pub var splash_count = 0
 pub var is_mirror = true
 
@@ -35,7 +38,14 @@ pub fn revisit(position: Size) {
   ask(:start_over)
 }
 
-pub fn new_tank() -> Tank {
+// The page has opened, or a pond has been chosen.
+pub fn opening_tank() -> Tank {
+  var tank = new_tank()
+  tank.start_bobbers()
+  tank
+}
+
+fn new_tank() -> Tank {
   @splash_count = 0
   Tank(workshop.ground, first_balloon())
 }
@@ -48,10 +58,20 @@ pub fn advance(edit tank: Tank, seconds: F64) -> Bool {
     @revision_in_tank = workshop.revision
     if tank.grid() == workshop.ground.grid {
       tank.reshape(workshop.ground)
+    } else if workshop.scene is not none and workshop.scene == @scene_in_tank {
+      @splash_count = 0
+      tank.refit(workshop.ground, first_balloon())
     } else {
       tank = new_tank()
     }
 
+    @is_still = false
+  }
+
+  @scene_in_tank = workshop.scene
+  if @bobbers_started != workshop.bobbers_set {
+    @bobbers_started = workshop.bobbers_set
+    tank.start_bobbers()
     @is_still = false
   }
 
@@ -60,7 +80,8 @@ pub fn advance(edit tank: Tank, seconds: F64) -> Bool {
     match request {
       :bat(way) => tank.bat(way)
       :bat_toward(target) => tank.bat_toward(target)
-      :start_over => tank = new_tank()
+      :tap_bobbers => tank.tap_bobbers()
+      :start_over => tank = opening_tank()
     }
   }
 
@@ -69,6 +90,7 @@ pub fn advance(edit tank: Tank, seconds: F64) -> Bool {
   for splash in report.splashes { chimes.play(splash, workshop.ground.grid) }
 
   @balloon = report.balloon
+  @bobbers_lift = report.lift
   @splash_count += report.splashes.size
   @is_mirror = report.is_mirror
   @is_still = report.is_still

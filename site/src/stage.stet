@@ -1,5 +1,6 @@
 // The picture, and the loop that keeps it moving.
 import browser
+import ./drawing/bobber { draw_bobber }
 import ./drawing/camera { squash }
 import ./drawing/land { draw_land, draw_preview }
 import ./drawing/pen { Pen }
@@ -18,7 +19,7 @@ pub view Stage() {
     tabindex="-1"
     role="img"
     aria-label="The pond"
-    class.over-balloon={hand.is_over_balloon}
+    class.over-float={hand.is_over_float}
     on.pointerdown={hand.press(event)}
     on.pointermove={hand.move(event)}
     on.pointerup={hand.release(event)}
@@ -47,7 +48,7 @@ view WaterLayer() {
 
 fn animate(canvas: HTMLCanvasElement) {
   pen = canvas.get_context("2d") else return
-  var tank = session.new_tank()
+  var tank = session.opening_tank()
   var last_frame = await Window.next_frame()
   loop {
     now = await Window.next_frame()
@@ -83,9 +84,19 @@ view AirLayer() {
   var canvas: HTMLCanvasElement? = none
 
   task redraw {
-    restart on @canvas, session.balloon, session.lens, viewport.size, hand.preview
+    restart on @canvas,
+      session.balloon,
+      session.lens,
+      viewport.size,
+      hand.preview,
+      workshop.bobbers,
+      session.bobbers_lift
 
     pen = wipe(@canvas else return)
+    for place in workshop.bobbers.sorted_by(place => place.y) {
+      draw_bobber(pen, session.lens, place, session.bobbers_lift)
+    }
+
     below = workshop.ground.ground_at(session.balloon.place)
     draw_shadow(pen, session.lens, session.balloon, below)
     draw_balloon(pen, session.lens, session.balloon)

@@ -9,12 +9,16 @@ table icon_of(tool: Tool) -> icons.Drawing {
   :bank     => icons.spline
   :shallows => icons.waves
   :dig      => icons.shovel
+  :bobber   => icons.circle_dot
   :reeds    => icons.wheat
 }
 
 // A scene's caption takes the place of the first hint, except in the one that greets a newcomer.
 live hint: Text = match (hand.tool, workshop.scene) {
   (:bat, some(scene)) if scene != :garden => scene.caption
+  _ if hand.refusal == :on_land => "A bobber needs water to float in."
+  _ if hand.refusal == :too_many => "A pond holds twelve bobbers. Dig one away to set another."
+  (:bobber, _) if hand.is_marking_by_keys => "M sets the bobber here, and Esc drops it."
   _ if hand.is_marking_by_keys => "Shift and the arrows drag. M ends the mark, and Esc drops it."
   _ if hand.is_using_keys => "Shift and the arrows move the ring, and M begins a mark."
   else => hand.tool.hint

@@ -38,6 +38,12 @@ var ground_before_bank: Terrain? = none
 // This goes up whenever the ground changes, which is quicker to notice than comparing it.
 pub var revision = 0
 
+// This goes up only when a bobber is set here, and not when Undo or another tab brings one.
+pub var bobbers_set = 0
+
+// Where the bobbers are, less any that the mark being made has covered.
+pub live bobbers = @ground.bobbers_afloat().map(cell => @ground.grid.place_of(cell))
+
 pub live scene = @built.scene
 pub live shelf = @built.shelf
 
@@ -162,6 +168,12 @@ pub fn finish() {
 fn keep_draft() {
   join_ends()
   mark = @draft.take() else return
+  if mark is :bobber(_) { @bobbers_set += 1 }
+  if @bobbers.size < @ground.bobbers.size {
+    @ground.finish_mark()
+    @revision += 1
+  }
+
   @history.record(@built)
   @built.layout.marks.push(mark)
   @built.scene = none

@@ -11,6 +11,10 @@ const turf = "#5b8a3c"
 const water = "#17606c"
 const sand = "#b9c48f"
 const rock = "#e2d9cd"
+const float = "#ff4a30"
+
+// A bobber is drawn larger than it is, or it would be a single pixel.
+const float_radius = 7.0
 
 // The bed shows through reeds.
 const straw = "rgb(240 170 40 / 0.6)"
@@ -35,6 +39,11 @@ pub fn draw_miniature(canvas: HTMLCanvasElement, layout: Layout) {
   draw_lawn(pen, layout)
   pen.fill_style = rock
   for stone in layout.stones() { fill_oval(pen, stone.center, stone.radius, stone.radius) }
+
+  pen.fill_style = float
+  for cell in layout.bobbers() {
+    fill_oval(pen, layout.grid.place_of(cell), float_radius, float_radius / squash)
+  }
 }
 
 fn draw_banks_and_reeds(pen: Pen, layout: Layout) {

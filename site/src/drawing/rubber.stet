@@ -11,6 +11,12 @@ pub fn offset_on(lens: Camera, balloon: Balloon, pixel: Point) -> Point {
   (pixel - lens.center_of(balloon)) / (radius * lens.scale)
 }
 
+// Whether the balloon is drawn over a pixel, near enough. It's longer toward its knot.
+pub fn hides(lens: Camera, balloon: Balloon, pixel: Point) -> Bool {
+  offset = offset_on(lens, balloon, pixel).rotate(point(balloon.tilt.cos(), -balloon.tilt.sin()))
+  (offset / point(1, if offset.y > 0.0 { 1.25 } else { 1.06 })).length() < 1.0
+}
+
 // Over land there's no reflection, so a shadow shows where it will come down.
 pub fn draw_shadow(pen: Pen, lens: Camera, balloon: Balloon, ground: Ground) {
   :land(height, _) = ground else return

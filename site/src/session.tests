@@ -1,0 +1,108 @@
+// When the bobbers run.
+import test_tabs { BrowserTab, wait }
+import ./hand
+import ./rules/grid { point }
+import ./helpers {
+  is_bobbing, open_page, open_pond, pixel_of, pond, shows_bobber, tap_cell, visit_scene,
+}
+
+with test_tabs
+
+// Two bobbers have just been set, well away from the balloon.
+fn open_with_pair() -> BrowserTab {
+  tab = open_pond()
+  tab.click("Bobber")
+  tap_cell(tab, 260, 100)
+  tap_cell(tab, 260, 140)
+  tab
+}
+
+fn are_bobbing(tab: BrowserTab) -> (Bool, Bool) {
+  (is_bobbing(tab, 260, 100), is_bobbing(tab, 260, 140))
+}
+
+fn stop(tab: BrowserTab) {
+  wait(200ms)
+  tab.press("s")
+  wait(1s)
+}
+
+test "setting a bobber, opening the page or choosing their pond starts them all" {
+  set_time_limit(5m)
+  tab = open_with_pair()
+  expect are_bobbing(tab) == (true, true)
+  stop(tab)
+  expect are_bobbing(tab) == (false, false)
+  match each(0..3) {
+    0 => tap_cell(tab, 80, 100)
+    1 => tab.reload()
+    else => for title in ["Echo oval", "Your pond"] { visit_scene(tab, title) }
+  }
+
+  expect are_bobbing(tab) == (true, true)
+}
+
+test "a tap on a bobber stops them all and another starts them, with any tool but Dig" {
+  set_time_limit(5m)
+  tab = open_with_pair()
+  tool = each(hand.Tool.all.filter(tool => tool != :dig))
+  tab.click(tool.label)
+  wait(1s)
+  tap_cell(tab, 260, 140)
+  wait(1s)
+  expect not is_bobbing(tab, 260, 100)
+  (x, y) = pixel_of(260, 140)
+  tab.finger_down(pond, x + 15.0, y - 10.0)
+  tab.finger_up()
+  expect is_bobbing(tab, 260, 100) and helpers.saved_design(tab).layout.marks.size == 2
+}
+
+test "Undo, Redo, a resize and another tab don't start them" {
+  set_time_limit(5m)
+  tab = open_with_pair()
+  stop(tab)
+  for key in ["ctrl+z", "ctrl+shift+z"] {
+    tab.press(key)
+    expect not is_bobbing(tab, 260, 100)
+  }
+
+  for width in [700, 1280] {
+    tab.resize(width, 800)
+    wait(600ms)
+  }
+
+  second = open_page()
+  second.click("Bobber")
+  tap_cell(second, 80, 100)
+  expect is_bobbing(second, 80, 100) and not is_bobbing(tab, 80, 100)
+  expect are_bobbing(tab) == (false, false)
+}
+
+test "nor do they prolong a run" {
+  set_time_limit(5m)
+  tab = open_with_pair()
+  wait(20s)
+  for key in ["ctrl+z", "ctrl+shift+z"] {
+    tab.press(key)
+    wait(200ms)
+  }
+
+  var changed = helpers.saved_design(tab)
+  changed.layout.marks.push(:bobber(point(80, 100)))
+  helpers.store_design(tab, changed)
+  wait(4s)
+  expect is_bobbing(tab, 80, 100)
+  wait(4s)
+  expect not is_bobbing(tab, 80, 100)
+}
+
+test "a bobber that was undone in the middle of its run comes back at rest" {
+  set_time_limit(120s)
+  tab = open_with_pair()
+  for key in ["ctrl+z", "ctrl+z", "ctrl+shift+z"] {
+    wait(200ms)
+    tab.press(key)
+  }
+
+  expect not is_bobbing(tab, 260, 100) and not shows_bobber(tab, 260, 140)
+}
