@@ -48,6 +48,11 @@ main > header {
   pointer-events: none;
 }
 
+/* Four names don't fit beside the title on a small phone that's on its side. */
+@media (max-width: 42rem) {
+  header span.wide-only { display: none }
+}
+
 hgroup {
   display: block;
   text-shadow: 0 1px 4px rgb(6 20 10 / 0.8);
@@ -71,7 +76,7 @@ main > footer {
   position: fixed;
   inset: auto 0 0;
   display: grid;
-  grid-template-columns: auto auto;
+  grid-template-columns: minmax(0, auto) auto;
   place-items: end center;
   gap: 0.4rem;
   padding: 2rem 0.5rem 0.6rem;
@@ -136,7 +141,10 @@ footer button {
   height: 1.2rem;
 }
 
-.tools { justify-self: end }
+.tools {
+  justify-self: end;
+  max-width: 100%;
+}
 
 .steps { justify-self: start }
 
@@ -145,7 +153,7 @@ footer button {
   :root { --undo-top: 8.1rem }
 
   main > footer {
-    grid-template-columns: 1fr auto;
+    grid-template-columns: minmax(0, 1fr) auto;
     grid-auto-flow: dense;
   }
 

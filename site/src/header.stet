@@ -28,6 +28,10 @@ pub view Header() {
         <Icon name={if chimes.is_on { icons.volume_2 } else { icons.volume_x }}/>
         <span class="wide-only">"Sound"</span>
       </button>
+      <button aria-label="Glow" aria-pressed={session.shows_glow} on.click={session.toggle_glow()}>
+        <Icon name={icons.sparkles}/>
+        <span class="wide-only">"Glow"</span>
+      </button>
       <button class="wide-only" on.click={keyboard.show_help()}>
         <Icon name={icons.keyboard}/>
         "Keys"

@@ -175,3 +175,26 @@ test "a tab that missed a save acts on the pond that was picked, even in the mid
 fn is_shelved(tab: BrowserTab, stones: Int) -> Bool {
   saved_design(tab).shelf.has(with_stones(stones))
 }
+
+test "Glow is off when the page opens, and its button and its key turn it on and off" {
+  set_time_limit(120s)
+  tab = helpers.open_pond()
+  tab.click("Bobber")
+  helpers.tap_cell(tab, 260, 112)
+  wait(2s)
+  expect tab.attribute("Glow", "aria-pressed") == "false" and not is_golden(tab)
+  tab.click("Glow")
+  expect tab.attribute("Glow", "aria-pressed") == "true" and is_golden(tab)
+  tab.press("g")
+  expect not is_golden(tab)
+  tab.press("g")
+  expect is_golden(tab)
+  tab.reload()
+  expect tab.attribute("Glow", "aria-pressed") == "false"
+}
+
+// This looks along a whole wavelength beside the bobber, since a crest's own light is golden too.
+fn is_golden(tab: BrowserTab) -> Bool {
+  wait(200ms)
+  List.filled_by(6, i => water_color(tab, 900.0 + 10.0 * F64(i), 416)).all(color => color.r > 150)
+}

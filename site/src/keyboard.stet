@@ -12,6 +12,7 @@ type Deed =
   | move(x: Int, y: Int)
   | mark
   | tap_bobbers
+  | glow
   | undo
   | redo
   | cancel
@@ -37,6 +38,7 @@ const commands: List<Command<Deed>> = [
   Command { id: :mark, label: "Begin or end a mark", keys: "m" },
   Command { id: :cancel, label: "Drop what you're drawing", keys: "escape" },
   Command { id: :tap_bobbers, label: "Stop or start the bobbers", keys: "s" },
+  Command { id: :glow, label: "Turn Glow on or off", keys: "g" },
   Command { id: :undo, label: "Undo", keys: "mod+z" },
   Command { id: :redo, label: "Redo", keys: "mod+shift+z" },
   Command { id: :help, label: "Show these keys", keys: "?" },
@@ -53,6 +55,7 @@ pub fn press(event: KeyEvent) {
     :move(x, y) => hand.move_cursor(point(F64(x), F64(y)))
     :mark => if not event.repeat { hand.press_cursor() }
     :tap_bobbers => if not event.repeat { session.ask(:tap_bobbers) }
+    :glow => if not event.repeat { session.toggle_glow() }
     :undo => workshop.step_back()
     :redo => workshop.step_forward()
     :cancel => workshop.cancel()

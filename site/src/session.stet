@@ -21,6 +21,7 @@ pub var balloon = first_balloon()
 pub var bobbers_lift = 0
 pub var splash_count = 0
 pub var is_mirror = true
+pub var shows_glow = false
 
 pub live lens = Camera(workshop.ground.grid, viewport.size)
 
@@ -49,6 +50,9 @@ fn new_tank() -> Tank {
   @splash_count = 0
   Tank(workshop.ground, first_balloon())
 }
+
+// A still pond needn't be painted again for this, since a mirror has no glow.
+pub fn toggle_glow() { @shows_glow = not @shows_glow }
 
 pub fn ask(request: Request) { @requests.push(request) }
 

@@ -60,7 +60,8 @@ fn animate(canvas: HTMLCanvasElement) {
     seconds = min(now - last_frame, 250.0) / 1000.0
     last_frame = now
     if session.advance(edit tank, seconds) {
-      picture = ImageData(Uint8ClampedArray(tank.paint()), tank.grid().columns * detail)
+      picture =
+        ImageData(Uint8ClampedArray(tank.paint(session.shows_glow)), tank.grid().columns * detail)
       resize(canvas, picture.width, picture.height)
       pen.put_image_data(picture, 0, 0)
     }

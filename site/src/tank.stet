@@ -1,4 +1,5 @@
 // The pond and its painter. They run as Wasm, and this is all that the page asks of them.
+import ./light/glow { Glow }
 import ./light/painter { Painter }
 import ./rules/balloon { Balloon }
 import ./rules/grid { Grid, Point }
@@ -6,7 +7,7 @@ import ./rules/pond { Pond }
 import ./rules/terrain { Terrain }
 import ./rules/water { Splash, Water, steps_per_second }
 
-pub unique type Tank { pond: Pond, painter: Painter, steps_due: F64 = 0.0 }
+pub unique type Tank { pond: Pond, painter: Painter, glow: Glow, steps_due: F64 = 0.0 }
   claim -0.5 <= @steps_due < 0.5
 
 pub data Report {
@@ -22,7 +23,7 @@ export fn Tank.new(take terrain: Terrain, balloon: Balloon) -> Tank {
   claim every pool: Set<Int> { result.pond.water.is_calm(pool) }
   claim not result.pond.rhythm.is_running()
 
-  Tank { painter: Painter(terrain), pond: Pond(terrain, balloon) }
+  Tank { painter: Painter(terrain), glow: Glow(terrain.grid), pond: Pond(terrain, balloon) }
 }
 
 export fn Tank.refit(edit self, take terrain: Terrain, balloon: Balloon) {
@@ -33,6 +34,7 @@ export fn Tank.refit(edit self, take terrain: Terrain, balloon: Balloon) {
   claim @pond.terrain.bobbers.is_empty() or @pond.rhythm == old @pond.rhythm
 
   @painter = Painter(terrain)
+  @glow = Glow(terrain.grid)
   @pond.refit(terrain, balloon)
 }
 
@@ -139,6 +141,7 @@ export fn Tank.advance(edit self, seconds: F64) -> Report {
 
     @steps_due -= 1.0
     if @pond.step() is some(splash) { splashes.push(splash) }
+    @glow.watch(@pond.water)
   }
 
   Report {
@@ -154,8 +157,11 @@ spec fn splashes_of(steps: [CallOf<Pond.step>]) -> [Splash] {
   steps.flat_map(step => if step.result is some(some(splash)) { [splash] } else { [] })
 }
 
-export fn Tank.paint(edit self) -> List<u8> {
+export fn Tank.paint(edit self, shows_glow: Bool) -> List<u8> {
+  // Only the picture knows whether Glow is on.
   claim identical(@pond, old @pond)
 
-  @painter.paint(@pond.water, @pond.balloon)
+  var bytes = @painter.paint(@pond.water, @pond.balloon)
+  if shows_glow { @glow.tint(@pond.water.grid, edit bytes) }
+  bytes
 }

@@ -1,5 +1,5 @@
-import ./rules/grid { point }
-import ./rules/layout { Layout }
+import ./rules/grid { Point, point }
+import ./rules/layout { Layout, Mark, Stone }
 
 // The splashes of the first two seconds, and the picture after them.
 fn played_at(frames_a_second: Int) -> (List<Splash>, List<u8>) {
@@ -10,7 +10,7 @@ fn played_at(frames_a_second: Int) -> (List<Splash>, List<u8>) {
     splashes.append(tank.advance(1.0 / F64(frames_a_second)).splashes)
   }
 
-  (splashes, tank.paint())
+  (splashes, tank.paint(true))
 }
 
 test "the splashes and the picture are the same at any frame rate" {
@@ -19,4 +19,83 @@ test "the splashes and the picture are the same at any frame rate" {
   // So at one frame a second, two of them share a frame.
   expect usual.0.size == 3
   expect played_at(each(1, 7, 50, 144)) == usual
+}
+
+fn run(edit tank: Tank, seconds: Int) {
+  for _ in 0..seconds { _ = tank.advance(1.0) }
+}
+
+// How red the picture is at each of some places. Deep water has little red, and the glow has much.
+fn reds_at(edit tank: Tank, shows_glow: Bool, places: [Point]) -> List<Int> {
+  (bytes, area) = (tank.paint(shows_glow), tank.grid())
+  places.map(place => {
+    cell = area.cell_at(place)
+    Int(bytes[8 * (cell / area.columns * 2 * area.columns + cell % area.columns)])
+  })
+}
+
+fn glow_at(edit tank: Tank, place: Point) -> Int {
+  reds_at(edit tank, true, [place])[0] - reds_at(edit tank, false, [place])[0]
+}
+
+fn started(grid: Grid, marks: [Mark]) -> Tank {
+  var tank = Tank(Terrain(Layout { grid, marks }), Balloon { place: point(25, 40) })
+  tank.start_bobbers()
+  tank
+}
+
+test "a pair's glow is bright between two dark lanes, and holds steady" {
+  set_time_limit(5m)
+  wide = Grid { columns: 337, rows: 225 }
+  shore = terrain.natural_shoreline(wide).map(place => layout.Place(place))
+  var tank = started(wide, [
+    :stroke(:reeds, shore + shore[..1]),
+    :bobber(point(130, 99)),
+    :bobber(point(130, 125)),
+  ])
+  run(edit tank, 12)
+  steady = tank.glow.levels[wide.cell_at(point(210, 112))]
+  for _ in 0..6 {
+    _ = tank.advance(0.05)
+    found = reds_at(edit tank, true, [point(210, 112), point(210, 84), point(210, 140)])
+    expect found[0] > 190 and found[1] < 60 and found[2] < 60
+    expect (Int(tank.glow.levels[wide.cell_at(point(210, 112))]) - steady).abs() < steady / 15
+  }
+}
+
+test "a splash glows for a few seconds, and changes only the picture" {
+  set_time_limit(120s)
+
+  // The pond is wide enough that no echo comes back in that time.
+  ground = Terrain(Layout { grid: Grid { columns: 260, rows: 260 } })
+  falling = Balloon { place: point(130, 130), height: 3, is_flying: true }
+  var watched = Tank(ground, falling), unseen = Tank(ground, falling)
+  run(edit watched, 1)
+  expect glow_at(edit watched, point(140, 130)) > 60
+  run(edit watched, 2)
+  expect glow_at(edit watched, point(140, 130)) < 10
+  run(edit unseen, 3)
+  expect watched.pond.water.heights == unseen.pond.water.heights
+    and not unseen.pond.water.is_still()
+}
+
+test "flat water has no glow, even beside the thinnest wall, and nor has a mirror" {
+  set_time_limit(120s)
+  square = Grid { columns: 90, rows: 90 }
+  wall =
+    List.filled_by(9, i => Mark.stone(Stone { center: point(48, 1.5 + 11.6 * F64(i)), radius: 6 }))
+  var tank = started(square, wall + [:bobber(point(each(38.0, 58.0), 42))])
+  run(edit tank, 3)
+  (plain, tinted) = (tank.paint(false), tank.paint(true))
+  is_left = tank.pond.terrain.bobbers[0] % 90 < 48
+  expect plain != tinted
+  for pixel in 0..180 * 180 {
+    if (pixel % 180 / 2 < 48) != is_left and pixel % 180 / 2 != 48 {
+      expect plain[4 * pixel..][..4] == tinted[4 * pixel..][..4]
+    }
+  }
+
+  tank.tap_bobbers()
+  while not tank.advance(0.1).is_mirror {}
+  expect tank.paint(true) == tank.paint(false)
 }

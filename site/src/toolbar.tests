@@ -16,7 +16,8 @@ test "on a phone either way up, every control is in sight, easy to tap and clear
   tab.add_touch_screen()
   tab.resize(width, height)
   tab.visit("/")
-  labels: List<Text> = Tool.all.map(tool => Text(tool.label)) + ["Undo", "Redo", "Ponds", "Sound"]
+  labels: List<Text> =
+    Tool.all.map(tool => Text(tool.label)) + ["Undo", "Redo", "Ponds", "Sound", "Glow"]
   controls = labels.map(label => tab.bounding_box(label))
   for box in controls { expect min(box.width, box.height) >= 40.0 }
 
