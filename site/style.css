@@ -191,7 +191,10 @@ main:has(.scenes) .stage { pointer-events: none }
 
 /* A phone on its side still shows every ready-made pond. */
 @media (max-height: 30rem) {
-  .scenes [role="menuitem"] { padding-block: 0.1rem }
+  .scenes [role="menuitem"] {
+    padding-block: 0.1rem;
+    line-height: 1.2;
+  }
 }
 
 .own {

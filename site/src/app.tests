@@ -190,3 +190,16 @@ test "the water mirrors the balloon below where it's drawn" {
   (below, beside) = (water_color(tab, 640, 539), water_color(tab, 740, 539))
   expect below.r > below.g and beside.r < beside.g
 }
+
+test "the two gaps show water from side to side, with no grass over it" {
+  set_time_limit(120s)
+  tab = open_page()
+  visit_scene(tab, "Two gaps")
+  for middle in [362.0, 464.5] {
+    for x in [474.0, 480.0, 486.0] {
+      expect List
+        .filled_by(13, i => tab.color_at(css("#land"), x, middle - 6.0 + F64(i)))
+        .all(color => color.a < 128)
+    }
+  }
+}

@@ -1,9 +1,10 @@
 // When the bobbers run.
-import test_tabs { BrowserTab, wait }
+import test_tabs { BrowserTab, becomes_true, css, wait }
 import ./hand
 import ./rules/grid { point }
 import ./helpers {
   is_bobbing, open_page, open_pond, pixel_of, pond, shows_bobber, tap_cell, visit_scene,
+  water_color,
 }
 
 with test_tabs
@@ -105,4 +106,70 @@ test "a bobber that was undone in the middle of its run comes back at rest" {
   }
 
   expect not is_bobbing(tab, 260, 100) and not shows_bobber(tab, 260, 140)
+}
+
+fn pair_is_bobbing(tab: BrowserTab) -> Bool {
+  is_first = is_bobbing(tab, 112, 95)
+  expect is_bobbing(tab, 112, 129) == is_first
+  is_first
+}
+
+// The pair is laid out afresh for a tall window, and again for the usual one.
+fn resize_and_back(tab: BrowserTab) {
+  for width in [500, 1280] {
+    tab.resize(width, 800)
+    wait(600ms)
+    box = tab.bounding_box(css("#water"))
+    expect (box.height > box.width) == (width == 500)
+  }
+}
+
+test "left alone, Two bobbers runs for 25 seconds, rests by 30 and is a mirror by 90" {
+  set_time_limit(10m)
+  tab = open_page()
+  visit_scene(tab, "Two bobbers")
+  expect tab.is_visible("Calm lanes fan out from the pair. Try Glow.")
+  calm = water_color(tab, 800, 416)
+  tab.click("Glow")
+  wait(25s)
+  expect pair_is_bobbing(tab) and water_color(tab, 800, 416).r > 180
+  wait(3s)
+  expect not pair_is_bobbing(tab)
+  expect becomes_true(58s, () => tab.is_visible("Still as a mirror"))
+  expect water_color(tab, 800, 416) == calm
+  resize_and_back(tab)
+  expect not pair_is_bobbing(tab)
+
+  tap_cell(tab, 112, 129)
+  expect pair_is_bobbing(tab)
+  wait(3400ms)
+  tap_cell(tab, 112, 129)
+  wait(800ms)
+  expect not pair_is_bobbing(tab)
+}
+
+test "a resize neither cuts short nor prolongs a ready-made pond's run" {
+  set_time_limit(5m)
+  tab = open_page()
+  visit_scene(tab, "Two bobbers")
+  wait(10s)
+  resize_and_back(tab)
+  wait(14s)
+  expect pair_is_bobbing(tab)
+  wait(3s)
+  expect not pair_is_bobbing(tab)
+}
+
+test "Undo back to another pond doesn't start its bobbers" {
+  set_time_limit(5m)
+  tab = open_page()
+  for title in ["Two bobbers", "Two gaps"] { visit_scene(tab, title) }
+  if each(false, true) {
+    tab.resize(500, 800)
+    wait(600ms)
+    tab.resize(1280, 800)
+  }
+
+  tab.press("ctrl+z")
+  expect not pair_is_bobbing(tab)
 }

@@ -1,5 +1,6 @@
 import ./rules/grid { Point, point }
 import ./rules/layout { Layout, Mark, Stone }
+import ./rules/scenes { Scene, fringe }
 
 // The splashes of the first two seconds, and the picture after them.
 fn played_at(frames_a_second: Int) -> (List<Splash>, List<u8>) {
@@ -47,12 +48,7 @@ fn started(grid: Grid, marks: [Mark]) -> Tank {
 test "a pair's glow is bright between two dark lanes, and holds steady" {
   set_time_limit(5m)
   wide = Grid { columns: 337, rows: 225 }
-  shore = terrain.natural_shoreline(wide).map(place => layout.Place(place))
-  var tank = started(wide, [
-    :stroke(:reeds, shore + shore[..1]),
-    :bobber(point(130, 99)),
-    :bobber(point(130, 125)),
-  ])
+  var tank = started(wide, [fringe(wide), :bobber(point(130, 99)), :bobber(point(130, 125))])
   run(edit tank, 12)
   steady = tank.glow.levels[wide.cell_at(point(210, 112))]
   for _ in 0..6 {
@@ -61,6 +57,29 @@ test "a pair's glow is bright between two dark lanes, and holds steady" {
     expect found[0] > 190 and found[1] < 60 and found[2] < 60
     expect (Int(tank.glow.levels[wide.cell_at(point(210, 112))]) - steady).abs() < steady / 15
   }
+}
+
+test "the glow shows the sandbar's streak, and three beams behind the two gaps" {
+  set_time_limit(5m)
+  wide = Grid { columns: 337, rows: 225 }
+  (scene, bright, dark) = each(
+    (
+      Scene.sandbar,
+      [point(245, 112), point(260, 112), point(275, 112)],
+      [point(245, 88), point(245, 136)],
+    ),
+    (
+      Scene.gaps,
+      [point(175, 85), point(175, 112), point(175, 139)],
+      [point(175, 99), point(175, 125)],
+    ),
+  )
+
+  var tank = Tank(Terrain(scene.layout(wide)), scene.balloon(wide))
+  tank.start_bobbers()
+  run(edit tank, 12)
+  expect reds_at(edit tank, true, bright).all(red => red > 130)
+  expect reds_at(edit tank, true, dark).all(red => red < 70)
 }
 
 test "a splash glows for a few seconds, and changes only the picture" {

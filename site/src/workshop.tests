@@ -145,7 +145,7 @@ test "changing a ready-made pond doesn't cost the one that was built before" {
   expect not is_land(tab, 400, 550) and saved_stones(tab) == 2
 }
 
-test "the first of six ponds that were built is still there" {
+test "the first of seven ponds that were built is still there" {
   set_time_limit(5m)
   tab = open_pond()
   tab.click("Stone")
@@ -159,14 +159,14 @@ test "the first of six ponds that were built is still there" {
   visit_scene(tab, "Open water")
   tab.reload()
   tab.click("Ponds")
-  expect tab.count(css("[role=menuitem]"), showing: "As you left it") == 6
+  expect tab.count(css("[role=menuitem]"), showing: "As you left it") == 7
   wait(100ms)
-  pictures = List.filled_by(6, i => {
+  pictures = List.filled_by(7, i => {
     picture = css(".own:nth-child({i + 1} of .own) canvas")
-    List.filled_by(24, x => tab.color_at(picture, 12.0 + 3.0 * F64(x), 32))
+    [32.0, 36.0].map(y => List.filled_by(24, x => tab.color_at(picture, 12.0 + 3.0 * F64(x), y)))
   })
 
-  expect Set.of(pictures).size == 6
+  expect Set.of(pictures).size == 7
   tab.click(css(".own:last-child .choose"))
   expect columns.all(x => is_land(tab, x, 600))
 }
@@ -178,6 +178,25 @@ test "a pond that was saved with no shelf still opens" {
   tab.store(:local, "pond", one_stone)
   tab.visit("/")
   expect is_land(tab, 900, 500) and not is_land(tab, 640, 279)
+}
+
+test "a pond that was saved before there were bobbers or reeds opens as it was, with its shelf" {
+  set_time_limit(120s)
+  tab = open_blank_tab()
+  tab.set_frame_rate(5)
+  tab.store(
+    :local,
+    "pond",
+    `{"design":{"layout":{"grid":{"columns":337,"rows":225},"marks":[{"stroke":["bank",[{"x":240,"y":60},{"x":240,"y":160}]]},{"stroke":["dig",[{"x":240,"y":112}]]}]},"shelf":[{"grid":{"columns":337,"rows":225},"marks":[{"stroke":["shallows",[{"x":90,"y":90}]]},{"stone":{"center":{"x":100,"y":141},"radius":11}}]}]}}`,
+  )
+  before = helpers.saved_design(tab)
+  tab.visit("/")
+  expect is_land(tab, 897, 500) and not is_land(tab, 897, 416)
+  visit_scene(tab, "Your pond")
+  expect is_land(tab, 400, 500) and helpers.saved_design(tab).ponds() == before.ponds().reversed()
+  for layout in before.ponds() {
+    expect Terrain(layout).bobbers.is_empty() and Terrain(layout).reeds.all(reeds => reeds == 0)
+  }
 }
 
 test "building in an older tab keeps what was built in a newer one" {

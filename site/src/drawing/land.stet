@@ -72,13 +72,20 @@ fn draw_plants(pen: Pen, terrain: Terrain) {
     if luck > 0.3 { continue }
     root = terrain.grid.place_of(cell) * point(1, squash)
     if shore > -1.5 {
-      plants.draw_tuft(pen, root, cell)
+      if not is_before_gap(terrain, terrain.grid.place_of(cell)) {
+        plants.draw_tuft(pen, root, cell)
+      }
     } else if luck < 0.005 {
       plants.draw_daisy(pen, root, cell)
     } else if luck < 0.04 and suits_bulrushes(root, shore) {
       plants.draw_bulrushes(pen, root, cell)
     }
   }
+}
+
+// Grass on the near side of a narrow gap would hide the water in it.
+fn is_before_gap(terrain: Terrain, place: Point) -> Bool {
+  terrain.shore_at(place - point(0, 4)) > 0.0 and terrain.shore_at(place - point(0, 13)) <= 0.0
 }
 
 // Bulrushes grow in beds, a little back from the water. They keep out of the title's corner.

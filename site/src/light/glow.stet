@@ -47,10 +47,10 @@ const levels_per_tint = 128
 // The tint thickens over faint waves, such as those behind a gap, and pales over strong ones.
 const tints: List<Tint> = List.filled_by(512, i => {
   level = F32(i * levels_per_tint)
-  gold = rgb(1, 0.68, 0.14).mix(rgb(1, 0.84, 0.28), smoothstep(6000, 26_000, level))
+  gold = rgb(1, 0.64, 0.12).mix(rgb(1, 0.9, 0.34), smoothstep(5000, 24_000, level))
   Tint {
-    color: Color(gold.mix(rgb(1, 1, 0.88), smoothstep(22_000, 60_000, level))),
-    share: (0.84 * F32(whole) * level * level / (level * level + 7e7)).to_int_clamped(),
+    color: Color(gold.mix(rgb(1, 1, 0.84), smoothstep(20_000, 60_000, level))),
+    share: (0.88 * F32(whole) * level * level / (level * level + 3.2e7)).to_int_clamped(),
   }
 })
 

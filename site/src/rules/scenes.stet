@@ -4,17 +4,22 @@ import math { tau }
 import ./balloon { Balloon }
 import ./grid { Grid, Point, point }
 import ./layout { Brush, Layout, Mark, Place, Stone, largest_stone, smallest_stone }
+import ./terrain { natural_shoreline }
 
 pub table Scene | title: Str     | caption: Str {
   garden        | "Stone garden" | "Rings bend around stones and cross into nets."
-  sandbar       | "Sandbar lens" | "Waves slow down over the sand, and focus behind it."
+  sandbar       | "Sandbar lens" | "The sand slows and focuses waves. Try Glow."
   oval          | "Echo oval"    | "Each splash gathers again at the other end."
-  gaps          | "Two gaps"     | "Rings spread from both gaps, and weave together."
+  gaps          | "Two gaps"     | "Rings spread from both gaps, and weave. Try Glow."
+  pair          | "Two bobbers"  | "Calm lanes fan out from the pair. Try Glow."
   pool          | "Walled pool"  | "The pool stays a mirror until you dig a way in."
   open          | "Open water"   | "An empty pond, to build in as you like."
 }
 
 pub Scene is Json
+
+// How far along the pond its waves begin, at the balloon's first landing or at a lone bobber.
+const source = -0.81
 
 // Scenes are laid out from the pond's middle, along its longer side, so they suit a phone too.
 // There's always water for about 1.3 units along and 0.8 across.
@@ -51,10 +56,21 @@ fn Frame.shoal(self, center: Point, radius: F64) -> List<Mark> {
 
 // Each gap is half a wavelength wide in a pond of any size. Wider ones throw beams, and not rings.
 fn Frame.wall_with_gaps(self) -> List<Mark> {
-  (inner, outer) = (10.5 / @unit(), 25.5 / @unit())
+  (inner, outer) = (10.05 / @unit(), 25.95 / @unit())
   [(-2.0, -outer), (-inner, inner), (outer, 2.0)].map(((from, to)) => {
     Mark.stroke(:bank, [@at(-0.4, from), @at(-0.4, to)])
   })
+}
+
+// They're two wavelengths apart in a pond of any size, which leaves two calm lanes on each side.
+fn Frame.pair(self) -> List<Mark> {
+  [-17.0, 17.0].map(across => Mark.bobber(@at(-0.5, across / @unit())))
+}
+
+// Reeds all along the shore, so that it doesn't echo.
+pub fn fringe(grid: Grid) -> Mark {
+  shore = natural_shoreline(grid).map(place => Place(place))
+  :stroke(:reeds, shore + shore[..1])
 }
 
 fn Frame.garden(self) -> List<Mark> {
@@ -74,9 +90,10 @@ pub fn Scene.layout(self, grid: Grid) -> Layout {
   frame = Frame(grid)
   marks: List<Mark> = match self {
     :garden => frame.garden()
-    :sandbar => frame.shoal(point(0.1, 0), 0.42)
+    :sandbar => frame.shoal(point(0.1, 0), 0.42) + [fringe(grid), :bobber(frame.at(source, 0))]
     :oval => [frame.oval(:bank, point(0, 0), 1.1, 0.72)]
-    :gaps => frame.wall_with_gaps()
+    :gaps => frame.wall_with_gaps() + [fringe(grid), :bobber(frame.at(source, 0))]
+    :pair => frame.pair() + [fringe(grid)]
     :pool => [frame.oval(:bank, point(0.4, 0), 0.42, 0.42)]
     :open => []
   }
@@ -84,11 +101,13 @@ pub fn Scene.layout(self, grid: Grid) -> Layout {
   Layout { grid, marks }
 }
 
-// The balloon starts in the air, over the spot that shows the scene best.
+// The balloon starts in the air, over the spot that shows the scene best. Where bobbers do that,
+// it's off to the far side, and so hides none of them.
 pub fn Scene.balloon(self, grid: Grid) -> Balloon {
   frame = Frame(grid)
   drift = if self == :garden { frame.along * 0.36 + frame.across * 0.08 } else { point(0, 0) }
-  along = if self == :open { 0.0 } else { -0.81 }
-  place = grid.keep_inside(frame.at(along, 0), margin: balloon.radius)
+  along = if self == :open { 0.0 } else { source }
+  across = if self is :sandbar | :gaps | :pair { -0.45 } else { 0.0 }
+  place = grid.keep_inside(frame.at(along, across), margin: balloon.radius)
   Balloon { place, height: 28, drift, is_flying: true, tilt: 0.2 }
 }

@@ -49,3 +49,26 @@ test "the walled pool stays a mirror, while waves bend right around it" {
   tallest = tallest_at(Scene.pool.layout(wide), [(0.1, 0.0), (0.4, 0.0), (0.95, 0.0)], 400)
   expect tallest[..2] == [0, 0] and tallest[2] > 1000
 }
+
+test "three scenes have reeds, and bobbers that are afloat and clear of the balloon's first landing" {
+  scene = each(Scene.all)
+  shape = each(
+    wide,
+    Grid { columns: 155, rows: 346 },
+    Grid { columns: 344, rows: 156 },
+    Grid { columns: 232, rows: 232 },
+  )
+  terrain = Terrain(scene.layout(shape))
+  expect terrain.bobbers.size == match scene {
+    :sandbar | :gaps => 1
+    :pair => 2
+    else => 0
+  }
+
+  expect terrain.reeds.any(reeds => reeds > 0) == not terrain.bobbers.is_empty()
+  for cell in terrain.bobbers {
+    // The balloon is drawn beyond its place, so it can't hide what's nearer or well to one side.
+    away = shape.place_of(cell) - scene.balloon(shape).place
+    expect away.length() > 25.0 and (away.y > 10.0 or away.x.abs() > 25.0)
+  }
+}

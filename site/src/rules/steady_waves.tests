@@ -1,18 +1,17 @@
 // What bobbers and reeds do in the pond that a window of 1280 by 800 gives.
 import ./balloon { Balloon }
 import ./grid { Grid, Point, point }
-import ./layout { Layout, Mark, Place }
+import ./layout { Layout, Mark }
 import ./pond { Pond }
-import ./scenes { Scene }
-import ./terrain { Terrain, natural_shoreline }
+import ./scenes { Scene, fringe }
+import ./terrain { Terrain }
 import ./water { steps_per_second }
 
 const wide = Grid { columns: 337, rows: 225 }
 
 // The empty pond with a stroke of reeds along its whole shoreline, and then these marks.
 fn fringed(marks: [Mark]) -> Terrain {
-  shore = natural_shoreline(wide).map(place => Place(place))
-  Terrain(Layout { grid: wide, marks: [Mark.stroke(:reeds, shore + shore[..1])] + marks })
+  Terrain(Layout { grid: wide, marks: [fringe(wide)] + marks })
 }
 
 fn started(take terrain: Terrain) -> Pond {
@@ -32,7 +31,7 @@ fn swings(edit pond: Pond, places: [Point]) -> List<Int> {
   for _ in 0..2 * steps_per_second {
     run(edit pond, 1)
     for i, place in places {
-      greatest[i] = max(greatest[i], pond.water.heights[wide.cell_at(place)])
+      greatest[i] = max(greatest[i], pond.water.heights[pond.water.grid.cell_at(place)])
     }
   }
 
@@ -107,4 +106,38 @@ test "a bobber's waves stay on its own side of the pool's wall, even with reeds 
   for cell, height in pond.water.heights {
     expect height == 0 or ((wide.place_of(cell) - point(212.8, 112)).length() < 47.0) == is_inside
   }
+}
+
+// The ponds of the usual window, of an upright phone and of one on its side.
+const shapes = [wide, Grid { columns: 157, rows: 341 }, Grid { columns: 344, rows: 156 }]
+
+// The place that's this many cells along a pond from its middle, and this many across.
+fn from_middle(grid: Grid, along: F64, across: F64) -> Point {
+  grid.far_corner() / 2.0
+    + (if grid.columns > grid.rows { point(along, across) } else { point(across, along) })
+}
+
+test "in Sandbar lens, a streak swings twice as high as it does with the sandbar dug away" {
+  set_time_limit(5m)
+  (grid, behind) = each((shapes[0], 80.0), (shapes[1], 58.0), (shapes[2], 58.0))
+  var dug = Scene.sandbar.layout(grid)
+  for across in [-48.0, -32.0, -16.0, 0.0, 16.0, 32.0, 48.0].filter(it => it.abs() < 0.7 * behind) {
+    dug.marks.push(:stroke(:dig, [from_middle(grid, -40, across), from_middle(grid, 62, across)]))
+  }
+
+  var lens = started(Terrain(Scene.sandbar.layout(grid))), plain = started(Terrain(dug))
+  places = [0.0, 10.0, 20.0].map(further => from_middle(grid, behind + further, 0))
+  (focused, without) = (swings(edit lens, places), swings(edit plain, places))
+  for i in 0..3 { expect focused[i] >= 2 * without[i] }
+}
+
+test "Two gaps and Two bobbers have three beams with calm lanes between, in a pond of any shape" {
+  set_time_limit(5m)
+  (scene, grid) = (each(Scene.gaps, Scene.pair), each(shapes))
+  var pond = started(Terrain(scene.layout(grid)))
+  found = swings(edit pond, List.filled_by(81, i => from_middle(grid, 20, F64(i - 40))))
+  beams =
+    [found[..15], found[36..45], found[66..]].map(part => part.max() else panic("it has cells"))
+  lanes = [found[15..32], found[49..66]].map(part => part.min() else panic("it has cells"))
+  expect lanes.all(lane => beams.all(beam => 4 * lane < beam and beam > 5000))
 }
