@@ -173,3 +173,15 @@ test "Undo back to another pond doesn't start its bobbers" {
   tab.press("ctrl+z")
   expect not pair_is_bobbing(tab)
 }
+
+test "the time for which a tab is hidden counts toward the bobbers' run" {
+  set_time_limit(120s)
+  (away, is_running) = each((20s, true), (30s, false))
+  tab = open_with_pair()
+  wait(1s)
+  tab.hide()
+  wait(away)
+  tab.show()
+  wait(200ms)
+  expect is_bobbing(tab, 260, 100) == is_running
+}

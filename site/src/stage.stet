@@ -8,6 +8,7 @@ import ./drawing/plants { lawn_tile }
 import ./drawing/rubber { draw_balloon, draw_shadow }
 import ./hand
 import ./light/image { detail }
+import ./rules/water { steps_per_second }
 import ./session
 import ./viewport
 import ./workshop
@@ -58,6 +59,8 @@ fn animate(canvas: HTMLCanvasElement) {
 
     // A hidden tab gets no frames, so a long gap counts as a short one.
     seconds = min(now - last_frame, 250.0) / 1000.0
+    missed = ((now - last_frame) / 1000.0 - seconds) * F64(steps_per_second)
+    if missed >= 1.0 { tank.skip_bobbing(Size(missed.to_int_clamped())) }
     last_frame = now
     if session.advance(edit tank, seconds) {
       picture =

@@ -74,6 +74,14 @@ export fn Tank.start_bobbers(edit self) { @pond.start_bobbers() }
 
 export fn Tank.tap_bobbers(edit self) { @pond.tap_bobbers() }
 
+// The water waits while it gets no frames, but that mustn't prolong the bobbers' run.
+export fn Tank.skip_bobbing(edit self, steps: Size) {
+  claim identical(@pond.water, old @pond.water)
+  claim @pond.rhythm.steps_left == max(old @pond.rhythm.steps_left - steps, 0)
+
+  @pond.skip_bobbing(steps)
+}
+
 // The pond moves in steps of one length, so it behaves the same at any frame rate.
 export fn Tank.advance(edit self, seconds: F64) -> Report {
   require 0.0 <= seconds <= 1.0

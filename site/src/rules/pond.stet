@@ -93,6 +93,8 @@ pub fn Pond.tap_bobbers(edit self) {
   if @rhythm.is_running() { @rhythm.stop() } else { @start_bobbers() }
 }
 
+pub fn Pond.skip_bobbing(edit self, steps: Size) { @rhythm.skip(steps) }
+
 pub spec fn Pond.has_bobber_running_in(self, pool: Set<Int>) -> Bool {
   @rhythm.is_running() and @terrain.bobbers.any(cell => pool.has(cell))
 }

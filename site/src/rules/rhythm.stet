@@ -44,6 +44,14 @@ pub fn Rhythm.stop(edit self) {
   @steps_left = @swell
 }
 
+// Takes steps that were never run off the time that's left.
+pub fn Rhythm.skip(edit self, steps: Size) {
+  claim @steps_left == max(old @steps_left - steps, 0)
+
+  @steps_left = max(@steps_left - steps, 0)
+  @swell = min(@swell, @steps_left)
+}
+
 pub fn Rhythm.step(edit self) {
   claim @steps_left == max(old @steps_left - 1, 0)
 
