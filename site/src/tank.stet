@@ -9,6 +9,8 @@ import ./rules/water { Splash, Water, steps_per_second }
 
 pub unique type Tank { pond: Pond, painter: Painter, glow: Glow, steps_due: F64 = 0.0 }
   claim -0.5 <= @steps_due < 0.5
+  // A mirror has no glow.
+  claim if @pond.water.is_still() { @glow.levels.all(level => level == 0) }
 
 pub data Report {
   balloon: Balloon,
@@ -70,9 +72,25 @@ export fn Tank.bat_toward(edit self, target: Point) {
   @pond.bat_toward(target)
 }
 
-export fn Tank.start_bobbers(edit self) { @pond.start_bobbers() }
+export fn Tank.start_bobbers(edit self) {
+  claim identical(@pond.water, old @pond.water)
+  claim @pond.terrain.bobbers.is_empty() or @pond.rhythm.steps_left >= 26 * 120
 
-export fn Tank.tap_bobbers(edit self) { @pond.tap_bobbers() }
+  @pond.start_bobbers()
+}
+
+export fn Tank.tap_bobbers(edit self) {
+  claim identical(@pond.water, old @pond.water)
+
+  // They stop within a second, or start if they were at rest.
+  claim if old @pond.rhythm.is_running() {
+    @pond.rhythm.steps_left <= min(old @pond.rhythm.steps_left, 120)
+  } else {
+    @pond.terrain.bobbers.is_empty() or @pond.rhythm.steps_left >= 26 * 120
+  }
+
+  @pond.tap_bobbers()
+}
 
 // The water waits while it gets no frames, but that mustn't prolong the bobbers' run.
 export fn Tank.skip_bobbing(edit self, steps: Size) {
@@ -128,6 +146,7 @@ export fn Tank.advance(edit self, seconds: F64) -> Report {
     invariant -0.5 <= @steps_due <= 121.0 and Pond.step.calls.size <= 121
     invariant (F64(Pond.step.calls.size) + @steps_due - old @steps_due - 120.0 * seconds).abs()
       <= F64(Pond.step.calls.size + 1) * 1e-9
+    invariant if @pond.water.is_still() { @glow.levels.all(level => level == 0) }
     invariant splashes == splashes_of(Pond.step.calls)
     invariant Water.splash.calls.size == splashes.size
     invariant identical(@pond.terrain, old @pond.terrain)
@@ -146,6 +165,10 @@ export fn Tank.advance(edit self, seconds: F64) -> Report {
     }
 
     invariant @pond.rhythm.steps_left == max(old @pond.rhythm.steps_left - Pond.step.calls.size, 0)
+
+    prove every pool: Set<Int> {
+      if @pond.has_bobber_running_in(pool) { old @pond.has_bobber_running_in(pool) }
+    }
 
     @steps_due -= 1.0
     if @pond.step() is some(splash) { splashes.push(splash) }

@@ -119,6 +119,12 @@ pub fn Pond.step(edit self) -> Splash? {
   claim Water.step.calls.size == 1 and Pond.drop_balloon.calls.size == 1
   claim identical(@terrain, old @terrain) and @water.depths == old @water.depths
 
+  // While they run, all of the bobbers push at each step, by the one rhythm.
+  claim Water.stir.calls.size == if old @rhythm.is_running() { 1 } else { 0 }
+  claim before Water.stir(_, cells, push) {
+    cells == old @terrain.bobbers and push == old @rhythm.push()
+  }
+
   // Someone who watches the balloon never sees it come down on the water without a splash.
   claim if old @balloon.climb < 0.0 and @is_touching_water() { result is not none }
   claim if old @balloon.height > 0.0 and @balloon.height == 0.0 { result is not none }
@@ -149,22 +155,11 @@ pub fn Pond.step(edit self) -> Splash? {
     }
   }
 
-  if @rhythm.is_running() { stir_all(edit @water, @terrain.bobbers, @rhythm.push()) }
+  if @rhythm.is_running() { @water.stir(@terrain.bobbers, @rhythm.push()) }
   @rhythm.step()
   @water.step()
   @balloon.glide(@terrain, @water.push_at(@water.grid.cell_at(@balloon.place)))
   @drop_balloon()
-}
-
-fn stir_all(edit water: Water, bobbers: [Size], push: Int) {
-  claim water.grid == old water.grid
-    and water.depths == old water.depths
-    and water.reeds == old water.reeds
-  claim every pool: Set<Int> {
-    if old water.is_calm(pool) and not bobbers.any(cell => pool.has(cell)) { water.is_calm(pool) }
-  }
-
-  for cell in bobbers { water.stir(cell, push) }
 }
 
 fn Pond.drop_balloon(edit self) -> Splash? {

@@ -113,7 +113,11 @@ pub fn Terrain.refuses_bobber(self, place: Point) -> Refusal? {
 }
 
 // A stone can still shrink while it's being set, so a bobber under one lasts until then.
-pub fn Terrain.finish_mark(edit self) { @bobbers = @bobbers_afloat() }
+pub fn Terrain.finish_mark(edit self) {
+  claim @bobbers == (old @bobbers).filter(cell => @has_water(@grid.cell_at(@grid.place_of(cell))))
+
+  @bobbers = @bobbers_afloat()
+}
 
 pub fn Terrain.bobbers_afloat(self) -> List<Size> {
   @bobbers.filter(cell => @ground_at(@grid.place_of(cell)) is :water)

@@ -153,24 +153,45 @@ pub fn Water.splash(edit self, cell: Size, strength: Strength) {
   @steps_left = longest_settling
 }
 
-// A bobber's push for one step. One that's under a stone that is still being set moves nothing.
-pub fn Water.stir(edit self, cell: Size, push: Int) {
-  require cell < @depths.size
+// The bobbers' push for one step. One that's under a stone that is still being set moves nothing.
+pub fn Water.stir(edit self, bobbers: [Size], push: Int) {
+  require bobbers.all(cell => cell < @depths.size)
 
   claim identical(self, Water { ..old self, rises: @rises, steps_left: @steps_left })
-  claim @steps_left == if @depths[cell] > 0 { 60 * 120 } else { old @steps_left }
-  claim every other, rise in @rises {
-    is_pushed = other == cell and @depths[cell] > 0
-    rise == max(min(old @rises[other] + (if is_pushed { push } else { 0 }), highest), -highest)
-  }
+
+  // Each bobber pushes its own cell, and they all push alike.
+  claim are_stirred(@rises, old @rises, @depths, bobbers, push)
+
+  // Every bob gets its full minute.
+  claim @steps_left
+    == if bobbers.any(cell => @depths[cell] > 0) { 60 * 120 } else { old @steps_left }
 
   claim every pool: Set<Int> {
-    if old @is_calm(pool) and not pool.has(cell) { @is_calm(pool) }
+    if old @is_calm(pool) and not bobbers.any(cell => pool.has(cell)) { @is_calm(pool) }
   }
 
-  if @depths[cell] == 0 { return }
-  @rises[cell] = level(@rises[cell] + push)
-  @steps_left = longest_settling
+  for i, cell in bobbers {
+    invariant are_stirred(@rises, old @rises, @depths, bobbers[..i], push)
+
+    if @depths[cell] > 0 {
+      @rises[cell] = level(@rises[cell] + push)
+      @steps_left = longest_settling
+    }
+  }
+}
+
+spec fn are_stirred(
+  rises: [Level],
+  before: [Level],
+  depths: [Depth],
+  bobbers: [Size],
+  push: Int,
+) -> Bool {
+  rises.size == before.size == depths.size and every cell, rise in rises {
+    pushes = if depths[cell] > 0 { bobbers.count(bobber => bobber == cell) } else { 0 }
+    pushes > 1
+      or rise == max(min(before[cell] + (if pushes == 1 { push } else { 0 }), highest), -highest)
+  }
 }
 
 pub fn Water.step(edit self) {
