@@ -1,6 +1,6 @@
 # Balloon on the Pond
 
-A ripple tank for a quiet minute. Bat a balloon across a pond, and watch its rings bend around stones, focus over shallows, break up its reflection and gather sunlight into nets on the bed.
+A ripple tank for a quiet minute. Bat a balloon across a pond, and watch its rings bend around stones, focus over shallows, break up its reflection and gather sunlight into nets on the bed. Or set bobbers going, and hold a pattern still.
 
 It's a web page written in Stet, and Stet's pages are experimental. It has only been tried in Chromium.
 
@@ -15,7 +15,8 @@ It's a web page written in Stet, and Stet's pages are experimental. It has only 
 - **Stone** sets a stone, and dragging sizes it. **Bank** draws a wall of turf. **Shallows** paints a sandbar. **Bobber** sets a float, and **Reeds** plants reeds. **Dig** rubs any of them away. From the keyboard, Shift and the arrows move the tool, and M begins a mark and ends it.
 - **A bank's ends are joined** as it's finished. If one has less than 6 cells of water between its edge and the shore, a stone, another bank or another stretch of itself, turf fills each such gap, as part of that mark. A bank is 8 cells wide. Wider gaps stay open, give or take a tenth of a cell. The middle of a bank joins nothing, nor does setting a stone or digging, and saved and ready-made ponds keep their gaps.
 - **Bobbers** make steady waves. They bob 3.5 times a second, in step and equally hard, with no splash, count or note. A pond holds twelve, each on water, and the hint says why a tap set none. A stone or a bank removes those whose middles it covers when it's finished.
-- **They run for 28 seconds** from when you set one, choose their pond or open the page. Tapping one with any tool but Dig, or pressing S, stops them all, or starts them if they're at rest. Where the balloon covers one, the tap is the balloon's. Undo, Redo, a resize and another tab never start them or add to their time. A bobber that those bring in joins the run if one of its bobbers is still there, and is otherwise at rest.
+- **They run for 28 seconds** from when you set one, choose their pond or open the page. Tapping one with any tool but Dig, or pressing S, stops them all, or starts them if they're at rest. They take half a second to ease to rest, and a tap in that time does nothing. Where the balloon covers one, the tap is the balloon's. With Bobber in hand, M on a bobber counts as a tap.
+- **Nothing else starts them or adds to their time,** which runs on while the tab is hidden. After Undo, Redo or a change in another tab, a run goes on if one of its bobbers is still there, and any that have come back join it. Otherwise they're at rest. A run also goes on when a ready-made pond is laid out for a resized window.
 - **Reeds** soak up ripples with hardly an echo, most of all along the middle of a stroke. They aren't land, and change no depth.
 - **Ponds** has seven ready-made ponds, such as a lens, a pair of bobbers and a walled pool. Below them are your own, each with a small picture, from the one that you left last. The pond on show joins them when you choose another. Each is kept until you remove it with its bin, and **Undo** puts it back.
 - **Sound** plays a note for each splash.
@@ -30,22 +31,32 @@ The browser keeps your ponds for next time. If it refuses a save, the page says 
 - Proved: no landing is as fast as 100 cells a second, however the balloon is batted and whatever is built under it. The balloon finds water in just the cells where the waves do.
 - Proved: a splash pushes its cell for a second, in proportion to its strength, up to a limit on the water's speed.
 - Only tested: that this makes ripples twice as high for twice the strength, and the count that the page shows.
+- Those hold in reeds too, though the rings are then soaked up. A bob isn't a splash.
 - A bounce on a stone or on turf makes no splash. Rolling off into the water makes a small one, sized by the last drop alone.
 
 **Wave speed at every spot follows the depth there.**
 - Proved: the water's depths are always those of the pond's terrain, even when that changes while it runs. They're 0 on turf and under stones, and as deep as the bed elsewhere.
-- Proved: until the water is flattened, each step of the pond moves every cell once by the wave equation, at the depths that it shares with its four neighbors. That leaves out the first and last rows, which are the rim. Over a level bed, it's the equation for a speed of √depth / 16 cells a step, apart from damping, rounding and that limit.
+- Proved: until the water is flattened, each step of the pond moves every cell once by the wave equation, at the depths that it shares with its four neighbors. Its reeds, which are always the terrain's, then take their share, which never raises a ripple and is nothing where there are none. That leaves out the first and last rows, which are the rim. Over a level bed, it's the equation for a speed of √depth / 16 cells a step, apart from damping, rounding and that limit.
 - Only tested: the speed at which whole ripples then travel, which is up to 8% less on a grid. They're timed in 16 directions at depths of 23 (the shallows), 44 and 64, each way along a slope, and over a sandbar that's raised in a running pond. The bed and the turf that each brush leaves are only tested too, and so is the rim's being dry.
+- Only tested: that reeds leave a ripple's speed as it was, let less than a fifth of it through a stroke, and hardly echo.
 
-**No ripple enters a fully walled pool.** A calm one stays exactly flat unless the balloon lands in it or a bobber runs in it.
-- Proved: any set of cells with dry cells all around it, once it's calm, stays exactly flat through every frame unless the balloon lands in it. New turf and stones are dry at once. Batting leaves the water alone, and changing the ground leaves calm water calm.
+**No ripple enters a fully walled pool.**
+- Proved: any set of cells with dry cells all around it, once it's calm, stays exactly flat through every frame unless the balloon lands in it or a bobber runs in it. New turf and stones are dry at once. Batting leaves the water alone, and changing the ground leaves calm water calm.
 - Only tested: that a closed bank, or a ring of stones that touch at the waterline, makes such a wall, and that the ripples' light crosses neither.
 - Only tested: that a bank's ends are joined across every gap of less than 6 cells, and across no wider one. That's tried at generated widths and angles, for each kind of land.
 
 **Left alone, bobbers stop within 30 seconds of their last start.**
+- Proved: a run never has more than 30 seconds left, and has at least 26 at a start. Each step of the pond takes one step off it, and a tap leaves it a second at most. Batting, changing the ground and fitting a new grid never start one or add to it.
+- Proved: at each step of a run, every bobber on water adds the same push to its own cell, if no two share one, and up to the limit on the water's speed. At rest, none pushes.
+- Proved: a bobber is refused just when it's on land or there are twelve, and no mark takes a pond past twelve. Finishing a mark removes just those that are left on land.
+- Only tested: which deeds make the page start or stop them, that it counts a hidden tab's time, their rate and easing, and the patterns that they make.
 
-**Left alone, the pond settles back into a mirror,** at most a minute after the last bob or splash.
-- Proved: the water is exactly flat at most a minute of the pond's time after its last splash. That holds because a countdown flattens it then. It's flattened sooner only if every ripple is very faint and no splash is still pushing, and a frame reports a mirror only when it's flat.
+**Glow changes only the picture.**
+- Proved: painting leaves the pond as it was, with Glow on or off, and nothing else in the tank is told which. A cell with no glow gains none while it's flat, and a mirror has none.
+- Only tested: the tint that shows it, that none of that crosses a wall, and that it's steady and fades in about two seconds.
+
+**Left alone, the pond settles back into a mirror.**
+- Proved: the water is exactly flat at most a minute of the pond's time after its last bob or splash. That holds because a countdown flattens it then. It's flattened sooner only if every ripple is very faint and no splash or bobber is still pushing, and a frame reports a mirror only when it's flat.
 - Proved: a resting balloon only takes off if it's batted or the ground drops from under it. Once it's afloat and left alone, it never splashes again.
 - Only tested: that the ripples fade out of sight by themselves before that countdown ends, that the balloon stops bouncing, and that it stops in a hollow of stones or turf. It lodges after 10 seconds of rolling on land, until it's batted or the ground changes.
 
@@ -59,20 +70,21 @@ The browser keeps your ponds for next time. If it refuses a save, the page says 
 - Proved: when a tab takes in a save that it missed, it's left with every pond that either tab has, except those that the other has removed or changed.
 - Only tested: that the page saves them, pictures them and offers them back, that it acts on the one that you picked, Undo, and that a tab notices each save by another.
 - A mark is saved when it ends, so a reload in the middle of one loses it. A browser that's killed can lose its last minute of saves, and if two tabs save within a few milliseconds, one change can be lost.
+- A version of the page from before bobbers can't read a save that has a bobber, reeds or Two bobbers anywhere in it. So after a rollback it opens with no ponds, and an old tab that's left open can save over newer changes. It first copies what it couldn't read to the key "pond.unread".
 - Your ponds share the browser's 5 MB or so, which is about a thousand long strokes.
 
 **Where the proofs stop.** They reach the tank, which is all that the page calls to run the pond, and which is proved to take 120 steps for each second that it's given. They're about calls that return, and don't rule out a panic.
-- Checked at run time: that a new pond's balloon starts within its limits of place, height and speed, that new ground has the pond's grid, that a frame is at most a second long, and that a pond that's brought back or removed is on the shelf.
+- Checked at run time: that a new pond's balloon starts within its limits of place, height and speed, that new ground has the pond's grid, with its reeds and bobbers on that grid, that a frame is at most a second long, and that a pond that's brought back or removed is on the shelf.
 - Everything else is only tested, including that the page hands the tank each mark, bat and frame, that a bat moves the balloon, the waves' push on it, the light, the tools and what the ready-made ponds show. The tests check each note's pitch and volume, but nobody has listened to them.
 
 ## How it's made
 
 | In site/src | |
 |-|-|
-| rules/ | The water, the terrain and its outline, a bank's joins, the balloon, the ready-made ponds and the shelf of your own, with the claims. It has no vars or views. |
-| light/ | The water's picture, a pixel at a time: the bed, the sunlight and the reflections. |
+| rules/ | The water, the terrain and its outline, a bank's joins, the balloon, the bobbers' rhythm, the ready-made ponds and the shelf of your own, with the claims. It has no vars or views. |
+| light/ | The water's picture, a pixel at a time: the bed, the sunlight, the reflections and the glow. |
 | tank.stet | Runs those two as Wasm, with the claims about a whole frame. |
-| drawing/ | The lawn, the stones, the balloon and the ponds' small pictures, as shapes on a 2D canvas. camera.stet has the claim that the balloon stays in sight. |
+| drawing/ | The lawn, the reeds, the stones, the bobbers, the balloon and the ponds' small pictures, as shapes on a 2D canvas. camera.stet has the claim that the balloon stays in sight. |
 | session, workshop, hand, viewport | The state: the running pond, what's built, the pointer and the window. |
 | app, stage, header, toolbar, keyboard, chimes | The views, the keys and the sound. |
 
