@@ -48,11 +48,6 @@ main > header {
   pointer-events: none;
 }
 
-/* Four names don't fit beside the title on a small phone that's on its side. */
-@media (max-width: 42rem) {
-  header span.wide-only { display: none }
-}
-
 hgroup {
   display: block;
   text-shadow: 0 1px 4px rgb(6 20 10 / 0.8);

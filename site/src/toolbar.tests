@@ -11,7 +11,7 @@ fn are_apart(a: BoundingBox, b: BoundingBox) -> Bool {
 
 test "on a phone either way up, every control is in sight, easy to tap and clear of the rest" {
   set_time_limit(120s)
-  (width, height) = each((360, 740), (800, 390), (568, 320))
+  (width, height) = each((360, 740), (800, 390), (568, 320), (640, 360), (667, 375))
   tab = open_blank_tab()
   tab.add_touch_screen()
   tab.resize(width, height)
