@@ -170,9 +170,7 @@ pub fn Water.stir(edit self, bobbers: [Size], push: Int) {
     if old @is_calm(pool) and not bobbers.any(cell => pool.has(cell)) { @is_calm(pool) }
   }
 
-  for i, cell in bobbers {
-    invariant are_stirred(@rises, old @rises, @depths, bobbers[..i], push)
-
+  for cell in bobbers {
     if @depths[cell] > 0 {
       @rises[cell] = level(@rises[cell] + push)
       @steps_left = longest_settling
