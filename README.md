@@ -16,13 +16,15 @@ It's a web page written in Stet, and Stet's pages are experimental. It has only 
 - **A bank's ends are joined** as it's finished. If one has less than 6 cells of water between its edge and the shore, a stone, another bank or another stretch of itself, turf fills each such gap, as part of that mark. A bank is 8 cells wide. Wider gaps stay open, give or take a tenth of a cell. The middle of a bank joins nothing, nor does setting a stone or digging, and saved and ready-made ponds keep their gaps.
 - **Bobbers** make steady waves. They bob 3.5 times a second, in step and equally hard, with no splash, count or note. A pond holds twelve, each on water, and the hint says why a tap set none. A stone or a bank removes those whose middles it covers when it's finished.
 - **They run for 28 seconds** from when you set one, choose their pond or open the page. Tapping one with any tool but Dig, or pressing S, stops them all, or starts them if they're at rest. They take half a second to ease to rest, and a tap in that time does nothing. Where the balloon covers one, the tap is the balloon's. With Bobber in hand, M on a bobber counts as a tap.
-- **Nothing else starts them or adds to their time,** which runs on while the tab is hidden. After Undo, Redo or a change in another tab, a run goes on if one of its bobbers is still there, and any that have come back join it. Otherwise they're at rest. A run also goes on when a ready-made pond is laid out for a resized window.
+- **Nothing else starts them or adds to their time,** which runs on while the tab is hidden. After Undo, Redo or a change in another tab, a run goes on if one of its bobbers is still there, and any that have come back join it. Otherwise they're at rest. A run also goes on when your pond turns, or a ready-made one is laid out for a resized window.
 - **Reeds** soak up ripples with hardly an echo, most of all along the middle of a stroke. They aren't land, and change no depth.
 - **Ponds** has seven ready-made ponds, such as a lens, a pair of bobbers and a walled pool. Below them are your own, each with a small picture, from the one that you left last. The pond on show joins them when you choose another. Each is kept until you remove it with its bin, and **Undo** puts it back.
+- **Your own ponds turn with the window.** One is shown with a quarter turn whenever that makes its cells at least a quarter larger, and otherwise as it was built. A wide one turns clockwise and a tall one the other way, with its shore and every mark. The balloon, stones and plants stay upright, and taps and keys go by the screen. In the middle of a mark, the turn waits until that ends.
+- **A turn isn't a change.** It saves nothing and adds no step to Undo, each tab suits its own window, and the pictures in Ponds stay as built. The ripples, the balloon and the count of splashes start afresh, the bobbers keep their time, and the keys' ring stays on its spot of the pond.
 - **Sound** plays a note for each splash.
-- **Glow**, or G, tints the water by how much it has moved in the last two seconds or so. It's off when the page opens, and changes only the picture.
+- **Glow**, or G, tints the water by how much it has moved in the last two seconds or so. It stays gold however strong the waves are, with the ripples showing through. It's off when the page opens, and changes only the picture.
 
-The browser keeps your ponds for next time. If it refuses a save, the page says so until one succeeds, and drops nothing to make room. With several tabs open, what you build in one appears in the others, and clears their **Undo**. A tab that missed a change, as one that can't save does, takes in the others' ponds when it next saves. A ready-made pond is laid out to suit the window, even when Undo or Redo brings it back, and one that you've changed keeps its shape.
+The browser keeps your ponds for next time. If it refuses a save, the page says so until one succeeds, and drops nothing to make room. With several tabs open, what you build in one appears in the others, and clears their **Undo**. A tab that missed a change, as one that can't save does, takes in the others' ponds when it next saves. A ready-made pond is laid out to suit the window, even when Undo or Redo brings it back, and one that you've changed keeps its shape, though it may turn.
 
 ## The rules that it keeps
 
