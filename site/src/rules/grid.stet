@@ -38,6 +38,31 @@ pub fn Grid.keep_inside(self, place: Point, margin: F64 = 0.0) -> Point {
   place.min(@far_corner() - margin).max(point(margin, margin))
 }
 
+pub fn Grid.turned(self) -> Grid { Grid { columns: @rows, rows: @columns } }
+
+// Where a place is after a quarter turn. A wide grid turns clockwise and a tall one the other way,
+// so a second turn undoes the first.
+pub fn Grid.turn(self, place: Point) -> Point {
+  corner = @far_corner()
+  if @columns > @rows {
+    point(corner.y - place.y, place.x)
+  } else {
+    point(place.y, corner.x - place.x)
+  }
+}
+
+// The same for a cell, with no rounding.
+pub fn Grid.turn_cell(self, cell: Size) -> Size {
+  require cell < @size()
+
+  (column, row) = (cell % @columns, cell / @columns)
+  if @columns > @rows {
+    column * @rows + (@rows - 1 - row)
+  } else {
+    (@columns - 1 - column) * @rows + row
+  }
+}
+
 // Visits each cell that's within `reach` of the line between two places, with its distance from
 // that line.
 pub fn Grid.each_near(self, from: Point, to: Point, reach: F64, visit: fn(Size, F64)) {

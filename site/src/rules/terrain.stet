@@ -3,7 +3,7 @@
 import math { tau }
 import ./footprint { dry_under }
 import ./grid { Grid, Point, distance_to_line, point }
-import ./layout { Brush, Layout, Mark, Stone, most_bobbers }
+import ./layout { Brush, Layout, Mark, Place, Stone, most_bobbers }
 import ./water { Depth, Reeds, full_depth }
 
 pub const turf_height = 3.0
@@ -150,6 +150,25 @@ fn Terrain.dig(edit self, cell: Size, outside: F64) {
   @shore[cell] = min(natural, max(@shore[cell], -outside))
   @bed[cell] = min(natural_bed(natural), max(@bed[cell], shelving(1.0 - outside / slope_width)))
   @reeds[cell] = min(@reeds[cell], thickening(outside / slope_width))
+}
+
+// This moves the ground cell by cell. Turning its marks wouldn't do, since the empty pond's shore
+// isn't the same both ways, and a place that's halfway between two cells could round to the other.
+pub fn Terrain.turned(self) -> Terrain {
+  require @grid.columns != @grid.rows
+
+  (grid, turned) = (@grid, @grid.turned())
+  Terrain {
+    grid: turned,
+    shore: List.filled_by(grid.size(), cell => @shore[turned.turn_cell(cell)]),
+    bed: List.filled_by(grid.size(), cell => @bed[turned.turn_cell(cell)]),
+    reeds: List.filled_by(grid.size(), cell => @reeds[turned.turn_cell(cell)]),
+    // A stone that turns past the furthest Place is thousands of cells out of sight.
+    stones: @stones.filter_map(stone => {
+      Stone { ..stone, center: try Place.of(grid.turn(stone.center)) }
+    }),
+    bobbers: @bobbers.map(cell => grid.turn_cell(cell)),
+  }
 }
 
 // A cell has water unless its middle is on the turf or under a stone.

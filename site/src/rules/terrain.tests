@@ -208,3 +208,48 @@ test "the marks alone tell which bobbers are left, as the ground does" (
     expect plan.bobbers() == terrain.bobbers
   }
 }
+
+test "a wide pond turns clockwise, and a tall one the other way" {
+  wide = Terrain(Layout {
+    grid: Grid { columns: 344, rows: 156 },
+    marks: [:stone(Stone { center: point(100, 50), radius: 11 }), bobber_at(240, 78)],
+  }).turned()
+
+  expect wide.grid == Grid { columns: 156, rows: 344 }
+  expect wide.stones == [Stone { center: point(105, 100), radius: 11 }]
+  expect wide.bobbers == [wide.grid.cell_at(point(77, 240))]
+
+  stone = Mark.stone(Stone { center: point(50, 100), radius: 11 })
+  tall = Terrain(Layout { grid: wide.grid, marks: [stone] }).turned()
+  expect tall.stones == [Stone { center: point(100, 105), radius: 11 }]
+}
+
+test "a turned pond has the same water, reeds and bobbers, and turns back to what it was" (
+  steps: [(Quarters, Quarters, Brush?, Bool); 8],
+  is_wide: Bool,
+) {
+  set_time_limit(120s)
+  grid = if is_wide { Grid { columns: 70, rows: 52 } } else { Grid { columns: 52, rows: 70 } }
+  marks = steps.map(((x, y, brush, is_stone)) => {
+    place = layout.Place(point(F64(x), F64(y)) / 4.0)
+    other: Mark = if is_stone { :stone(Stone { center: place, radius: 6 }) } else { :bobber(place) }
+    if brush is some(chosen) { Mark.stroke(chosen, [point(20, 20), place]) } else { other }
+  })
+
+  before = Terrain(Layout { grid, marks })
+  after = before.turned()
+  depths = after.depths()
+  for cell, depth in before.depths() {
+    (column, row) = (cell % grid.columns, cell / grid.columns)
+    moved = if is_wide { column * 52 + 51 - row } else { (51 - column) * 70 + row }
+    expect depths[moved] == depth and after.reeds[moved] == before.reeds[cell]
+    expect after.bobbers.has(moved) == before.bobbers.has(cell)
+  }
+
+  expect after.turned() == before
+}
+
+test "a pond still turns with a stone that was saved as far away as can be" {
+  far = Mark.stone(Stone { center: point(60, -10_000), radius: 30 })
+  expect built([far, middle_stone]).turned() == built([middle_stone]).turned()
+}
