@@ -40,6 +40,13 @@ export fn Tank.refit(edit self, take terrain: Terrain, balloon: Balloon) {
   @pond.refit(terrain, balloon)
 }
 
+export fn Tank.turn(edit self, balloon: Balloon) {
+  // A turn never starts the bobbers, and neither adds to their time nor takes from it.
+  claim @pond.rhythm.steps_left == old @pond.rhythm.steps_left
+
+  @refit(@pond.terrain.turned(), balloon)
+}
+
 export fn Tank.grid(self) -> Grid { @pond.terrain.grid }
 
 export fn Tank.reshape(edit self, take terrain: Terrain) {

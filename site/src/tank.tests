@@ -118,3 +118,14 @@ test "flat water has no glow, even beside the thinnest wall, and nor has a mirro
   while not tank.advance(0.1).is_mirror {}
   expect tank.paint(true) == tank.paint(false)
 }
+
+test "a turn carries the bobbers round, with the time that they had left" {
+  var tank = started(Grid { columns: 90, rows: 60 }, [:bobber(point(60, 20))])
+  is_stopped = each(false, true)
+  if is_stopped { tank.tap_bobbers() }
+  run(edit tank, 2)
+  tank.turn(Balloon { place: point(25, 40) })
+  expect tank.pond.terrain.bobbers.map(cell => tank.grid().place_of(cell)) == [point(39, 60)]
+  expect tank.pond.rhythm.steps_left == if is_stopped { 0 } else { 26 * 120 }
+  expect tank.advance(1.0).is_mirror == is_stopped
+}
