@@ -142,7 +142,7 @@ test "choosing a pond starts afresh, and Undo brings back what was built" {
   expect is_land(tab, 700, 550)
 }
 
-test "a ready-made pond turns to fit a phone, and Undo can go back to a wide one that was built" {
+test "a ready-made pond turns to fit a phone, and so does a wide one that Undo goes back to" {
   tab = open_pond()
   tab.click("Stone")
   tap(tab, 900, 500)
@@ -155,7 +155,9 @@ test "a ready-made pond turns to fit a phone, and Undo can go back to a wide one
 
   tab.click("Undo")
   wait(1400ms)
-  expect tab.bounding_box(css("#water")).height < 250.0 and tab.is_visible("1 splash")
+  turned = tab.bounding_box(css("#water"))
+  expect (turned.width.round(), turned.height.round()) == (362.0, 433.0)
+  expect tab.is_visible("1 splash")
 }
 
 test "left alone, the pond is the mirror that it was, and a mark or a tap wakes it" {

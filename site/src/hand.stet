@@ -88,9 +88,10 @@ fn is_on_bobber(pixel: Point) -> Bool {
 
 fn taps_bobber(pixel: Point) -> Bool { @tool != :dig and is_on_bobber(pixel) }
 
-// Returns whether the mark was begun.
-fn begin(mark: Mark) -> Bool {
-  if mark is :bobber(place) and workshop.ground.refuses_bobber(place) is some(why) {
+// Returns whether a mark was begun.
+fn begin(spot: Point) -> Bool {
+  mark = mark_at(workshop.facing.as_built(spot)) else return false
+  if mark is :bobber(place) and workshop.terrain.refuses_bobber(place) is some(why) {
     @refused = (why, workshop.revision)
     return false
   }
@@ -98,6 +99,8 @@ fn begin(mark: Mark) -> Bool {
   workshop.begin(mark)
   true
 }
+
+fn extend(spot: Point) { workshop.extend(Place.of(workshop.facing.as_built(spot)) else return) }
 
 fn mark_at(spot: Point) -> Mark? {
   place = try Place.of(spot)
@@ -123,9 +126,7 @@ pub fn press(event: PointerEvent) {
     session.ask(:tap_bobbers)
   } else if @tool == :bat {
     session.ask(:bat_toward(workshop.ground.grid.keep_inside(session.lens.on_water(pixel))))
-  } else if @builder is none
-      and mark_at(session.lens.on_water(pixel)) is some(mark)
-      and begin(mark) {
+  } else if @builder is none and begin(session.lens.on_water(pixel)) {
     @builder = event.id
     @hover = none
     @cursor = none
@@ -135,7 +136,7 @@ pub fn press(event: PointerEvent) {
 pub fn move(event: PointerEvent) {
   pixel = point(event.x, event.y)
   if @builder == event.id {
-    workshop.extend(Place.of(session.lens.on_water(pixel)) else return)
+    extend(session.lens.on_water(pixel))
   } else if not event.touch {
     @hover = pixel
     if not @is_marking_by_keys { @cursor = none }
@@ -167,7 +168,7 @@ pub fn move_cursor(way: Point) {
   spot = cursor_after(way)
   @cursor = spot
   @refused = none
-  if @is_marking_by_keys { workshop.extend(spot) }
+  if @is_marking_by_keys { extend(spot) }
 }
 
 // Begins a mark at the cursor, or ends the one that was begun there.
@@ -178,8 +179,8 @@ pub fn press_cursor() {
   } else if @tool == :bobber and workshop.bobbers.any(it => (it - spot).length() < bobber_radius) {
     // As with a tap, no bobber is set on another.
     session.ask(:tap_bobbers)
-  } else if @builder is none and mark_at(spot) is some(mark) {
+  } else if @builder is none and @tool != :bat {
     @cursor = spot
-    _ = begin(mark)
+    _ = begin(spot)
   }
 }

@@ -15,6 +15,7 @@ var requests: List<Request> = []
 var is_still = false
 var revision_in_tank = 0
 var scene_in_tank = workshop.scene
+var facing_in_tank = workshop.facing
 var bobbers_started = 0
 
 pub var balloon = first_balloon()
@@ -23,7 +24,7 @@ pub var splash_count = 0
 pub var is_mirror = true
 pub var shows_glow = false
 
-pub live lens = Camera(workshop.ground.grid, viewport.size)
+pub live lens = Camera(workshop.facing.grid(), viewport.size)
 
 fn first_balloon() -> Balloon {
   (workshop.scene else Scene.open).balloon(workshop.ground.grid)
@@ -60,6 +61,13 @@ pub fn ask(request: Request) { @requests.push(request) }
 pub fn advance(edit tank: Tank, seconds: F64) -> Bool {
   if @revision_in_tank != workshop.revision {
     @revision_in_tank = workshop.revision
+
+    // The turn comes first, so that any change that came with it is seen as it would be without.
+    if workshop.facing.is_turn_of(@facing_in_tank) {
+      @splash_count = 0
+      tank.turn(first_balloon())
+    }
+
     if tank.grid() == workshop.ground.grid {
       tank.reshape(workshop.ground)
     } else if workshop.scene is not none and workshop.scene == @scene_in_tank {
@@ -73,6 +81,7 @@ pub fn advance(edit tank: Tank, seconds: F64) -> Bool {
   }
 
   @scene_in_tank = workshop.scene
+  @facing_in_tank = workshop.facing
   if @bobbers_started != workshop.bobbers_set {
     @bobbers_started = workshop.bobbers_set
     tank.start_bobbers()

@@ -2,8 +2,9 @@
 import json { Json }
 import storage
 import extra/undo
-import ./drawing/camera { grid_for }
+import ./drawing/camera { gains_by_turning, grid_for }
 import ./rules/design { Design }
+import ./rules/facing { Facing }
 import ./rules/joins { joined }
 import ./rules/layout { Layout, Mark, Place, Stone, largest_stone, smallest_stone }
 import ./rules/scenes { Scene }
@@ -27,15 +28,21 @@ var last_seen = Storage.get(:local, saved_key)
 var built = reopened(@saved.value.design)
 var history = undo.History<Design>.new(max_steps: 100)
 
-// The mark that's being made. It's already in the ground, but not yet in the layout.
+// The mark that's being made. It's already in the terrain, but not yet in the layout.
 var draft: Mark? = none
 
-pub var ground = Terrain(@built.layout)
+// Marks are made in this, which lies as the pond was built.
+pub var terrain = Terrain(@built.layout)
 
-// While a bank is being drawn, this is the ground without it.
-var ground_before_bank: Terrain? = none
+pub var facing = facing_for(@built)
 
-// This goes up whenever the ground changes, which is quicker to notice than comparing it.
+// The terrain as it lies on the screen.
+pub live ground = if @facing.is_turned { @terrain.turned() } else { @terrain }
+
+// While a bank is being drawn, this is the terrain without it.
+var terrain_before_bank: Terrain? = none
+
+// This goes up whenever the ground changes or turns, which is quicker to notice than comparing it.
 pub var revision = 0
 
 // This goes up only when a bobber is set here, and not when Undo or another tab brings one.
@@ -57,6 +64,20 @@ fn reopened(kept: Design?) -> Design {
   var opened = kept else Design { layout: Layout { grid }, scene: :garden }
   opened.fit(grid)
   opened
+}
+
+// A ready-made pond is laid out for the window instead.
+fn facing_for(design: Design) -> Facing {
+  grid = design.layout.grid
+  Facing { built: grid, is_turned: design.scene is none and gains_by_turning(grid, viewport.size) }
+}
+
+// The pond doesn't turn under a mark that's being made.
+fn face_window() {
+  suited = facing_for(@built)
+  if @draft is not none or suited == @facing { return }
+  @facing = suited
+  @revision += 1
 }
 
 // A tab doesn't hear the others while it's frozen or its own save has been refused, so it looks for
@@ -108,6 +129,7 @@ pub fn bring_back(position: Size) {
 pub fn remove(position: Size) {
   keep_draft()
   @history.change(edit @built, it => it.remove(position))
+  face_window()
   save()
 }
 
@@ -122,17 +144,18 @@ task fit_window {
 // already on show stays as it is until the window's shape has changed by much.
 fn show(take next: Design) {
   grid = grid_for(viewport.size)
-  can_stay = next.scene == @built.scene and (grid.columns - @ground.grid.columns).abs() <= 25
-  next.fit(if can_stay { @ground.grid } else { grid })
+  can_stay = next.scene == @built.scene and (grid.columns - @terrain.grid.columns).abs() <= 25
+  next.fit(if can_stay { @terrain.grid } else { grid })
   is_new_ground = next.layout != @built.layout
   @built = next
-  if is_new_ground { rebuild() }
+  if is_new_ground { rebuild() } else { face_window() }
 }
 
+// Any mark that this ends leaves the pond unturned, since the new one was aimed at it as it lies.
 pub fn begin(take mark: Mark) {
-  finish()
-  if mark is :stroke(:bank, _) { @ground_before_bank = @ground }
-  @ground.add(mark)
+  save_draft()
+  if mark is :stroke(:bank, _) { @terrain_before_bank = @terrain }
+  @terrain.add(mark)
   @draft = mark
   @revision += 1
 }
@@ -144,13 +167,13 @@ pub fn extend(place: Place) {
       reach = (place - stone.center).length()
       if reach < smallest_stone { return }
       grown = Stone { ..stone, radius: min(reach, largest_stone) }
-      @ground.stones[@ground.stones.size - 1] = grown
+      @terrain.stones[@terrain.stones.size - 1] = grown
       @draft = :stone(grown)
     }
     :stroke(brush, path) => {
       last = path.last() else place
       if (place - last).length() < shortest_piece { return }
-      @ground.brush(brush, last, place)
+      @terrain.brush(brush, last, place)
       @draft = :stroke(brush, path + [place])
     }
     :bobber(_) => return
@@ -160,6 +183,11 @@ pub fn extend(place: Place) {
 }
 
 pub fn finish() {
+  save_draft()
+  face_window()
+}
+
+fn save_draft() {
   if @draft is none { return }
   keep_draft()
   save()
@@ -169,8 +197,8 @@ fn keep_draft() {
   join_ends()
   mark = @draft.take() else return
   if mark is :bobber(_) { @bobbers_set += 1 }
-  if @bobbers.size < @ground.bobbers.size {
-    @ground.finish_mark()
+  if @bobbers.size < @terrain.bobbers.size {
+    @terrain.finish_mark()
     @revision += 1
   }
 
@@ -181,9 +209,9 @@ fn keep_draft() {
 
 fn join_ends() {
   some(:stroke(:bank, drawn)) = @draft else return
-  path = joined(drawn, @ground_before_bank.take() else panic("it's kept as a bank begins"))
+  path = joined(drawn, @terrain_before_bank.take() else panic("it's kept as a bank begins"))
   if path == drawn { return }
-  @ground.add(:stroke(:bank, path))
+  @terrain.add(:stroke(:bank, path))
   @draft = :stroke(:bank, path)
   @revision += 1
 }
@@ -215,6 +243,7 @@ pub fn step_forward() {
 
 fn rebuild() {
   @draft = none
-  @ground = Terrain(@built.layout)
+  @terrain = Terrain(@built.layout)
+  @facing = facing_for(@built)
   @revision += 1
 }

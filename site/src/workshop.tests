@@ -316,9 +316,12 @@ test "a pond that someone has built keeps its marks when the window changes shap
   tab = open_pond()
   tab.click("Stone")
   tap(tab, 941, 415)
+  tab.resize(700, 800)
+  wait(1s)
+  expect is_land(tab, 525, 394) and not is_land(tab, 485, 394)
   tab.resize(640, 800)
   wait(1s)
-  expect is_land(tab, 480, 394) and not is_land(tab, 440, 394)
+  expect is_land(tab, 320, 569) and not is_land(tab, 320, 529)
 }
 
 test "Undo and Redo bring back ready-made ponds that fit a phone that has been turned" {

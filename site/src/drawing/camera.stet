@@ -58,6 +58,11 @@ pub fn grid_for(window: Point) -> Grid {
   }
 }
 
+// Whether a quarter turn would make a grid's cells at least a quarter larger.
+pub fn gains_by_turning(grid: Grid, window: Point) -> Bool {
+  Camera(grid.turned(), window).scale >= 1.25 * Camera(grid, window).scale
+}
+
 pub fn Camera.on_screen(self, place: Point, height: F64 = 0.0) -> Point {
   @origin + point(place.x, (place.y - height) * squash) * @scale
 }

@@ -1,0 +1,185 @@
+// A pond of one's own turns with the window. Places are cells as they lie on the screen.
+import test_tabs { BrowserTab, TestColor, css, open_blank_tab, wait }
+import ./helpers { drag, is_land, shows_balloon, visit_scene, water_color }
+
+with test_tabs
+
+data Shape { window: (Int, Int), cells: (F64, F64) }
+
+const sideways = Shape { window: (800, 390), cells: (344, 156) }
+const upright = Shape { window: (390, 800), cells: (156, 344) }
+
+fn open_in(shape: Shape, browser: Str = "tab") -> BrowserTab {
+  tab = open_blank_tab(browser: browser)
+  tab.set_frame_rate(5)
+  tab.resize(shape.window.0, shape.window.1)
+  tab.visit("/")
+  wait(400ms)
+  tab
+}
+
+fn open_water(shape: Shape) -> BrowserTab {
+  tab = open_in(shape)
+  visit_scene(tab, "Open water")
+  tab
+}
+
+fn go(tab: BrowserTab, shape: Shape) {
+  tab.resize(shape.window.0, shape.window.1)
+  wait(600ms)
+}
+
+fn pixels_across(tab: BrowserTab) -> (F64, F64) {
+  box = tab.bounding_box(css("#water"))
+  (box.width.round(), box.height.round())
+}
+
+fn is_tall(tab: BrowserTab) -> Bool { pixels_across(tab).0 < pixels_across(tab).1 }
+
+fn pixel_of(tab: BrowserTab, column: F64, row: F64) -> (F64, F64) {
+  box = tab.bounding_box(css("#water"))
+  (columns, rows) = if is_tall(tab) { upright.cells } else { sideways.cells }
+  (box.x + box.width * column / columns, box.y + box.height * row / rows)
+}
+
+fn use(tab: BrowserTab, tool: Str, path: [(F64, F64)]) {
+  tab.click(tool)
+  drag(tab, path.map(((column, row)) => pixel_of(tab, column, row)))
+  wait(200ms)
+}
+
+fn is_land_at(tab: BrowserTab, column: F64, row: F64) -> Bool {
+  (x, y) = pixel_of(tab, column, row)
+  is_land(tab, x, y)
+}
+
+// A stone of the usual size has a radius of 11 cells.
+fn has_stone(tab: BrowserTab, column: F64, row: F64) -> Bool {
+  [-9.0, 9.0].all(off => is_land_at(tab, column + off, row) and is_land_at(tab, column, row + off))
+    and not is_land_at(tab, column + 13.0, row)
+    and not is_land_at(tab, column, row + 13.0)
+}
+
+fn bobber_color(tab: BrowserTab, column: F64, row: F64) -> TestColor {
+  (x, y) = pixel_of(tab, column, row)
+  tab.color_at(css("#air"), x, y - 2.0)
+}
+
+fn has_bobber(tab: BrowserTab, column: F64, row: F64) -> Bool {
+  bobber_color(tab, column, row).a == 255 and bobber_color(tab, column + 5.0, row).a == 0
+}
+
+// Sand is less blue than deep water, and less red than the balloon's reflection.
+fn is_shallow(tab: BrowserTab, column: F64, row: F64) -> Bool {
+  (x, y) = pixel_of(tab, column, row)
+  color = water_color(tab, x, y)
+  color.g > color.r > 70 and 3 * color.r > 2 * color.b
+}
+
+// The stone, the bobber and the shallows of the ticket's first case.
+fn open_built() -> BrowserTab {
+  tab = open_water(sideways)
+  use(tab, "Stone", [(100, 50)])
+  use(tab, "Bobber", [(240, 78)])
+  use(tab, "Shallows", [(150, 100), (190, 100)])
+  tab
+}
+
+test "a wide pond turns clockwise with its marks, and comes back exactly as it was" {
+  set_time_limit(5m)
+  tab = open_built()
+  (saved, land) = (tab.stored(:local, "pond"), land_colors(tab))
+  go(tab, upright)
+  expect pixels_across(tab) == (381.0, 672.0)
+  expect has_stone(tab, 105, 100) and has_bobber(tab, 77, 240)
+  expect is_shallow(tab, 55, 142) and is_shallow(tab, 55, 198)
+  expect not is_shallow(tab, 55, 125) and not is_shallow(tab, 55, 215)
+  go(tab, sideways)
+  expect has_stone(tab, 100, 50) and has_bobber(tab, 240, 78)
+  expect is_shallow(tab, 142, 100) and is_shallow(tab, 198, 100)
+  expect tab.stored(:local, "pond") == saved and land_colors(tab) == land
+}
+
+fn land_colors(tab: BrowserTab) -> List<TestColor> {
+  List.filled_by(40, i => tab.color_at(css("#land"), 20.0 * F64(i), 60.0 + 8.0 * F64(i % 10)))
+}
+
+test "a tall pond turns the other way, after a reload too, and if it was saved before ponds turned" {
+  set_time_limit(5m)
+  tab = open_water(upright)
+  if each(false, true) {
+    use(tab, "Stone", [(50, 100)])
+  } else {
+    tab.store(
+      :local,
+      "pond",
+      `{"design":{"layout":{"grid":{"columns":156,"rows":344},"marks":[{"stone":{"center":{"x":50,"y":100},"radius":11}}]},"shelf":[]}}`,
+    )
+  }
+
+  go(tab, sideways)
+  expect pixels_across(tab) == (743.0, 269.0) and has_stone(tab, 100, 105)
+  tab.reload()
+  expect pixels_across(tab) == (743.0, 269.0) and has_stone(tab, 100, 105)
+}
+
+test "it turns for cells that are 1.4 times as large, and not for 1.2 times" {
+  set_time_limit(5m)
+  tab = open_built()
+  for width in [700, 600, 700] {
+    tab.resize(width, 800)
+    wait(600ms)
+    expect is_tall(tab) == (width == 600)
+  }
+}
+
+test "keys and taps go by the screen, and Undo and Redo work across a turn" {
+  set_time_limit(5m)
+  tab = open_built()
+  go(tab, upright)
+  expect not shows_balloon(tab, 330, 370)
+  tab.press("right")
+  wait(1400ms)
+  expect shows_balloon(tab, 330, 370)
+
+  use(tab, "Stone", [(60, 280)])
+  expect has_stone(tab, 60, 280)
+  go(tab, sideways)
+  expect has_stone(tab, 280, 95)
+  tab.click("Undo")
+  expect not is_land_at(tab, 280, 95) and is_shallow(tab, 195, 100)
+  tab.click("Undo")
+  wait(200ms)
+  expect not is_shallow(tab, 195, 100) and has_bobber(tab, 240, 78)
+  go(tab, upright)
+  for _ in 0..2 { tab.click("Redo") }
+  wait(200ms)
+  expect has_stone(tab, 60, 280) and is_shallow(tab, 55, 170) and tab.is_disabled("Redo")
+}
+
+// The tabs of a test's browser share one window, so this passes a save on to another browser.
+fn pass_on(from: BrowserTab, to: BrowserTab) {
+  to.store(:local, "pond", from.stored(:local, "pond"))
+  wait(200ms)
+}
+
+test "each tab suits its own window, and Ponds has the pond once, as it was built" {
+  set_time_limit(5m)
+  (wide, tall) = (open_built(), open_in(upright, browser: "phone"))
+  pass_on(wide, tall)
+  expect has_stone(wide, 100, 50) and has_stone(tall, 105, 100) and is_tall(tall)
+  use(tall, "Dig", [(105, 100)])
+  pass_on(tall, wide)
+  expect not is_land_at(tall, 105, 100) and not is_land_at(wide, 100, 50) and not is_tall(wide)
+
+  visit_scene(tall, "Stone garden")
+  tall.click("Ponds")
+  wait(200ms)
+  expect tall.count(css(".own")) == 1
+
+  // A tall picture would have turf at both of these.
+  expect [15.0, 80.0].all(x => tall.color_at(css(".own canvas"), x, 32).r < 55)
+  tall.click(css(".own .choose"))
+  pass_on(tall, wide)
+  expect is_tall(tall) and has_bobber(tall, 77, 240) and has_bobber(wide, 240, 78)
+}
