@@ -1,6 +1,7 @@
 // What a pointer, a finger or the keys do to the pond.
 import ./drawing/bobber { middle_of }
 import ./drawing/rubber { hides, offset_on }
+import ./rules/facing { Facing }
 import ./rules/grid { Point, point }
 import ./rules/layout { Mark, Place, Stone, bobber_radius }
 import ./rules/terrain { Refusal }
@@ -36,7 +37,12 @@ var builder: Int? = none
 var hover: Point? = none
 
 // Where the keys build, from when they're used until the mouse moves.
-var cursor: Point? = none
+var aim: (Point, Facing)? = none
+
+// It turns with the pond.
+live cursor: Point? = @aim.map(((spot, facing)) => {
+  if workshop.facing.is_turn_of(facing) { facing.grid().turn(spot) } else { spot }
+})
 
 // Why no bobber was set, and the ground's revision then. It's shown until that changes.
 var refused: (Refusal, Int)? = none
@@ -129,7 +135,7 @@ pub fn press(event: PointerEvent) {
   } else if @builder is none and begin(session.lens.on_water(pixel)) {
     @builder = event.id
     @hover = none
-    @cursor = none
+    @aim = none
   }
 }
 
@@ -139,7 +145,7 @@ pub fn move(event: PointerEvent) {
     extend(session.lens.on_water(pixel))
   } else if not event.touch {
     @hover = pixel
-    if not @is_marking_by_keys { @cursor = none }
+    if not @is_marking_by_keys { @aim = none }
   }
 }
 
@@ -166,7 +172,7 @@ fn cursor_after(way: Point) -> Place {
 pub fn move_cursor(way: Point) {
   if @tool == :bat { return }
   spot = cursor_after(way)
-  @cursor = spot
+  @aim = (spot, workshop.facing)
   @refused = none
   if @is_marking_by_keys { extend(spot) }
 }
@@ -180,7 +186,7 @@ pub fn press_cursor() {
     // As with a tap, no bobber is set on another.
     session.ask(:tap_bobbers)
   } else if @builder is none and @tool != :bat {
-    @cursor = spot
+    @aim = (spot, workshop.facing)
     _ = begin(spot)
   }
 }

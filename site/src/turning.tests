@@ -1,6 +1,10 @@
 // A pond of one's own turns with the window. Places are cells as they lie on the screen.
 import test_tabs { BrowserTab, TestColor, css, open_blank_tab, wait }
-import ./helpers { drag, is_land, shows_balloon, visit_scene, water_color }
+import ./helpers {
+  drag, is_land, pond, saved_design, shows_balloon, shows_reeds, visit_scene, water_color,
+}
+import ./rules/grid { point }
+import ./rules/layout { Mark, Stone }
 
 with test_tabs
 
@@ -182,4 +186,112 @@ test "each tab suits its own window, and Ponds has the pond once, as it was buil
   tall.click(css(".own .choose"))
   pass_on(tall, wide)
   expect is_tall(tall) and has_bobber(tall, 77, 240) and has_bobber(wide, 240, 78)
+}
+
+fn press(tab: BrowserTab, key: Str, times: Int) {
+  for _ in 0..times { tab.press(key) }
+}
+
+// It runs from (251.5, 37.5) to (291.5, 37.5), and hasn't been ended.
+fn begin_reeds(tab: BrowserTab) {
+  tab.press("7")
+  press(tab, "shift+up", 10)
+  press(tab, "shift+right", 20)
+  tab.press("m")
+  press(tab, "shift+right", 10)
+}
+
+fn has_reeds(tab: BrowserTab, column: F64, row: F64) -> Bool {
+  (x, y) = pixel_of(tab, column, row)
+  shows_reeds(tab, x, y)
+}
+
+type Ending = key | other_tool | escape | undo | removal
+
+test "a turn waits for a stroke of the keys to end, however it ends" {
+  set_time_limit(5m)
+  ending = each(Ending.all)
+  tab = open_water(sideways)
+  use(tab, "Stone", [(60, 80)])
+  visit_scene(tab, "Open water")
+  use(tab, "Stone", [(100, 50)])
+  begin_reeds(tab)
+  go(tab, upright)
+  expect not is_tall(tab)
+  match ending {
+    :key => tab.press("m")
+    :other_tool => tab.press("1")
+    :escape => tab.press("escape")
+    :undo => tab.press("ctrl+z")
+    :removal => for button in ["Ponds", "Remove pond 1"] { tab.click(button) }
+  }
+
+  expect is_tall(tab) and has_stone(tab, 105, 100)
+  expect has_reeds(tab, 117, 271) == (ending is not :escape | :undo)
+}
+
+test "a ready-made pond's first mark holds up the turn too, under a finger that goes on drawing" {
+  set_time_limit(120s)
+  tab = open_water(sideways)
+  tab.click("Bank")
+  (x, y) = pixel_of(tab, 60, 50)
+  tab.finger_down(pond, x, y)
+  go(tab, upright)
+  expect not is_tall(tab)
+  (end_x, end_y) = pixel_of(tab, 120, 50)
+  tab.finger_move(pond, end_x, end_y)
+  tab.finger_up()
+  expect is_tall(tab) and is_land_at(tab, 105, 62) and is_land_at(tab, 105, 118)
+  expect not is_land_at(tab, 105, 130)
+}
+
+test "a tap that ends one mark and begins another lands where it was aimed, before the turn" {
+  set_time_limit(120s)
+  tab = open_built()
+  begin_reeds(tab)
+  go(tab, upright)
+  (x, y) = pixel_of(tab, 60, 90)
+  tab.finger_down(pond, x, y)
+  wait(600ms)
+  expect not is_tall(tab)
+  tab.finger_up()
+  expect is_tall(tab) and has_reeds(tab, 117, 271) and has_reeds(tab, 65, 60)
+}
+
+test "another tab's change to the shelf doesn't turn the pond in the middle of a mark" {
+  set_time_limit(120s)
+  tab = open_built()
+  begin_reeds(tab)
+  go(tab, upright)
+  var changed = saved_design(tab)
+  changed.shelf.push(changed.layout)
+  helpers.store_design(tab, changed)
+  wait(600ms)
+  expect not is_tall(tab)
+  tab.press("m")
+  expect is_tall(tab) and has_reeds(tab, 117, 271)
+}
+
+test "the keys' ring turns with the pond, and then moves by the screen" {
+  set_time_limit(120s)
+  tab = open_built()
+  begin_reeds(tab)
+  tab.press("m")
+  go(tab, upright)
+  tab.press("2")
+  press(tab, "shift+left", 15)
+  press(tab, "m", 2)
+  expect has_stone(tab, 57.5, 291.5)
+  stone = Mark.stone(Stone { center: point(291.5, 97.5), radius: 11 })
+  expect saved_design(tab).layout.marks.last() == stone
+}
+
+test "a turned pond refuses a bobber by what's on the screen" {
+  set_time_limit(120s)
+  tab = open_built()
+  go(tab, upright)
+  use(tab, "Bobber", [(105, 100)])
+  expect tab.is_visible("A bobber needs water to float in.")
+  use(tab, "Bobber", [(100, 50)])
+  expect has_bobber(tab, 100, 50)
 }
