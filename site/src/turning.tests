@@ -295,3 +295,52 @@ test "a turned pond refuses a bobber by what's on the screen" {
   use(tab, "Bobber", [(100, 50)])
   expect has_bobber(tab, 100, 50)
 }
+
+// Watches a bobber for most of a second.
+fn is_bobbing(tab: BrowserTab, column: F64, row: F64) -> Bool {
+  colors = List.filled_by(4, _ => {
+    wait(200ms)
+    bobber_color(tab, column, row)
+  })
+
+  expect colors.all(color => color.a == 255)
+  colors.any(color => color != colors[0])
+}
+
+test "a turn neither cuts short nor prolongs the bobbers' run, and doesn't start them" {
+  set_time_limit(5m)
+  tab = open_water(sideways)
+  use(tab, "Bobber", [(240, 78)])
+  wait(9800ms)
+  go(tab, upright)
+  wait(14_400ms)
+  expect is_bobbing(tab, 77, 240)
+  wait(3400ms)
+  expect not is_bobbing(tab, 77, 240)
+  go(tab, sideways)
+  expect not is_bobbing(tab, 240, 78)
+}
+
+test "a run goes on through a turn that comes with the end of a mark, or with Undo" {
+  set_time_limit(5m)
+  tab = open_built()
+  begin_reeds(tab)
+  go(tab, upright)
+  tab.press("m")
+  expect is_bobbing(tab, 77, 240)
+  tab.resize(800, 390)
+  tab.press("ctrl+z")
+  expect is_bobbing(tab, 240, 78)
+}
+
+test "a turn doesn't hand the run to a bobber that another tab has put in place of this one's" {
+  set_time_limit(120s)
+  tab = open_built()
+  var changed = saved_design(tab)
+  changed.layout.marks = [:bobber(point(280, 78))]
+  tab.hide()
+  go(tab, upright)
+  helpers.store_design(tab, changed)
+  tab.show()
+  expect not is_bobbing(tab, 77, 280)
+}
