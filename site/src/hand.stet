@@ -106,7 +106,9 @@ fn begin(spot: Point) -> Bool {
   true
 }
 
-fn extend(spot: Point) { workshop.extend(Place.of(workshop.facing.as_built(spot)) else return) }
+fn extend(spot: Point) {
+  workshop.extend(Place.of(workshop.facing.as_built(spot)) else return)
+}
 
 fn mark_at(spot: Point) -> Mark? {
   place = try Place.of(spot)

@@ -1,11 +1,13 @@
-// Which way round a pond is on the screen. Its marks are always made and kept as it was built, so no
-// number of turns can change them.
+// Which way round a pond is on the screen. Its marks are always made and kept as it was built, so
+// no number of turns can change them.
 import ./grid { Grid, Point }
 
 pub data Facing { built: Grid, is_turned: Bool }
 
 // The grid as it lies on the screen.
-pub fn Facing.grid(self) -> Grid { if @is_turned { @built.turned() } else { @built } }
+pub fn Facing.grid(self) -> Grid {
+  if @is_turned { @built.turned() } else { @built }
+}
 
 // Where a place on the screen is in the pond as it was built.
 pub fn Facing.as_built(self, place: Point) -> Point {
