@@ -129,3 +129,26 @@ test "a turn carries the bobbers round, with the time that they had left" {
   expect tank.pond.rhythm.steps_left == if is_stopped { 0 } else { 26 * 120 }
   expect tank.advance(1.0).is_mirror == is_stopped
 }
+
+test "eight bobbers with no reeds glow gold, with no cream, and their ripples show through" {
+  set_time_limit(5m)
+  wide = Grid { columns: 337, rows: 225 }
+  var tank = started(wide, List.filled_by(8, i => Mark.bobber(point(70, 100.0 + 12.0 * F64(i)))))
+  run(edit tank, 12)
+  bytes = tank.paint(true)
+  var strong_cells = 0
+  for cell, level in tank.glow.levels {
+    if level < 24_000 { continue }
+    strong_cells += 1
+    color = bytes[8 * (cell / 337 * 2 * 337 + cell % 337)..][..3]
+    expect color[0] >= color[1] and Int(color[1]) > Int(color[2]) + 100
+  }
+
+  expect strong_cells > 20_000
+
+  // Each wavelength along the middle of the beam has a bright crest and a dim trough.
+  for start in 80..250 by 17 {
+    greens = List.filled_by(2 * 17, x => Int(bytes[4 * (2 * 142 * 2 * 337 + 2 * start + x) + 1]))
+    expect greens.any(crest => greens.any(trough => crest > trough + 35))
+  }
+}

@@ -40,18 +40,26 @@ pub fn Glow.watch(edit self, water: Water) {
   }
 }
 
-data Tint { color: Color, share: Int }
+// Its color runs from `dim` to `bright` with the light on the water under it.
+data Tint { dim: Color, bright: Color, share: Int }
 
 const levels_per_tint = 128
 
-// The tint thickens over faint waves, such as those behind a gap, and pales over strong ones.
+// The tint thickens over faint waves, such as those behind a gap, until it would hide the ripples.
+// So over strong ones it shows their light itself, in shades of gold.
 const tints: List<Tint> = List.filled_by(512, i => {
   level = F32(i * levels_per_tint)
-  gold = rgb(1, 0.64, 0.12).mix(rgb(1, 0.9, 0.34), smoothstep(5000, 24_000, level))
+  (amber, strength) = (rgb(1, 0.64, 0.12), smoothstep(5000, 24_000, level))
   Tint {
-    color: Color(gold.mix(rgb(1, 1, 0.84), smoothstep(20_000, 60_000, level))),
+    dim: Color(amber.mix(rgb(0.98, 0.72, 0.05), strength)),
+    bright: Color(amber.mix(rgb(1, 0.91, 0.28), strength)),
     share: (0.88 * F32(whole) * level * level / (level * level + 3.2e7)).to_int_clamped(),
   }
+})
+
+// How well lit the water is, by how green it is, from a trough's shade to a crest's net of light.
+const lights: List<Int> = List.filled_by(256, green => {
+  (F32(whole) * smoothstep(50, 210, F32(green))).to_int_clamped()
 })
 
 // Tints a picture that has four bytes for each pixel. A cell's glow is blended toward that of its
@@ -68,7 +76,8 @@ pub fn Glow.tint(self, grid: Grid, edit bytes: [u8]) {
           tint = tints[min(level / levels_per_tint, tints.size - 1)]
           at = 4 * ((row * width + column) * detail + down * width + across)
           under = Color.from_opaque(bytes.load_le32(at))
-          bytes.store_le32(at, under.mix(tint.color, tint.share).opaque())
+          gold = tint.dim.mix(tint.bright, lights[bytes[at + 1]])
+          bytes.store_le32(at, under.mix(gold, tint.share).opaque())
         }
       }
     }
