@@ -158,11 +158,19 @@ pub fn Terrain.turned(self) -> Terrain {
   require @grid.columns != @grid.rows
 
   (grid, turned) = (@grid, @grid.turned())
+  var shore = copy @shore, bed = copy @bed, reeds = copy @reeds
+  for cell in 0..grid.size() {
+    from = turned.turn_cell(cell)
+    shore[cell] = @shore[from]
+    bed[cell] = @bed[from]
+    reeds[cell] = @reeds[from]
+  }
+
   Terrain {
     grid: turned,
-    shore: List.filled_by(grid.size(), cell => @shore[turned.turn_cell(cell)]),
-    bed: List.filled_by(grid.size(), cell => @bed[turned.turn_cell(cell)]),
-    reeds: List.filled_by(grid.size(), cell => @reeds[turned.turn_cell(cell)]),
+    shore,
+    bed,
+    reeds,
     // A stone that turns past the furthest Place is thousands of cells out of sight.
     stones: @stones.filter_map(stone => {
       Stone { ..stone, center: try Place.of(grid.turn(stone.center)) }
