@@ -41,6 +41,8 @@ export fn Tank.refit(edit self, take terrain: Terrain, balloon: Balloon) {
 }
 
 export fn Tank.turn(edit self, balloon: Balloon) {
+  claim identical(@pond.terrain, (old @pond.terrain).turned())
+
   // A turn never starts the bobbers, and neither adds to their time nor takes from it.
   claim @pond.rhythm.steps_left == old @pond.rhythm.steps_left
 

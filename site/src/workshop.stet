@@ -74,6 +74,10 @@ fn facing_for(design: Design) -> Facing {
 
 // The pond doesn't turn under a mark that's being made.
 fn face_window() {
+  // A turn isn't a change.
+  claim identical(@built, old @built) and identical(@terrain, old @terrain)
+  claim identical(@history, old @history) and save never called
+
   suited = facing_for(@built)
   if @draft is not none or suited == @facing { return }
   @facing = suited

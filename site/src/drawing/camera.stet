@@ -60,6 +60,9 @@ pub fn grid_for(window: Point) -> Grid {
 
 // Whether a quarter turn would make a grid's cells at least a quarter larger.
 pub fn gains_by_turning(grid: Grid, window: Point) -> Bool {
+  // A square pond has no way to turn, and never needs one.
+  claim if is_usable(window) and grid.columns == grid.rows { not result }
+
   Camera(grid.turned(), window).scale >= 1.25 * Camera(grid, window).scale
 }
 

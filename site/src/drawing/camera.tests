@@ -28,3 +28,11 @@ test "a higher balloon is always drawn higher, and at its true height away from 
     }
   }
 }
+
+// Turned, its cells are 736 / 301.4 pixels wide, and that's 1.25 times 670.07 / 343.
+test "a turn has to make the cells a quarter larger" {
+  wide = Grid { columns: 344, rows: 156 }
+  expect gains_by_turning(wide, point(670, 800)) and not gains_by_turning(wide, point(671, 800))
+  expect not gains_by_turning(wide, point(800, 390))
+  expect gains_by_turning(wide.turned(), point(800, 390))
+}

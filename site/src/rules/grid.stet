@@ -55,12 +55,29 @@ pub fn Grid.turn(self, place: Point) -> Point {
 pub fn Grid.turn_cell(self, cell: Size) -> Size {
   require cell < @size()
 
+  // A wide grid's left end goes to the top and its far side to the right. A tall one's far end goes
+  // to the left and its left side to the bottom.
+  claim result < @size()
+  claim (result % @rows, result / @rows)
+    == if @columns > @rows {
+      (@rows - 1 - cell / @columns, cell % @columns)
+    } else {
+      (cell / @columns, @columns - 1 - cell % @columns)
+    }
+
   (column, row) = (cell % @columns, cell / @columns)
   if @columns > @rows {
     column * @rows + (@rows - 1 - row)
   } else {
     (@columns - 1 - column) * @rows + row
   }
+}
+
+// So no two cells turn to the same one, and none is lost.
+pub proof fn cell_turns_back(grid: Grid, cell: Size) {
+  require grid.columns != grid.rows, cell < grid.size()
+
+  claim grid.turned().turn_cell(grid.turn_cell(cell)) == cell
 }
 
 // Visits each cell that's within `reach` of the line between two places, with its distance from

@@ -157,6 +157,14 @@ fn Terrain.dig(edit self, cell: Size, outside: F64) {
 pub fn Terrain.turned(self) -> Terrain {
   require @grid.columns != @grid.rows
 
+  claim result.grid == @grid.turned()
+  claim result.bobbers == @bobbers.map(cell => @grid.turn_cell(cell))
+
+  // Each cell has the turf, the bed and the reeds of the one that it would turn back to.
+  claim every cell in 0..@grid.size() {
+    result.has_ground_of(cell, self, result.grid.turn_cell(cell))
+  }
+
   (grid, turned) = (@grid, @grid.turned())
   var shore = copy @shore, bed = copy @bed, reeds = copy @reeds
   for cell in 0..grid.size() {
@@ -177,6 +185,12 @@ pub fn Terrain.turned(self) -> Terrain {
     }),
     bobbers: @bobbers.map(cell => grid.turn_cell(cell)),
   }
+}
+
+spec fn Terrain.has_ground_of(self, cell: Size, other: Terrain, from: Size) -> Bool {
+  identical(@shore.get(cell), other.shore.get(from))
+    and identical(@bed.get(cell), other.bed.get(from))
+    and @reeds.get(cell) == other.reeds.get(from)
 }
 
 // A cell has water unless its middle is on the turf or under a stone.
