@@ -48,14 +48,14 @@ The browser keeps your ponds for next time. If it refuses a save, the page says 
 - Only tested: that a bank's ends are joined across every gap of less than 6 cells, and across no wider one. That's tried at generated widths and angles, for each kind of land.
 
 **Left alone, bobbers stop within 30 seconds of their last start.**
-- Proved: a run never has more than 30 seconds left, and has at least 26 at a start. Each step of the pond takes one step off it, and a tap leaves it a second at most. Batting, changing the ground and fitting a new grid never start one or add to it.
+- Proved: a run never has more than 30 seconds left, and has at least 26 at a start. Each step of the pond takes one step off it, and a tap leaves it a second at most. Batting, changing the ground and fitting a new grid never start one or add to it. A turn leaves it just the time that it had.
 - Proved: at each step of a run, every bobber on water adds the same push to its own cell, if no two share one, and up to the limit on the water's speed. At rest, none pushes.
 - Proved: a bobber is refused just when it's on land or there are twelve, and no mark takes a pond past twelve. Finishing a mark removes just those that are left on land.
 - Only tested: which deeds make the page start or stop them, that it counts a hidden tab's time, their rate and easing, and the patterns that they make.
 
 **Glow changes only the picture.**
 - Proved: painting leaves the pond as it was, with Glow on or off, and nothing else in the tank is told which. A cell with no glow gains none while it's flat, and a mirror has none.
-- Only tested: the tint that shows it, that none of that crosses a wall, and that it's steady and fades in about two seconds.
+- Only tested: the tint that shows it, that a strong one is gold and shows the ripples, that none of that crosses a wall, and that it's steady and fades in about two seconds.
 
 **Left alone, the pond settles back into a mirror.**
 - Proved: the water is exactly flat at most a minute of the pond's time after its last bob or splash. That holds because a countdown flattens it then. It's flattened sooner only if every ripple is very faint and no splash or bobber is still pushing, and a frame reports a mirror only when it's flat.
@@ -75,15 +75,21 @@ The browser keeps your ponds for next time. If it refuses a save, the page says 
 - A version of the page from before bobbers can't read a save that has a bobber, reeds or Two bobbers anywhere in it. So after a rollback it opens with no ponds, and an old tab that's left open can save over newer changes. It first copies what it couldn't read to the key "pond.unread".
 - Your ponds share the browser's 5 MB or so, which is about a thousand long strokes.
 
+**Turning there and back gives exactly the pond that you had.** Marks are always made and saved as the pond was built, and only the ground on the screen is turned.
+- Proved: the step that turns the pond leaves what's built and Undo as they were, and saves nothing. That rests on Stet's experimental model of a page's state.
+- Proved: each cell's turf, bed and reeds, and each bobber, move by a quarter turn, clockwise in a wide pond and the other way in a tall one. A second turn brings each cell back.
+- Only tested: where the stones go, when a pond turns, that this waits for a mark, and that taps and keys go by the screen. A test's tabs share one window, so the test of two windows passes each save from one browser to another.
+- The pebbles, the sky, the grass and each stone's speckles are drawn afresh for the way that the pond lies, and are as they were when it turns back.
+
 **Where the proofs stop.** They reach the tank, which is all that the page calls to run the pond, and which is proved to take 120 steps for each second that it's given. They're about calls that return, and don't rule out a panic.
-- Checked at run time: that a new pond's balloon starts within its limits of place, height and speed, that new ground has the pond's grid, with its reeds and bobbers on that grid, that a frame is at most a second long, and that a pond that's brought back or removed is on the shelf.
+- Checked at run time: that a new pond's balloon starts within its limits of place, height and speed, that new ground has the pond's grid, with its reeds and bobbers on that grid, that a pond that turns isn't square, that a frame is at most a second long, and that a pond that's brought back or removed is on the shelf.
 - Everything else is only tested, including that the page hands the tank each mark, bat and frame, that a bat moves the balloon, the waves' push on it, the light, the tools and what the ready-made ponds show. The tests check each note's pitch and volume, but nobody has listened to them.
 
 ## How it's made
 
 | In site/src | |
 |-|-|
-| rules/ | The water, the terrain and its outline, a bank's joins, the balloon, the bobbers' rhythm, the ready-made ponds and the shelf of your own, with the claims. It has no vars or views. |
+| rules/ | The water, the terrain and its outline, a bank's joins, the balloon, the bobbers' rhythm, the ready-made ponds, the shelf of your own and which way one faces, with the claims. It has no vars or views. |
 | light/ | The water's picture, a pixel at a time: the bed, the sunlight, the reflections and the glow. |
 | tank.stet | Runs those two as Wasm, with the claims about a whole frame. |
 | drawing/ | The lawn, the reeds, the stones, the bobbers, the balloon and the ponds' small pictures, as shapes on a 2D canvas. camera.stet has the claim that the balloon stays in sight. |
