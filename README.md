@@ -32,29 +32,33 @@ The browser keeps your ponds for next time. If it refuses a save, the page says 
 - Proved: when the balloon comes down on water, from the air or off the land, one splash is made in the cell under it, and a step of the pond makes no other. Its strength is ten times the speed, give or take rounding. The balloon then rests or rises more slowly than it fell, so one touch can't count twice. Each frame reports every splash once.
 - Proved: no landing is as fast as 100 cells a second, however the balloon is batted and whatever is built under it. The balloon finds water in just the cells where the waves do.
 - Proved: a splash pushes its cell for a second, in proportion to its strength, up to a limit on the water's speed.
-- Only tested: that this makes ripples twice as high for twice the strength, and the count that the page shows.
+- Only tested: that this push makes rings, twice as high for twice the strength, and the count that the page shows.
 - Those hold in reeds too, though the rings are then soaked up. A bob isn't a splash.
 - A bounce on a stone or on turf makes no splash. Rolling off into the water makes a small one, sized by the last drop alone.
 
 **Wave speed at every spot follows the depth there.**
 - Proved: the water's depths are always those of the pond's terrain, even when that changes while it runs. They're 0 on turf and under stones, and as deep as the bed elsewhere.
-- Proved: until the water is flattened, each step of the pond moves every cell once by the wave equation, at the depths that it shares with its four neighbors. Its reeds, which are always the terrain's, then take their share, which never raises a ripple and is nothing where there are none. That leaves out the first and last rows, which are the rim. Over a level bed, it's the equation for a speed of √depth / 16 cells a step, apart from damping, rounding and that limit.
+- Proved: while there are ripples, each step of the pond moves every cell by the wave equation, using the depths there. Over a level bed, that's the equation for a speed of √depth / 16 cells a step, apart from damping, rounding and the limit on the water's speed. The proof leaves out the first and last rows, which are the pond's rim.
+- Proved: reeds can only lower a ripple, and only in the cells where they stand.
 - Only tested: the speed at which whole ripples then travel, which is up to 8% less on a grid. They're timed in 16 directions at depths of 23 (the shallows), 44 and 64, each way along a slope, and over a sandbar that's raised in a running pond. The bed and the turf that each brush leaves are only tested too, and so is the rim's being dry.
 - Only tested: that reeds leave a ripple's speed as it was, let less than a fifth of it through a stroke, and hardly echo.
 
 **No ripple enters a fully walled pool.**
-- Proved: any set of cells with dry cells all around it, once it's calm, stays exactly flat through every frame unless the balloon lands in it or a bobber runs in it. New turf and stones are dry at once. Batting leaves the water alone, and changing the ground leaves calm water calm.
+- Proved: calm water with dry cells all around it stays exactly flat, unless the balloon lands in it or a bobber runs in it. New turf and stones are dry at once. Batting leaves the water alone, and changing the ground leaves calm water calm.
 - Only tested: that a closed bank, or a ring of stones that touch at the waterline, makes such a wall, and that the ripples' light crosses neither.
 - Only tested: that a bank's ends are joined across every gap of less than 6 cells, and across no wider one. That's tried at generated widths and angles, for each kind of land.
+- Stones that only look as if they touch can leave a gap, since a stone's dome hides the water just behind it.
+- A wall keeps in any ripples that were already there, even when Undo brings it back. In a pond of your own the balloon starts over the middle, so it can fall into a pool there.
 
 **Left alone, bobbers stop within 30 seconds of their last start.**
-- Proved: a run never has more than 30 seconds left, and has at least 26 at a start. Each step of the pond takes one step off it, and a tap leaves it a second at most. Batting, changing the ground and fitting a new grid never start one or add to it. A turn leaves it just the time that it had.
+- Proved: a run never has more than 30 seconds left, and has at least 26 at a start. Each step of the pond takes one step off it, and a tap during a run leaves it a second at most. Batting, changing the ground and fitting a new grid never start one or add to it. A turn leaves it just the time that it had.
 - Proved: at each step of a run, every bobber on water adds the same push to its own cell, if no two share one, and up to the limit on the water's speed. At rest, none pushes.
-- Proved: a bobber is refused just when it's on land or there are twelve, and no mark takes a pond past twelve. Finishing a mark removes just those that are left on land.
-- Only tested: which deeds make the page start or stop them, that it counts a hidden tab's time, their rate and easing, and the patterns that they make.
+- Proved: the check on a new bobber refuses it just when it's on land or there are twelve, and no mark takes a pond past twelve. The check at the end of a mark removes just those that are left on land.
+- Only tested: that a bobber is then set where you tapped, and that only Dig removes one from the water.
+- Only tested: when the page starts or stops them, as after Undo or a resize, that it counts a hidden tab's time, their rate and easing, and the patterns that they make.
 
 **Glow changes only the picture.**
-- Proved: painting leaves the pond as it was, with Glow on or off, and nothing else in the tank is told which. A cell with no glow gains none while it's flat, and a mirror has none.
+- Proved: painting leaves the pond as it was, with Glow on or off. A cell with no glow gains none while it's flat, and a mirror has none.
 - Only tested: the tint that shows it, that a strong one is gold and shows the ripples, that none of that crosses a wall, and that it's steady and fades in about two seconds.
 
 **Left alone, the pond settles back into a mirror.**
@@ -68,20 +72,22 @@ The browser keeps your ponds for next time. If it refuses a save, the page says 
 - The title and the buttons can cover it for part of a flight, as in a phone's far right corner, and its knot can poke past a side when it leans.
 
 **What you build is kept.**
-- Proved: laying out a ready-made pond keeps all of your own, and bringing one of them back loses none. Removing one takes just that one, and leaves the others in order and the pond on show as it is. Fitting the window changes none of them.
-- Proved: when a tab takes in a save that it missed, it's left with every pond that either tab has, except those that the other has removed or changed.
-- Only tested: that the page saves them, pictures them and offers them back, that it acts on the one that you picked, Undo, and that a tab notices each save by another.
+- Proved: choosing a pond, whether ready-made or your own, loses none of your own. Removing one takes just that one, and leaves the others in order and the pond on show as it is. Fitting the window changes none of them.
+- Proved: when a tab takes in a save that it missed, it keeps the ponds of both tabs, except those that either has removed or changed.
+- Only tested: that each mark is added to the pond, and that the first makes a ready-made pond your own, so that it's kept.
+- Only tested: Undo, that a tab notices and follows another's saves, and that the page saves your ponds, pictures them, offers them back and acts on the one that you picked.
 - A mark is saved when it ends, so a reload in the middle of one loses it. A browser that's killed can lose its last minute of saves, and if two tabs save within a few milliseconds, one change can be lost.
-- A version of the page from before bobbers can't read a save that has a bobber, reeds or Two bobbers anywhere in it. So after a rollback it opens with no ponds, and an old tab that's left open can save over newer changes. It first copies what it couldn't read to the key "pond.unread".
+- If the page can't read its save, it opens with none of your ponds, and doesn't say why. Before it saves again, it copies what it couldn't read to the key "pond.unread".
+- A version from before bobbers can't read a save that has a bobber, reeds or Two bobbers anywhere in it. So a rollback can hide your ponds, and an old tab that's left open can save over newer changes.
 - Your ponds share the browser's 5 MB or so, which is about a thousand long strokes.
 
 **Turning there and back gives exactly the pond that you had.** Marks are always made and saved as the pond was built, and only the ground on the screen is turned.
-- Proved: the step that turns the pond leaves what's built and Undo as they were, and saves nothing. That rests on Stet's experimental model of a page's state.
+- Proved: the step that turns the pond leaves what's built and Undo as they were, and saves nothing. That rests on Stet's experimental model of a page's state. The rest of what the page does at a resize is only tested.
 - Proved: each cell's turf, bed and reeds, and each bobber, move by a quarter turn, clockwise in a wide pond and the other way in a tall one. A second turn brings each cell back.
-- Only tested: where the stones go, when a pond turns, that this waits for a mark, and that taps and keys go by the screen. A test's tabs share one window, so the test of two windows passes each save from one browser to another.
+- Only tested: that the page shows that turned ground, where the stones go, when a pond turns, that this waits for a mark, and that taps and keys go by the screen. A test's tabs share one window, so the test of two windows passes each save from one browser to another.
 - The pebbles, the sky, the grass and each stone's speckles are drawn afresh for the way that the pond lies, and are as they were when it turns back.
 
-**Where the proofs stop.** They reach the tank, which is all that the page calls to run the pond, and which is proved to take 120 steps for each second that it's given. They're about calls that return, and don't rule out a panic.
+**Where the proofs stop.** The rules about the water, the balloon and the bobbers are proved of the tank, which is the part that runs the pond. It's proved to take 120 steps for each second that the page gives it. No proof rules out a panic.
 - Checked at run time: that a new pond's balloon starts within its limits of place, height and speed, that new ground has the pond's grid, with its reeds and bobbers on that grid, that a pond that turns isn't square, that a frame is at most a second long, and that a pond that's brought back or removed is on the shelf.
 - Everything else is only tested, including that the page hands the tank each mark, bat and frame, that a bat moves the balloon, the waves' push on it, the light, the tools and what the ready-made ponds show. The tests check each note's pitch and volume, but nobody has listened to them.
 
