@@ -1,0 +1,137 @@
+// Each tab of a real browser has its own copy of the storage, which is behind while the tab is
+// busy. A test's tabs are never behind, so these have a browser each, and their writes are passed
+// on late.
+import test_tabs { BrowserTab, open_blank_tab, wait }
+import ./helpers { is_land, pixel_of, pond, saved_design, store_design, tap_cell, visit_scene }
+import ./rules/design { Design }
+import ./rules/grid { Grid, point }
+import ./rules/layout { Layout }
+
+with test_tabs
+
+data Write { by: Size, key: Text, text: Text? }
+
+// `heard` is how many of the writes have reached the tab.
+data Side { tab: BrowserTab, stored: Map<Text, Text>, heard: Size = 0 }
+
+data Tabs { sides: List<Side>, writes: List<Write> = [] }
+
+fn stored_in(tab: BrowserTab) -> Map<Text, Text> {
+  Map.of(tab.stored_keys(:local), key => (key, tab.stored(:local, key) else ""))
+}
+
+// Both show the same pond of one's own, with Stone in hand.
+fn Tabs.new() -> Tabs {
+  grid = Grid { columns: 337, rows: 225 }
+  layout = Layout { grid, marks: [:stroke(:shallows, [point(100, 60)])] }
+  sides: List<Side> = ["first", "second"].map(browser => {
+    tab = open_blank_tab(browser: browser)
+    tab.set_frame_rate(1)
+    store_design(tab, Design { layout, scene: none })
+    tab.visit("/")
+    tab.press("2")
+    Side { tab, stored: stored_in(tab) }
+  })
+
+  Tabs { sides }
+}
+
+// Takes some steps in one tab, which the other doesn't yet hear of.
+fn Tabs.act(edit self, side: Size, steps: fn(BrowserTab)) {
+  steps(@sides[side].tab)
+  wait(5ms)
+  before = replace(edit @sides[side].stored, stored_in(@sides[side].tab))
+  for key, text in @sides[side].stored {
+    if before.get(key) != text { @writes.push(Write { by: side, key, text }) }
+  }
+
+  for key, _ in before {
+    if not @sides[side].stored.has(key) { @writes.push(Write { by: side, key, text: none }) }
+  }
+}
+
+// Passes on the next write, unless the tab has already written over it.
+fn Tabs.hear(edit self, side: Size) {
+  write = copy (@writes.get(@sides[side].heard) else return)
+  is_covered = @writes[@sides[side].heard..].any(it => it.by == side and it.key == write.key)
+  @sides[side].heard += 1
+  if is_covered { return }
+  _ = @sides[side].stored.swap_remove(write.key)
+  if write.text is some(text) { @sides[side].stored[write.key] = text }
+  @act(side, tab => tab.store(:local, write.key, write.text))
+}
+
+fn Tabs.catch_up(edit self) {
+  while @sides.find_where(side => side.heard < @writes.size) is some(side) { @hear(side) }
+}
+
+// A new visit, in which nothing is left of either tab but what it wrote.
+fn Tabs.reopen(self) -> BrowserTab {
+  tab = open_blank_tab(browser: "later")
+  tab.set_frame_rate(1)
+  for write in @writes { tab.store(:local, write.key, write.text) }
+  tab.visit("/")
+  tab
+}
+
+fn shows_stone(tab: BrowserTab, column: F64, row: F64) -> Bool {
+  (x, y) = pixel_of(column, row)
+  is_land(tab, x, y)
+}
+
+// How many stones each saved pond has, from the one on show.
+fn saved_stones(tab: BrowserTab) -> List<Int> {
+  saved_design(tab).ponds().map(layout => Int(layout.stones().size))
+}
+
+const columns = [50.0, 74.0, 98.0]
+
+test "a stone in a tab that's behind joins those that the other has saved, even if that has closed" {
+  set_time_limit(5m)
+  var tabs = Tabs()
+  tabs.act(0, tab => tap_cell(tab, columns[0], 185))
+  tabs.catch_up()
+  for column in columns[1..] { tabs.act(0, tab => tap_cell(tab, column, 185)) }
+  tabs.act(1, tab => tap_cell(tab, 280, 60))
+  later = tabs.reopen()
+  tabs.catch_up()
+  for tab in [tabs.sides[0].tab, tabs.sides[1].tab, later] {
+    expect columns.all(column => shows_stone(tab, column, 185)) and shows_stone(tab, 280, 60)
+  }
+
+  expect tabs.sides.all(side => saved_stones(side.tab) == [4])
+}
+
+test "a pond that a tab hadn't heard of is kept, and what's then undone or removed stays gone" {
+  set_time_limit(5m)
+  var tabs = Tabs()
+  for column in columns { tabs.act(0, tab => tap_cell(tab, column, 185)) }
+  tabs.act(0, tab => visit_scene(tab, "Open water"))
+  for column in columns[1..] { tabs.act(0, tab => tap_cell(tab, column, 140)) }
+  tabs.act(1, tab => tap_cell(tab, 280, 60))
+  tabs.catch_up()
+  expect tabs.sides.all(side => saved_stones(side.tab) == [4, 2])
+
+  tabs.act(0, tab => tap_cell(tab, 280, 130))
+  for button in ["Undo", "Ponds", "Remove pond 1"] { tabs.act(0, tab => tab.click(button)) }
+  tabs.catch_up()
+  expect tabs.sides.all(side => saved_stones(side.tab) == [4])
+  later = tabs.reopen()
+  later.click("Ponds")
+  expect not shows_stone(later, 280, 130) and not later.is_visible("Remove pond 1")
+}
+
+test "a mark under the pointer isn't dropped when the other tab's save arrives" {
+  set_time_limit(5m)
+  is_dropped = each(false, true)
+  var tabs = Tabs()
+  (tab, (x, y)) = (tabs.sides[1].tab, pixel_of(280, 60))
+  tab.point_at(pond, x, y)
+  tab.pointer_down()
+  tabs.act(0, other => tap_cell(other, 50, 185))
+  tabs.catch_up()
+  if is_dropped { tab.press("escape") }
+  tab.pointer_up()
+  expect shows_stone(tab, 50, 185) and shows_stone(tab, 280, 60) != is_dropped
+  expect saved_stones(tab) == [if is_dropped { 1 } else { 2 }]
+}
