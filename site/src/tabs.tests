@@ -1,10 +1,11 @@
 // Each tab of a real browser has its own copy of the storage, which is behind while the tab is
 // busy. A test's tabs are never behind, so these have a browser each, and their writes are passed
 // on late.
+import random
 import test_tabs { BrowserTab, open_blank_tab, wait }
 import ./helpers { is_land, pixel_of, pond, saved_design, store_design, tap_cell, visit_scene }
 import ./rules/design { Design }
-import ./rules/grid { Grid, point }
+import ./rules/grid { Grid, Point, point }
 import ./rules/layout { Layout }
 
 with test_tabs
@@ -134,4 +135,55 @@ test "a mark under the pointer isn't dropped when the other tab's save arrives" 
   tab.pointer_up()
   expect shows_stone(tab, 50, 185) and shows_stone(tab, 280, 60) != is_dropped
   expect saved_stones(tab) == [if is_dropped { 1 } else { 2 }]
+}
+
+type Deed = build | build_and_undo | choose_pond | bring_back | remove | hear_some | hear_all
+
+fn stones_in(ponds: [Layout]) -> List<Point> {
+  ponds.flat_map(layout => layout.stones().map(stone => stone.center.map(it => it.round())))
+}
+
+test "whatever two tabs do, however far behind, a stone goes only if it's undone or removed" {
+  set_time_limit(10m)
+  var chance = random.new(each(0..4)), tabs = Tabs()
+  var kept = List<Point>(), undone = List<Point>()
+  for step in 0..24 {
+    side = Size(chance.below(2))
+    spot = point(60.0 + 30.0 * F64(step % 8), 140.0 + 15.0 * F64(step / 8))
+    shelf = saved_design(tabs.sides[side].tab).shelf
+    deed = if step % 3 == 0 { Deed.build } else { Deed.all[chance.below(Deed.all.size)] }
+    match deed {
+      :build => {
+        tabs.act(side, tab => tap_cell(tab, spot.x, spot.y))
+        kept.push(spot)
+      }
+      :build_and_undo => {
+        tabs.act(side, tab => tap_cell(tab, spot.x, spot.y))
+        tabs.act(side, tab => tab.press("ctrl+z"))
+        undone.push(spot)
+      }
+      :choose_pond => tabs.act(side, tab => visit_scene(tab, "Open water"))
+      :bring_back | :remove if shelf.is_empty() => continue
+      :bring_back => tabs.act(side, tab => visit_scene(tab, "Your pond"))
+      :remove => {
+        for button in ["Ponds", "Remove pond 1"] { tabs.act(side, tab => tab.click(button)) }
+        tabs.act(side, tab => tab.press("escape"))
+        kept.retain(stone => not stones_in(shelf[..1]).has(stone))
+      }
+      :hear_some => for _ in 0..3 { tabs.hear(side) }
+      :hear_all => while tabs.sides[side].heard < tabs.writes.size { tabs.hear(side) }
+    }
+  }
+
+  // A choice of pond saves all that this tab has found.
+  later = tabs.reopen()
+  visit_scene(later, "Open water")
+  tabs.catch_up()
+  for tab in [tabs.sides[0].tab, tabs.sides[1].tab, later] {
+    stones = stones_in(saved_design(tab).ponds())
+    expect kept.filter(stone => not stones.has(stone)) == []
+    expect undone.filter(stone => stones.has(stone)) == []
+  }
+
+  expect saved_design(tabs.sides[0].tab) == saved_design(tabs.sides[1].tab)
 }
