@@ -95,14 +95,14 @@ fn is_on_bobber(pixel: Point) -> Bool {
 fn taps_bobber(pixel: Point) -> Bool { @tool != :dig and is_on_bobber(pixel) }
 
 // Returns whether a mark was begun.
-fn begin(spot: Point) -> Bool {
+fn begin(spot: Point, is_held: Bool) -> Bool {
   mark = mark_at(workshop.facing.as_built(spot)) else return false
   if mark is :bobber(place) and workshop.terrain.refuses_bobber(place) is some(why) {
     @refused = (why, workshop.revision)
     return false
   }
 
-  workshop.begin(mark)
+  workshop.begin(mark, is_held)
   true
 }
 
@@ -134,7 +134,7 @@ pub fn press(event: PointerEvent) {
     session.ask(:tap_bobbers)
   } else if @tool == :bat {
     session.ask(:bat_toward(workshop.ground.grid.keep_inside(session.lens.on_water(pixel))))
-  } else if @builder is none and begin(session.lens.on_water(pixel)) {
+  } else if @builder is none and begin(session.lens.on_water(pixel), is_held: true) {
     @builder = event.id
     @hover = none
     @aim = none
@@ -189,6 +189,6 @@ pub fn press_cursor() {
     session.ask(:tap_bobbers)
   } else if @builder is none and @tool != :bat {
     @aim = (spot, workshop.facing)
-    _ = begin(spot)
+    _ = begin(spot, is_held: false)
   }
 }

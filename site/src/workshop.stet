@@ -31,6 +31,9 @@ var history = undo.History<Design>.new(max_steps: 100)
 // The mark that's being made. It's already in the terrain, but not yet in the layout.
 var draft: Mark? = none
 
+// Whether a pointer is making that mark, and so will soon end it.
+var is_held = false
+
 // Marks are made in this, which lies as the pond was built.
 pub var terrain = Terrain(@built.layout)
 
@@ -100,16 +103,22 @@ fn save() {
 fn catch_up(before: [Layout], after: [Layout]) {
   var earlier = @built
   has_step = @history.undo(edit earlier)
-  earlier.catch_up(before, after)
-  @built.catch_up(before, after)
+  earlier.take_in(before, after)
   @history.clear()
   if has_step { @history.record(earlier) }
+
+  shown = copy @built.layout
+  @built.take_in(before, after)
+  update_ground(shown)
 }
 
 fn ponds_in(text: Text?) -> List<Layout>? { json.try_decode<Saved>(try text)?.design?.ponds() }
 
 // Every tab has the same ground, or one would save over what was built in another. So would Undo.
+// A pointer's mark isn't dropped for this, since its save will catch up.
 fn follow_other_tab() {
+  if @is_drafting and @is_held { return }
+  if Storage.get(:local, saved_key) == @last_seen { return }
   @last_seen = Storage.get(:local, saved_key)
   show(@saved.value.design else return)
   @history.clear()
@@ -150,14 +159,29 @@ fn show(take next: Design) {
   grid = grid_for(viewport.size)
   can_stay = next.scene == @built.scene and (grid.columns - @terrain.grid.columns).abs() <= 25
   next.fit(if can_stay { @terrain.grid } else { grid })
-  is_new_ground = next.layout != @built.layout
-  @built = next
-  if is_new_ground { rebuild() } else { face_window() }
+  update_ground(replace(edit @built, next).layout)
+  face_window()
+}
+
+// The ground is still that of `shown`. In a large pond, adding to it is far quicker than making it
+// again.
+fn update_ground(shown: Layout) {
+  if @built.layout == shown { return }
+  if @draft.take() is none
+      and @built.layout.grid == shown.grid
+      and @built.layout.marks.strip_prefix(shown.marks) is some(more) {
+    @terrain.add_finished(more)
+  } else {
+    @terrain = Terrain(@built.layout)
+  }
+
+  @revision += 1
 }
 
 // Any mark that this ends leaves the pond unturned, since the new one was aimed at it as it lies.
-pub fn begin(take mark: Mark) {
+pub fn begin(take mark: Mark, is_held: Bool) {
   save_draft()
+  @is_held = is_held
   if mark is :stroke(:bank, _) { @terrain_before_bank = @terrain }
   @terrain.add(mark)
   @draft = mark
@@ -224,6 +248,7 @@ pub fn cancel() {
   if @draft is none { return }
   rebuild()
   show(@built)  // The window may have changed shape during the mark.
+  follow_other_tab()
 }
 
 // In the middle of a mark, this takes back only that mark.

@@ -43,12 +43,15 @@ pub fn Terrain.new(layout: Layout) -> Terrain {
     shore,
   }
 
-  for mark in layout.marks {
-    terrain.add(mark)
-    terrain.finish_mark()
-  }
-
+  terrain.add_finished(layout.marks)
   terrain
+}
+
+pub fn Terrain.add_finished(edit self, marks: [Mark]) {
+  for mark in marks {
+    @add(mark)
+    @finish_mark()
+  }
 }
 
 // The empty pond is a rounded box with a wandering edge.
