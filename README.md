@@ -7,6 +7,7 @@ It's a web page written in Stet, and Stet's pages are experimental. It has only 
     stet run --watch    # serves it, with Node 22.15 or later
     stet test           # the page's tests need Chromium
     stet prove
+    stet build && slow/two_windows.mjs    # two busy windows in real time, for some minutes
     stet release        # writes the site to site/dist
 
 ## How to use it
@@ -24,7 +25,9 @@ It's a web page written in Stet, and Stet's pages are experimental. It has only 
 - **Sound** plays a note for each splash.
 - **Glow**, or G, tints the water by how much it has moved in the last two seconds or so. It stays gold however strong the waves are, with the ripples showing through. It's off when the page opens, and changes only the picture.
 
-The browser keeps your ponds for next time. If it refuses a save, the page says so until one succeeds, and drops nothing to make room. With several tabs open, what you build in one appears in the others, and clears their **Undo**. A tab that missed a change, as one that can't save does, takes in the others' ponds when it next saves. A ready-made pond is laid out to suit the window, even when Undo or Redo brings it back, and one that you've changed keeps its shape, though it may turn.
+The browser keeps your ponds for next time. If it refuses a save, the page says so until one succeeds, and drops nothing to make room. A ready-made pond is laid out to suit the window, even when Undo or Redo brings it back, and one that you've changed keeps its shape, though it may turn.
+
+With several tabs open, what you build in one appears in the others, and clears their **Undo**. A tab waits with that while a pointer is making a mark in it, and one that can't save waits until it next tries. If two tabs change a pond before they've heard of each other's change, it gets both. Where one would spoil the other, as a dig near a new stone or a thirteenth bobber would, both ponds are kept in Ponds. So are the two ponds of tabs that each make a first mark in a ready-made one.
 
 ## The rules that it keeps
 
@@ -73,13 +76,18 @@ The browser keeps your ponds for next time. If it refuses a save, the page says 
 
 **What you build is kept.**
 - Proved: choosing a pond, whether ready-made or your own, loses none of your own. Removing one takes just that one, and leaves the others in order and the pond on show as it is. Fitting the window changes none of them.
-- Proved: when a tab takes in a save that it missed, it keeps the ponds of both tabs, except those that either has removed or changed.
 - Only tested: that each mark is added to the pond, and that the first makes a ready-made pond your own, so that it's kept.
-- Only tested: Undo, that a tab notices and follows another's saves, and that the page saves your ponds, pictures them, offers them back and acts on the one that you picked.
-- A mark is saved when it ends, so a reload in the middle of one loses it. A browser that's killed can lose its last minute of saves, and if two tabs save within a few milliseconds, one change can be lost.
+- Only tested: Undo, and that the page saves your ponds, pictures them, offers them back and acts on the one that you picked.
+- A mark is saved when it ends, so a reload in the middle of one loses it. A browser that's killed can lose its last minute of saves.
 - If the page can't read its save, it opens with none of your ponds, and doesn't say why. Before it saves again, it copies what it couldn't read to the key "pond.unread".
 - A version from before bobbers can't read a save that has a bobber, reeds or Two bobbers anywhere in it. So a rollback can hide your ponds, and an old tab that's left open can save over newer changes.
 - Your ponds share the browser's 5 MB or so, which is about a thousand long strokes.
+
+**Building in one tab never loses a mark that another has saved.** A busy tab can save over changes that it hasn't yet seen. So each save also leaves a small note of its change, under a key that begins "pond.note/". Any tab, or a later visit, makes the change again if the save lacks it.
+- Proved: when a tab takes in a change that it missed, every mark that's new in either tab is still in the list of marks of one of your ponds. It first keeps the ponds of both, except those that either has removed or changed. Making one pond of two then drops only marks that the other tab took back.
+- Only tested: that the marks in such a pond don't spoil each other, that a tab notices and follows another's saves, and that notes are written, found and made again. That's tried in generated sessions of two tabs that fall behind each other, and in real time with up to 1,000 long strokes.
+- Notes are kept for an hour, and give way sooner if the storage is full. A tab that's further behind than the oldest note can still save over a mark.
+- If one tab removes a pond or undoes a mark just as another builds there, the new mark is kept, and what was removed may be too. Or the new mark may be left in a pond by itself.
 
 **Turning there and back gives exactly the pond that you had.** Marks are always made and saved as the pond was built, and only the ground on the screen is turned.
 - Proved: the step that turns the pond leaves what's built and Undo as they were, and saves nothing. That rests on Stet's experimental model of a page's state. The rest of what the page does at a resize is only tested.
@@ -95,11 +103,11 @@ The browser keeps your ponds for next time. If it refuses a save, the page says 
 
 | In site/src | |
 |-|-|
-| rules/ | The water, the terrain and its outline, a bank's joins, the balloon, the bobbers' rhythm, the ready-made ponds, the shelf of your own and which way one faces, with the claims. It has no vars or views. |
+| rules/ | The water, the terrain and its outline, a bank's joins, the balloon, the bobbers' rhythm, the ready-made ponds, the shelf of your own, two tabs' changes to one and which way one faces, with the claims. It has no vars or views. |
 | light/ | The water's picture, a pixel at a time: the bed, the sunlight, the reflections and the glow. |
 | tank.stet | Runs those two as Wasm, with the claims about a whole frame. |
 | drawing/ | The lawn, the reeds, the stones, the bobbers, the balloon and the ponds' small pictures, as shapes on a 2D canvas. camera.stet has the claim that the balloon stays in sight. |
-| session, workshop, hand, viewport | The state: the running pond, what's built, the pointer and the window. |
+| session, workshop, saves, hand, viewport | The state: the running pond, what's built, what the browser keeps, the pointer and the window. |
 | app, stage, header, toolbar, keyboard, chimes | The views, the keys and the sound. |
 
 It uses Stet's look, icons, menus, dialog, shortcuts and extra/undo. It leaves out tooltips, since every button but the bin shows its name on a wide screen, and toasts, since the warning of a refused save has to stay until a save succeeds.

@@ -2,7 +2,7 @@
 // busy. A test's tabs are never behind, so these have a browser each, and their writes are passed
 // on late.
 import random
-import test_tabs { BrowserTab, open_blank_tab, wait }
+import test_tabs { BrowserTab, css, open_blank_tab, wait }
 import ./helpers { is_land, pixel_of, pond, saved_design, store_design, tap_cell, visit_scene }
 import ./rules/design { Design }
 import ./rules/grid { Grid, Point, point }
@@ -135,6 +135,34 @@ test "a mark under the pointer isn't dropped when the other tab's save arrives" 
   tab.pointer_up()
   expect shows_stone(tab, 50, 185) and shows_stone(tab, 280, 60) != is_dropped
   expect saved_stones(tab) == [if is_dropped { 1 } else { 2 }]
+}
+
+test "notes are forgotten after an hour, but not one that the save has missed, even for room" {
+  set_time_limit(5m)
+  var tabs = Tabs()
+  tabs.act(0, tab => tap_cell(tab, 50, 185))
+  tabs.act(1, tab => tap_cell(tab, 280, 60))
+  for side in tabs.sides { side.tab.close() }
+  later = tabs.reopen()
+  later.hide()
+  wait(61m)
+  later.show()
+  later.press("2")
+  if each(false, true) {
+    later.set_storage_full(true)
+    tap_cell(later, 74, 185)
+    expect later.is_visible(css("#unsaved")) and notes_in(later) == 1
+    later.set_storage_full(false)
+    later.reload()
+    later.press("2")
+  }
+
+  for column in columns[1..] { tap_cell(later, column, 185) }
+  expect saved_stones(later) == [4] and notes_in(later) == 2
+}
+
+fn notes_in(tab: BrowserTab) -> Int {
+  tab.stored_keys(:local).count(key => key.starts_with("pond.note/"))
 }
 
 type Deed = build | build_and_undo | choose_pond | bring_back | remove | hear_some | hear_all

@@ -1,5 +1,4 @@
 // What has been built, what's being built now, and the way back.
-import json { Json }
 import storage
 import extra/undo
 import ./drawing/camera { gains_by_turning, grid_for }
@@ -9,23 +8,15 @@ import ./rules/joins { joined }
 import ./rules/layout { Layout, Mark, Place, Stone, largest_stone, smallest_stone }
 import ./rules/scenes { Scene }
 import ./rules/terrain { Terrain }
+import ./saves
 import ./viewport
 
 // A stroke's points are at least this far apart.
 const shortest_piece = 1.5
 
-data Saved { design: Design? = none }
-Saved is Json
+live other_tabs = storage.watch(saves.key, on.outside_change: follow_other_tab())
 
-const saved_key = "pond"
-
-live saved =
-  storage.slot(saved_key, Saved {}, shows_notice: false, on.outside_change: follow_other_tab())
-
-// What the browser held when this tab last looked.
-var last_seen = Storage.get(:local, saved_key)
-
-var built = reopened(@saved.value.design)
+var built = reopened(saves.design)
 var history = undo.History<Design>.new(max_steps: 100)
 
 // The mark that's being made. It's already in the terrain, but not yet in the layout.
@@ -57,7 +48,7 @@ pub live bobbers = @ground.bobbers_afloat().map(cell => @ground.grid.place_of(ce
 pub live scene = @built.scene
 pub live shelf = @built.shelf
 
-pub live is_unsaved = @saved.has_failed
+pub live is_unsaved = saves.has_failed
 pub live is_drafting = @draft is not none
 pub live can_undo = @history.can_undo()
 pub live can_redo = @history.can_redo()
@@ -87,16 +78,12 @@ fn face_window() {
   @revision += 1
 }
 
-// A tab doesn't hear the others while it's frozen or its own save has been refused, so it looks for
-// what it has missed before it saves over that. That can move the ponds along the shelf.
+// A tab doesn't follow the others while it's frozen or its own save has been refused, so it looks
+// for what it has missed before it saves over that. That can move the ponds along the shelf.
 fn save() {
-  stored = Storage.get(:local, saved_key)
-  if stored != @last_seen and ponds_in(stored) is some(ponds) {
-    catch_up(ponds_in(@last_seen) else [], ponds)
-  }
-
-  @saved.set(Saved { design: @built })
-  @last_seen = Storage.get(:local, saved_key)
+  before = saves.ponds()
+  if saves.look_again() { catch_up(before, saves.ponds()) }
+  saves.write(@built)
 }
 
 // Only the latest step can still be undone afterward.
@@ -112,16 +99,13 @@ fn catch_up(before: [Layout], after: [Layout]) {
   update_ground(shown)
 }
 
-fn ponds_in(text: Text?) -> List<Layout>? { json.try_decode<Saved>(try text)?.design?.ponds() }
-
 // Every tab has the same ground, or one would save over what was built in another. So would Undo.
 // A pointer's mark isn't dropped for this, since its save will catch up.
 fn follow_other_tab() {
-  if @is_drafting and @is_held { return }
-  if Storage.get(:local, saved_key) == @last_seen { return }
-  @last_seen = Storage.get(:local, saved_key)
-  show(@saved.value.design else return)
+  if (@is_drafting and @is_held) or @is_unsaved or not saves.look_again() { return }
+  show(saves.design else return)
   @history.clear()
+  if saves.has_missed_notes { save() }
 }
 
 pub fn lay_out(choice: Scene) {
