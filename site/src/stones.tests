@@ -1,0 +1,92 @@
+// A stone is drawn just where it stops the ripples. Places are cells as they lie on the screen.
+import test_tabs { BrowserTab, TestColor, css, open_blank_tab, wait }
+import ./helpers { store_design, water_color }
+import ./rules/design { Design }
+import ./rules/grid { Grid, Point, point }
+import ./rules/layout { Layout, Mark, Stone }
+
+with test_tabs
+
+const usual = Grid { columns: 337, rows: 225 }
+const sideways = Grid { columns: 344, rows: 156 }
+
+fn stone(x: F64, y: F64, radius: F64 = 11.0) -> Mark {
+  :stone(Stone { center: point(x, y), radius })
+}
+
+fn open_with(
+  marks: List<Mark>,
+  grid: Grid = usual,
+  window: (Int, Int) = (1280, 800),
+) -> BrowserTab {
+  tab = open_blank_tab()
+  tab.set_frame_rate(5)
+  tab.resize(window.0, window.1)
+  store_design(tab, Design { layout: Layout { grid, marks }, scene: none })
+  tab.visit("/")
+  wait(400ms)
+  tab
+}
+
+fn pixel_of(tab: BrowserTab, grid: Grid, place: Point) -> Point {
+  box = tab.bounding_box(css("#water"))
+  point(box.x, box.y) + place * point(box.width / F64(grid.columns), box.height / F64(grid.rows))
+}
+
+// How much the land hides at a place, from 0 to 255.
+fn cover_at(tab: BrowserTab, grid: Grid, place: Point) -> Int {
+  pixel = pixel_of(tab, grid, place)
+  tab.color_at(css("#land"), pixel.x, pixel.y).a
+}
+
+// Whether ripples from a bobber reach the middle of the ring.
+fn lets_ripples_in(tab: BrowserTab) -> Bool {
+  before = inside_ring(tab)
+  wait(3s)
+  inside_ring(tab) != before
+}
+
+fn inside_ring(tab: BrowserTab) -> List<TestColor> {
+  left = pixel_of(tab, usual, point(248, 101))
+  List.filled_by(8, i => water_color(tab, left.x + 10.0 * F64(i), left.y))
+}
+
+fn open_ring(rows: [F64; 3]) -> BrowserTab {
+  across = [230.0, 250.0, 270.0, 290.0].flat_map(x => [stone(x, rows[0]), stone(x, rows[2])])
+  open_with(across + [stone(230, rows[1]), stone(290, rows[1]), :bobber(point(190, 95))])
+}
+
+test "a ring of stones that lets ripples in shows water in its gaps" {
+  set_time_limit(120s)
+  tab = open_ring([80, 104.5, 129])
+  for x in [230.0, 290.0] {
+    expect [92.25, 116.75].map(y => cover_at(tab, usual, point(x, y))) == [0, 0]
+  }
+
+  expect lets_ripples_in(tab)
+}
+
+test "a ring of stones that touch shows no water between them, and keeps ripples out" {
+  set_time_limit(120s)
+  tab = open_ring([80, 101, 122])
+  for x in [230.0, 290.0] {
+    expect List.filled_by(42, i => cover_at(tab, usual, point(x, 80.0 + F64(i)))).min() == 255
+  }
+
+  expect not lets_ripples_in(tab)
+}
+
+test "water shows between two of the largest stones" {
+  tab = open_with([stone(230, 70, radius: 30), stone(230, 133, radius: 30)])
+  expect cover_at(tab, usual, point(230, 101.5)) == 0
+}
+
+test "water shows between two stones before and after the pond turns" {
+  set_time_limit(120s)
+  tab = open_with([stone(230, 78), stone(254.5, 78)], grid: sideways, window: (800, 390))
+  expect cover_at(tab, sideways, point(242.25, 78)) == 0
+  tab.resize(390, 800)
+  wait(600ms)
+  covers = [230.0, 242.25, 254.5].map(y => cover_at(tab, sideways.turned(), point(77, y)))
+  expect covers == [255, 0, 255]
+}
