@@ -1,4 +1,6 @@
 // A stone is drawn just where it stops the ripples. Places are cells as they lie on the screen.
+import math { tau }
+import random
 import test_tabs { BrowserTab, TestColor, css, open_blank_tab, wait }
 import ./helpers { store_design, water_color }
 import ./rules/design { Design }
@@ -89,4 +91,36 @@ test "water shows between two stones before and after the pond turns" {
   wait(600ms)
   covers = [230.0, 242.25, 254.5].map(y => cover_at(tab, sideways.turned(), point(77, y)))
   expect covers == [255, 0, 255]
+}
+
+test "a stone of any size covers its own ground, and no water, give or take half a cell" {
+  set_time_limit(5m)
+  (grid, window, is_turned) = each(
+    (usual, (1280, 800), false),
+    (sideways, (390, 800), true),
+    (sideways.turned(), (800, 390), true),
+  )
+  var chance = random.new(window.0)
+  radii = [6.0, 30.0, 6.0 + 24.0 * chance.float(), 6.0 + 24.0 * chance.float()]
+  centers = List.filled_by(4, i => {
+    spot = point(70.0 + 66.0 * F64(i), 76) + point(chance.float(), chance.float())
+    if grid.columns > grid.rows { spot } else { point(spot.y, spot.x) }
+  })
+
+  marks = List.filled_by(4, i => stone(centers[i].x, centers[i].y, radius: radii[i]))
+  tab = open_with(marks, grid: grid, window: window)
+  tab.resize(window.0, window.1, pixel_ratio: 2.0)
+  tab.reload()
+  shown = if is_turned { grid.turned() } else { grid }
+
+  // A pixel is up to 0.3 cells high, and is tinted by anything in it.
+  for i, radius in radii {
+    center = if is_turned { grid.turn(centers[i]) } else { centers[i] }
+    for twelfth in 0..12 {
+      angle = tau * (F64(twelfth) + chance.float()) / 12.0
+      way = point(angle.cos(), angle.sin())
+      expect cover_at(tab, shown, center + way * (radius + 0.8)) == 0
+      expect cover_at(tab, shown, center + way * (radius - 0.8)) == 255
+    }
+  }
 }
