@@ -50,7 +50,7 @@ With several tabs open, what you build in one appears in the others, and clears 
 - Proved: calm water with dry cells all around it stays exactly flat, unless the balloon lands in it or a bobber runs in it. New turf and stones are dry at once. Batting leaves the water alone, and changing the ground leaves calm water calm.
 - Only tested: that a closed bank, or a ring of stones that touch at the waterline, makes such a wall, and that the ripples' light crosses neither.
 - Only tested: that a bank's ends are joined across every gap of less than 6 cells, and across no wider one. That's tried at generated widths and angles, for each kind of land.
-- Stones that only look as if they touch can leave a gap, since a stone's dome hides the water just behind it.
+- Only tested: that a stone of any size hides no open water, give or take half a cell, however the pond is turned. So a gap of 2 cells or more between two stones shows as water, though the far one's reflection darkens it. A narrower gap can be hard to see, and still lets ripples in.
 - A wall keeps in any ripples that were already there, even when Undo brings it back. In a pond of your own the balloon starts over the middle, so it can fall into a pool there.
 
 **Left alone, bobbers stop within 30 seconds of their last start.**

@@ -6,33 +6,29 @@ import ../rules/layout { Stone, stone_skirt }
 import ./camera { Camera, squash }
 import ./pen { Pen, draw_at, fill_oval, whim }
 
+// The width of the pale line where the water meets it, in cells.
+const waterline = 0.4
+
+// Its outline is the circle that the waves meet, so it hides no water. Only the light gives it
+// height.
 pub fn draw_stone(pen: Pen, lens: Camera, stone: Stone) {
   seed = (stone.center.x * 31.0 + stone.center.y * 977.0).abs().to_int_clamped()
-  draw_at(pen, lens.on_screen(stone.center), (stone.radius - stone_skirt) * lens.scale, () => {
+  radius = stone.radius - stone_skirt
+  draw_at(pen, lens.on_screen(stone.center), radius * lens.scale, () => {
+    wet = 1.0 + waterline / radius
     pen.fill_style = "rgb(225 245 240 / 0.3)"
-    fill_oval(pen, point(0, 0.02), 1.04, 1.04 * squash)
-    trace_dome(pen, seed)
+    fill_oval(pen, point(0, 0), wet, wet * squash)
+    pen.begin_path()
+    pen.ellipse(0, 0, 1, squash, 0, 0, tau)
     pen.clip()
     paint_rock(pen, seed)
     paint_weathering(pen, seed, stone.radius)
   })
 }
 
-// The lower half is the waterline, which is kept round because the waves meet a circle there.
-fn trace_dome(pen: Pen, seed: Int) {
-  pen.begin_path()
-  for i in 0..48 {
-    angle = tau * F64(i) / 48.0
-    lumps = 0.07 * (3.0 * angle + tau * whim(seed, 0)).sin()
-      + 0.03 * (6.0 * angle + tau * whim(seed, 1)).sin()
-    reach = 1.0 + max(-angle.sin(), 0.0) * (0.17 + lumps)
-    pen.line_to(reach * angle.cos(), reach * angle.sin() * squash)
-  }
-}
-
 fn paint_rock(pen: Pen, seed: Int) {
   hue = 22.0 + 30.0 * whim(seed, 2)
-  light = pen.create_radial_gradient(-0.3, -0.55, 0.05, -0.05, -0.28, 1.12)
+  light = pen.create_radial_gradient(-0.28, -0.4, 0.05, -0.04, -0.24, 1.12)
   light.add_color_stop(0, "hsl({hue} 20% 77%)")
   light.add_color_stop(0.55, "hsl({hue} 10% 57%)")
   light.add_color_stop(0.84, "hsl({hue} 7% 37%)")
@@ -43,7 +39,7 @@ fn paint_rock(pen: Pen, seed: Int) {
 }
 
 fn paint_weathering(pen: Pen, seed: Int, radius: F64) {
-  moss = point(whim(seed, 3) - 0.3, -0.3 - 0.5 * whim(seed, 4))
+  moss = point(whim(seed, 3) - 0.3, -0.2 - 0.4 * whim(seed, 4))
   for fleck in seed..seed + (1.5 * radius * radius).to_int_clamped() {
     at = point(whim(fleck, 5), whim(fleck, 6)) * 2.2 - 1.1
     size = (0.15 + 0.5 * whim(fleck, 7)) / radius
