@@ -1,5 +1,5 @@
 import test_tabs { BrowserTab, css, open_blank_tab, wait }
-import ./helpers { open_page, saved_design, store_design, water_color }
+import ./helpers { open_page, pond, saved_design, store_design, water_color }
 import ./rules/design { Design }
 import ./rules/grid { Grid, point }
 import ./rules/layout { Layout, Mark, Stone }
@@ -157,6 +157,50 @@ test "a finger, a double click or a held key removes just one pond" {
   // A pond's picture moves up with it.
   tab.click("Remove pond 1")
   expect pictured_at(tab, 200, 170) == "stone"
+}
+
+fn item(title: Str) -> Text { css("[role=menuitem]", showing: title) }
+
+fn middle_of(tab: BrowserTab, target: Str) -> (F64, F64) {
+  box = tab.bounding_box(target)
+  (box.x + box.width / 2.0, box.y + box.height / 2.0)
+}
+
+fn touch(tab: BrowserTab, x: F64, y: F64) {
+  tab.finger_down(pond, x, y)
+  tab.finger_up()
+}
+
+test "a double click on a pond of one's own opens it, and digs nothing" {
+  set_time_limit(120s)
+  tab = helpers.open_pond()
+  tab.click("Stone")
+  helpers.tap_cell(tab, 280, 130)
+  built = saved_design(tab).layout
+  helpers.visit_scene(tab, "Echo oval")
+  for button in ["Dig", "Ponds"] { tab.click(button) }
+  tab.double_click(item("Your pond"))
+  expect saved_design(tab).layout == built and built.marks.size == 1
+  tab.click("Undo")
+  expect saved_design(tab).scene == :oval
+}
+
+test "a double click or tap on a ready-made pond sets no stone, but a tap a second later does" {
+  set_time_limit(120s)
+  tab = helpers.open_pond()
+  for button in ["Stone", "Ponds"] { tab.click(button) }
+  (x, y) = middle_of(tab, item("Walled pool"))
+  if each(false, true) {
+    tab.tap(item("Walled pool"))
+    touch(tab, x, y)
+  } else {
+    tab.double_click(item("Walled pool"))
+  }
+
+  expect saved_design(tab).scene == :pool
+  wait(1s)
+  helpers.tap(tab, x, y)
+  expect saved_design(tab).layout.stones().size == 1
 }
 
 test "a tab that missed a save acts on the pond that was picked, even in the middle of a mark" {
