@@ -1,3 +1,4 @@
+import random
 import test_tabs { BrowserTab, css, open_blank_tab, wait }
 import ./helpers { open_page, pond, saved_design, store_design, water_color }
 import ./rules/design { Design }
@@ -200,6 +201,44 @@ test "a double click or tap on a ready-made pond sets no stone, but a tap a seco
   expect saved_design(tab).scene == :pool
   wait(1s)
   helpers.tap(tab, x, y)
+  expect saved_design(tab).layout.stones().size == 1
+}
+
+// A hand drifts between the two, and a finger more than a mouse.
+fn press_twice(tab: BrowserTab, target: Str, is_finger: Bool, drift: F64) {
+  (x, y) = middle_of(tab, target)
+  if is_finger { tab.tap(target) } else { tab.click(target) }
+  wait(400ms)
+  if is_finger { touch(tab, x + 25.0 * drift, y) } else { helpers.tap(tab, x + 5.0 * drift, y) }
+}
+
+test "no control that uncovers the pond lets a second press through to it, whatever's in hand" {
+  set_time_limit(10m)
+  is_finger = each(false, true)
+  tab = open_with_shelf([with_stones(1)])
+  if is_finger { tab.resize(390, 800) }
+  wait(1s)
+  var chance = random.new(1)
+  titles: List<Text> = Scene.all.map(scene => Text(scene.title)) + ["Your pond"]
+  for target in titles.map(title => item(title)) + ["Back to the pond"] {
+    tab.press("{2 + chance.below(6)}")
+    if target == "Back to the pond" { tab.press("?") } else { tab.click("Ponds") }
+    press_twice(tab, target, is_finger, 2.0 * chance.float() - 1.0)
+    expect saved_design(tab).ponds() == [with_stones(1)]
+  }
+}
+
+test "a double click in Ponds doesn't bat the balloon, and a tap elsewhere builds at once" {
+  set_time_limit(120s)
+  tab = open_page()
+  tab.click("Ponds")
+  press_twice(tab, item("Open water"), false, 0)
+  wait(1s)
+  expect helpers.shows_balloon(tab, 640, 370)
+  for button in ["Stone", "Ponds"] { tab.click(button) }
+  (x, y) = middle_of(tab, item("Open water"))
+  tab.click(item("Open water"))
+  helpers.tap(tab, x - 20.0, y)
   expect saved_design(tab).layout.stones().size == 1
 }
 
