@@ -20,6 +20,7 @@ It's a web page written in Stet, and Stet's pages are experimental. It has only 
 - **Nothing else starts them or adds to their time,** which runs on while the tab is hidden. After Undo, Redo or a change in another tab, a run goes on if one of its bobbers is still there, and any that have come back join it. Otherwise they're at rest. A run also goes on when your pond turns, or a ready-made one is laid out for a resized window.
 - **Reeds** soak up ripples with hardly an echo, most of all along the middle of a stroke. They aren't land, and change no depth.
 - **Ponds** has seven ready-made ponds, such as a lens, a pair of bobbers and a walled pool. Below them are your own, each with a small picture, from the one that you left last. The pond on show joins them when you choose another. Each is kept until you remove it with its bin, and **Undo** puts it back.
+- **A double click or tap in Ponds only opens the pond.** After a click there, or on the button that closes the list of keys, the pond ignores a press that comes within 0.7 seconds, and within 10 pixels for a mouse or 40 for a finger. A slower double click counts as two clicks.
 - **Your own ponds turn with the window.** One is shown with a quarter turn whenever that makes its cells at least a quarter larger, and otherwise as it was built. A wide one turns clockwise and a tall one the other way, with its shore and every mark. The balloon, stones and plants stay upright, and taps and keys go by the screen. In the middle of a mark, the turn waits until that ends.
 - **A turn isn't a change.** It saves nothing and adds no step to Undo, each tab suits its own window, and the pictures in Ponds stay as built. The ripples, the balloon and the count of splashes start afresh, the bobbers keep their time, and the keys' ring stays on its spot of the pond.
 - **Sound** plays a note for each splash.

@@ -25,6 +25,11 @@ const usual_stone = 11.0
 // A tap this many pixels from a bobber's skin still hits it.
 const bobber_reach = 12.0
 
+// The second half of a double click comes within this many milliseconds, and this many pixels.
+const double_click_time = 700.0
+const mouse_drift = 10.0
+const finger_drift = 40.0
+
 // How many cells a key moves the cursor.
 const stride = 4.0
 
@@ -32,6 +37,9 @@ pub var tool = Tool.bat
 
 // Only one pointer builds at a time.
 var builder: Int? = none
+
+// Where and when a click last closed something that lay over the pond.
+var uncovered: (Point, F64)? = none
 
 // Where a mouse is resting, in pixels.
 var hover: Point? = none
@@ -123,9 +131,22 @@ fn mark_at(spot: Point) -> Mark? {
   }
 }
 
+// A control that closes when it's clicked calls this, since a double click would go on to the pond.
+pub fn uncover(event: PointerEvent) {
+  @uncovered = (point(event.client_x, event.client_y), event.time_stamp)
+}
+
+// This goes by the events' own times, since a large pond keeps the page busy as it opens.
+fn is_second_click(event: PointerEvent) -> Bool {
+  (first, time) = @uncovered else return false
+  drift = if event.touch or event.pen { finger_drift } else { mouse_drift }
+  event.time_stamp - time < double_click_time
+    and (point(event.client_x, event.client_y) - first).length() < drift
+}
+
 // The balloon can be batted whichever tool is in hand.
 pub fn press(event: PointerEvent) {
-  if event.button != 0 { return }
+  if event.button != 0 or is_second_click(event) { return }
   pixel = point(event.x, event.y)
   @refused = none
   if hit_on_balloon(pixel) is some(offset) {

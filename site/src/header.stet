@@ -4,6 +4,7 @@ import icons { Icon }
 import widgets/menus
 import ./chimes
 import ./drawing/miniature { draw_miniature }
+import ./hand
 import ./keyboard
 import ./rules/layout { Layout }
 import ./rules/scenes { Scene }
@@ -59,7 +60,7 @@ view SceneMenu() {
     }
     // These come first, since there's no end to how many of the others there may be.
     for scene in Scene.all {
-      <menus.MenuItem on.click={visit(scene)}>
+      <menus.MenuItem on.pointerup={hand.uncover(event)} on.click={visit(scene)}>
         <strong>{scene.title}</strong>
         <small>{scene.caption}</small>
       </menus.MenuItem>
@@ -72,7 +73,7 @@ view SceneMenu() {
 
 view OwnPond(position: Size, pond: Layout) {
   <div class="own" role="group">
-    <menus.MenuItem class="choose" on.click={revisit(position)}>
+    <menus.MenuItem class="choose" on.pointerup={hand.uncover(event)} on.click={revisit(position)}>
       <Miniature pond={pond} delay={15ms * position}/>
       <strong>
         if position == 0 { "Your pond" } else { "Your earlier pond" }

@@ -216,7 +216,9 @@ test "no control that uncovers the pond lets a second press through to it, whate
   set_time_limit(10m)
   is_finger = each(false, true)
   tab = open_with_shelf([with_stones(1)])
-  if is_finger { tab.resize(390, 800) }
+
+  // In a shorter window, the list of keys ends over the tools.
+  tab.resize(if is_finger { 390 } else { 1280 }, 1300)
   wait(1s)
   var chance = random.new(1)
   titles: List<Text> = Scene.all.map(scene => Text(scene.title)) + ["Your pond"]
