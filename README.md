@@ -5,7 +5,7 @@ A ripple tank for a quiet minute. Bat a balloon across a pond, and watch its rin
 It's a web page written in Stet, and Stet's pages are experimental. It has only been tried in Chromium.
 
     stet run --watch    # serves it, with Node 22.15 or later
-    stet test           # the page's tests need Chromium
+    stet test --scripts # the page's tests need Chromium
     stet prove
     stet build && slow/two_windows.mjs    # two busy windows in real time, for some minutes
     stet release        # writes the site to site/dist
@@ -95,6 +95,9 @@ With several tabs open, what you build in one appears in the others, and clears 
 - Proved: each cell's turf, bed and reeds, and each bobber, move by a quarter turn, clockwise in a wide pond and the other way in a tall one. A second turn brings each cell back.
 - Only tested: that the page shows that turned ground, where the stones go, when a pond turns, that this waits for a mark, and that taps and keys go by the screen. A test's tabs share one window, so the test of two windows passes each save from one browser to another.
 - The pebbles, the sky, the grass and each stone's speckles are drawn afresh for the way that the pond lies, and are as they were when it turns back.
+
+**The picture comes back by itself after the browser resets its graphics.**
+- Only tested, by restarting Chromium's GPU process: that every canvas is drawn again, even in a pond at rest, with no splash, no bobber started and no save. The page has to wait for the browser to restore its canvases, which took about a second.
 
 **Where the proofs stop.** The rules about the water, the balloon and the bobbers are proved of the tank, which is the part that runs the pond. It's proved to take 120 steps for each second that the page gives it. No proof rules out a panic.
 - Checked at run time: that a new pond's balloon starts within its limits of place, height and speed, that new ground has the pond's grid, with its reeds and bobbers on that grid, that a pond that turns isn't square, that a frame is at most a second long, and that a pond that's brought back or removed is on the shelf.

@@ -1,38 +1,39 @@
 #!/usr/bin/env node
 // Restarts the browser's GPU process, as a driver's reset does, which wipes every canvas.
 import assert from "node:assert/strict";
-import { isDeepStrictEqual } from "node:util";
 import { sleep, withBrowser } from "./support/chromium.mjs";
 
 const onGpu = ["--use-angle=swiftshader", "--enable-unsafe-swiftshader", "--ignore-gpu-blocklist"];
 
-// Returns two seconds after the browser has restored the land's canvas.
+// Returns two seconds after the browser has restored the water's canvas.
 async function reset(browser, tab) {
   await tab.run(() => {
     window.isRestored = false;
-    document.querySelector("#land").oncontextrestored = () => (window.isRestored = true);
+    document.querySelector("#water").oncontextrestored = () => (window.isRestored = true);
   });
   await browser.send("Browser.crashGpuProcess");
   await tab.until(() => window.isRestored);
   await sleep(2000);
 }
 
-// A digest of each matching canvas's pixels. They're read from a copy, since the browser takes a
+// The bytes of each matching canvas's pixels. They're read from a copy, since the browser takes a
 // canvas off the GPU if it's read often.
-function picturesOn(tab, selector) {
-  return tab.run((selector) => [...document.querySelectorAll(selector)].map((canvas) => {
+async function picturesOn(tab, selector) {
+  const texts = await tab.run((match) => [...document.querySelectorAll(match)].map((canvas) => {
     const pen = new OffscreenCanvas(canvas.width, canvas.height).getContext("2d");
     pen.drawImage(canvas, 0, 0);
-    const bytes = pen.getImageData(0, 0, canvas.width, canvas.height).data;
-    return bytes.reduce((digest, byte) => (digest * 31 + byte) | 0, 0);
+    const { buffer } = pen.getImageData(0, 0, canvas.width, canvas.height).data;
+    return new Uint8Array(buffer).toBase64();
   }), selector);
+  return texts.map((text) => Buffer.from(text, "base64"));
 }
 
-// All that the page shows and has saved.
-async function stateOf(tab) {
-  const [text, saved] = await tab.run(() => [document.body.innerText, { ...localStorage }]);
-  return { pictures: await picturesOn(tab, "canvas"), text, saved };
+// A GPU that draws the same shapes twice can round a few pixels of their edges differently.
+function areAlike(pictures, others) {
+  return pictures.every((bytes, n) => bytes.filter((it, i) => it !== others[n][i]).length < 100);
 }
+
+const textAndSave = (tab) => tab.run(() => [document.body.innerText, { ...localStorage }]);
 
 await withBrowser(onGpu, async (browser) => {
   const tab = await browser.open({ width: 800, height: 500 });
@@ -40,12 +41,24 @@ await withBrowser(onGpu, async (browser) => {
   const oval = await picturesOn(tab, "#land");
   await tab.choosePond("Stone garden");
   const garden = await picturesOn(tab, "#land");
-  assert.notDeepEqual(garden, oval);
+  assert.ok(!areAlike(garden, oval));
 
   await reset(browser, tab);
-  assert.deepEqual(await picturesOn(tab, "#land"), garden, "the grass and the stones are back");
+  assert.ok(areAlike(await picturesOn(tab, "#land"), garden), "the grass and the stones are back");
   await tab.choosePond("Echo oval");
-  assert.deepEqual(await picturesOn(tab, "#land"), oval, "another pond has its lawn");
+  assert.ok(areAlike(await picturesOn(tab, "#land"), oval), "another pond has its lawn");
+
+  // With the land's canvas off the GPU, a reset spares it, and takes only its tile of grass.
+  const readLawn = () => tab.run(() => {
+    const pen = document.querySelector("#land").getContext("2d");
+    for (let read = 0; read < 200; read++) pen.getImageData(0, 0, 1, 1);
+    return [...pen.getImageData(20, 250, 1, 1).data];
+  });
+  await readLawn();
+  await reset(browser, tab);
+  await tab.choosePond("Stone garden");
+  const [red, green] = await readLawn();
+  assert.ok(green > red, "the lawn is green");
 });
 
 // The balloon lodges among the stones and the reeds soak up the bobber, so this is soon at rest.
@@ -65,13 +78,17 @@ await withBrowser(onGpu, async (browser) => {
   const tab = await browser.open({ width: 800, height: 500, design });
   await tab.send("Input.dispatchKeyEvent", { type: "keyDown", key: "s" });
   await tab.click("Ponds");
-  let [earlier, state] = [null, await stateOf(tab)];
-  while (!state.text.includes("Still as a mirror") || !isDeepStrictEqual(earlier, state)) {
+  await sleep(2000);
+  await tab.until(() => document.body.innerText.includes("Still as a mirror"));
+  let earlier, balloon;
+  do {
     await sleep(1000);
-    [earlier, state] = [state, await stateOf(tab)];
-  }
+    [earlier, balloon] = [balloon, await tab.run(() => document.querySelector("#air").toDataURL())];
+  } while (earlier !== balloon);
 
-  assert.equal(state.pictures.filter((digest) => digest !== 0).length, 4);
+  const [pictures, before] = [await picturesOn(tab, "canvas"), await textAndSave(tab)];
+  assert.equal(pictures.filter((bytes) => bytes.some((byte) => byte > 0)).length, 4);
   await reset(browser, tab);
-  assert.deepEqual(await stateOf(tab), state);
+  assert.ok(areAlike(await picturesOn(tab, "canvas"), pictures), "every canvas is back");
+  assert.deepEqual(await textAndSave(tab), before);
 });

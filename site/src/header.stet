@@ -98,9 +98,10 @@ view OwnPond(position: Size, pond: Layout) {
 // The pictures are first drawn one after another, so that a long menu needn't wait for them all.
 view Miniature(pond: Layout, delay: Duration) {
   var canvas: HTMLCanvasElement? = none
+  var resets = 0
 
   task redraw {
-    restart on @canvas, pond
+    restart on @canvas, @resets, pond
 
     draw_miniature(@canvas else return, pond)
   }
@@ -112,6 +113,7 @@ view Miniature(pond: Layout, delay: Duration) {
     on.mount={
       await sleep(delay)
       @canvas = element
+      element.on_contextrestored(_ => @resets += 1)
     }
   ></canvas>
 }

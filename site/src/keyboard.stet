@@ -71,7 +71,9 @@ pub view Help() {
       // With the focus on the button, a short window would open at the end of the list.
       <h2 tabindex="-1" autofocus>"Keyboard"</h2>
       <shortcuts.Sheet commands={commands}/>
-      <button on.pointerup={hand.uncover(event)} on.click={@shows_help = false}>"Back to the pond"</button>
+      <button on.pointerup={hand.uncover(event)} on.click={@shows_help = false}>
+        "Back to the pond"
+      </button>
     </dialog.Dialog>
   }
 }

@@ -1,10 +1,11 @@
-// The picture, and the loop that keeps it moving.
+// The picture, and the loop that keeps it moving. When the browser resets its graphics, it restores
+// each canvas empty, so each is then drawn again.
 import browser
 import ./drawing/bobber { draw_bobber }
 import ./drawing/camera { squash }
 import ./drawing/land { draw_land, draw_preview }
 import ./drawing/pen { Pen }
-import ./drawing/plants { lawn_tile }
+import ./drawing/plants { lawn_tile, paint_lawn }
 import ./drawing/rubber { draw_balloon, draw_shadow }
 import ./hand
 import ./light/image { detail }
@@ -47,8 +48,11 @@ view WaterLayer() {
   ></canvas>
 }
 
+var is_water_wiped = false
+
 fn animate(canvas: HTMLCanvasElement) {
   pen = canvas.get_context("2d") else return
+  canvas.on_contextrestored(_ => @is_water_wiped = true)
   var tank = session.opening_tank()
   var last_frame = await Window.next_frame()
   loop {
@@ -62,7 +66,8 @@ fn animate(canvas: HTMLCanvasElement) {
     missed = ((now - last_frame) / 1000.0 - seconds) * F64(steps_per_second)
     if missed >= 1.0 { tank.skip_bobbing(Size(missed.to_int_clamped())) }
     last_frame = now
-    if session.advance(edit tank, seconds) {
+    if session.advance(edit tank, seconds) or @is_water_wiped {
+      @is_water_wiped = false
       picture =
         ImageData(Uint8ClampedArray(tank.paint(session.shows_glow)), tank.grid().columns * detail)
       resize(canvas, picture.width, picture.height)
@@ -74,21 +79,35 @@ fn animate(canvas: HTMLCanvasElement) {
 view LandLayer() {
   var canvas: HTMLCanvasElement? = none
   var lawn = lawn_tile()
+  var resets = 0
 
   task redraw {
-    restart on @canvas, workshop.revision, viewport.size
+    restart on @canvas, @resets, workshop.revision, viewport.size
 
     draw_land(wipe(@canvas else return), session.lens, workshop.ground, @lawn)
   }
 
-  <canvas id="land" class="full" on.mount={@canvas = element}></canvas>
+  <canvas
+    id="land"
+    class="full"
+    on.mount={
+      @canvas = element
+      element.on_contextrestored(_ => @resets += 1)
+      @lawn.on_contextrestored(_ => {
+        paint_lawn(@lawn)
+        @resets += 1
+      })
+    }
+  ></canvas>
 }
 
 view AirLayer() {
   var canvas: HTMLCanvasElement? = none
+  var resets = 0
 
   task redraw {
     restart on @canvas,
+      @resets,
       session.balloon,
       session.lens,
       viewport.size,
@@ -107,7 +126,14 @@ view AirLayer() {
     if hand.preview is some(mark) { draw_preview(pen, session.lens, mark) }
   }
 
-  <canvas id="air" class="full" on.mount={@canvas = element}></canvas>
+  <canvas
+    id="air"
+    class="full"
+    on.mount={
+      @canvas = element
+      element.on_contextrestored(_ => @resets += 1)
+    }
+  ></canvas>
 }
 
 // Clears a canvas that fills the window, and returns a pen that draws on it in CSS pixels.

@@ -10,7 +10,12 @@ pub fn lawn_tile() -> HTMLCanvasElement {
   tile = document.create_element("canvas")
   tile.width = tile_size
   tile.height = tile_size
-  pen = tile.get_context("2d") else panic("a new canvas has a 2D context")
+  paint_lawn(tile)
+  tile
+}
+
+pub fn paint_lawn(tile: HTMLCanvasElement) {
+  pen = tile.get_context("2d") else panic("this canvas has no other kind of context")
   pen.fill_style = "hsl(104 34% 28%)"
   pen.fill_rect(0, 0, tile_size, tile_size)
   for blade in 0..7000 {
@@ -28,8 +33,6 @@ pub fn lawn_tile() -> HTMLCanvasElement {
     spot = point(whim(daisy, 11), whim(daisy, 12)) * (tile_size - 20.0) + 10.0
     draw_at(pen, spot, 5.0, () => draw_daisy(pen, point(0, 0), daisy))
   }
-
-  tile
 }
 
 fn green(seed: Int, lightness: F64 = 28.0) -> Text {
