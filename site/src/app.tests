@@ -102,6 +102,19 @@ test "a bank that's joined to both shores is undone, redone, shared and dug as o
   expect joins_in(tab) == (false, true)
 }
 
+test "a bank that ends against another leaves no knob of turf, and the bobber beyond it stays" {
+  set_time_limit(120s)
+  tab = open_pond()
+  tab.click("Bank")
+  drag(tab, [helpers.pixel_of(60, 70), helpers.pixel_of(60, 150)])
+  tab.click("Bobber")
+  helpers.tap_cell(tab, 55, 110)
+  tab.click("Bank")
+  drag(tab, [helpers.pixel_of(110, 110), helpers.pixel_of(64.8, 110)])
+  (x, y) = helpers.pixel_of(54.5, 109)
+  expect helpers.shows_bobber(tab, 55, 110) and not is_land(tab, x, y)
+}
+
 fn joins_in(tab: BrowserTab) -> (Bool, Bool) { (is_land(tab, 900, 116), is_land(tab, 900, 676)) }
 
 test "a loop that was saved with a narrow gap still has it" {

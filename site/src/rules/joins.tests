@@ -191,3 +191,15 @@ test "a bank doesn't join reeds" {
   reeds = Mark.stroke(:reeds, [point(68, 50)])
   expect joined(path, Terrain(Layout { grid: area, marks: [reeds] })) == path
 }
+
+test "a bank that ends against another makes a plain T, and spares a bobber on the far side" {
+  grid = Grid { columns: 337, rows: 225 }
+  marks: List<Mark> = [:stroke(:bank, places([(60, 70), (60, 150)])), :bobber(point(55, 110))]
+  column = each(62.0, 64.2, 64.8, 66.0, 70.0, 73.0, 75.0)
+  path = places([(110, 110), (column, 110)])
+  var ground = Terrain(Layout { grid, marks })
+  ground.add_finished([:stroke(:bank, joined(each(path, path.reversed()), ground))])
+  for row in 100..=120 { expect ground.shore_at(point(55, F64(row))) > 0.0 }
+  water = List.filled_by(54, i => ground.shore_at(point(F64(56 + i), 110))).count(it => it > 0.0)
+  expect ground.bobbers.size == 1 and water == if column == 75.0 { 6 } else { 0 }
+}
