@@ -203,3 +203,53 @@ test "a bank that ends against another makes a plain T, and spares a bobber on t
   water = List.filled_by(54, i => ground.shore_at(point(F64(56 + i), 110))).count(it => it > 0.0)
   expect ground.bobbers.size == 1 and water == if column == 75.0 { 6 } else { 0 }
 }
+
+// In tenths of a cell.
+type Thickness = Int where 10 <= it <= 80
+type Setback = Int where 40 <= it <= 180
+
+type Wall = bank | own_stem | dug(Thickness)
+
+test "a join adds no turf beyond the land that it meets, whatever lies there or beside it" (
+  wall: Wall,
+  setback: Setback,
+  turn: Degrees,
+  shift: (Tenths, Tenths),
+  beyond: (Land, Gap)?,
+  beside: Gap?,
+) {
+  set_time_limit(5m)
+
+  // The wall's far side runs through the origin, and the bank comes to it from `out`.
+  (out, along) = (heading(F64(turn)), heading(F64(turn + 90)))
+  origin = near_middle(shift) - out * 8.0
+  thickness = if wall is :dug(tenths) { F64(tenths) / 10.0 } else { 8.0 }
+  end = origin + out * (F64(setback) / 10.0)
+  stem: List<Place> = [origin + out * 4.0 - along * 22.0, origin + out * 4.0 + along * 22.0]
+  var marks = List<Mark>(), path: List<Place> = [origin + out * 34.0, end]
+  if wall == :own_stem { path = stem + path } else { marks.push(:stroke(:bank, stem)) }
+  if wall is :dug(_) {
+    marks.push(:stroke(:dig, stem.map(it => it + out * (thickness + 5.0))))
+  }
+
+  if beyond is some((land, gap)) { marks.push(land.mark(origin - out * cells(gap), -out)) }
+  if beside is some(gap) {
+    center = origin + out * (thickness + 2.0) + along * (8.0 + cells(gap))
+    marks.push(:stone(Stone { center, radius: 6 }))
+  }
+
+  drawn = Terrain(Layout { grid: area, marks: marks + [:stroke(:bank, path)] })
+  ground = with_bank(marks, path)
+  for cell, shore in drawn.shore {
+    is_beyond = (area.place_of(cell) - origin).dot(out) < 0.0
+    if is_beyond and shore > 0.0 and ground.shore[cell] <= 0.0 {
+      expect drawn.ground_at(area.place_of(cell)) is not :water
+    }
+  }
+
+  // The gap on the near side is still filled.
+  if F64(setback) / 10.0 - 4.0 - thickness < 6.0 {
+    near_side = origin + out * (thickness + 0.3)
+    expect ground.shore_at(near_side + out * 0.5) <= 0.0
+  }
+}
