@@ -14,7 +14,7 @@ It's a web page written in Stet, and Stet's pages are experimental. It has only 
 
 - **Tap the balloon** to bat it away from your finger. With **Bat** in hand, tap the water to send it there. The arrow keys and B bat it too, and ? lists the keys.
 - **Stone** sets a stone, and dragging sizes it. **Bank** draws a wall of turf. **Shallows** paints a sandbar. **Bobber** sets a float, and **Reeds** plants reeds. **Dig** rubs any of them away. From the keyboard, Shift and the arrows move the tool, and M begins a mark and ends it.
-- **A bank's ends are joined** as it's finished. If one has less than 6 cells of water between its edge and the shore, a stone, another bank or another stretch of itself, turf fills each such gap, as part of that mark. A bank is 8 cells wide. Wider gaps stay open, give or take a tenth of a cell. The middle of a bank joins nothing, nor does setting a stone or digging, and saved and ready-made ponds keep their gaps.
+- **A bank's ends are joined** as it's finished. If one has less than 6 cells of water between its edge and the shore, a stone, another bank or another stretch of itself, turf fills each such gap, as part of that mark. A bank is 8 cells wide. Wider gaps stay open, give or take a tenth of a cell. An end joins only land that faces it across water, and nothing on the far side of land that it has run into. A dab on land still closes a gap that begins within a cell of its edge. The middle of a bank joins nothing, nor does setting a stone or digging, and saved and ready-made ponds keep their gaps.
 - **Bobbers** make steady waves. They bob 3.5 times a second, in step and equally hard, with no splash, count or note. A pond holds twelve, each on water, and the hint says why a tap set none. A stone or a bank removes those whose middles it covers when it's finished.
 - **They run for 28 seconds** from when you set one, choose their pond or open the page. Tapping one with any tool but Dig, or pressing S, stops them all, or starts them if they're at rest. They take half a second to ease to rest, and a tap in that time does nothing. Where the balloon covers one, the tap is the balloon's. With Bobber in hand, M on a bobber counts as a tap.
 - **Nothing else starts them or adds to their time,** which runs on while the tab is hidden. After Undo, Redo or a change in another tab, a run goes on if one of its bobbers is still there, and any that have come back join it. Otherwise they're at rest. A run also goes on when your pond turns, or a ready-made one is laid out for a resized window.
@@ -51,6 +51,7 @@ With several tabs open, what you build in one appears in the others, and clears 
 - Proved: calm water with dry cells all around it stays exactly flat, unless the balloon lands in it or a bobber runs in it. New turf and stones are dry at once. Batting leaves the water alone, and changing the ground leaves calm water calm.
 - Only tested: that a closed bank, or a ring of stones that touch at the waterline, makes such a wall, and that the ripples' light crosses neither.
 - Only tested: that a bank's ends are joined across every gap of less than 6 cells, and across no wider one. That's tried at generated widths and angles, for each kind of land.
+- Only tested: that a join adds no turf beyond the land that it meets, even if that has been dug as thin as a cell. A gap stays open if its join would have to poke through such a sliver beside it. Turf that you draw through land yourself stays, and so do the knobs in saved ponds.
 - Only tested: that a stone of any size hides no open water, give or take half a cell, however the pond is turned. So a gap of 2 cells or more between two stones shows as water, though the far one's reflection darkens it. A narrower gap can be hard to see, and still lets ripples in.
 - A wall keeps in any ripples that were already there, even when Undo brings it back. In a pond of your own the balloon starts over the middle, so it can fall into a pool there.
 

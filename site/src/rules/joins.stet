@@ -1,7 +1,7 @@
 // A finished bank's ends are joined to the land that's near them, since the pond's slant can hide a
 // narrow gap. A join is a spur of the bank's own path, so it's worked out once, and is then saved,
 // undone and dug like the rest of that bank.
-import ./grid { Point, distance_to_line, share_along }
+import ./grid { Point, distance_to_line, point, share_along }
 import ./layout { Brush, Place }
 import ./outline { shorelines }
 import ./terrain { Terrain }
@@ -13,28 +13,30 @@ const reach = Brush.bank.radius + open_gap
 // A traced shoreline can cut this much off a curve of turf.
 const tracing_error = 0.1
 
-// A join laps this far over the land that it meets. Ripples can slip through a lap that's less than
-// the least, between the middles of two cells.
-const lap = 2.0
+// A join laps as far over the land that it meets as it can without poking through. Ripples can slip
+// through a lap that's less than the least, between the middles of two cells.
 const least_lap = 0.25
+const laps = [2.0, 1.0, least_lap]
 
 // The path that's kept for a bank that was drawn on this ground.
 pub fn joined(path: [Place], ground: Terrain) -> List<Place> {
   require not path.is_empty()
 
   shores = shorelines(ground)
-  spurs(path[0], path, ground, shores) + path + spurs(path[path.size - 1], path, ground, shores)
+  spurs(path, ground, shores) + path + spurs(path.reversed(), ground, shores)
 }
 
-// A path from one end of a bank out to each gap's far side, and back.
-fn spurs(end: Place, path: [Place], ground: Terrain, shores: [List<Point>]) -> List<Place> {
+// A path from a bank's first end out to each gap's far side, and back.
+fn spurs(path: [Place], ground: Terrain, shores: [List<Point>]) -> List<Place> {
+  end = path[0]
   var found = List<Place>()
   for edge in edges_near(end, path, ground, shores) {
-    if covers(path, edge) or covers(found, edge) or not is_across_water(edge, end, ground) {
+    if covers(path, edge) or covers(found, edge) or not is_across_water(edge, path, ground) {
       continue
     }
 
-    tip = edge + (end - edge).normalize_or_zero() * (Brush.bank.radius - lap)
+    tips = laps.map(lap => edge + (end - edge).normalize_or_zero() * (Brush.bank.radius - lap))
+    tip = tips.first_where(tip => not pokes_through(end, tip, ground)) else continue
     found.extend([end, Place(tip), end])
   }
 
@@ -42,13 +44,20 @@ fn spurs(end: Place, path: [Place], ground: Terrain, shores: [List<Point>]) -> L
 }
 
 // The nearest place on each stone, each stretch of turf and each stretch of the bank itself that's
-// within reach.
+// within reach, and faces the end.
 fn edges_near(end: Point, path: [Place], ground: Terrain, shores: [List<Point>]) -> List<Point> {
   there_and_back: List<Point> = (path + path.reversed()).map(place => place)
   own = approaches(there_and_back, end, reach + Brush.bank.radius)
   own.filter_map(middle => rim_near(end, middle, Brush.bank.radius))
     + ground.stones.filter_map(stone => rim_near(end, stone.center, stone.radius))
-    + shores.flat_map(shore => approaches(shore, end, reach + tracing_error))
+    + shores
+      .flat_map(shore => approaches(shore, end, reach + tracing_error))
+      .filter(edge => faces(edge, end, ground))
+}
+
+// The water at this edge of the turf is on the end's side of it.
+fn faces(edge: Point, end: Point, ground: Terrain) -> Bool {
+  from_turf(edge.mix(end, 0.01), ground) > from_turf(edge.mix(end, -0.01), ground)
 }
 
 fn rim_near(end: Point, center: Point, radius: F64) -> Point? {
@@ -86,15 +95,48 @@ fn covers(bank: [Place], place: Point) -> Bool {
   false
 }
 
-// An end that's on land is near that land's own edge too, with no gap between them.
-fn is_across_water(edge: Point, end: Point, ground: Terrain) -> Bool {
-  var has_water = false
-  ground.grid.each_near(end, edge, 1.0, (cell, _) => {
+// Whether there's only water between an edge and the rim of a bank's first end.
+fn is_across_water(edge: Point, path: [Place], ground: Terrain) -> Bool {
+  end = path[0]
+
+  // A bank that has run into other land has to stand out from it to face what's beyond. But a dab
+  // on land can only be meant to close a gap, so it may fall a little short of that land's edge.
+  is_dab = path.all(place => ground.ground_at(place) is not :water)
+  rim = Brush.bank.radius + if is_dab { 1.0 } else { -0.5 }
+
+  // Once the bank has gone out of reach, the rest of it is like any other land.
+  leaves = path.find_where(place => (place - end).length() > reach + Brush.bank.radius)
+  rest = path[(leaves else path.size)..]
+  line_between(end.mix(edge, min(rim / (edge - end).length(), 1.0)), edge).all(place => {
+    from_turf(place, ground) > -tracing_error
+      and ground.stones.all(stone => stone.distance_to(place) > -tracing_error)
+      and not covers(rest, place)
+  })
+}
+
+// Whether a spur would reach water on the far side of turf, which digging can leave very thin.
+fn pokes_through(end: Point, tip: Point, ground: Terrain) -> Bool {
+  var pokes = false
+  ground.grid.each_near(end, tip, Brush.bank.radius, (cell, _) => {
     place = ground.grid.place_of(cell)
-    if (place - end).length() < (edge - end).length() and ground.ground_at(place) is :water {
-      has_water = true
-    }
+    if ground.shore[cell] <= 0.0 or (place - end).length() <= Brush.bank.radius { return }
+    is_turf = line_between(end.mix(tip, share_along(place, end, tip)), place)
+      .map(it => from_turf(it, ground) <= 0.0)
+    if not is_turf[0] and is_turf.has(true) { pokes = true }
   })
 
-  has_water
+  pokes
+}
+
+fn line_between(from: Point, to: Point) -> List<Point> {
+  List.filled_by(65, i => from.mix(to, F64(i) / 64.0))
+}
+
+// How far a place is from the turf, even between the middles of cells.
+fn from_turf(place: Point, ground: Terrain) -> F64 {
+  corner = place.map(it => it.floor())
+  [point(0, 0), point(1, 0), point(0, 1), point(1, 1)].sum(step => {
+    away = (place - corner - step).abs()
+    (1.0 - away.x) * (1.0 - away.y) * ground.shore_at(corner + step)
+  })
 }

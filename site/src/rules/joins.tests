@@ -240,16 +240,24 @@ test "a join adds no turf beyond the land that it meets, whatever lies there or 
 
   drawn = Terrain(Layout { grid: area, marks: marks + [:stroke(:bank, path)] })
   ground = with_bank(marks, path)
-  for cell, shore in drawn.shore {
-    is_beyond = (area.place_of(cell) - origin).dot(out) < 0.0
-    if is_beyond and shore > 0.0 and ground.shore[cell] <= 0.0 {
-      expect drawn.ground_at(area.place_of(cell)) is not :water
-    }
+  after = ground.depths()
+  for cell, depth in drawn.depths() {
+    if (area.place_of(cell) - origin).dot(out) < 0.0 { expect after[cell] == depth }
   }
 
   // The gap on the near side is still filled.
   if F64(setback) / 10.0 - 4.0 - thickness < 6.0 {
-    near_side = origin + out * (thickness + 0.3)
-    expect ground.shore_at(near_side + out * 0.5) <= 0.0
+    expect ground.shore_at(origin + out * (thickness + 0.8)) <= 0.0
   }
+}
+
+test "a dab on a bank that's been dug thin adds nothing past either side" (tenths: Thickness) {
+  set_time_limit(120s)
+  dug = 55.0 + F64(tenths) / 10.0
+  marks: List<Mark> = [
+    :stroke(:bank, places([(50, 25), (50, 75)])),
+    :stroke(:dig, places([(dug, 25), (dug, 75)])),
+  ]
+  dab = places([(each(46.2, dug - 9.2), 50)])
+  expect joined(dab, Terrain(Layout { grid: area, marks })) == dab
 }
