@@ -7,8 +7,9 @@ It's a web page written in Stet, and Stet's pages are experimental. It has only 
     stet run --watch    # serves it, with Node 22.15 or later
     stet test --scripts # the page's tests need Chromium
     stet prove
-    stet build && slow/two_windows.mjs    # two busy windows in real time, for some minutes
     stet release        # writes the site to site/dist
+
+After `stet build`, slow/two_windows.mjs tries two busy windows in real time, which takes several minutes.
 
 ## How to use it
 
@@ -29,6 +30,12 @@ It's a web page written in Stet, and Stet's pages are experimental. It has only 
 The browser keeps your ponds for next time. If it refuses a save, the page says so until one succeeds, and drops nothing to make room. A ready-made pond is laid out to suit the window, even when Undo or Redo brings it back, and one that you've changed keeps its shape, though it may turn.
 
 With several tabs open, what you build in one appears in the others, and clears their **Undo**. A tab waits with that while a pointer is making a mark in it, and one that can't save waits until it next tries. If two tabs change a pond before they've heard of each other's change, it gets both. Where one would spoil the other, as a dig near a new stone or a thirteenth bobber would, both ponds are kept in Ponds. So are the two ponds of tabs that each make a first mark in a ready-made one.
+
+These limits are accepted:
+- Undo goes back 100 steps, and takes seconds in a pond of hundreds of long strokes.
+- After a resize, Undo back to a ready-made pond lays it out afresh. That can swap its sides, and can leave its bobbers at rest.
+- The keys' ring can be left outside a ready-made pond after a resize.
+- A change in another tab can drop a stroke that the keys have begun.
 
 ## The rules that it keeps
 
