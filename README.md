@@ -27,7 +27,7 @@ After `stet build`, slow/two_windows.mjs tries two busy windows in real time, wh
 - **Sound** plays a note for each splash.
 - **Glow**, or G, tints the water by how much it has moved in the last two seconds or so. It stays gold however strong the waves are, with the ripples showing through. It's off when the page opens, and changes only the picture.
 
-The browser keeps your ponds for next time. If it refuses a save, the page says so until one succeeds, and drops nothing to make room. A ready-made pond is laid out to suit the window, even when Undo or Redo brings it back, and one that you've changed keeps its shape, though it may turn.
+The browser keeps your ponds for next time. If it refuses a save, the page says so until one succeeds, and drops no pond to make room. A ready-made pond is laid out to suit the window, even when Undo or Redo brings it back, and one that you've changed keeps its shape, though it may turn.
 
 With several tabs open, what you build in one appears in the others, and clears their **Undo**. A tab waits with that while a pointer is making a mark in it, and one that can't save waits until it next tries. If two tabs change a pond before they've heard of each other's change, it gets both. Where one would spoil the other, as a dig near a new stone or a thirteenth bobber would, both ponds are kept in Ponds. So are the two ponds of tabs that each make a first mark in a ready-made one.
 
@@ -93,9 +93,9 @@ These limits are accepted:
 - Your ponds share the browser's 5 MB or so, which is about a thousand long strokes.
 
 **Building in one tab never loses a mark that another has saved.** A busy tab can save over changes that it hasn't yet seen. So each save also leaves a small note of its change, under a key that begins "pond.note/". Any tab, or a later visit, makes the change again if the save lacks it.
-- Proved: when a tab takes in a change that it missed, every mark that's new in either tab is still in the list of marks of one of your ponds. It first keeps the ponds of both, except those that either has removed or changed. Making one pond of two then drops only marks that the other tab took back.
+- Proved: when a tab takes in a change that it missed, every mark that either tab has added is in one of your ponds, unless the very same mark was there before. It first keeps the ponds of both, except those that either has removed or changed. Making one pond of two then drops only marks that the other tab took back.
 - Only tested: that the marks in such a pond don't spoil each other, that a tab notices and follows another's saves, and that notes are written, found and made again. That's tried in generated sessions of two tabs that fall behind each other, and in real time with up to 1,000 long strokes.
-- Notes are kept for an hour, and give way sooner if the storage is full. A tab that's further behind than the oldest note can still save over a mark.
+- Notes are kept for an hour, and give way sooner if the storage is full. A tab that's further behind than the oldest note can still save over a mark, and so can a tab of a version from before notes.
 - If one tab removes a pond or undoes a mark just as another builds there, the new mark is kept, and what was removed may be too. Or the new mark may be left in a pond by itself.
 
 **Turning there and back gives exactly the pond that you had.** Marks are always made and saved as the pond was built, and only the ground on the screen is turned.
