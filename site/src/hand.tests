@@ -4,7 +4,7 @@ import ./helpers {
   shows_reeds, store_design, tap, tap_cell,
 }
 import ./rules/design { Design }
-import ./rules/grid { Grid }
+import ./rules/grids { usual_grid }
 import ./rules/layout { Layout }
 
 with test_tabs
@@ -24,7 +24,7 @@ test "where the balloon covers a bobber the tap is the balloon's, and just besid
   tab = open_blank_tab()
   tab.set_frame_rate(5)
   marks: List<Mark> = [:bobber(point(column, 70)), :bobber(point(260, 140))]
-  layout = Layout { grid: Grid { columns: 337, rows: 225 }, marks }
+  layout = Layout { grid: usual_grid, marks }
   store_design(tab, Design { layout, scene: none })
   tab.visit("/")
   wait(200ms)

@@ -2,17 +2,16 @@ import random
 import test_tabs { BrowserTab, css, open_blank_tab, wait }
 import ./helpers { open_page, pond, saved_design, store_design, water_color }
 import ./rules/design { Design }
-import ./rules/grid { Grid, point }
+import ./rules/grid { point }
+import ./rules/grids { usual_grid }
 import ./rules/layout { Layout, Mark, Stone }
 
 with test_tabs
 
-const wide = Grid { columns: 337, rows: 225 }
-
 // The menu tells these apart by how many marks they have.
 fn with_stones(count: Int) -> Layout {
   Layout {
-    grid: wide,
+    grid: usual_grid,
     marks: List.filled_by(count, i => {
       Mark.stone(Stone { center: point(60.0 + 7.0 * F64(i), 170), radius: 6 })
     }),
@@ -22,7 +21,7 @@ fn with_stones(count: Int) -> Layout {
 fn open_with_shelf(shelf: [Layout]) -> BrowserTab {
   tab = open_blank_tab()
   tab.set_frame_rate(5)
-  store_design(tab, Design { layout: Scene.oval.layout(wide), scene: :oval, shelf })
+  store_design(tab, Design { layout: Scene.oval.layout(usual_grid), scene: :oval, shelf })
   tab.visit("/")
   wait(400ms)
   tab
@@ -46,7 +45,7 @@ test "with 30 kept ponds on a phone, the ready-made ones are in sight and any ca
 
 const picture = css(".own canvas")
 
-// What the only picture shows at a place on the wide grid.
+// What the only picture shows at a place on the usual grid.
 fn pictured_at(tab: BrowserTab, x: F64, y: F64) -> Str {
   color = tab.color_at(picture, x * 96.0 / 336.0, 32.0 + (y - 112.0) * 0.8 * 96.0 / 336.0)
   match color.r {
@@ -70,7 +69,7 @@ test "a pond's picture has its shore, banks, stones and shallows, less what was 
     :stroke(:shallows, [point(280, 140)]),
     :stroke(:bank, [point(70, 140)]),
   ]
-  tab = open_with_shelf([Layout { grid: wide, marks }])
+  tab = open_with_shelf([Layout { grid: usual_grid, marks }])
   tab.click("Ponds")
   upper = [5.0, 100.0, 160.0, 220.0, 280.0].map(x => pictured_at(tab, x, 80))
   expect upper == ["turf", "turf", "sand", "stone", "water"]
@@ -86,7 +85,7 @@ test "a pond's picture has its reeds, in the water alone and less what was dug" 
     :stroke(:reeds, [point(0, 110), point(240, 110)]),
     :stroke(:dig, [point(160, 60), point(160, 180)]),
   ]
-  tab = open_with_shelf([Layout { grid: wide, marks }])
+  tab = open_with_shelf([Layout { grid: usual_grid, marks }])
   tab.click("Ponds")
   row = [3.0, 60.0, 100.0, 160.0, 220.0, 280.0].map(x => pictured_at(tab, x, 110))
   expect row == ["turf", "reeds", "turf", "water", "reeds", "water"]
@@ -100,7 +99,7 @@ test "a pond's picture has its bobbers, less those that were dug or built over" 
     :stroke(:dig, [point(160, 60), point(160, 180)]),
     :stone(Stone { center: point(220, 110), radius: 11 }),
   ]
-  tab = open_with_shelf([Layout { grid: wide, marks: bobbers + marks }])
+  tab = open_with_shelf([Layout { grid: usual_grid, marks: bobbers + marks }])
   tab.click("Ponds")
   row = [60.0, 100.0, 160.0, 220.0].map(x => pictured_at(tab, x, 110))
   expect row == ["bobber", "turf", "water", "stone"]

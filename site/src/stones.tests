@@ -5,12 +5,10 @@ import test_tabs { BrowserTab, TestColor, css, open_blank_tab, wait }
 import ./helpers { store_design, water_color }
 import ./rules/design { Design }
 import ./rules/grid { Grid, Point, point }
+import ./rules/grids { sideways_grid, upright_grid, usual_grid }
 import ./rules/layout { Layout, Mark, Stone }
 
 with test_tabs
-
-const usual = Grid { columns: 337, rows: 225 }
-const sideways = Grid { columns: 344, rows: 156 }
 
 fn stone(x: F64, y: F64, radius: F64 = 11.0) -> Mark {
   :stone(Stone { center: point(x, y), radius })
@@ -18,7 +16,7 @@ fn stone(x: F64, y: F64, radius: F64 = 11.0) -> Mark {
 
 fn open_with(
   marks: List<Mark>,
-  grid: Grid = usual,
+  grid: Grid = usual_grid,
   window: (Int, Int) = (1280, 800),
 ) -> BrowserTab {
   tab = open_blank_tab()
@@ -49,7 +47,7 @@ fn lets_ripples_in(tab: BrowserTab) -> Bool {
 }
 
 fn inside_ring(tab: BrowserTab) -> List<TestColor> {
-  left = pixel_of(tab, usual, point(248, 101))
+  left = pixel_of(tab, usual_grid, point(248, 101))
   List.filled_by(8, i => water_color(tab, left.x + 10.0 * F64(i), left.y))
 }
 
@@ -62,7 +60,7 @@ test "a ring of stones that lets ripples in shows water in its gaps" {
   set_time_limit(120s)
   tab = open_ring([80, 104.5, 129])
   for x in [230.0, 290.0] {
-    expect [92.25, 116.75].map(y => cover_at(tab, usual, point(x, y))) == [0, 0]
+    expect [92.25, 116.75].map(y => cover_at(tab, usual_grid, point(x, y))) == [0, 0]
   }
 
   expect lets_ripples_in(tab)
@@ -72,7 +70,7 @@ test "a ring of stones that touch shows no water between them, and keeps ripples
   set_time_limit(120s)
   tab = open_ring([80, 101, 122])
   for x in [230.0, 290.0] {
-    expect List.filled_by(42, i => cover_at(tab, usual, point(x, 80.0 + F64(i)))).min() == 255
+    expect List.filled_by(42, i => cover_at(tab, usual_grid, point(x, 80.0 + F64(i)))).min() == 255
   }
 
   expect not lets_ripples_in(tab)
@@ -80,25 +78,25 @@ test "a ring of stones that touch shows no water between them, and keeps ripples
 
 test "water shows between two of the largest stones" {
   tab = open_with([stone(230, 70, radius: 30), stone(230, 133, radius: 30)])
-  expect cover_at(tab, usual, point(230, 101.5)) == 0
+  expect cover_at(tab, usual_grid, point(230, 101.5)) == 0
 }
 
 test "water shows between two stones before and after the pond turns" {
   set_time_limit(120s)
-  tab = open_with([stone(230, 78), stone(254.5, 78)], grid: sideways, window: (800, 390))
-  expect cover_at(tab, sideways, point(242.25, 78)) == 0
+  tab = open_with([stone(230, 78), stone(254.5, 78)], grid: sideways_grid, window: (800, 390))
+  expect cover_at(tab, sideways_grid, point(242.25, 78)) == 0
   tab.resize(390, 800)
   wait(600ms)
-  covers = [230.0, 242.25, 254.5].map(y => cover_at(tab, sideways.turned(), point(77, y)))
+  covers = [230.0, 242.25, 254.5].map(y => cover_at(tab, upright_grid, point(77, y)))
   expect covers == [255, 0, 255]
 }
 
 test "a stone of any size covers its own ground, and no water, give or take half a cell" {
   set_time_limit(5m)
   (grid, window, is_turned) = each(
-    (usual, (1280, 800), false),
-    (sideways, (390, 800), true),
-    (sideways.turned(), (800, 390), true),
+    (usual_grid, (1280, 800), false),
+    (sideways_grid, (390, 800), true),
+    (upright_grid, (800, 390), true),
   )
   var chance = random.new(window.0)
   radii = [6.0, 30.0, 6.0 + 24.0 * chance.float(), 6.0 + 24.0 * chance.float()]

@@ -5,7 +5,8 @@ import random
 import test_tabs { BrowserTab, css, open_blank_tab, wait }
 import ./helpers { is_land, pixel_of, pond, saved_design, store_design, tap_cell, visit_scene }
 import ./rules/design { Design }
-import ./rules/grid { Grid, Point, point }
+import ./rules/grid { Point, point }
+import ./rules/grids { usual_grid }
 import ./rules/layout { Layout }
 
 with test_tabs
@@ -23,8 +24,7 @@ fn stored_in(tab: BrowserTab) -> Map<Text, Text> {
 
 // Both show the same pond of one's own, with Stone in hand.
 fn Tabs.new() -> Tabs {
-  grid = Grid { columns: 337, rows: 225 }
-  layout = Layout { grid, marks: [:stroke(:shallows, [point(100, 60)])] }
+  layout = Layout { grid: usual_grid, marks: [:stroke(:shallows, [point(100, 60)])] }
   sides: List<Side> = ["first", "second"].map(browser => {
     tab = open_blank_tab(browser: browser)
     tab.set_frame_rate(1)

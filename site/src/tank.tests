@@ -1,4 +1,5 @@
 import ./rules/grid { Point, point }
+import ./rules/grids { usual_grid }
 import ./rules/layout { Layout, Mark, Stone }
 import ./rules/scenes { Scene, fringe }
 
@@ -47,21 +48,20 @@ fn started(grid: Grid, marks: [Mark]) -> Tank {
 
 test "a pair's glow is bright between two dark lanes, and holds steady" {
   set_time_limit(5m)
-  wide = Grid { columns: 337, rows: 225 }
-  var tank = started(wide, [fringe(wide), :bobber(point(130, 99)), :bobber(point(130, 125))])
+  var tank =
+    started(usual_grid, [fringe(usual_grid), :bobber(point(130, 99)), :bobber(point(130, 125))])
   run(edit tank, 12)
-  steady = tank.glow.levels[wide.cell_at(point(210, 112))]
+  steady = tank.glow.levels[usual_grid.cell_at(point(210, 112))]
   for _ in 0..6 {
     _ = tank.advance(0.05)
     found = reds_at(edit tank, true, [point(210, 112), point(210, 84), point(210, 140)])
     expect found[0] > 190 and found[1] < 60 and found[2] < 60
-    expect (Int(tank.glow.levels[wide.cell_at(point(210, 112))]) - steady).abs() < steady / 15
+    expect (Int(tank.glow.levels[usual_grid.cell_at(point(210, 112))]) - steady).abs() < steady / 15
   }
 }
 
 test "the glow shows the sandbar's streak, and three beams behind the two gaps" {
   set_time_limit(5m)
-  wide = Grid { columns: 337, rows: 225 }
   (scene, bright, dark) = each(
     (
       Scene.sandbar,
@@ -75,7 +75,7 @@ test "the glow shows the sandbar's streak, and three beams behind the two gaps" 
     ),
   )
 
-  var tank = Tank(Terrain(scene.layout(wide)), scene.balloon(wide))
+  var tank = Tank(Terrain(scene.layout(usual_grid)), scene.balloon(usual_grid))
   tank.start_bobbers()
   run(edit tank, 12)
   expect reds_at(edit tank, true, bright).all(red => red > 130)
@@ -132,15 +132,15 @@ test "a turn carries the bobbers round, with the time that they had left" {
 
 test "eight bobbers with no reeds glow gold, with no cream, and their ripples show through" {
   set_time_limit(5m)
-  wide = Grid { columns: 337, rows: 225 }
-  var tank = started(wide, List.filled_by(8, i => Mark.bobber(point(70, 100.0 + 12.0 * F64(i)))))
+  var tank =
+    started(usual_grid, List.filled_by(8, i => Mark.bobber(point(70, 100.0 + 12.0 * F64(i)))))
   run(edit tank, 12)
-  bytes = tank.paint(true)
+  (bytes, columns) = (tank.paint(true), usual_grid.columns)
   var strong_cells = 0
   for cell, level in tank.glow.levels {
     if level < 24_000 { continue }
     strong_cells += 1
-    color = bytes[8 * (cell / 337 * 2 * 337 + cell % 337)..][..3]
+    color = bytes[8 * (cell / columns * 2 * columns + cell % columns)..][..3]
     expect color[0] >= color[1] and Int(color[1]) > Int(color[2]) + 100
   }
 
@@ -148,7 +148,8 @@ test "eight bobbers with no reeds glow gold, with no cream, and their ripples sh
 
   // Each wavelength along the middle of the beam has a bright crest and a dim trough.
   for start in 80..250 by 17 {
-    greens = List.filled_by(2 * 17, x => Int(bytes[4 * (2 * 142 * 2 * 337 + 2 * start + x) + 1]))
+    greens =
+      List.filled_by(2 * 17, x => Int(bytes[4 * (2 * 142 * 2 * columns + 2 * start + x) + 1]))
     expect greens.any(crest => greens.any(trough => crest > trough + 35))
   }
 }

@@ -1,3 +1,5 @@
+import ../rules/grids { sideways_grid, upright_grid, usual_grid }
+
 type Pixels = Int where 0 <= it <= 8000
 
 test "the pond fits any window, and a pixel leads back to its place" (
@@ -31,8 +33,13 @@ test "a higher balloon is always drawn higher, and at its true height away from 
 
 // Turned, its cells are 736 / 301.4 pixels wide, and that's 1.25 times 670.07 / 343.
 test "a turn has to make the cells a quarter larger" {
-  wide = Grid { columns: 344, rows: 156 }
-  expect gains_by_turning(wide, point(670, 800)) and not gains_by_turning(wide, point(671, 800))
-  expect not gains_by_turning(wide, point(800, 390))
-  expect gains_by_turning(wide.turned(), point(800, 390))
+  expect gains_by_turning(sideways_grid, point(670, 800))
+    and not gains_by_turning(sideways_grid, point(671, 800))
+  expect not gains_by_turning(sideways_grid, point(800, 390))
+  expect gains_by_turning(upright_grid, point(800, 390))
+}
+
+test "the usual window and a phone's give the grids that the tests share" {
+  windows = [point(1280, 800), point(800, 390), point(390, 800)]
+  expect windows.map(grid_for) == [usual_grid, sideways_grid, upright_grid]
 }

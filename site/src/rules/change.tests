@@ -1,11 +1,10 @@
 import ./grid { point }
+import ./grids { usual_grid }
 import ./layout { Stone }
-
-const area = Grid { columns: 337, rows: 225 }
 
 fn stone(number: Int) -> Mark { :stone(Stone { center: point(F64(number), 60), radius: 6 }) }
 
-fn pond_of(stones: [Int]) -> Layout { Layout { grid: area, marks: stones.map(stone) } }
+fn pond_of(stones: [Int]) -> Layout { Layout { grid: usual_grid, marks: stones.map(stone) } }
 
 fn marks_in(design: Design) -> List<Mark> { design.ponds().flat_map(pond => pond.marks) }
 
@@ -22,7 +21,7 @@ fn after_deeds(start: Design, deeds: [Deed], first_stone: Int) -> (Design, List<
         design.scene = none
       }
       :undo => design = history.pop() else continue
-      :choose_pond => design.lay_out(:open, area)
+      :choose_pond => design.lay_out(:open, usual_grid)
       :bring_back | :remove if design.shelf.is_empty() => continue
       :bring_back => design.bring_back(0)
       :remove => design.remove(0)

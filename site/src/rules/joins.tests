@@ -1,5 +1,6 @@
 import math { tau }
 import ./grid { Grid, Point, point }
+import ./grids { usual_grid }
 import ./layout { Layout, Mark, Stone }
 
 const area = Grid { columns: 100, rows: 100 }
@@ -193,11 +194,10 @@ test "a bank doesn't join reeds" {
 }
 
 test "a bank that ends against another makes a plain T, and spares a bobber on the far side" {
-  grid = Grid { columns: 337, rows: 225 }
   marks: List<Mark> = [:stroke(:bank, places([(60, 70), (60, 150)])), :bobber(point(55, 110))]
   column = each(62.0, 64.2, 64.8, 66.0, 70.0, 73.0, 75.0)
   path = places([(110, 110), (column, 110)])
-  var ground = Terrain(Layout { grid, marks })
+  var ground = Terrain(Layout { grid: usual_grid, marks })
   ground.add_finished([:stroke(:bank, joined(each(path, path.reversed()), ground))])
   for row in 100..=120 { expect ground.shore_at(point(55, F64(row))) > 0.0 }
   water = List.filled_by(54, i => ground.shore_at(point(F64(56 + i), 110))).count(it => it > 0.0)

@@ -1,4 +1,5 @@
 // Each scene does what its caption says.
+import ./grids { sideways_grid }
 import ./terrain { Terrain }
 import ./water { Water }
 
@@ -52,12 +53,8 @@ test "the walled pool stays a mirror, while waves bend right around it" {
 
 test "three scenes have reeds, and bobbers that are afloat and clear of the balloon's first landing" {
   scene = each(Scene.all)
-  shape = each(
-    wide,
-    Grid { columns: 155, rows: 346 },
-    Grid { columns: 344, rows: 156 },
-    Grid { columns: 232, rows: 232 },
-  )
+  shape =
+    each(wide, Grid { columns: 155, rows: 346 }, sideways_grid, Grid { columns: 232, rows: 232 })
   terrain = Terrain(scene.layout(shape))
   expect terrain.bobbers.size == match scene {
     :sandbar | :gaps => 1

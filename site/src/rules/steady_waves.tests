@@ -1,17 +1,16 @@
 // What bobbers and reeds do in the pond that a window of 1280 by 800 gives.
 import ./balloon { Balloon }
 import ./grid { Grid, Point, point }
+import ./grids { sideways_grid, usual_grid }
 import ./layout { Layout, Mark }
 import ./pond { Pond }
 import ./scenes { Scene, fringe }
 import ./terrain { Terrain }
 import ./water { steps_per_second }
 
-const wide = Grid { columns: 337, rows: 225 }
-
 // The empty pond with a stroke of reeds along its whole shoreline, and then these marks.
 fn fringed(marks: [Mark]) -> Terrain {
-  Terrain(Layout { grid: wide, marks: [fringe(wide)] + marks })
+  Terrain(Layout { grid: usual_grid, marks: [fringe(usual_grid)] + marks })
 }
 
 fn started(take terrain: Terrain) -> Pond {
@@ -60,7 +59,7 @@ test "a bobber's crests are 17 cells apart in deep water, and 10 over shallows" 
   (marks, apart) = each((List<Mark>(), 17), (patch, 10))
   var pond = started(fringed(marks + [:bobber(point(110, 112))]))
   run(edit pond, 12 * steps_per_second)
-  row = pond.water.heights[112 * wide.columns..]
+  row = pond.water.heights[112 * usual_grid.columns..]
   crests =
     List.filled_by(70, i => 135 + i).filter(x => row[x - 1] < row[x] and row[x] >= row[x + 1])
   expect crests.size >= 4
@@ -85,7 +84,7 @@ test "a bobber's rings are about as high as a landing's" {
   var tallest = 0
   for _ in 0..3 * steps_per_second {
     _ = landing.step()
-    tallest = max(tallest, landing.water.heights[wide.cell_at(point(150, 112))])
+    tallest = max(tallest, landing.water.heights[usual_grid.cell_at(point(150, 112))])
   }
 
   swing = swings(edit bobbing, [point(150, 112)])[0]
@@ -95,7 +94,7 @@ test "a bobber's rings are about as high as a landing's" {
 test "a bobber's waves stay on its own side of the pool's wall, even with reeds across that" {
   set_time_limit(5m)
   is_inside = each(false, true)
-  var walled = Scene.pool.layout(wide)
+  var walled = Scene.pool.layout(usual_grid)
   walled.marks.push(:bobber(point(if is_inside { 213.0 } else { 130.0 }, 112)))
   walled.marks.push(:stroke(:reeds, [point(145, 112), point(190, 112)]))
   var pond = started(Terrain(walled))
@@ -104,12 +103,13 @@ test "a bobber's waves stay on its own side of the pool's wall, even with reeds 
 
   // The middle of the wall is 47 cells from the middle of the pool.
   for cell, height in pond.water.heights {
-    expect height == 0 or ((wide.place_of(cell) - point(212.8, 112)).length() < 47.0) == is_inside
+    expect height == 0
+      or ((usual_grid.place_of(cell) - point(212.8, 112)).length() < 47.0) == is_inside
   }
 }
 
 // The ponds of the usual window, of an upright phone and of one on its side.
-const shapes = [wide, Grid { columns: 157, rows: 341 }, Grid { columns: 344, rows: 156 }]
+const shapes = [usual_grid, Grid { columns: 157, rows: 341 }, sideways_grid]
 
 // The place that's this many cells along a pond from its middle, and this many across.
 fn from_middle(grid: Grid, along: F64, across: F64) -> Point {
