@@ -1,6 +1,7 @@
 import test_tabs { BrowserTab, TestColor, css, open_tab, wait }
 import ./helpers {
-  drag, is_land, open_page, open_pond, shows_balloon, tap, visit_scene, water_color,
+  drag, drag_cells, is_land, is_land_at_cell, open_page, open_pond, pixel_of, shows_balloon,
+  shows_bobber, tap, tap_cell, visit_scene, water_box, water_color,
 }
 
 with test_tabs
@@ -17,6 +18,14 @@ test "the page opens on a mirror, which the falling balloon breaks" {
 test "the lawn surrounds the water" {
   tab = open_tab("/")
   expect tab.color_at(css("#land"), 5, 5).a == 255 and tab.color_at(css("#land"), 640, 420).a == 0
+}
+
+test "in the usual window, the water lies between the title and the tools" {
+  tab = open_page()
+  for (column, row, x, y) in [(0.0, 0.0, 40.35, 96.37), (336.0, 224.0, 1239.63, 736.0)] {
+    pixel = pixel_of(tab, column, row)
+    expect (pixel.0 - x).abs() < 0.1 and (pixel.1 - y).abs() < 0.1
+  }
 }
 
 test "a tap on the water sends the balloon there" {
@@ -106,26 +115,22 @@ test "a bank that ends against another leaves no knob of turf, and the bobber be
   set_time_limit(120s)
   tab = open_pond()
   tab.click("Bank")
-  drag(tab, [helpers.pixel_of(60, 70), helpers.pixel_of(60, 150)])
+  drag_cells(tab, [(60, 70), (60, 150)])
   tab.click("Bobber")
-  helpers.tap_cell(tab, 55, 110)
+  tap_cell(tab, 55, 110)
   tab.click("Bank")
-  drag(tab, [helpers.pixel_of(110, 110), helpers.pixel_of(64.8, 110)])
-  (x, y) = helpers.pixel_of(54.5, 109)
-  expect helpers.shows_bobber(tab, 55, 110) and not is_land(tab, x, y)
+  drag_cells(tab, [(110, 110), (64.8, 110)])
+  expect shows_bobber(tab, 55, 110) and not is_land_at_cell(tab, 54.5, 109)
 }
 
 fn joins_in(tab: BrowserTab) -> (Bool, Bool) { (is_land(tab, 900, 116), is_land(tab, 900, 676)) }
 
 test "a loop that was saved with a narrow gap still has it" {
   set_time_limit(120s)
-  tab = open_page()
-  tab.store(
-    :local,
-    "pond",
-    `{"design":{"layout":{"grid":{"columns":337,"rows":225},"marks":[{"stroke":["bank",[{"x":207.2,"y":134.5},{"x":207.2,"y":113.5},{"x":243.6,"y":113.5},{"x":243.6,"y":176.5},{"x":207.2,"y":176.5},{"x":207.2,"y":145}]]}]}}}`,
+  tab = open_page(
+    saved: `{"design":{"layout":{"grid":{"columns":337,"rows":225},"marks":[{"stroke":["bank",[{"x":207.2,"y":134.5},{"x":207.2,"y":113.5},{"x":243.6,"y":113.5},{"x":243.6,"y":176.5},{"x":207.2,"y":176.5},{"x":207.2,"y":145}]]}]}}}`,
+    run_for: 0s,
   )
-  tab.reload()
   expect is_land(tab, 910, 500) and not keeps_ripples_from(tab, 810, 500)
 }
 
@@ -162,13 +167,13 @@ test "a ready-made pond turns to fit a phone, and so does a wide one that Undo g
   visit_scene(tab, "Open water")
   tab.resize(360, 740)
   wait(1s)
-  tall = tab.bounding_box(css("#water"))
+  tall = water_box(tab)
   expect tall.height > 600.0 and tall.width < 365.0
   for box in tab.bounding_boxes(css("button")) { expect 0.0 <= box.x <= 360.0 - box.width }
 
   tab.click("Undo")
   wait(1400ms)
-  turned = tab.bounding_box(css("#water"))
+  turned = water_box(tab)
   expect (turned.width.round(), turned.height.round()) == (362.0, 433.0)
   expect tab.is_visible("1 splash")
 }

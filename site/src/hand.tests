@@ -1,11 +1,8 @@
-import test_tabs { BrowserTab, css, open_blank_tab, wait }
+import test_tabs { BrowserTab, css, wait }
 import ./helpers {
-  drag, is_bobbing, open_page, open_pond, pixel_of, pond, saved_design, shows_balloon, shows_bobber,
-  shows_reeds, store_design, tap, tap_cell,
+  drag, is_bobbing, open_page, open_pond, pixel_of, pond, save_with_marks, saved_design,
+  shows_balloon, shows_bobber, shows_reeds, tap, tap_cell,
 }
-import ./rules/design { Design }
-import ./rules/grids { usual_grid }
-import ./rules/layout { Layout }
 
 with test_tabs
 
@@ -21,13 +18,8 @@ test "a tap on one side of the balloon bats it the other way" {
 test "where the balloon covers a bobber the tap is the balloon's, and just beside it the bobber's" {
   set_time_limit(120s)
   (column, is_covered) = each((176.0, true), (186.0, false))
-  tab = open_blank_tab()
-  tab.set_frame_rate(5)
   marks: List<Mark> = [:bobber(point(column, 70)), :bobber(point(260, 140))]
-  layout = Layout { grid: usual_grid, marks }
-  store_design(tab, Design { layout, scene: none })
-  tab.visit("/")
-  wait(200ms)
+  tab = open_page(saved: save_with_marks(marks), run_for: 200ms)
   expect shows_balloon(tab, 640, 290)
   tap_cell(tab, column, 68)
   wait(1s)
@@ -82,7 +74,7 @@ test "a stone or a bank removes a bobber only if it's over it when it's finished
   tab = open_pond()
   tab.click("Bobber")
   tap_cell(tab, 260, 140)
-  (x, y) = pixel_of(260, 140)
+  (x, y) = pixel_of(tab, 260, 140)
   tab.click("Stone")
   drag(tab, [(x + 50.0, y), (x + 150.0, y), (x + 80.0, y)])
   expect is_bobbing(tab, 260, 140)

@@ -1,6 +1,9 @@
 import random
-import test_tabs { BrowserTab, css, open_blank_tab, wait }
-import ./helpers { open_page, pond, saved_design, store_design, water_color }
+import test_tabs { BrowserTab, css, wait }
+import ./helpers {
+  open_page, open_pond, pond, save_with_shelf, saved_design, shows_balloon, store_design, tap,
+  tap_cell, visit_scene, water_color, with_stones,
+}
 import ./rules/design { Design }
 import ./rules/grid { point }
 import ./rules/grids { usual_grid }
@@ -8,28 +11,9 @@ import ./rules/layout { Layout, Mark, Stone }
 
 with test_tabs
 
-// The menu tells these apart by how many marks they have.
-fn with_stones(count: Int) -> Layout {
-  Layout {
-    grid: usual_grid,
-    marks: List.filled_by(count, i => {
-      Mark.stone(Stone { center: point(60.0 + 7.0 * F64(i), 170), radius: 6 })
-    }),
-  }
-}
-
-fn open_with_shelf(shelf: [Layout]) -> BrowserTab {
-  tab = open_blank_tab()
-  tab.set_frame_rate(5)
-  store_design(tab, Design { layout: Scene.oval.layout(usual_grid), scene: :oval, shelf })
-  tab.visit("/")
-  wait(400ms)
-  tab
-}
-
 test "with 30 kept ponds on a phone, the ready-made ones are in sight and any can be chosen" {
   set_time_limit(5m)
-  tab = open_with_shelf(List.filled_by(30, i => with_stones(i + 2)))
+  tab = open_page(saved: save_with_shelf(List.filled_by(30, i => with_stones(i + 2))))
   tab.resize(390, 800)
   for count in [31, 16, 2] {
     tab.click("Ponds")
@@ -69,7 +53,7 @@ test "a pond's picture has its shore, banks, stones and shallows, less what was 
     :stroke(:shallows, [point(280, 140)]),
     :stroke(:bank, [point(70, 140)]),
   ]
-  tab = open_with_shelf([Layout { grid: usual_grid, marks }])
+  tab = open_page(saved: save_with_shelf([Layout { grid: usual_grid, marks }]))
   tab.click("Ponds")
   upper = [5.0, 100.0, 160.0, 220.0, 280.0].map(x => pictured_at(tab, x, 80))
   expect upper == ["turf", "turf", "sand", "stone", "water"]
@@ -85,7 +69,7 @@ test "a pond's picture has its reeds, in the water alone and less what was dug" 
     :stroke(:reeds, [point(0, 110), point(240, 110)]),
     :stroke(:dig, [point(160, 60), point(160, 180)]),
   ]
-  tab = open_with_shelf([Layout { grid: usual_grid, marks }])
+  tab = open_page(saved: save_with_shelf([Layout { grid: usual_grid, marks }]))
   tab.click("Ponds")
   row = [3.0, 60.0, 100.0, 160.0, 220.0, 280.0].map(x => pictured_at(tab, x, 110))
   expect row == ["turf", "reeds", "turf", "water", "reeds", "water"]
@@ -99,7 +83,7 @@ test "a pond's picture has its bobbers, less those that were dug or built over" 
     :stroke(:dig, [point(160, 60), point(160, 180)]),
     :stone(Stone { center: point(220, 110), radius: 11 }),
   ]
-  tab = open_with_shelf([Layout { grid: usual_grid, marks: bobbers + marks }])
+  tab = open_page(saved: save_with_shelf([Layout { grid: usual_grid, marks: bobbers + marks }]))
   tab.click("Ponds")
   row = [60.0, 100.0, 160.0, 220.0].map(x => pictured_at(tab, x, 110))
   expect row == ["bobber", "turf", "water", "stone"]
@@ -112,7 +96,7 @@ fn listed(tab: BrowserTab) -> List<Int> {
 
 test "a pond is removed and put back while the ripples go on, and stays removed in every tab" {
   set_time_limit(5m)
-  tab = open_with_shelf([1, 2, 3].map(with_stones))
+  tab = open_page(saved: save_with_shelf([1, 2, 3].map(with_stones)))
 
   // This is too small a change for the oval to be laid out again.
   tab.resize(1260, 800)
@@ -139,7 +123,7 @@ test "a pond is removed and put back while the ripples go on, and stays removed 
 
 test "a finger, a double click or a held key removes just one pond" {
   set_time_limit(5m)
-  tab = open_with_shelf([1, 2, 30].map(with_stones))
+  tab = open_page(saved: save_with_shelf([1, 2, 30].map(with_stones)))
   tab.click("Ponds")
   match each(0..3) {
     0 => tab.tap("Remove pond 2")
@@ -173,11 +157,11 @@ fn touch(tab: BrowserTab, x: F64, y: F64) {
 
 test "a double click on a pond of one's own opens it, and digs nothing" {
   set_time_limit(120s)
-  tab = helpers.open_pond()
+  tab = open_pond()
   tab.click("Stone")
-  helpers.tap_cell(tab, 280, 130)
+  tap_cell(tab, 280, 130)
   built = saved_design(tab).layout
-  helpers.visit_scene(tab, "Echo oval")
+  visit_scene(tab, "Echo oval")
   for button in ["Dig", "Ponds"] { tab.click(button) }
   tab.double_click(item("Your pond"))
   expect saved_design(tab).layout == built and built.marks.size == 1
@@ -187,7 +171,7 @@ test "a double click on a pond of one's own opens it, and digs nothing" {
 
 test "a double click or tap on a ready-made pond sets no stone, but a tap a second later does" {
   set_time_limit(120s)
-  tab = helpers.open_pond()
+  tab = open_pond()
   for button in ["Stone", "Ponds"] { tab.click(button) }
   (x, y) = middle_of(tab, item("Walled pool"))
   if each(false, true) {
@@ -199,7 +183,7 @@ test "a double click or tap on a ready-made pond sets no stone, but a tap a seco
 
   expect saved_design(tab).scene == :pool
   wait(1s)
-  helpers.tap(tab, x, y)
+  tap(tab, x, y)
   expect saved_design(tab).layout.stones().size == 1
 }
 
@@ -208,13 +192,13 @@ fn press_twice(tab: BrowserTab, target: Str, is_finger: Bool, drift: F64) {
   (x, y) = middle_of(tab, target)
   if is_finger { tab.tap(target) } else { tab.click(target) }
   wait(400ms)
-  if is_finger { touch(tab, x + 25.0 * drift, y) } else { helpers.tap(tab, x + 5.0 * drift, y) }
+  if is_finger { touch(tab, x + 25.0 * drift, y) } else { tap(tab, x + 5.0 * drift, y) }
 }
 
 test "no control that uncovers the pond lets a second press through to it, whatever's in hand" {
   set_time_limit(10m)
   is_finger = each(false, true)
-  tab = open_with_shelf([with_stones(1)])
+  tab = open_page(saved: save_with_shelf([with_stones(1)]))
 
   // In a shorter window, the list of keys ends over the tools.
   tab.resize(if is_finger { 390 } else { 1280 }, 1300)
@@ -235,17 +219,17 @@ test "a double click in Ponds doesn't bat the balloon, and a tap elsewhere build
   tab.click("Ponds")
   press_twice(tab, item("Open water"), false, 0)
   wait(1s)
-  expect helpers.shows_balloon(tab, 640, 370)
+  expect shows_balloon(tab, 640, 370)
   for button in ["Stone", "Ponds"] { tab.click(button) }
   (x, y) = middle_of(tab, item("Open water"))
   tab.click(item("Open water"))
-  helpers.tap(tab, x - 20.0, y)
+  tap(tab, x - 20.0, y)
   expect saved_design(tab).layout.stones().size == 1
 }
 
 test "a tab that missed a save acts on the pond that was picked, even in the middle of a mark" {
   set_time_limit(5m)
-  tab = open_with_shelf([2, 3].map(with_stones))
+  tab = open_page(saved: save_with_shelf([2, 3].map(with_stones)))
   missed = Design { layout: with_stones(9), scene: none, shelf: [2, 3].map(with_stones) }
   store_design(tab, missed, is_heard: false)
   for key in ["2", "m"] { tab.press(key) }
@@ -262,9 +246,9 @@ fn is_shelved(tab: BrowserTab, stones: Int) -> Bool {
 
 test "Glow is off when the page opens, and its button and its key turn it on and off" {
   set_time_limit(120s)
-  tab = helpers.open_pond()
+  tab = open_pond()
   tab.click("Bobber")
-  helpers.tap_cell(tab, 260, 112)
+  tap_cell(tab, 260, 112)
   wait(2s)
   expect tab.attribute("Glow", "aria-pressed") == "false" and not is_golden(tab)
   tab.click("Glow")

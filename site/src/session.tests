@@ -1,11 +1,11 @@
 // When the bobbers run.
-import test_tabs { BrowserTab, becomes_true, css, wait }
+import test_tabs { BrowserTab, becomes_true, wait }
 import ./hand
-import ./rules/grid { point }
 import ./helpers {
-  is_bobbing, open_page, open_pond, pixel_of, pond, shows_bobber, tap_cell, visit_scene,
-  water_color,
+  is_bobbing, open_page, open_pond, pixel_of, pond, resize, saved_design, shows_bobber,
+  store_design, tap_cell, visit_scene, water_box, water_color,
 }
+import ./rules/grid { point }
 
 with test_tabs
 
@@ -52,10 +52,10 @@ test "a tap on a bobber stops them all and another starts them, with any tool bu
   tap_cell(tab, 260, 140)
   wait(1s)
   expect not is_bobbing(tab, 260, 100)
-  (x, y) = pixel_of(260, 140)
+  (x, y) = pixel_of(tab, 260, 140)
   tab.finger_down(pond, x + 15.0, y - 10.0)
   tab.finger_up()
-  expect is_bobbing(tab, 260, 100) and helpers.saved_design(tab).layout.marks.size == 2
+  expect is_bobbing(tab, 260, 100) and saved_design(tab).layout.marks.size == 2
 }
 
 test "Undo, Redo, a resize and another tab don't start them" {
@@ -67,10 +67,7 @@ test "Undo, Redo, a resize and another tab don't start them" {
     expect not is_bobbing(tab, 260, 100)
   }
 
-  for width in [700, 1280] {
-    tab.resize(width, 800)
-    wait(600ms)
-  }
+  for width in [700, 1280] { resize(tab, (width, 800)) }
 
   second = open_page()
   second.click("Bobber")
@@ -88,9 +85,9 @@ test "nor do they prolong a run" {
     wait(200ms)
   }
 
-  var changed = helpers.saved_design(tab)
+  var changed = saved_design(tab)
   changed.layout.marks.push(:bobber(point(80, 100)))
-  helpers.store_design(tab, changed)
+  store_design(tab, changed)
   wait(4s)
   expect is_bobbing(tab, 80, 100)
   wait(4s)
@@ -117,9 +114,8 @@ fn pair_is_bobbing(tab: BrowserTab) -> Bool {
 // The pair is laid out afresh for a tall window, and again for the usual one.
 fn resize_and_back(tab: BrowserTab) {
   for width in [500, 1280] {
-    tab.resize(width, 800)
-    wait(600ms)
-    box = tab.bounding_box(css("#water"))
+    resize(tab, (width, 800))
+    box = water_box(tab)
     expect (box.height > box.width) == (width == 500)
   }
 }
@@ -165,8 +161,7 @@ test "Undo back to another pond doesn't start its bobbers" {
   tab = open_page()
   for title in ["Two bobbers", "Two gaps"] { visit_scene(tab, title) }
   if each(false, true) {
-    tab.resize(500, 800)
-    wait(600ms)
+    resize(tab, (500, 800))
     tab.resize(1280, 800)
   }
 

@@ -3,10 +3,11 @@
 // on late.
 import random
 import test_tabs { BrowserTab, css, open_blank_tab, wait }
-import ./helpers { is_land, pixel_of, pond, saved_design, store_design, tap_cell, visit_scene }
-import ./rules/design { Design }
+import ./helpers {
+  is_land_at_cell, open_page, pixel_of, pond, save_with_marks, saved_design, saved_stones, tap_cell,
+  visit_scene,
+}
 import ./rules/grid { Point, point }
-import ./rules/grids { usual_grid }
 import ./rules/layout { Layout }
 
 with test_tabs
@@ -24,12 +25,9 @@ fn stored_in(tab: BrowserTab) -> Map<Text, Text> {
 
 // Both show the same pond of one's own, with Stone in hand.
 fn Tabs.new() -> Tabs {
-  layout = Layout { grid: usual_grid, marks: [:stroke(:shallows, [point(100, 60)])] }
+  saved = save_with_marks([:stroke(:shallows, [point(100, 60)])])
   sides: List<Side> = ["first", "second"].map(browser => {
-    tab = open_blank_tab(browser: browser)
-    tab.set_frame_rate(1)
-    store_design(tab, Design { layout, scene: none })
-    tab.visit("/")
+    tab = open_page(saved: saved, browser: browser, frame_rate: 1, run_for: 0s)
     tab.press("2")
     Side { tab, stored: stored_in(tab) }
   })
@@ -75,16 +73,6 @@ fn Tabs.reopen(self) -> BrowserTab {
   tab
 }
 
-fn shows_stone(tab: BrowserTab, column: F64, row: F64) -> Bool {
-  (x, y) = pixel_of(column, row)
-  is_land(tab, x, y)
-}
-
-// How many stones each saved pond has, from the one on show.
-fn saved_stones(tab: BrowserTab) -> List<Int> {
-  saved_design(tab).ponds().map(layout => Int(layout.stones().size))
-}
-
 const columns = [50.0, 74.0, 98.0]
 
 test "a stone in a tab that's behind joins those that the other has saved, even if that has closed" {
@@ -97,7 +85,8 @@ test "a stone in a tab that's behind joins those that the other has saved, even 
   later = tabs.reopen()
   tabs.catch_up()
   for tab in [tabs.sides[0].tab, tabs.sides[1].tab, later] {
-    expect columns.all(column => shows_stone(tab, column, 185)) and shows_stone(tab, 280, 60)
+    expect columns.all(column => is_land_at_cell(tab, column, 185))
+      and is_land_at_cell(tab, 280, 60)
   }
 
   expect tabs.sides.all(side => saved_stones(side.tab) == [4])
@@ -119,21 +108,22 @@ test "a pond that a tab hadn't heard of is kept, and what's then undone or remov
   expect tabs.sides.all(side => saved_stones(side.tab) == [4])
   later = tabs.reopen()
   later.click("Ponds")
-  expect not shows_stone(later, 280, 130) and not later.is_visible("Remove pond 1")
+  expect not is_land_at_cell(later, 280, 130) and not later.is_visible("Remove pond 1")
 }
 
 test "a mark under the pointer isn't dropped when the other tab's save arrives" {
   set_time_limit(5m)
   is_dropped = each(false, true)
   var tabs = Tabs()
-  (tab, (x, y)) = (tabs.sides[1].tab, pixel_of(280, 60))
+  tab = tabs.sides[1].tab
+  (x, y) = pixel_of(tab, 280, 60)
   tab.point_at(pond, x, y)
   tab.pointer_down()
   tabs.act(0, other => tap_cell(other, 50, 185))
   tabs.catch_up()
   if is_dropped { tab.press("escape") }
   tab.pointer_up()
-  expect shows_stone(tab, 50, 185) and shows_stone(tab, 280, 60) != is_dropped
+  expect is_land_at_cell(tab, 50, 185) and is_land_at_cell(tab, 280, 60) != is_dropped
   expect saved_stones(tab) == [if is_dropped { 1 } else { 2 }]
 }
 

@@ -1,76 +1,35 @@
 // A pond of one's own turns with the window. Places are cells as they lie on the screen.
-import test_tabs { BrowserTab, TestColor, css, open_blank_tab, wait }
+import test_tabs { BrowserTab, TestColor, css, wait }
 import ./helpers {
-  drag, is_land, pond, saved_design, shows_balloon, shows_reeds, visit_scene, water_color,
+  drag_cells, is_bobbing, is_land_at_cell, open_page, open_pond, pixel_of, pond, resize,
+  saved_design, shows_balloon, shows_lone_bobber, shows_reeds, sideways, store_design, upright,
+  visit_scene, water_box, water_color,
 }
 import ./rules/grid { point }
 import ./rules/layout { Mark, Stone }
 
 with test_tabs
 
-data Shape { window: (Int, Int), cells: (F64, F64) }
-
-const sideways = Shape { window: (800, 390), cells: (344, 156) }
-const upright = Shape { window: (390, 800), cells: (156, 344) }
-
-fn open_in(shape: Shape, browser: Str = "tab") -> BrowserTab {
-  tab = open_blank_tab(browser: browser)
-  tab.set_frame_rate(5)
-  tab.resize(shape.window.0, shape.window.1)
-  tab.visit("/")
-  wait(400ms)
-  tab
-}
-
-fn open_water(shape: Shape) -> BrowserTab {
-  tab = open_in(shape)
-  visit_scene(tab, "Open water")
-  tab
-}
-
-fn go(tab: BrowserTab, shape: Shape) {
-  tab.resize(shape.window.0, shape.window.1)
-  wait(600ms)
-}
-
 fn pixels_across(tab: BrowserTab) -> (F64, F64) {
-  box = tab.bounding_box(css("#water"))
+  box = water_box(tab)
   (box.width.round(), box.height.round())
 }
 
 fn is_tall(tab: BrowserTab) -> Bool { pixels_across(tab).0 < pixels_across(tab).1 }
 
-fn pixel_of(tab: BrowserTab, column: F64, row: F64) -> (F64, F64) {
-  box = tab.bounding_box(css("#water"))
-  (columns, rows) = if is_tall(tab) { upright.cells } else { sideways.cells }
-  (box.x + box.width * column / columns, box.y + box.height * row / rows)
-}
-
 fn use(tab: BrowserTab, tool: Str, path: [(F64, F64)]) {
   tab.click(tool)
-  drag(tab, path.map(((column, row)) => pixel_of(tab, column, row)))
+  drag_cells(tab, path)
   wait(200ms)
-}
-
-fn is_land_at(tab: BrowserTab, column: F64, row: F64) -> Bool {
-  (x, y) = pixel_of(tab, column, row)
-  is_land(tab, x, y)
 }
 
 // A stone of the usual size has a radius of 11 cells.
 fn has_stone(tab: BrowserTab, column: F64, row: F64) -> Bool {
-  [-9.0, 9.0].all(off => is_land_at(tab, column + off, row) and is_land_at(tab, column, row + off))
-    and not is_land_at(tab, column + 13.0, row)
-    and not is_land_at(tab, column, row + 13.0)
-}
-
-fn bobber_color(tab: BrowserTab, column: F64, row: F64) -> TestColor {
-  (x, y) = pixel_of(tab, column, row)
-  tab.color_at(css("#air"), x, y - 2.0)
-}
-
-fn has_bobber(tab: BrowserTab, column: F64, row: F64) -> Bool {
-  bobber_color(tab, column, row).a == 255 and bobber_color(tab, column + 5.0, row).a == 0
+  [-9.0, 9.0].all(
+    off => is_land_at_cell(tab, column + off, row) and is_land_at_cell(tab, column, row + off)
+  )
+    and not is_land_at_cell(tab, column + 13.0, row)
+    and not is_land_at_cell(tab, column, row + 13.0)
 }
 
 // Sand is less blue than deep water, and less red than the balloon's reflection.
@@ -80,9 +39,9 @@ fn is_shallow(tab: BrowserTab, column: F64, row: F64) -> Bool {
   color.g > color.r > 70 and 3 * color.r > 2 * color.b
 }
 
-// The stone, the bobber and the shallows of the ticket's first case.
+// A pond of one's own that was built in a sideways window, with a stone, a bobber and shallows.
 fn open_built() -> BrowserTab {
-  tab = open_water(sideways)
+  tab = open_pond(window: sideways)
   use(tab, "Stone", [(100, 50)])
   use(tab, "Bobber", [(240, 78)])
   use(tab, "Shallows", [(150, 100), (190, 100)])
@@ -93,13 +52,13 @@ test "a wide pond turns clockwise with its marks, and comes back exactly as it w
   set_time_limit(5m)
   tab = open_built()
   (saved, land) = (tab.stored(:local, "pond"), land_colors(tab))
-  go(tab, upright)
+  resize(tab, upright)
   expect pixels_across(tab) == (381.0, 672.0)
-  expect has_stone(tab, 105, 100) and has_bobber(tab, 77, 240)
+  expect has_stone(tab, 105, 100) and shows_lone_bobber(tab, 77, 240)
   expect is_shallow(tab, 55, 142) and is_shallow(tab, 55, 198)
   expect not is_shallow(tab, 55, 125) and not is_shallow(tab, 55, 215)
-  go(tab, sideways)
-  expect has_stone(tab, 100, 50) and has_bobber(tab, 240, 78)
+  resize(tab, sideways)
+  expect has_stone(tab, 100, 50) and shows_lone_bobber(tab, 240, 78)
   expect is_shallow(tab, 142, 100) and is_shallow(tab, 198, 100)
   expect tab.stored(:local, "pond") == saved and land_colors(tab) == land
 }
@@ -110,7 +69,7 @@ fn land_colors(tab: BrowserTab) -> List<TestColor> {
 
 test "a tall pond turns the other way, after a reload too, and if it was saved before ponds turned" {
   set_time_limit(5m)
-  tab = open_water(upright)
+  tab = open_pond(window: upright)
   if each(false, true) {
     use(tab, "Stone", [(50, 100)])
   } else {
@@ -121,7 +80,7 @@ test "a tall pond turns the other way, after a reload too, and if it was saved b
     )
   }
 
-  go(tab, sideways)
+  resize(tab, sideways)
   expect pixels_across(tab) == (743.0, 269.0) and has_stone(tab, 100, 105)
   tab.reload()
   expect pixels_across(tab) == (743.0, 269.0) and has_stone(tab, 100, 105)
@@ -131,8 +90,7 @@ test "it turns for cells that are 1.4 times as large, and not for 1.2 times" {
   set_time_limit(5m)
   tab = open_built()
   for width in [700, 600, 700] {
-    tab.resize(width, 800)
-    wait(600ms)
+    resize(tab, (width, 800))
     expect is_tall(tab) == (width == 600)
   }
 }
@@ -140,7 +98,7 @@ test "it turns for cells that are 1.4 times as large, and not for 1.2 times" {
 test "keys and taps go by the screen, and Undo and Redo work across a turn" {
   set_time_limit(5m)
   tab = open_built()
-  go(tab, upright)
+  resize(tab, upright)
   expect not shows_balloon(tab, 330, 370)
   tab.press("right")
   wait(1400ms)
@@ -148,14 +106,14 @@ test "keys and taps go by the screen, and Undo and Redo work across a turn" {
 
   use(tab, "Stone", [(60, 280)])
   expect has_stone(tab, 60, 280)
-  go(tab, sideways)
+  resize(tab, sideways)
   expect has_stone(tab, 280, 95)
   tab.click("Undo")
-  expect not is_land_at(tab, 280, 95) and is_shallow(tab, 195, 100)
+  expect not is_land_at_cell(tab, 280, 95) and is_shallow(tab, 195, 100)
   tab.click("Undo")
   wait(200ms)
-  expect not is_shallow(tab, 195, 100) and has_bobber(tab, 240, 78)
-  go(tab, upright)
+  expect not is_shallow(tab, 195, 100) and shows_lone_bobber(tab, 240, 78)
+  resize(tab, upright)
   for _ in 0..2 { tab.click("Redo") }
   wait(200ms)
   expect has_stone(tab, 60, 280) and is_shallow(tab, 55, 170) and tab.is_disabled("Redo")
@@ -169,12 +127,14 @@ fn pass_on(from: BrowserTab, to: BrowserTab) {
 
 test "each tab suits its own window, and Ponds has the pond once, as it was built" {
   set_time_limit(5m)
-  (wide, tall) = (open_built(), open_in(upright, browser: "phone"))
+  (wide, tall) = (open_built(), open_page(window: upright, browser: "phone"))
   pass_on(wide, tall)
   expect has_stone(wide, 100, 50) and has_stone(tall, 105, 100) and is_tall(tall)
   use(tall, "Dig", [(105, 100)])
   pass_on(tall, wide)
-  expect not is_land_at(tall, 105, 100) and not is_land_at(wide, 100, 50) and not is_tall(wide)
+  expect not is_land_at_cell(tall, 105, 100)
+    and not is_land_at_cell(wide, 100, 50)
+    and not is_tall(wide)
 
   visit_scene(tall, "Stone garden")
   tall.click("Ponds")
@@ -185,7 +145,7 @@ test "each tab suits its own window, and Ponds has the pond once, as it was buil
   expect [15.0, 80.0].all(x => tall.color_at(css(".own canvas"), x, 32).r < 55)
   tall.click(css(".own .choose"))
   pass_on(tall, wide)
-  expect is_tall(tall) and has_bobber(tall, 77, 240) and has_bobber(wide, 240, 78)
+  expect is_tall(tall) and shows_lone_bobber(tall, 77, 240) and shows_lone_bobber(wide, 240, 78)
 }
 
 fn press(tab: BrowserTab, key: Str, times: Int) {
@@ -211,12 +171,12 @@ type Ending = key | other_tool | escape | undo | removal
 test "a turn waits for a stroke of the keys to end, however it ends" {
   set_time_limit(5m)
   ending = each(Ending.all)
-  tab = open_water(sideways)
+  tab = open_pond(window: sideways)
   use(tab, "Stone", [(60, 80)])
   visit_scene(tab, "Open water")
   use(tab, "Stone", [(100, 50)])
   begin_reeds(tab)
-  go(tab, upright)
+  resize(tab, upright)
   expect not is_tall(tab)
   match ending {
     :key => tab.press("m")
@@ -232,24 +192,24 @@ test "a turn waits for a stroke of the keys to end, however it ends" {
 
 test "a ready-made pond's first mark holds up the turn too, under a finger that goes on drawing" {
   set_time_limit(120s)
-  tab = open_water(sideways)
+  tab = open_pond(window: sideways)
   tab.click("Bank")
   (x, y) = pixel_of(tab, 60, 50)
   tab.finger_down(pond, x, y)
-  go(tab, upright)
+  resize(tab, upright)
   expect not is_tall(tab)
   (end_x, end_y) = pixel_of(tab, 120, 50)
   tab.finger_move(pond, end_x, end_y)
   tab.finger_up()
-  expect is_tall(tab) and is_land_at(tab, 105, 62) and is_land_at(tab, 105, 118)
-  expect not is_land_at(tab, 105, 130)
+  expect is_tall(tab) and is_land_at_cell(tab, 105, 62) and is_land_at_cell(tab, 105, 118)
+  expect not is_land_at_cell(tab, 105, 130)
 }
 
 test "a tap that ends one mark and begins another lands where it was aimed, before the turn" {
   set_time_limit(120s)
   tab = open_built()
   begin_reeds(tab)
-  go(tab, upright)
+  resize(tab, upright)
   (x, y) = pixel_of(tab, 60, 90)
   tab.finger_down(pond, x, y)
   wait(600ms)
@@ -262,10 +222,10 @@ test "another tab's change to the shelf doesn't turn the pond in the middle of a
   set_time_limit(120s)
   tab = open_built()
   begin_reeds(tab)
-  go(tab, upright)
+  resize(tab, upright)
   var changed = saved_design(tab)
   changed.shelf.push(changed.layout)
-  helpers.store_design(tab, changed)
+  store_design(tab, changed)
   wait(600ms)
   expect not is_tall(tab)
   tab.press("m")
@@ -277,7 +237,7 @@ test "the keys' ring turns with the pond, and then moves by the screen" {
   tab = open_built()
   begin_reeds(tab)
   tab.press("m")
-  go(tab, upright)
+  resize(tab, upright)
   tab.press("2")
   press(tab, "shift+left", 15)
   press(tab, "m", 2)
@@ -289,35 +249,24 @@ test "the keys' ring turns with the pond, and then moves by the screen" {
 test "a turned pond refuses a bobber by what's on the screen" {
   set_time_limit(120s)
   tab = open_built()
-  go(tab, upright)
+  resize(tab, upright)
   use(tab, "Bobber", [(105, 100)])
   expect tab.is_visible("A bobber needs water to float in.")
   use(tab, "Bobber", [(100, 50)])
-  expect has_bobber(tab, 100, 50)
-}
-
-// Watches a bobber for most of a second.
-fn is_bobbing(tab: BrowserTab, column: F64, row: F64) -> Bool {
-  colors = List.filled_by(4, _ => {
-    wait(200ms)
-    bobber_color(tab, column, row)
-  })
-
-  expect colors.all(color => color.a == 255)
-  colors.any(color => color != colors[0])
+  expect shows_lone_bobber(tab, 100, 50)
 }
 
 test "a turn neither cuts short nor prolongs the bobbers' run, and doesn't start them" {
   set_time_limit(5m)
-  tab = open_water(sideways)
+  tab = open_pond(window: sideways)
   use(tab, "Bobber", [(240, 78)])
   wait(9800ms)
-  go(tab, upright)
+  resize(tab, upright)
   wait(14_400ms)
   expect is_bobbing(tab, 77, 240)
   wait(3400ms)
   expect not is_bobbing(tab, 77, 240)
-  go(tab, sideways)
+  resize(tab, sideways)
   expect not is_bobbing(tab, 240, 78)
 }
 
@@ -325,7 +274,7 @@ test "a run goes on through a turn that comes with the end of a mark, or with Un
   set_time_limit(5m)
   tab = open_built()
   begin_reeds(tab)
-  go(tab, upright)
+  resize(tab, upright)
   tab.press("m")
   expect is_bobbing(tab, 77, 240)
   tab.resize(800, 390)
@@ -339,8 +288,8 @@ test "a turn doesn't hand the run to a bobber that another tab has put in place 
   var changed = saved_design(tab)
   changed.layout.marks = [:bobber(point(280, 78))]
   tab.hide()
-  go(tab, upright)
-  helpers.store_design(tab, changed)
+  resize(tab, upright)
+  store_design(tab, changed)
   tab.show()
   expect not is_bobbing(tab, 77, 280)
 }

@@ -1,7 +1,7 @@
-import test_tabs { BoundingBox, BrowserTab, css, open_blank_tab, wait }
+import test_tabs { BrowserTab, css, wait }
 import ./helpers {
-  drag, is_land, open_page, open_pond, pond, shows_balloon, shows_reeds, tap, visit_scene,
-  water_color,
+  design_in, drag, is_land, open_page, open_pond, pond, resize, saved_design, saved_stones,
+  shows_balloon, shows_reeds, sideways, tap, upright, visit_scene, water_box, water_color,
 }
 
 with test_tabs
@@ -124,7 +124,7 @@ test "what was built can be had back on a later visit, after a look at a ready-m
   tap(tab, 900, 500)
   visit_scene(tab, "Echo oval")
   tab.reload()
-  expect not is_land(tab, 900, 500) and saved_stones(tab) == 1
+  expect not is_land(tab, 900, 500) and saved_stones(tab) == [1]
   visit_scene(tab, "Your pond")
   expect is_land(tab, 900, 500)
 }
@@ -142,7 +142,7 @@ test "changing a ready-made pond doesn't cost the one that was built before" {
   visit_scene(tab, "As you left it, with 2 marks.")
   expect is_land(tab, 400, 550)
   tab.click("Undo")
-  expect not is_land(tab, 400, 550) and saved_stones(tab) == 2
+  expect not is_land(tab, 400, 550) and saved_stones(tab) == [1, 1]
 }
 
 test "the first of seven ponds that were built is still there" {
@@ -174,26 +174,18 @@ test "the first of seven ponds that were built is still there" {
 const one_stone = `{"design":{"layout":{"grid":{"columns":337,"rows":225},"marks":[{"stone":{"center":{"x":240,"y":141},"radius":11}}]}}}`
 
 test "a pond that was saved with no shelf still opens" {
-  tab = open_blank_tab()
-  tab.store(:local, "pond", one_stone)
-  tab.visit("/")
+  tab = open_page(saved: one_stone, run_for: 0s)
   expect is_land(tab, 900, 500) and not is_land(tab, 640, 279)
 }
 
 test "a pond that was saved before there were bobbers or reeds opens as it was, with its shelf" {
   set_time_limit(120s)
-  tab = open_blank_tab()
-  tab.set_frame_rate(5)
-  tab.store(
-    :local,
-    "pond",
-    `{"design":{"layout":{"grid":{"columns":337,"rows":225},"marks":[{"stroke":["bank",[{"x":240,"y":60},{"x":240,"y":160}]]},{"stroke":["dig",[{"x":240,"y":112}]]}]},"shelf":[{"grid":{"columns":337,"rows":225},"marks":[{"stroke":["shallows",[{"x":90,"y":90}]]},{"stone":{"center":{"x":100,"y":141},"radius":11}}]}]}}`,
-  )
-  before = helpers.saved_design(tab)
-  tab.visit("/")
+  saved = `{"design":{"layout":{"grid":{"columns":337,"rows":225},"marks":[{"stroke":["bank",[{"x":240,"y":60},{"x":240,"y":160}]]},{"stroke":["dig",[{"x":240,"y":112}]]}]},"shelf":[{"grid":{"columns":337,"rows":225},"marks":[{"stroke":["shallows",[{"x":90,"y":90}]]},{"stone":{"center":{"x":100,"y":141},"radius":11}}]}]}}`
+  tab = open_page(saved: saved, run_for: 0s)
+  before = design_in(saved)
   expect is_land(tab, 897, 500) and not is_land(tab, 897, 416)
   visit_scene(tab, "Your pond")
-  expect is_land(tab, 400, 500) and helpers.saved_design(tab).ponds() == before.ponds().reversed()
+  expect is_land(tab, 400, 500) and saved_design(tab).ponds() == before.ponds().reversed()
   for layout in before.ponds() {
     expect Terrain(layout).bobbers.is_empty() and Terrain(layout).reeds.all(reeds => reeds == 0)
   }
@@ -247,7 +239,7 @@ test "nothing that's done in one tab erases a stone that was set in another" {
   second.press("2")
   tap(second, 900, 500)
   deed.do_in(first)
-  expect saved_stones(first) == 1
+  expect saved_stones(first).sum() == 1
 }
 
 test "nor does a tab that never heard of the stone, even by an Undo afterward" {
@@ -256,9 +248,9 @@ test "nor does a tab that never heard of the stone, even by an Undo afterward" {
   tab = open_for_any_deed()
   tab.store(:local, "pond", one_stone, is_heard: false)
   deed.do_in(tab)
-  expect saved_stones(tab) == 1
+  expect saved_stones(tab).sum() == 1
   tab.press("ctrl+z")
-  expect saved_stones(tab) == 1
+  expect saved_stones(tab).sum() == 1
 }
 
 test "the page says that a save was refused until one succeeds, and what was saved stays" {
@@ -274,7 +266,7 @@ test "the page says that a save was refused until one succeeds, and what was sav
   expect tab.is_visible(css("#unsaved")) and tab.stored(:local, "pond") == before
   tab.set_storage_full(false)
   tap(tab, 700, 600)
-  expect not tab.is_visible(css("#unsaved")) and saved_stones(tab) == 3
+  expect not tab.is_visible(css("#unsaved")) and saved_stones(tab) == [2, 1]
 }
 
 test "a tab whose save was refused keeps a pond that was built in another meanwhile" {
@@ -288,25 +280,16 @@ test "a tab whose save was refused keeps a pond that was built in another meanwh
   second.press("2")
   tap(second, 900, 500)
   tap(first, 700, 600)
-  expect saved_stones(first) == 3
-}
-
-fn saved_stones(tab: BrowserTab) -> Int {
-  (tab.stored(:local, "pond") else "").split_text("radius").list().size - 1
+  expect saved_stones(first) == [2, 1]
 }
 
 test "a saved pond that can't be read gives way to the stone garden" {
-  tab = open_blank_tab()
-  tab.store(:local, "pond", `{"design":{"layout":{"grid":{"columns":99999,"rows":0}}}}`)
-  tab.visit("/")
+  tab = open_page(saved: `{"design":{"layout":{"grid":{"columns":99999,"rows":0}}}}`, run_for: 0s)
   expect is_land(tab, 640, 279) and not is_land(tab, 640, 400)
 }
 
 test "a saved pond that's smaller than the balloon still opens, and another can be chosen" {
-  tab = open_blank_tab()
-  tab.store(:local, "pond", `{"design":{"layout":{"grid":{"columns":8,"rows":8},"marks":[]}}}`)
-  tab.visit("/")
-  wait(100ms)
+  tab = open_page(saved: `{"design":{"layout":{"grid":{"columns":8,"rows":8},"marks":[]}}}`)
   expect is_land(tab, 640, 400)
   visit_scene(tab, "Open water")
   expect shows_balloon(tab, 640, 290)
@@ -327,9 +310,9 @@ test "a pond that someone has built keeps its marks when the window changes shap
 test "Undo and Redo bring back ready-made ponds that fit a phone that has been turned" {
   set_time_limit(120s)
   tab = open_page()
-  turn(tab, (800, 390))
+  resize(tab, sideways)
   visit_scene(tab, "Echo oval")
-  turn(tab, (390, 800))
+  resize(tab, upright)
   tab.click("Undo")
   garden = water_box(tab)
   tab.click("Redo")
@@ -357,16 +340,9 @@ test "however a ready-made pond comes back, it's as large as a fresh one" {
   }
 
   if way == :redo_choice { tab.press("ctrl+z") }
-  turn(tab, (390, 800))
+  resize(tab, upright)
   tab.press(way.keys)
   returned = water_box(tab)
   visit_scene(tab, "Open water")
   expect returned == water_box(tab)
 }
-
-fn turn(tab: BrowserTab, size: (Int, Int)) {
-  tab.resize(size.0, size.1)
-  wait(400ms)
-}
-
-fn water_box(tab: BrowserTab) -> BoundingBox { tab.bounding_box(css("#water")) }
