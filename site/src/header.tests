@@ -1,10 +1,9 @@
 import random
 import test_tabs { BrowserTab, css, wait }
 import ./helpers {
-  open_page, open_pond, pond, save_with_shelf, saved_design, shows_balloon, store_design, tap,
-  tap_cell, visit_scene, water_color, with_stones,
+  listed, open_page, open_pond, pond, save_with_shelf, saved_design, shows_balloon, tap, tap_cell,
+  visit_scene, water_color, with_stones,
 }
-import ./rules/design { Design }
 import ./rules/grid { point }
 import ./rules/grids { usual_grid }
 import ./rules/layout { Layout, Mark, Stone }
@@ -87,38 +86,6 @@ test "a pond's picture has its bobbers, less those that were dug or built over" 
   tab.click("Ponds")
   row = [60.0, 100.0, 160.0, 220.0].map(x => pictured_at(tab, x, 110))
   expect row == ["bobber", "turf", "water", "stone"]
-}
-
-// How many marks each of one's own ponds has, as the open menu lists them.
-fn listed(tab: BrowserTab) -> List<Int> {
-  tab.texts(css(".own small")).filter_map(text => text.split(' ').list()[5].to_int())
-}
-
-test "a pond is removed and put back while the ripples go on, and stays removed in every tab" {
-  set_time_limit(5m)
-  tab = open_page(saved: save_with_shelf([1, 2, 3].map(with_stones)))
-
-  // This is too small a change for the oval to be laid out again.
-  tab.resize(1260, 800)
-  wait(2s)
-  tab.click("Ponds")
-  tab.click("Remove pond 2")
-  expect listed(tab) == [1, 3]
-  tab.click("Undo")
-  expect listed(tab) == [1, 2, 3]
-  wait(200ms)
-  expect tab.is_visible("Rippling") and tab.is_visible("2 splashes")
-
-  tab.click("Remove pond 2")
-  second = open_page()
-  second.click("Ponds")
-  expect listed(second) == [1, 3]
-  second.click("Remove pond 1")
-  wait(200ms)
-  expect listed(tab) == [3] and tab.is_visible("Rippling") and tab.is_visible("3 splashes")
-  tab.reload()
-  tab.click("Ponds")
-  expect listed(tab) == [3]
 }
 
 test "a finger, a double click or a held key removes just one pond" {
@@ -225,23 +192,6 @@ test "a double click in Ponds doesn't bat the balloon, and a tap elsewhere build
   tab.click(item("Open water"))
   tap(tab, x - 20.0, y)
   expect saved_design(tab).layout.stones().size == 1
-}
-
-test "a tab that missed a save acts on the pond that was picked, even in the middle of a mark" {
-  set_time_limit(5m)
-  tab = open_page(saved: save_with_shelf([2, 3].map(with_stones)))
-  missed = Design { layout: with_stones(9), scene: none, shelf: [2, 3].map(with_stones) }
-  store_design(tab, missed, is_heard: false)
-  for key in ["2", "m"] { tab.press(key) }
-  tab.click("Ponds")
-  tab.click(each(css(".own:last-child .remove"), css(".own:last-child .choose")))
-  expect [9, 2, 3].map(count => is_shelved(tab, count)) == [true, true, false]
-  tab.click("Undo")
-  expect [9, 2, 3].all(count => is_shelved(tab, count))
-}
-
-fn is_shelved(tab: BrowserTab, stones: Int) -> Bool {
-  saved_design(tab).shelf.has(with_stones(stones))
 }
 
 test "Glow is off when the page opens, and its button and its key turn it on and off" {

@@ -71,6 +71,9 @@ pub fn save_with_shelf(shelf: [Layout]) -> Text {
   save_of(Design { layout: Scene.oval.layout(usual_grid), scene: :oval, shelf })
 }
 
+// This was saved before there was a shelf. Its stone is at (900, 500) in the usual window.
+pub const one_stone = `{"design":{"layout":{"grid":{"columns":337,"rows":225},"marks":[{"stone":{"center":{"x":240,"y":141},"radius":11}}]}}}`
+
 // The menu tells these apart by how many marks they have.
 pub fn with_stones(count: Int) -> Layout {
   Layout {
@@ -174,4 +177,9 @@ pub fn is_bobbing(tab: BrowserTab, column: F64, row: F64) -> Bool {
 
   expect colors.all(color => color.a == 255)
   colors.any(color => color != colors[0])
+}
+
+// How many marks each of one's own ponds has, as the open menu lists them.
+pub fn listed(tab: BrowserTab) -> List<Int> {
+  tab.texts(css(".own small")).filter_map(text => text.split(' ').list()[5].to_int())
 }

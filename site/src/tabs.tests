@@ -1,17 +1,141 @@
-// Each tab of a real browser has its own copy of the storage, which is behind while the tab is
-// busy. A test's tabs are never behind, so these have a browser each, and their writes are passed
-// on late.
+// Several tabs, and what one makes of another's saves. What that does to a run of the bobbers is in
+// session.tests, and to a pond that's turned in turning.tests.
 import random
 import test_tabs { BrowserTab, css, open_blank_tab, wait }
 import ./helpers {
-  is_land_at_cell, open_page, pixel_of, pond, save_with_marks, saved_design, saved_stones, tap_cell,
-  visit_scene,
+  is_land, is_land_at_cell, listed, one_stone, open_page, open_pond, pixel_of, pond,
+  save_with_marks, save_with_shelf, saved_design, saved_stones, store_design, tap, tap_cell,
+  visit_scene, with_stones,
 }
+import ./rules/design { Design }
 import ./rules/grid { Point, point }
 import ./rules/layout { Layout }
 
 with test_tabs
 
+test "building in an older tab keeps what was built in a newer one" {
+  set_time_limit(120s)
+  (older, newer) = (open_page(), open_page())
+  newer.click("Stone")
+  tap(newer, 900, 500)
+  older.click("Stone")
+  tap(older, 700, 600)
+  older.reload()
+  expect is_land(older, 900, 500) and is_land(older, 700, 600)
+}
+
+test "a pond is removed and put back while the ripples go on, and stays removed in every tab" {
+  set_time_limit(5m)
+  tab = open_page(saved: save_with_shelf([1, 2, 3].map(with_stones)))
+
+  // This is too small a change for the oval to be laid out again.
+  tab.resize(1260, 800)
+  wait(2s)
+  tab.click("Ponds")
+  tab.click("Remove pond 2")
+  expect listed(tab) == [1, 3]
+  tab.click("Undo")
+  expect listed(tab) == [1, 2, 3]
+  wait(200ms)
+  expect tab.is_visible("Rippling") and tab.is_visible("2 splashes")
+
+  tab.click("Remove pond 2")
+  second = open_page()
+  second.click("Ponds")
+  expect listed(second) == [1, 3]
+  second.click("Remove pond 1")
+  wait(200ms)
+  expect listed(tab) == [3] and tab.is_visible("Rippling") and tab.is_visible("3 splashes")
+  tab.reload()
+  tab.click("Ponds")
+  expect listed(tab) == [3]
+}
+
+type Deed = build | choose_pond | bring_back | remove | undo | redo | undo_midway
+
+// It has a pond on its shelf, and steps to undo and to redo.
+fn open_for_any_deed() -> BrowserTab {
+  tab = open_pond()
+  tab.press("3")
+  tap(tab, 700, 600)
+  visit_scene(tab, "Open water")
+  tap(tab, 700, 600)
+  tab.click("Undo")
+  tab
+}
+
+fn Deed.do_in(self, tab: BrowserTab) {
+  match self {
+    :build => tap(tab, 400, 550)
+    :choose_pond => visit_scene(tab, "Echo oval")
+    :bring_back => visit_scene(tab, "Your pond")
+    :remove => for button in ["Ponds", "Remove pond 1"] { tab.click(button) }
+    :undo => tab.press("ctrl+z")
+    :redo => tab.press("ctrl+shift+z")
+    :undo_midway => {
+      tab.point_at(pond, 400, 550)
+      tab.pointer_down()
+      tab.press("ctrl+z")
+    }
+  }
+}
+
+test "nothing that's done in one tab erases a stone that was set in another" {
+  set_time_limit(5m)
+  deed = each(Deed.all)
+  first = open_for_any_deed()
+  second = open_page()
+  second.press("2")
+  tap(second, 900, 500)
+  deed.do_in(first)
+  expect saved_stones(first).sum() == 1
+}
+
+test "nor does a tab that never heard of the stone, even by an Undo afterward" {
+  set_time_limit(5m)
+  deed = each(Deed.all)
+  tab = open_for_any_deed()
+  tab.store(:local, "pond", one_stone, is_heard: false)
+  deed.do_in(tab)
+  expect saved_stones(tab).sum() == 1
+  tab.press("ctrl+z")
+  expect saved_stones(tab).sum() == 1
+}
+
+test "a tab that missed a save acts on the pond that was picked, even in the middle of a mark" {
+  set_time_limit(5m)
+  tab = open_page(saved: save_with_shelf([2, 3].map(with_stones)))
+  missed = Design { layout: with_stones(9), scene: none, shelf: [2, 3].map(with_stones) }
+  store_design(tab, missed, is_heard: false)
+  for key in ["2", "m"] { tab.press(key) }
+  tab.click("Ponds")
+  tab.click(each(css(".own:last-child .remove"), css(".own:last-child .choose")))
+  expect [9, 2, 3].map(count => is_shelved(tab, count)) == [true, true, false]
+  tab.click("Undo")
+  expect [9, 2, 3].all(count => is_shelved(tab, count))
+}
+
+fn is_shelved(tab: BrowserTab, stones: Int) -> Bool {
+  saved_design(tab).shelf.has(with_stones(stones))
+}
+
+test "a tab whose save was refused keeps a pond that was built in another meanwhile" {
+  set_time_limit(120s)
+  first = open_pond()
+  first.press("2")
+  first.set_storage_full(true)
+  tap(first, 400, 550)
+  first.set_storage_full(false)
+  second = open_page()
+  second.press("2")
+  tap(second, 900, 500)
+  tap(first, 700, 600)
+  expect saved_stones(first) == [2, 1]
+}
+
+// Each tab of a real browser has its own copy of the storage, which is behind while the tab is
+// busy. A test's tabs are never behind, so those below have a browser each, and their writes are
+// passed on late.
 data Write { by: Size, key: Text, text: Text? }
 
 // `heard` is how many of the writes have reached the tab.
@@ -155,7 +279,7 @@ fn notes_in(tab: BrowserTab) -> Int {
   tab.stored_keys(:local).count(key => key.starts_with("pond.note/"))
 }
 
-type Deed = build | build_and_undo | choose_pond | bring_back | remove | hear_some | hear_all
+type Move = build | build_and_undo | choose_pond | bring_back | remove | hear_some | hear_all
 
 fn stones_in(ponds: [Layout]) -> List<Point> {
   ponds.flat_map(layout => layout.stones().map(stone => stone.center.map(it => it.round())))
@@ -169,8 +293,8 @@ test "whatever two tabs do, however far behind, a stone goes only if it's undone
     side = Size(chance.below(2))
     spot = point(60.0 + 30.0 * F64(step % 8), 140.0 + 15.0 * F64(step / 8))
     shelf = saved_design(tabs.sides[side].tab).shelf
-    deed = if step % 3 == 0 { Deed.build } else { Deed.all[chance.below(Deed.all.size)] }
-    match deed {
+    move = if step % 3 == 0 { Move.build } else { Move.all[chance.below(Move.all.size)] }
+    match move {
       :build => {
         tabs.act(side, tab => tap_cell(tab, spot.x, spot.y))
         kept.push(spot)

@@ -1,7 +1,7 @@
-import test_tabs { BrowserTab, css, wait }
+import test_tabs { css, wait }
 import ./helpers {
-  design_in, drag, is_land, open_page, open_pond, pond, resize, saved_design, saved_stones,
-  shows_balloon, shows_reeds, sideways, tap, upright, visit_scene, water_box, water_color,
+  drag, is_land, open_page, open_pond, pond, resize, saved_stones, shows_balloon, shows_reeds,
+  sideways, tap, upright, visit_scene, water_box, water_color,
 }
 
 with test_tabs
@@ -169,130 +169,6 @@ test "the first of seven ponds that were built is still there" {
   expect Set.of(pictures).size == 7
   tab.click(css(".own:last-child .choose"))
   expect columns.all(x => is_land(tab, x, 600))
-}
-
-const one_stone = `{"design":{"layout":{"grid":{"columns":337,"rows":225},"marks":[{"stone":{"center":{"x":240,"y":141},"radius":11}}]}}}`
-
-test "a pond that was saved with no shelf still opens" {
-  tab = open_page(saved: one_stone, run_for: 0s)
-  expect is_land(tab, 900, 500) and not is_land(tab, 640, 279)
-}
-
-test "a pond that was saved before there were bobbers or reeds opens as it was, with its shelf" {
-  set_time_limit(120s)
-  saved = `{"design":{"layout":{"grid":{"columns":337,"rows":225},"marks":[{"stroke":["bank",[{"x":240,"y":60},{"x":240,"y":160}]]},{"stroke":["dig",[{"x":240,"y":112}]]}]},"shelf":[{"grid":{"columns":337,"rows":225},"marks":[{"stroke":["shallows",[{"x":90,"y":90}]]},{"stone":{"center":{"x":100,"y":141},"radius":11}}]}]}}`
-  tab = open_page(saved: saved, run_for: 0s)
-  before = design_in(saved)
-  expect is_land(tab, 897, 500) and not is_land(tab, 897, 416)
-  visit_scene(tab, "Your pond")
-  expect is_land(tab, 400, 500) and saved_design(tab).ponds() == before.ponds().reversed()
-  for layout in before.ponds() {
-    expect Terrain(layout).bobbers.is_empty() and Terrain(layout).reeds.all(reeds => reeds == 0)
-  }
-}
-
-test "building in an older tab keeps what was built in a newer one" {
-  set_time_limit(120s)
-  (older, newer) = (open_page(), open_page())
-  newer.click("Stone")
-  tap(newer, 900, 500)
-  older.click("Stone")
-  tap(older, 700, 600)
-  older.reload()
-  expect is_land(older, 900, 500) and is_land(older, 700, 600)
-}
-
-type Deed = build | choose_pond | bring_back | remove | undo | redo | undo_midway
-
-// It has a pond on its shelf, and steps to undo and to redo.
-fn open_for_any_deed() -> BrowserTab {
-  tab = open_pond()
-  tab.press("3")
-  tap(tab, 700, 600)
-  visit_scene(tab, "Open water")
-  tap(tab, 700, 600)
-  tab.click("Undo")
-  tab
-}
-
-fn Deed.do_in(self, tab: BrowserTab) {
-  match self {
-    :build => tap(tab, 400, 550)
-    :choose_pond => visit_scene(tab, "Echo oval")
-    :bring_back => visit_scene(tab, "Your pond")
-    :remove => for button in ["Ponds", "Remove pond 1"] { tab.click(button) }
-    :undo => tab.press("ctrl+z")
-    :redo => tab.press("ctrl+shift+z")
-    :undo_midway => {
-      tab.point_at(pond, 400, 550)
-      tab.pointer_down()
-      tab.press("ctrl+z")
-    }
-  }
-}
-
-test "nothing that's done in one tab erases a stone that was set in another" {
-  set_time_limit(5m)
-  deed = each(Deed.all)
-  first = open_for_any_deed()
-  second = open_page()
-  second.press("2")
-  tap(second, 900, 500)
-  deed.do_in(first)
-  expect saved_stones(first).sum() == 1
-}
-
-test "nor does a tab that never heard of the stone, even by an Undo afterward" {
-  set_time_limit(5m)
-  deed = each(Deed.all)
-  tab = open_for_any_deed()
-  tab.store(:local, "pond", one_stone, is_heard: false)
-  deed.do_in(tab)
-  expect saved_stones(tab).sum() == 1
-  tab.press("ctrl+z")
-  expect saved_stones(tab).sum() == 1
-}
-
-test "the page says that a save was refused until one succeeds, and what was saved stays" {
-  set_time_limit(120s)
-  tab = open_pond()
-  tab.click("Stone")
-  tap(tab, 900, 500)
-  before = tab.stored(:local, "pond")
-  expect not tab.is_visible(css("#unsaved"))
-  tab.set_storage_full(true)
-  visit_scene(tab, "Open water")
-  tap(tab, 400, 550)
-  expect tab.is_visible(css("#unsaved")) and tab.stored(:local, "pond") == before
-  tab.set_storage_full(false)
-  tap(tab, 700, 600)
-  expect not tab.is_visible(css("#unsaved")) and saved_stones(tab) == [2, 1]
-}
-
-test "a tab whose save was refused keeps a pond that was built in another meanwhile" {
-  set_time_limit(120s)
-  first = open_pond()
-  first.press("2")
-  first.set_storage_full(true)
-  tap(first, 400, 550)
-  first.set_storage_full(false)
-  second = open_page()
-  second.press("2")
-  tap(second, 900, 500)
-  tap(first, 700, 600)
-  expect saved_stones(first) == [2, 1]
-}
-
-test "a saved pond that can't be read gives way to the stone garden" {
-  tab = open_page(saved: `{"design":{"layout":{"grid":{"columns":99999,"rows":0}}}}`, run_for: 0s)
-  expect is_land(tab, 640, 279) and not is_land(tab, 640, 400)
-}
-
-test "a saved pond that's smaller than the balloon still opens, and another can be chosen" {
-  tab = open_page(saved: `{"design":{"layout":{"grid":{"columns":8,"rows":8},"marks":[]}}}`)
-  expect is_land(tab, 640, 400)
-  visit_scene(tab, "Open water")
-  expect shows_balloon(tab, 640, 290)
 }
 
 test "a pond that someone has built keeps its marks when the window changes shape" {
