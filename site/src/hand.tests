@@ -1,7 +1,8 @@
 import test_tabs { BrowserTab, css, wait }
 import ./helpers {
-  drag, is_bobbing, open_page, open_pond, pixel_of, pond, save_with_marks, saved_design,
-  shows_balloon, shows_bobber, shows_reeds, tap, tap_cell,
+  air_color, drag, is_bobbing, is_land_at_cell, open_page, open_pond, pixel_of, pond,
+  save_with_marks, saved_design, saved_stones, shows_balloon, shows_bobber, shows_reeds, tap,
+  tap_cell,
 }
 
 with test_tabs
@@ -24,6 +25,42 @@ test "where the balloon covers a bobber the tap is the balloon's, and just besid
   tap_cell(tab, column, 68)
   wait(1s)
   expect tab.is_visible("0 splashes") == is_covered and is_bobbing(tab, 260, 140) == is_covered
+}
+
+test "a pale ring under a resting mouse shows what the tool would cover, and builds nothing" {
+  set_time_limit(120s)
+  tab = open_pond()
+  saved = tab.stored(:local, "pond")
+  rings: List<(Text, F64)> = [
+    ("Stone", 11), ("Bank", 4), ("Shallows", 15), ("Dig", 9), ("Bobber", 3), ("Reeds", 15),
+  ]
+  for (tool, radius) in rings {
+    hover_with(tab, tool)
+    for (x, y) in [(1.0, 0.0), (-1.0, 0.0), (0.0, 1.0), (0.0, -1.0)] {
+      within = air_color(tab, 260.0 + x * (radius - 0.6), 140.0 + y * (radius - 0.6))
+      beyond = air_color(tab, 260.0 + x * (radius + 0.6), 140.0 + y * (radius + 0.6))
+      expect 0 < within.a < 255 and min(within.r, min(within.g, within.b)) > 200 and beyond.a == 0
+    }
+  }
+
+  hover_with(tab, "Bat")
+  expect List.filled_by(17, i => air_color(tab, 260.0 + F64(i), 140)).all(color => color.a == 0)
+  expect tab.stored(:local, "pond") == saved and not is_land_at_cell(tab, 260, 140)
+}
+
+fn hover_with(tab: BrowserTab, tool: Str) {
+  tab.click(tool)
+  (x, y) = pixel_of(tab, 260, 140)
+  tab.point_at(pond, x, y)
+}
+
+test "a right click sets no stone, and a left click then does" {
+  tab = open_pond()
+  hover_with(tab, "Stone")
+  tab.right_click(pond)
+  expect not is_land_at_cell(tab, 260, 140) and saved_stones(tab) == []
+  tap_cell(tab, 260, 140)
+  expect is_land_at_cell(tab, 260, 140) and saved_stones(tab) == [1]
 }
 
 fn hint(tab: BrowserTab) -> Text { tab.texts(css("#hint"))[0] }

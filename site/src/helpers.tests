@@ -153,10 +153,14 @@ pub fn shows_reeds(tab: BrowserTab, x: F64, y: F64) -> Bool {
     .any(color => color.a > 100 and color.r > 150 and color.r > color.b)
 }
 
+pub fn air_color(tab: BrowserTab, column: F64, row: F64) -> TestColor {
+  (x, y) = pixel_of(tab, column, row)
+  tab.color_at(css("#air"), x, y)
+}
+
 // A bobber's red meets its white a row above its own cell.
 fn bobber_color(tab: BrowserTab, column: F64, row: F64) -> TestColor {
-  (x, y) = pixel_of(tab, column, row - 1.0)
-  tab.color_at(css("#air"), x, y)
+  air_color(tab, column, row - 1.0)
 }
 
 pub fn shows_bobber(tab: BrowserTab, column: F64, row: F64) -> Bool {

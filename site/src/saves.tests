@@ -2,7 +2,7 @@
 import test_tabs { css }
 import ./helpers {
   design_in, is_land, one_stone, open_page, open_pond, saved_design, saved_stones, shows_balloon,
-  tap, visit_scene,
+  tap, tap_cell, visit_scene,
 }
 import ./rules/terrain { Terrain }
 
@@ -29,6 +29,15 @@ test "a pond that was saved before there were bobbers or reeds opens as it was, 
 test "a saved pond that can't be read gives way to the stone garden" {
   tab = open_page(saved: `{"design":{"layout":{"grid":{"columns":99999,"rows":0}}}}`, run_for: 0s)
   expect is_land(tab, 640, 279) and not is_land(tab, 640, 400)
+}
+
+test "a save that can't be read is untouched until the next, which first copies it aside" {
+  tab = open_page(saved: "not a pond")
+  expect is_land(tab, 640, 279) and tab.stored(:local, "pond") == "not a pond"
+  expect tab.stored(:local, "pond.unread") is none
+  tab.click("Stone")
+  tap_cell(tab, 260, 170)
+  expect tab.stored(:local, "pond.unread") == "not a pond" and saved_stones(tab) == [6]
 }
 
 test "a saved pond that's smaller than the balloon still opens, and another can be chosen" {

@@ -1,4 +1,4 @@
-// When the bobbers run.
+// When the bobbers run, and when the pond starts afresh.
 import test_tabs { BrowserTab, becomes_true, wait }
 import ./hand
 import ./helpers {
@@ -56,6 +56,21 @@ test "a tap on a bobber stops them all and another starts them, with any tool bu
   tab.finger_down(pond, x + 15.0, y - 10.0)
   tab.finger_up()
   expect is_bobbing(tab, 260, 100) and saved_design(tab).layout.marks.size == 2
+}
+
+test "S does nothing while the bobbers ease to rest, and starts them once they have" {
+  set_time_limit(120s)
+  tab = open_pond()
+  tab.click("Bobber")
+  tap_cell(tab, 260, 140)
+  wait(2s)
+  tab.press("s")
+  wait(200ms)
+  tab.press("s")
+  wait(1s)
+  expect not is_bobbing(tab, 260, 140)
+  tab.press("s")
+  expect is_bobbing(tab, 260, 140)
 }
 
 test "Undo, Redo, a resize and another tab don't start them" {
@@ -179,4 +194,17 @@ test "the time for which a tab is hidden counts toward the bobbers' run" {
   tab.show()
   wait(200ms)
   expect is_bobbing(tab, 260, 100) == is_running
+}
+
+test "a small resize leaves a ready-made pond's ripples and count, and a large one starts afresh" {
+  set_time_limit(120s)
+  tab = open_pond()
+  wait(8s)
+  expect tab.is_visible("5 splashes")
+  resize(tab, (1200, 800))
+  expect tab.is_visible("Rippling") and tab.is_visible("5 splashes")
+  resize(tab, (900, 800))
+  expect tab.is_visible("0 splashes")
+  wait(1s)
+  expect tab.is_visible("1 splash")
 }

@@ -3,13 +3,15 @@
 import random
 import test_tabs { BrowserTab, css, open_blank_tab, wait }
 import ./helpers {
-  is_land, is_land_at_cell, listed, one_stone, open_page, open_pond, pixel_of, pond,
+  is_land, is_land_at_cell, listed, one_stone, open_page, open_pond, pixel_of, pond, save_of,
   save_with_marks, save_with_shelf, saved_design, saved_stones, store_design, tap, tap_cell,
   visit_scene, with_stones,
 }
 import ./rules/design { Design }
 import ./rules/grid { Point, point }
+import ./rules/grids { usual_grid }
 import ./rules/layout { Layout }
+import ./rules/scenes { Scene }
 
 with test_tabs
 
@@ -147,9 +149,10 @@ fn stored_in(tab: BrowserTab) -> Map<Text, Text> {
   Map.of(tab.stored_keys(:local), key => (key, tab.stored(:local, key) else ""))
 }
 
-// Both show the same pond of one's own, with Stone in hand.
-fn Tabs.new() -> Tabs {
-  saved = save_with_marks([:stroke(:shallows, [point(100, 60)])])
+fn own_pond() -> Text { save_with_marks([:stroke(:shallows, [point(100, 60)])]) }
+
+// Both open the same save, with Stone in hand.
+fn Tabs.new(saved: Text) -> Tabs {
   sides: List<Side> = ["first", "second"].map(browser => {
     tab = open_page(saved: saved, browser: browser, frame_rate: 1, run_for: 0s)
     tab.press("2")
@@ -201,7 +204,7 @@ const columns = [50.0, 74.0, 98.0]
 
 test "a stone in a tab that's behind joins those that the other has saved, even if that has closed" {
   set_time_limit(5m)
-  var tabs = Tabs()
+  var tabs = Tabs(own_pond())
   tabs.act(0, tab => tap_cell(tab, columns[0], 185))
   tabs.catch_up()
   for column in columns[1..] { tabs.act(0, tab => tap_cell(tab, column, 185)) }
@@ -218,7 +221,7 @@ test "a stone in a tab that's behind joins those that the other has saved, even 
 
 test "a pond that a tab hadn't heard of is kept, and what's then undone or removed stays gone" {
   set_time_limit(5m)
-  var tabs = Tabs()
+  var tabs = Tabs(own_pond())
   for column in columns { tabs.act(0, tab => tap_cell(tab, column, 185)) }
   tabs.act(0, tab => visit_scene(tab, "Open water"))
   for column in columns[1..] { tabs.act(0, tab => tap_cell(tab, column, 140)) }
@@ -235,10 +238,24 @@ test "a pond that a tab hadn't heard of is kept, and what's then undone or remov
   expect not is_land_at_cell(later, 280, 130) and not later.is_visible("Remove pond 1")
 }
 
+test "two tabs that each make a first mark in a ready-made pond leave a pond each" {
+  set_time_limit(5m)
+  var tabs = Tabs(save_of(Design { layout: Scene.open.layout(usual_grid), scene: :open }))
+  tabs.act(0, tab => tap_cell(tab, 80, 140))
+  tabs.act(1, tab => tap_cell(tab, 260, 140))
+  later = tabs.reopen()
+  expect is_land_at_cell(later, 260, 140) and not is_land_at_cell(later, 80, 140)
+  later.click("Ponds")
+  expect listed(later) == [1]
+  later.click(css(".own .choose"))
+  expect is_land_at_cell(later, 80, 140) and not is_land_at_cell(later, 260, 140)
+  expect saved_stones(later) == [1, 1]
+}
+
 test "a mark under the pointer isn't dropped when the other tab's save arrives" {
   set_time_limit(5m)
   is_dropped = each(false, true)
-  var tabs = Tabs()
+  var tabs = Tabs(own_pond())
   tab = tabs.sides[1].tab
   (x, y) = pixel_of(tab, 280, 60)
   tab.point_at(pond, x, y)
@@ -253,7 +270,7 @@ test "a mark under the pointer isn't dropped when the other tab's save arrives" 
 
 test "notes are forgotten after an hour, but not one that the save has missed, even for room" {
   set_time_limit(5m)
-  var tabs = Tabs()
+  var tabs = Tabs(own_pond())
   tabs.act(0, tab => tap_cell(tab, 50, 185))
   tabs.act(1, tab => tap_cell(tab, 280, 60))
   for side in tabs.sides { side.tab.close() }
@@ -287,7 +304,7 @@ fn stones_in(ponds: [Layout]) -> List<Point> {
 
 test "whatever two tabs do, however far behind, a stone goes only if it's undone or removed" {
   set_time_limit(10m)
-  var chance = random.new(each(0..4)), tabs = Tabs()
+  var chance = random.new(each(0..4)), tabs = Tabs(own_pond())
   var kept = List<Point>(), undone = List<Point>()
   for step in 0..24 {
     side = Size(chance.below(2))

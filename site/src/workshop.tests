@@ -1,7 +1,7 @@
 import test_tabs { css, wait }
 import ./helpers {
-  drag, is_land, open_page, open_pond, pond, resize, saved_stones, shows_balloon, shows_reeds,
-  sideways, tap, upright, visit_scene, water_box, water_color,
+  drag, drag_cells, is_land, open_page, open_pond, pond, resize, saved_design, saved_stones,
+  shows_balloon, shows_reeds, sideways, tap, upright, visit_scene, water_box, water_color,
 }
 
 with test_tabs
@@ -14,6 +14,14 @@ test "a tap sets a stone, and a drag sizes it" {
   drag(tab, [(900, 400), (1100, 400), (970, 400)])
   expect is_land(tab, 730, 500) and not is_land(tab, 745, 500)
   expect is_land(tab, 835, 400) and not is_land(tab, 822, 400)
+}
+
+test "a long drag makes a stone no larger than 30 cells, and a short one leaves the usual 11" {
+  tab = open_pond()
+  tab.click("Stone")
+  drag_cells(tab, [(240, 110), (290, 110)])
+  drag_cells(tab, [(80, 140), (84, 140)])
+  expect saved_design(tab).layout.stones().map(stone => F64(stone.radius)) == [30.0, 11.0]
 }
 
 test "a bank follows the pointer, and digging opens a gap in it" {
