@@ -2,6 +2,7 @@
 import browser
 import icons { Icon }
 import widgets/menus
+import ./built
 import ./chimes
 import ./drawing/miniature { draw_miniature }
 import ./hand
@@ -65,7 +66,7 @@ view SceneMenu() {
         <small>{scene.caption}</small>
       </menus.MenuItem>
     }
-    for position, pond in workshop.shelf key position {
+    for position, pond in built.shelf key position {
       <OwnPond position={position} pond={pond}/>
     }
   </menus.Menu>

@@ -1,4 +1,5 @@
 // The pond that's on the page.
+import ./built
 import ./chimes
 import ./drawing/camera { Camera }
 import ./rules/balloon { Balloon }
@@ -14,7 +15,7 @@ pub type Request = bat(way: Point) | bat_toward(target: Point) | tap_bobbers | s
 var requests: List<Request> = []
 var is_still = false
 var revision_in_tank = 0
-var scene_in_tank = workshop.scene
+var scene_in_tank = built.scene
 var facing_in_tank = workshop.facing
 var bobbers_started = 0
 
@@ -26,9 +27,7 @@ pub var shows_glow = false
 
 pub live lens = Camera(workshop.facing.grid(), viewport.size)
 
-fn first_balloon() -> Balloon {
-  (workshop.scene else Scene.open).balloon(workshop.ground.grid)
-}
+fn first_balloon() -> Balloon { (built.scene else Scene.open).balloon(workshop.ground.grid) }
 
 pub fn visit(scene: Scene) {
   workshop.lay_out(scene)
@@ -70,7 +69,7 @@ pub fn advance(edit tank: Tank, seconds: F64) -> Bool {
 
     if tank.grid() == workshop.ground.grid {
       tank.reshape(workshop.ground)
-    } else if workshop.scene is not none and workshop.scene == @scene_in_tank {
+    } else if built.scene is not none and built.scene == @scene_in_tank {
       @splash_count = 0
       tank.refit(workshop.ground, first_balloon())
     } else {
@@ -80,7 +79,7 @@ pub fn advance(edit tank: Tank, seconds: F64) -> Bool {
     @is_still = false
   }
 
-  @scene_in_tank = workshop.scene
+  @scene_in_tank = built.scene
   @facing_in_tank = workshop.facing
   if @bobbers_started != workshop.bobbers_set {
     @bobbers_started = workshop.bobbers_set

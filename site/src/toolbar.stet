@@ -1,5 +1,6 @@
 // The tools along the bottom of the window.
 import icons { Icon }
+import ./built
 import ./hand { Tool }
 import ./workshop
 
@@ -14,7 +15,7 @@ table icon_of(tool: Tool) -> icons.Drawing {
 }
 
 // A scene's caption takes the place of the first hint, except in the one that greets a newcomer.
-live hint: Text = match (hand.tool, workshop.scene) {
+live hint: Text = match (hand.tool, built.scene) {
   (:bat, some(scene)) if scene != :garden => scene.caption
   _ if hand.refusal == :on_land => "A bobber needs water to float in."
   _ if hand.refusal == :too_many => "A pond holds twelve bobbers. Dig one away to set another."
@@ -41,11 +42,11 @@ pub view Toolbar() {
       }
     </div>
     <div class="tray steps">
-      <button disabled={not workshop.can_undo} on.click={workshop.step_back()}>
+      <button disabled={not built.can_undo} on.click={workshop.step_back()}>
         <Icon name={icons.undo_2}/>
         "Undo"
       </button>
-      <button disabled={not workshop.can_redo} on.click={workshop.step_forward()}>
+      <button disabled={not built.can_redo} on.click={workshop.step_forward()}>
         <Icon name={icons.redo_2}/>
         "Redo"
       </button>

@@ -1,6 +1,6 @@
 // What has been built, what's being built now, and the way back.
 import storage
-import extra/undo
+import ./built
 import ./drawing/camera { gains_by_turning, grid_for }
 import ./rules/design { Design }
 import ./rules/facing { Facing }
@@ -16,9 +16,6 @@ const shortest_piece = 1.5
 
 live other_tabs = storage.watch(saves.key, on.outside_change: follow_other_tab())
 
-var built = reopened(saves.design)
-var history = undo.History<Design>.new(max_steps: 100)
-
 // The mark that's being made. It's already in the terrain, but not yet in the layout.
 var draft: Mark? = none
 
@@ -26,9 +23,9 @@ var draft: Mark? = none
 var is_held = false
 
 // Marks are made in this, which lies as the pond was built.
-pub var terrain = Terrain(@built.layout)
+pub var terrain = Terrain(built.design.layout)
 
-pub var facing = facing_for(@built)
+pub var facing = facing_for(built.design)
 
 // The terrain as it lies on the screen.
 pub live ground = if @facing.is_turned { @terrain.turned() } else { @terrain }
@@ -45,20 +42,8 @@ pub var bobbers_set = 0
 // Where the bobbers are, less any that the mark being made has covered.
 pub live bobbers = @ground.bobbers_afloat().map(cell => @ground.grid.place_of(cell))
 
-pub live scene = @built.scene
-pub live shelf = @built.shelf
-
 pub live is_unsaved = saves.has_failed
 pub live is_drafting = @draft is not none
-pub live can_undo = @history.can_undo()
-pub live can_redo = @history.can_redo()
-
-fn reopened(kept: Design?) -> Design {
-  grid = grid_for(viewport.size)
-  var opened = kept else Design { layout: Layout { grid }, scene: :garden }
-  opened.fit(grid)
-  opened
-}
 
 // A ready-made pond is laid out for the window instead.
 fn facing_for(design: Design) -> Facing {
@@ -69,10 +54,10 @@ fn facing_for(design: Design) -> Facing {
 // The pond doesn't turn under a mark that's being made.
 fn face_window() {
   // A turn isn't a change.
-  claim identical(@built, old @built) and identical(@terrain, old @terrain)
-  claim identical(@history, old @history) and save never called
+  claim identical(built.design, old built.design) and identical(@terrain, old @terrain)
+  claim identical(built.history, old built.history) and save never called
 
-  suited = facing_for(@built)
+  suited = facing_for(built.design)
   if @draft is not none or suited == @facing { return }
   @facing = suited
   @revision += 1
@@ -82,81 +67,67 @@ fn face_window() {
 // for what it has missed before it saves over that. That can move the ponds along the shelf.
 fn save() {
   before = saves.ponds()
-  if saves.look_again() { catch_up(before, saves.ponds()) }
-  saves.write(@built)
-}
+  if saves.look_again() {
+    after = saves.ponds()
+    update_ground(built.amend(it => it.take_in(before, after)))
+  }
 
-// Only the latest step can still be undone afterward.
-fn catch_up(before: [Layout], after: [Layout]) {
-  var earlier = @built
-  has_step = @history.undo(edit earlier)
-  earlier.take_in(before, after)
-  @history.clear()
-  if has_step { @history.record(earlier) }
-
-  shown = copy @built.layout
-  @built.take_in(before, after)
-  update_ground(shown)
+  saves.write(built.design)
 }
 
 // Every tab has the same ground, or one would save over what was built in another. So would Undo.
 // A pointer's mark isn't dropped for this, since its save will catch up.
 fn follow_other_tab() {
   if (@is_drafting and @is_held) or @is_unsaved or not saves.look_again() { return }
-  show(saves.design else return)
-  @history.clear()
+  update_ground(built.adopt(saves.design else return))
+  face_window()
   if saves.has_missed_notes { save() }
 }
 
 pub fn lay_out(choice: Scene) {
   keep_draft()
   grid = grid_for(viewport.size)
-  @history.change(edit @built, it => it.lay_out(choice, grid))
+  built.change(it => it.lay_out(choice, grid))
   rebuild()
   save()
 }
 
 pub fn bring_back(position: Size) {
   keep_draft()
-  @history.change(edit @built, it => it.bring_back(position))
+  built.change(it => it.bring_back(position))
   rebuild()
   save()
 }
 
 pub fn remove(position: Size) {
   keep_draft()
-  @history.change(edit @built, it => it.remove(position))
+  built.change(it => it.remove(position))
   face_window()
   save()
 }
 
-task fit_window {
+task follow_window {
   restart on viewport.size
 
   await sleep(300ms)
-  if @draft is none { show(@built) }
+  if @draft is none { fit_window() }
 }
 
-// A ready-made pond is laid out for the window. That starts its ripples afresh, so one that's
-// already on show stays as it is until the window's shape has changed by much.
-fn show(take next: Design) {
-  grid = grid_for(viewport.size)
-  can_stay = next.scene == @built.scene and (grid.columns - @terrain.grid.columns).abs() <= 25
-  next.fit(if can_stay { @terrain.grid } else { grid })
-  update_ground(replace(edit @built, next).layout)
+fn fit_window() {
+  update_ground(built.fit_window())
   face_window()
 }
 
 // The ground is still that of `shown`. In a large pond, adding to it is far quicker than making it
 // again.
 fn update_ground(shown: Layout) {
-  if @built.layout == shown { return }
+  if built.design.layout == shown { return }
   if @draft.take() is none
-      and @built.layout.grid == shown.grid
-      and @built.layout.marks.strip_prefix(shown.marks) is some(more) {
+      and built.design.layout.grid == shown.grid
+      and built.design.layout.marks.strip_prefix(shown.marks) is some(more) {
     @terrain.add_finished(more)
   } else {
-    @terrain = Terrain(@built.layout)
+    @terrain = Terrain(built.design.layout)
   }
 
   @revision += 1
@@ -214,9 +185,7 @@ fn keep_draft() {
     @revision += 1
   }
 
-  @history.record(@built)
-  @built.layout.marks.push(mark)
-  @built.scene = none
+  built.add(mark)
 }
 
 fn join_ends() {
@@ -231,32 +200,28 @@ fn join_ends() {
 pub fn cancel() {
   if @draft is none { return }
   rebuild()
-  show(@built)  // The window may have changed shape during the mark.
+  fit_window()  // The window may have changed shape during the mark.
   follow_other_tab()
 }
 
 // In the middle of a mark, this takes back only that mark.
 pub fn step_back() {
-  var earlier = @built
-  if @draft is not none {
-    cancel()
-  } else if @history.undo(edit earlier) {
-    show(earlier)
-    save()
-  }
+  if @draft is not none { cancel() } else { finish_step(built.step_back() else return) }
 }
 
 pub fn step_forward() {
-  var later = @built
-  if @draft is none and @history.redo(edit later) {
-    show(later)
-    save()
-  }
+  if @draft is none { finish_step(built.step_forward() else return) }
+}
+
+fn finish_step(shown: Layout) {
+  update_ground(shown)
+  face_window()
+  save()
 }
 
 fn rebuild() {
   @draft = none
-  @terrain = Terrain(@built.layout)
-  @facing = facing_for(@built)
+  @terrain = Terrain(built.design.layout)
+  @facing = facing_for(built.design)
   @revision += 1
 }
