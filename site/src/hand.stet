@@ -1,6 +1,7 @@
 // What a pointer, a finger or the keys do to the pond.
 import ./drawing/bobber { middle_of }
 import ./drawing/rubber { hides, offset_on }
+import ./ground
 import ./rules/facing { Facing }
 import ./rules/grid { Point, point }
 import ./rules/layout { Mark, Place, Stone, bobber_radius }
@@ -49,14 +50,13 @@ var aim: (Point, Facing)? = none
 
 // It turns with the pond.
 live cursor: Point? = @aim.map(((spot, facing)) => {
-  if workshop.facing.is_turn_of(facing) { facing.grid().turn(spot) } else { spot }
+  if ground.facing.is_turn_of(facing) { facing.grid().turn(spot) } else { spot }
 })
 
 // Why no bobber was set, and the ground's revision then. It's shown until that changes.
 var refused: (Refusal, Int)? = none
 
-pub live refusal: Refusal? = if @refused is some((why, revision))
-    and revision == workshop.revision {
+pub live refusal: Refusal? = if @refused is some((why, revision)) and revision == ground.revision {
   why
 } else {
   none
@@ -94,7 +94,7 @@ fn hit_on_balloon(pixel: Point) -> Point? {
 fn is_on_bobber(pixel: Point) -> Bool {
   (lens, balloon) = (session.lens, session.balloon)
   reach = bobber_radius * lens.scale + bobber_reach
-  not hides(lens, balloon, pixel) and workshop.bobbers.any(place => {
+  not hides(lens, balloon, pixel) and ground.bobbers.any(place => {
     middle = middle_of(lens, place)
     (pixel - middle).length() < reach and not hides(lens, balloon, middle)
   })
@@ -104,9 +104,9 @@ fn taps_bobber(pixel: Point) -> Bool { @tool != :dig and is_on_bobber(pixel) }
 
 // Returns whether a mark was begun.
 fn begin(spot: Point, is_held: Bool) -> Bool {
-  mark = mark_at(workshop.facing.as_built(spot)) else return false
-  if mark is :bobber(place) and workshop.terrain.refuses_bobber(place) is some(why) {
-    @refused = (why, workshop.revision)
+  mark = mark_at(ground.facing.as_built(spot)) else return false
+  if mark is :bobber(place) and ground.as_built.refuses_bobber(place) is some(why) {
+    @refused = (why, ground.revision)
     return false
   }
 
@@ -115,7 +115,7 @@ fn begin(spot: Point, is_held: Bool) -> Bool {
 }
 
 fn extend(spot: Point) {
-  workshop.extend(Place.of(workshop.facing.as_built(spot)) else return)
+  workshop.extend(Place.of(ground.facing.as_built(spot)) else return)
 }
 
 fn mark_at(spot: Point) -> Mark? {
@@ -154,7 +154,7 @@ pub fn press(event: PointerEvent) {
   } else if taps_bobber(pixel) {
     session.ask(:tap_bobbers)
   } else if @tool == :bat {
-    session.ask(:bat_toward(workshop.ground.grid.keep_inside(session.lens.on_water(pixel))))
+    session.ask(:bat_toward(ground.on_screen.grid.keep_inside(session.lens.on_water(pixel))))
   } else if @builder is none and begin(session.lens.on_water(pixel), is_held: true) {
     @builder = event.id
     @hover = none
@@ -188,14 +188,14 @@ pub fn leave() { @hover = none }
 
 // The cursor starts in the middle of the pond.
 fn cursor_after(way: Point) -> Place {
-  area = workshop.ground.grid
+  area = ground.on_screen.grid
   area.keep_inside((@cursor else (area.far_corner() / 2.0)) + way * stride)
 }
 
 pub fn move_cursor(way: Point) {
   if @tool == :bat { return }
   spot = cursor_after(way)
-  @aim = (spot, workshop.facing)
+  @aim = (spot, ground.facing)
   @refused = none
   if @is_marking_by_keys { extend(spot) }
 }
@@ -205,11 +205,11 @@ pub fn press_cursor() {
   spot = cursor_after(point(0, 0))
   if @is_marking_by_keys {
     workshop.finish()
-  } else if @tool == :bobber and workshop.bobbers.any(it => (it - spot).length() < bobber_radius) {
+  } else if @tool == :bobber and ground.bobbers.any(it => (it - spot).length() < bobber_radius) {
     // As with a tap, no bobber is set on another.
     session.ask(:tap_bobbers)
   } else if @builder is none and @tool != :bat {
-    @aim = (spot, workshop.facing)
+    @aim = (spot, ground.facing)
     _ = begin(spot, is_held: false)
   }
 }

@@ -2,6 +2,7 @@
 import ./built
 import ./chimes
 import ./drawing/camera { Camera }
+import ./ground
 import ./rules/balloon { Balloon }
 import ./rules/grid { Point }
 import ./rules/scenes { Scene }
@@ -16,7 +17,7 @@ var requests: List<Request> = []
 var is_still = false
 var revision_in_tank = 0
 var scene_in_tank = built.scene
-var facing_in_tank = workshop.facing
+var facing_in_tank = ground.facing
 var bobbers_started = 0
 
 pub var balloon = first_balloon()
@@ -25,9 +26,9 @@ pub var splash_count = 0
 pub var is_mirror = true
 pub var shows_glow = false
 
-pub live lens = Camera(workshop.facing.grid(), viewport.size)
+pub live lens = Camera(ground.facing.grid(), viewport.size)
 
-fn first_balloon() -> Balloon { (built.scene else Scene.open).balloon(workshop.ground.grid) }
+fn first_balloon() -> Balloon { (built.scene else Scene.open).balloon(ground.on_screen.grid) }
 
 pub fn visit(scene: Scene) {
   workshop.lay_out(scene)
@@ -48,7 +49,7 @@ pub fn opening_tank() -> Tank {
 
 fn new_tank() -> Tank {
   @splash_count = 0
-  Tank(workshop.ground, first_balloon())
+  Tank(ground.on_screen, first_balloon())
 }
 
 // A still pond needn't be painted again for this, since a mirror has no glow.
@@ -58,20 +59,20 @@ pub fn ask(request: Request) { @requests.push(request) }
 
 // Moves the pond on by one frame, and returns whether it may look any different.
 pub fn advance(edit tank: Tank, seconds: F64) -> Bool {
-  if @revision_in_tank != workshop.revision {
-    @revision_in_tank = workshop.revision
+  if @revision_in_tank != ground.revision {
+    @revision_in_tank = ground.revision
 
     // The turn comes first, so that any change that came with it is seen as it would be without.
-    if workshop.facing.is_turn_of(@facing_in_tank) {
+    if ground.facing.is_turn_of(@facing_in_tank) {
       @splash_count = 0
       tank.turn(first_balloon())
     }
 
-    if tank.grid() == workshop.ground.grid {
-      tank.reshape(workshop.ground)
+    if tank.grid() == ground.on_screen.grid {
+      tank.reshape(ground.on_screen)
     } else if built.scene is not none and built.scene == @scene_in_tank {
       @splash_count = 0
-      tank.refit(workshop.ground, first_balloon())
+      tank.refit(ground.on_screen, first_balloon())
     } else {
       tank = new_tank()
     }
@@ -80,7 +81,7 @@ pub fn advance(edit tank: Tank, seconds: F64) -> Bool {
   }
 
   @scene_in_tank = built.scene
-  @facing_in_tank = workshop.facing
+  @facing_in_tank = ground.facing
   if @bobbers_started != workshop.bobbers_set {
     @bobbers_started = workshop.bobbers_set
     tank.start_bobbers()
@@ -99,7 +100,7 @@ pub fn advance(edit tank: Tank, seconds: F64) -> Bool {
 
   @requests.clear()
   report = tank.advance(seconds)
-  for splash in report.splashes { chimes.play(splash, workshop.ground.grid) }
+  for splash in report.splashes { chimes.play(splash, ground.on_screen.grid) }
 
   @balloon = report.balloon
   @bobbers_lift = report.lift

@@ -7,6 +7,7 @@ import ./drawing/land { draw_land, draw_preview }
 import ./drawing/pen { Pen }
 import ./drawing/plants { lawn_tile, paint_lawn }
 import ./drawing/rubber { draw_balloon, draw_shadow }
+import ./ground
 import ./hand
 import ./light/image { detail }
 import ./rules/water { steps_per_second }
@@ -36,7 +37,7 @@ pub view Stage() {
 
 // This canvas has a few pixels to each cell, and the browser stretches it over the pond.
 view WaterLayer() {
-  live grid = workshop.ground.grid
+  live grid = ground.on_screen.grid
 
   <canvas
     id="water"
@@ -82,9 +83,9 @@ view LandLayer() {
   var resets = 0
 
   task redraw {
-    restart on @canvas, @resets, workshop.revision, viewport.size
+    restart on @canvas, @resets, ground.revision, viewport.size
 
-    draw_land(wipe(@canvas else return), session.lens, workshop.ground, @lawn)
+    draw_land(wipe(@canvas else return), session.lens, ground.on_screen, @lawn)
   }
 
   <canvas
@@ -112,15 +113,15 @@ view AirLayer() {
       session.lens,
       viewport.size,
       hand.preview,
-      workshop.bobbers,
+      ground.bobbers,
       session.bobbers_lift
 
     pen = wipe(@canvas else return)
-    for place in workshop.bobbers.sorted_by(place => place.y) {
+    for place in ground.bobbers.sorted_by(place => place.y) {
       draw_bobber(pen, session.lens, place, session.bobbers_lift)
     }
 
-    below = workshop.ground.ground_at(session.balloon.place)
+    below = ground.on_screen.footing_at(session.balloon.place)
     draw_shadow(pen, session.lens, session.balloon, below)
     draw_balloon(pen, session.lens, session.balloon)
     if hand.preview is some(mark) { draw_preview(pen, session.lens, mark) }

@@ -1,9 +1,8 @@
 // What has been built, what's being built now, and the way back.
 import storage
 import ./built
-import ./drawing/camera { gains_by_turning, grid_for }
-import ./rules/design { Design }
-import ./rules/facing { Facing }
+import ./drawing/camera { grid_for }
+import ./ground
 import ./rules/joins { joined }
 import ./rules/layout { Layout, Mark, Place, Stone, largest_stone, smallest_stone }
 import ./rules/scenes { Scene }
@@ -22,45 +21,23 @@ var draft: Mark? = none
 // Whether a pointer is making that mark, and so will soon end it.
 var is_held = false
 
-// Marks are made in this, which lies as the pond was built.
-pub var terrain = Terrain(built.design.layout)
-
-pub var facing = facing_for(built.design)
-
-// The terrain as it lies on the screen.
-pub live ground = if @facing.is_turned { @terrain.turned() } else { @terrain }
-
 // While a bank is being drawn, this is the terrain without it.
 var terrain_before_bank: Terrain? = none
-
-// This goes up whenever the ground changes or turns, which is quicker to notice than comparing it.
-pub var revision = 0
 
 // This goes up only when a bobber is set here, and not when Undo or another tab brings one.
 pub var bobbers_set = 0
 
-// Where the bobbers are, less any that the mark being made has covered.
-pub live bobbers = @ground.bobbers_afloat().map(cell => @ground.grid.place_of(cell))
-
 pub live is_unsaved = saves.has_failed
 pub live is_drafting = @draft is not none
-
-// A ready-made pond is laid out for the window instead.
-fn facing_for(design: Design) -> Facing {
-  grid = design.layout.grid
-  Facing { built: grid, is_turned: design.scene is none and gains_by_turning(grid, viewport.size) }
-}
 
 // The pond doesn't turn under a mark that's being made.
 fn face_window() {
   // A turn isn't a change.
-  claim identical(built.design, old built.design) and identical(@terrain, old @terrain)
+  claim identical(built.design, old built.design)
+    and identical(ground.as_built, old ground.as_built)
   claim identical(built.history, old built.history) and save never called
 
-  suited = facing_for(built.design)
-  if @draft is not none or suited == @facing { return }
-  @facing = suited
-  @revision += 1
+  if @draft is none { ground.turn_to_suit_window() }
 }
 
 // A tab doesn't follow the others while it's frozen or its own save has been refused, so it looks
@@ -125,22 +102,19 @@ fn update_ground(shown: Layout) {
   if @draft.take() is none
       and built.design.layout.grid == shown.grid
       and built.design.layout.marks.strip_prefix(shown.marks) is some(more) {
-    @terrain.add_finished(more)
+    ground.change(it => it.add_finished(more))
   } else {
-    @terrain = Terrain(built.design.layout)
+    ground.remake()
   }
-
-  @revision += 1
 }
 
 // Any mark that this ends leaves the pond unturned, since the new one was aimed at it as it lies.
 pub fn begin(take mark: Mark, is_held: Bool) {
   save_draft()
   @is_held = is_held
-  if mark is :stroke(:bank, _) { @terrain_before_bank = @terrain }
-  @terrain.add(mark)
+  if mark is :stroke(:bank, _) { @terrain_before_bank = ground.as_built }
+  ground.change(it => it.add(mark))
   @draft = mark
-  @revision += 1
 }
 
 // Grows a stone out to this place, or draws a stroke on to it.
@@ -150,19 +124,17 @@ pub fn extend(place: Place) {
       reach = (place - stone.center).length()
       if reach < smallest_stone { return }
       grown = Stone { ..stone, radius: min(reach, largest_stone) }
-      @terrain.stones[@terrain.stones.size - 1] = grown
+      ground.change(it => it.stones[it.stones.size - 1] = grown)
       @draft = :stone(grown)
     }
     :stroke(brush, path) => {
       last = path.last() else place
       if (place - last).length() < shortest_piece { return }
-      @terrain.brush(brush, last, place)
+      ground.change(it => it.brush(brush, last, place))
       @draft = :stroke(brush, path + [place])
     }
     :bobber(_) => return
   }
-
-  @revision += 1
 }
 
 pub fn finish() {
@@ -180,11 +152,7 @@ fn keep_draft() {
   join_ends()
   mark = @draft.take() else return
   if mark is :bobber(_) { @bobbers_set += 1 }
-  if @bobbers.size < @terrain.bobbers.size {
-    @terrain.finish_mark()
-    @revision += 1
-  }
-
+  if ground.bobbers.size < ground.as_built.bobbers.size { ground.change(it => it.finish_mark()) }
   built.add(mark)
 }
 
@@ -192,9 +160,8 @@ fn join_ends() {
   some(:stroke(:bank, drawn)) = @draft else return
   path = joined(drawn, @terrain_before_bank.take() else panic("it's kept as a bank begins"))
   if path == drawn { return }
-  @terrain.add(:stroke(:bank, path))
+  ground.change(it => it.add(:stroke(:bank, path)))
   @draft = :stroke(:bank, path)
-  @revision += 1
 }
 
 pub fn cancel() {
@@ -221,7 +188,6 @@ fn finish_step(shown: Layout) {
 
 fn rebuild() {
   @draft = none
-  @terrain = Terrain(built.design.layout)
-  @facing = facing_for(built.design)
-  @revision += 1
+  ground.remake()
+  face_window()
 }

@@ -2,7 +2,7 @@
 import browser
 import ../rules/balloon { Balloon, radius }
 import ../rules/grid { Point, point }
-import ../rules/terrain { Ground }
+import ../rules/terrain { Footing }
 import ./camera { Camera }
 import ./pen { Pen, draw_at, fill_oval }
 
@@ -18,8 +18,8 @@ pub fn hides(lens: Camera, balloon: Balloon, pixel: Point) -> Bool {
 }
 
 // Over land there's no reflection, so a shadow shows where it will come down.
-pub fn draw_shadow(pen: Pen, lens: Camera, balloon: Balloon, ground: Ground) {
-  :land(height, _) = ground else return
+pub fn draw_shadow(pen: Pen, lens: Camera, balloon: Balloon, below: Footing) {
+  :land(height, _) = below else return
   draw_at(pen, lens.on_screen(balloon.place, height: height), radius * lens.scale, () => {
     pen.fill_style = "rgb(8 20 10 / 0.07)"
     for ring in 4..8 {

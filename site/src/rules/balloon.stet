@@ -164,7 +164,7 @@ pub fn Balloon.glide(edit self, terrain: Terrain, push: Point) {
   if @is_flying {
     @drift *= 1.0 - air_drag * tick
   } else {
-    slope = if terrain.ground_at(@place) is :land(_, downhill) { @roll(downhill) } else { push }
+    slope = if terrain.footing_at(@place) is :land(_, downhill) { @roll(downhill) } else { push }
     @drift += (slope - @drift * resting_drag) * tick
   }
 
@@ -187,8 +187,8 @@ fn Balloon.obstacle_at(self, terrain: Terrain, next: Point) -> Point? {
     return (terrain.grid.keep_inside(next, margin: radius) - next).normalize_or_zero()
   }
 
-  :land(height, downhill) = terrain.ground_at(next) else return none
-  if height >= @height and terrain.ground_at(@place) is :water { downhill } else { none }
+  :land(height, downhill) = terrain.footing_at(next) else return none
+  if height >= @height and terrain.footing_at(@place) is :water { downhill } else { none }
 }
 
 // It always comes away a little, or a glancing blow could leave it caught on a cell's corner.

@@ -101,7 +101,7 @@ fn is_across_water(edge: Point, path: [Place], ground: Terrain) -> Bool {
 
   // A bank that has run into other land has to stand out from it to face what's beyond. But a dab
   // on land can only be meant to close a gap, so it may fall a little short of that land's edge.
-  is_dab = path.all(place => ground.ground_at(place) is not :water)
+  is_dab = path.all(place => ground.footing_at(place) is not :water)
   rim = Brush.bank.radius + if is_dab { 1.0 } else { -0.5 }
 
   // Once the bank has gone out of reach, the rest of it is like any other land.

@@ -187,9 +187,9 @@ fn Pond.drop_balloon(edit self) -> Splash? {
     identical(@water, old @water)
   }
 
-  ground = @terrain.ground_at(@balloon.place)
-  speed = try @balloon.fall(ground.height())
-  if ground is not :water { return none }
+  below = @terrain.footing_at(@balloon.place)
+  speed = try @balloon.fall(below.height())
+  if below is not :water { return none }
   splash = Splash { cell: @water.grid.cell_at(@balloon.place), strength: strength_of(speed) }
   prove 0.0 < speed < 100.0 and (speed + old @balloon.climb).abs() < 0.8
   prove (F64(splash.strength) - 10.0 * speed).abs() <= 1.001

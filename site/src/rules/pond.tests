@@ -39,7 +39,7 @@ test "a bounce on a stone makes no splash, and the balloon ends up in the water"
   var pond = Pond(terrain_with([stone]), dropped(20.0))
   expect run(edit pond, 1).is_empty() and pond.water.is_still() and pond.balloon.height > 6.0
   _ = run(edit pond, 5)
-  expect pond.terrain.ground_at(pond.balloon.place) is :water
+  expect pond.terrain.footing_at(pond.balloon.place) is :water
 }
 
 test "a balloon that rolls off a stone or a bank makes one splash, on whichever side" {
@@ -47,7 +47,7 @@ test "a balloon that rolls off a stone or a bank makes one splash, on whichever 
   angle = F64(each(0..6))
   var pond = Pond(terrain, dropped(0.0, place: middle + point(angle.cos(), angle.sin())))
   expect pond.step() is none and pond.balloon.height >= 2.0
-  expect run(edit pond, 2).size == 1 and pond.terrain.ground_at(pond.balloon.place) is :water
+  expect run(edit pond, 2).size == 1 and pond.terrain.footing_at(pond.balloon.place) is :water
 }
 
 test "a balloon falls in when its stone is taken away" {
@@ -234,7 +234,7 @@ test "however it's batted, the balloon stays over the grid, lands under the top 
 
 fn fly(edit balloon: Balloon) {
   balloon.glide(stony, point(0, 0))
-  speed = balloon.fall(stony.ground_at(balloon.place).height()) else 0.0
+  speed = balloon.fall(stony.footing_at(balloon.place).height()) else 0.0
   expect speed < 100.0 and 0.0 <= balloon.height < 50.0
   expect small.keep_inside(balloon.place, margin: 10.0) == balloon.place
 }
@@ -260,13 +260,13 @@ test "a long throw slows down when it lands" {
 test "a balloon that comes down on the lawn rolls back to the water" {
   terrain = Terrain(Layout { grid: Grid { columns: 200, rows: 140 } })
   var balloon = dropped(10.0, place: point(each(15.0, 184.0), each(15.0, 124.0)))
-  expect terrain.ground_at(balloon.place) is not :water
+  expect terrain.footing_at(balloon.place) is not :water
   for _ in 0..10 * steps_per_second {
     balloon.glide(terrain, point(0, 0))
-    _ = balloon.fall(terrain.ground_at(balloon.place).height())
+    _ = balloon.fall(terrain.footing_at(balloon.place).height())
   }
 
-  expect terrain.ground_at(balloon.place) is :water
+  expect terrain.footing_at(balloon.place) is :water
 }
 
 test "a landing in reeds splashes as it would in open water, and its rings are soaked up" {

@@ -23,7 +23,7 @@ fn tallest_at(layout: Layout, places: [(F64, F64)], steps: Int) -> List<Int> {
 test "every scene drops its balloon on water, in a pond of any shape" {
   scene = each(Scene.all)
   shape = each(wide, Grid { columns: 120, rows: 260 }, Grid { columns: 180, rows: 180 })
-  expect Terrain(scene.layout(shape)).ground_at(scene.balloon(shape).place) is :water
+  expect Terrain(scene.layout(shape)).footing_at(scene.balloon(shape).place) is :water
 }
 
 test "the sandbar focuses waves behind it" {

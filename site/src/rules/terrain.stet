@@ -110,7 +110,7 @@ pub fn Terrain.refuses_bobber(self, place: Point) -> Refusal? {
   claim (result is none) == (@has_water(@grid.cell_at(place)) and @bobbers.size < 12)
   claim (result == :on_land) == not @has_water(@grid.cell_at(place))
 
-  if @ground_at(place) is not :water { return :on_land }
+  if @footing_at(place) is not :water { return :on_land }
   if @bobbers.size >= most_bobbers { return :too_many }
   none
 }
@@ -123,7 +123,7 @@ pub fn Terrain.finish_mark(edit self) {
 }
 
 pub fn Terrain.bobbers_afloat(self) -> List<Size> {
-  @bobbers.filter(cell => @ground_at(@grid.place_of(cell)) is :water)
+  @bobbers.filter(cell => @footing_at(@grid.place_of(cell)) is :water)
 }
 
 // Applies one straight piece of a stroke.
@@ -229,14 +229,14 @@ pub fn Terrain.depths(self) -> List<Depth> {
 }
 
 // What's under the balloon. `downhill` is the way that it would roll.
-pub type Ground = water | land(height: F64, downhill: Point)
+pub type Footing = water | land(height: F64, downhill: Point)
 
-pub fn Ground.height(self) -> F64 {
+pub fn Footing.height(self) -> F64 {
   if self is :land(height, _) { height } else { 0.0 }
 }
 
 // This goes by whole cells, so that it's water exactly where `depths` has some.
-pub fn Terrain.ground_at(self, place: Point) -> Ground {
+pub fn Terrain.footing_at(self, place: Point) -> Footing {
   claim (result is :water) == @has_water(@grid.cell_at(place))
 
   // Even the very edge of the land stands above the water.

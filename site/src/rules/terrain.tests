@@ -48,17 +48,17 @@ test "digging clears what it touches, and leaves the rest" {
     :stroke(:dig, [point(60, 50)]),
   ])
   expect depths_along_middle(terrain, [52, 60, 68]) == [64, 64, 64]
-  expect terrain.stones == [far_stone] and terrain.ground_at(point(60, 38)) is :land(_, _)
+  expect terrain.stones == [far_stone] and terrain.footing_at(point(60, 38)) is :land(_, _)
 }
 
 test "the ground is water exactly where there's some depth, and land slopes to the water" {
   terrain = built([middle_stone, :stroke(:bank, [point(30, 0), point(30, 100)])])
   for cell, depth in terrain.depths() {
-    expect (terrain.ground_at(small.place_of(cell) + 0.4) is :water) == (depth > 0)
+    expect (terrain.footing_at(small.place_of(cell) + 0.4) is :water) == (depth > 0)
   }
 
-  expect terrain.ground_at(point(32, 50)) == :land(2.0, point(1, 0))
-  expect terrain.ground_at(point(60, 50)).height() == 6.0
+  expect terrain.footing_at(point(32, 50)) == :land(2.0, point(1, 0))
+  expect terrain.footing_at(point(60, 50)).height() == 6.0
 }
 
 type Jitter = Int where -60 <= it <= 60
