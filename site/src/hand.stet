@@ -1,4 +1,5 @@
 // What a pointer, a finger or the keys do to the pond.
+import ./draft
 import ./drawing/bobber { middle_of }
 import ./drawing/rubber { hides, offset_on }
 import ./ground
@@ -36,9 +37,6 @@ const stride = 4.0
 
 pub var tool = Tool.bat
 
-// Only one pointer builds at a time.
-var builder: Int? = none
-
 // Where and when a click last closed something that lay over the pond.
 var uncovered: (Point, F64)? = none
 
@@ -64,9 +62,6 @@ pub live refusal: Refusal? = if @refused is some((why, revision)) and revision =
 
 pub live is_using_keys = @cursor is not none and @tool != :bat
 
-// A mark that no pointer is holding was begun by a key.
-pub live is_marking_by_keys = workshop.is_drafting and @builder is none
-
 pub live is_over_float =
   @hover is some(pixel) and (hit_on_balloon(pixel) is not none or taps_bobber(pixel))
 
@@ -80,7 +75,7 @@ pub live preview: Mark? = if @cursor is some(spot) {
 }
 
 pub fn choose(choice: Tool) {
-  if @is_marking_by_keys { workshop.finish() }
+  if draft.is_by_keys { workshop.end_mark() }
   @tool = choice
   @refused = none
 }
@@ -103,19 +98,19 @@ fn is_on_bobber(pixel: Point) -> Bool {
 fn taps_bobber(pixel: Point) -> Bool { @tool != :dig and is_on_bobber(pixel) }
 
 // Returns whether a mark was begun.
-fn begin(spot: Point, is_held: Bool) -> Bool {
+fn begin(spot: Point, pointer: Int?) -> Bool {
   mark = mark_at(ground.facing.as_built(spot)) else return false
   if mark is :bobber(place) and ground.as_built.refuses_bobber(place) is some(why) {
     @refused = (why, ground.revision)
     return false
   }
 
-  workshop.begin(mark, is_held)
+  workshop.begin_mark(mark, pointer)
   true
 }
 
 fn extend(spot: Point) {
-  workshop.extend(Place.of(ground.facing.as_built(spot)) else return)
+  draft.extend(Place.of(ground.facing.as_built(spot)) else return)
 }
 
 fn mark_at(spot: Point) -> Mark? {
@@ -155,8 +150,7 @@ pub fn press(event: PointerEvent) {
     session.ask(:tap_bobbers)
   } else if @tool == :bat {
     session.ask(:bat_toward(ground.on_screen.grid.keep_inside(session.lens.on_water(pixel))))
-  } else if @builder is none and begin(session.lens.on_water(pixel), is_held: true) {
-    @builder = event.id
+  } else if draft.holder is none and begin(session.lens.on_water(pixel), pointer: event.id) {
     @hover = none
     @aim = none
   }
@@ -164,24 +158,24 @@ pub fn press(event: PointerEvent) {
 
 pub fn move(event: PointerEvent) {
   pixel = point(event.x, event.y)
-  if @builder == event.id {
+  if draft.holder == event.id {
     extend(session.lens.on_water(pixel))
   } else if not event.touch {
     @hover = pixel
-    if not @is_marking_by_keys { @aim = none }
+    if not draft.is_by_keys { @aim = none }
   }
 }
 
 pub fn release(event: PointerEvent) {
-  if @builder != event.id { return }
-  @builder = none
-  workshop.finish()
+  if draft.holder != event.id { return }
+  draft.let_go()
+  workshop.end_mark()
 }
 
 pub fn interrupt(event: PointerEvent) {
-  if @builder != event.id { return }
-  @builder = none
-  workshop.cancel()
+  if draft.holder != event.id { return }
+  draft.let_go()
+  workshop.drop_mark()
 }
 
 pub fn leave() { @hover = none }
@@ -197,19 +191,19 @@ pub fn move_cursor(way: Point) {
   spot = cursor_after(way)
   @aim = (spot, ground.facing)
   @refused = none
-  if @is_marking_by_keys { extend(spot) }
+  if draft.is_by_keys { extend(spot) }
 }
 
 // Begins a mark at the cursor, or ends the one that was begun there.
 pub fn press_cursor() {
   spot = cursor_after(point(0, 0))
-  if @is_marking_by_keys {
-    workshop.finish()
+  if draft.is_by_keys {
+    workshop.end_mark()
   } else if @tool == :bobber and ground.bobbers.any(it => (it - spot).length() < bobber_radius) {
     // As with a tap, no bobber is set on another.
     session.ask(:tap_bobbers)
-  } else if @builder is none and @tool != :bat {
+  } else if draft.holder is none and @tool != :bat {
     @aim = (spot, ground.facing)
-    _ = begin(spot, is_held: false)
+    _ = begin(spot, pointer: none)
   }
 }

@@ -58,7 +58,7 @@ pub fn press(event: KeyEvent) {
     :glow => if not event.repeat { session.toggle_glow() }
     :undo => workshop.step_back()
     :redo => workshop.step_forward()
-    :cancel => workshop.cancel()
+    :cancel => workshop.drop_mark()
     :help => show_help()
   }
 }

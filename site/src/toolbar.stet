@@ -1,6 +1,7 @@
 // The tools along the bottom of the window.
 import icons { Icon }
 import ./built
+import ./draft
 import ./hand { Tool }
 import ./workshop
 
@@ -19,8 +20,8 @@ live hint: Text = match (hand.tool, built.scene) {
   (:bat, some(scene)) if scene != :garden => scene.caption
   _ if hand.refusal == :on_land => "A bobber needs water to float in."
   _ if hand.refusal == :too_many => "A pond holds twelve bobbers. Dig one away to set another."
-  (:bobber, _) if hand.is_marking_by_keys => "M sets the bobber here, and Esc drops it."
-  _ if hand.is_marking_by_keys => "Shift and the arrows drag. M ends the mark, and Esc drops it."
+  (:bobber, _) if draft.is_by_keys => "M sets the bobber here, and Esc drops it."
+  _ if draft.is_by_keys => "Shift and the arrows drag. M ends the mark, and Esc drops it."
   _ if hand.is_using_keys => "Shift and the arrows move the ring, and M begins a mark."
   else => hand.tool.hint
 }

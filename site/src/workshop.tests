@@ -96,6 +96,20 @@ test "a second finger doesn't disturb the first one's stroke" {
   expect is_land(tab, 800, 300) and not is_land(tab, 700, 500) and not is_land(tab, 900, 500)
 }
 
+test "a finger whose mark was dropped keeps others from building until it lifts" {
+  tab = open_pond()
+  tab.click("Stone")
+  tab.finger_down(pond, 900, 300)
+  tab.press("escape")
+  tab.finger_down(pond, 900, 500, finger: 2)
+  tab.finger_up(finger: 2)
+  for key in ["m", "m"] { tab.press(key) }
+  tab.finger_up()
+  expect saved_stones(tab) == []
+  tap(tab, 900, 500)
+  expect saved_stones(tab) == [1]
+}
+
 test "a tap on the balloon builds nothing, whichever tool is in hand" {
   tab = open_page()
   tab.click("Stone")
