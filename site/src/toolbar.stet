@@ -3,6 +3,7 @@ import icons { Icon }
 import ./built
 import ./draft
 import ./hand { Tool }
+import ./saves
 import ./workshop
 
 table icon_of(tool: Tool) -> icons.Drawing {
@@ -28,7 +29,7 @@ live hint: Text = match (hand.tool, built.scene) {
 
 pub view Toolbar() {
   <footer>
-    if workshop.is_unsaved {
+    if saves.has_failed {
       <p id="unsaved" role="alert">
         "The browser won't save your latest changes. Removing a pond may make room."
       </p>
