@@ -3,6 +3,7 @@ import storage
 import ./built
 import ./display
 import ./draft
+import ./rules/change { take_in }
 import ./saves
 
 live other_tabs = storage.watch(saves.key, on.outside_change: follow_others())
@@ -13,7 +14,7 @@ pub fn save() {
   before = saves.ponds()
   if saves.look_again() {
     after = saves.ponds()
-    display.follow_layout(built.amend(it => it.take_in(before, after)))
+    display.follow_layout(built.amend(it => take_in(edit it, before, after)))
   }
 
   saves.write(built.design)
