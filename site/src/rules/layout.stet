@@ -39,6 +39,23 @@ pub const bobber_radius = 3.0
 pub type Mark = stone(Stone) | stroke(brush: Brush, path: List<Place>) | bobber(Place)
 pub Mark is Json
 
+// A stroke is a dab at its first place, and then a straight piece to each place from the one
+// before. This tries them in order, until one passes.
+pub fn any_piece(path: [Place], passes: fn(Point, Point) -> Bool) -> Bool {
+  for i, to in path {
+    if passes(path[max(i - 1, 0)], to) { return true }
+  }
+
+  false
+}
+
+pub fn each_piece(path: [Place], visit: fn(Point, Point)) {
+  _ = any_piece(path, (from, to) => {
+    visit(from, to)
+    false
+  })
+}
+
 pub data Layout { grid: Grid, marks: List<Mark> = [] }
 pub Layout is Json
 
@@ -48,9 +65,7 @@ pub fn Layout.stones(self) -> List<Stone> {
   for mark in @marks {
     if mark is :stone(stone) { standing.push(stone) }
     if mark is :stroke(:dig, path) {
-      for i, to in path {
-        standing.retain(it => it.escapes_digging(path[max(i - 1, 0)], to))
-      }
+      each_piece(path, (from, to) => standing.retain(it => it.escapes_digging(from, to)))
     }
   }
 
@@ -69,12 +84,11 @@ pub fn Layout.bobbers(self) -> List<Size> {
 }
 
 fn Mark.removes_bobber_at(self, place: Point) -> Bool {
-  if self is :stone(stone) { return stone.covers(place) }
-  if self is :stroke(brush, path) and brush is :bank | :dig {
-    for i, to in path {
-      if distance_to_line(place, path[max(i - 1, 0)], to) <= brush.radius { return true }
+  match self {
+    :stone(stone) => stone.covers(place)
+    :stroke(brush, path) if brush is :bank | :dig => {
+      any_piece(path, (from, to) => distance_to_line(place, from, to) <= brush.radius)
     }
+    else => false
   }
-
-  false
 }

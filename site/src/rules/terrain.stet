@@ -3,7 +3,7 @@
 import math { tau }
 import ./footprint { dry_under }
 import ./grid { Grid, Point, distance_to_line, point }
-import ./layout { Brush, Layout, Mark, Place, Stone, most_bobbers }
+import ./layout { Brush, Layout, Mark, Place, Stone, each_piece, most_bobbers }
 import ./water { Depth, Reeds, full_depth }
 
 pub const turf_height = 3.0
@@ -99,7 +99,7 @@ pub fn Terrain.add(edit self, mark: Mark) {
 
   match mark {
     :stone(stone) => @stones.push(stone)
-    :stroke(brush, path) => for i, place in path { @brush(brush, path[max(i - 1, 0)], place) }
+    :stroke(brush, path) => each_piece(path, (from, to) => @brush(brush, from, to))
     :bobber(place) => if @refuses_bobber(place) is none { @bobbers.push(@grid.cell_at(place)) }
   }
 }
@@ -264,4 +264,14 @@ fn Terrain.shore_slope(self, place: Point, way: Point) -> F64 {
   @shore_at(place + way) - @shore_at(place - way)
 }
 
+// How far the nearest cell is from the turf.
 pub fn Terrain.shore_at(self, place: Point) -> F64 { @shore[@grid.cell_at(place)] }
+
+// The same for the place itself, blended from the four cells around it.
+pub fn Terrain.fine_shore_at(self, place: Point) -> F64 {
+  corner = place.map(it => it.floor())
+  [point(0, 0), point(1, 0), point(0, 1), point(1, 1)].sum(step => {
+    away = (place - corner - step).abs()
+    (1.0 - away.x) * (1.0 - away.y) * @shore_at(corner + step)
+  })
+}
