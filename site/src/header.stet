@@ -3,6 +3,7 @@ import browser
 import icons { Icon }
 import widgets/menus
 import ./built
+import ./canvas { Canvas }
 import ./chimes
 import ./drawing/miniature { draw_miniature }
 import ./hand
@@ -98,23 +99,12 @@ view OwnPond(position: Size, pond: Layout) {
 
 // The pictures are first drawn one after another, so that a long menu needn't wait for them all.
 view Miniature(pond: Layout, delay: Duration) {
-  var canvas: HTMLCanvasElement? = none
-  var resets = 0
-
-  task redraw {
-    restart on @canvas, @resets, pond
-
-    draw_miniature(@canvas else return, pond)
-  }
-
-  <canvas
+  <Canvas
     width="192"
     height="128"
     aria-hidden="true"
-    on.mount={
-      await sleep(delay)
-      @canvas = element
-      element.on_contextrestored(_ => @resets += 1)
-    }
-  ></canvas>
+    shows={pond}
+    delay={delay}
+    on.draw={draw_miniature(value, pond)}
+  />
 }

@@ -1,10 +1,10 @@
-// The picture, and the loop that keeps it moving. When the browser resets its graphics, it restores
-// each canvas empty, so each is then drawn again.
+// The picture, and the loop that keeps it moving.
 import browser
+import ./canvas { Canvas }
 import ./drawing/bobber { draw_bobber }
 import ./drawing/camera { squash }
 import ./drawing/land { draw_land, draw_preview }
-import ./drawing/pen { Pen }
+import ./drawing/pen { Pen, pen_for }
 import ./drawing/plants { lawn_tile, paint_lawn }
 import ./drawing/rubber { draw_balloon, draw_shadow }
 import ./ground
@@ -14,6 +14,29 @@ import ./rules/water { steps_per_second }
 import ./session
 import ./viewport
 import ./workshop
+
+var water_picture: ImageData? = none
+
+task animate {
+  var tank = session.opening_tank()
+  var last_frame = await Window.next_frame()
+  loop {
+    now = await Window.next_frame()
+
+    // A very fast screen gets every other frame, which is smooth enough and saves its battery.
+    if now - last_frame < 9.5 { continue }
+
+    // A hidden tab gets no frames, so a long gap counts as a short one.
+    seconds = min(now - last_frame, 250.0) / 1000.0
+    missed = ((now - last_frame) / 1000.0 - seconds) * F64(steps_per_second)
+    if missed >= 1.0 { tank.skip_bobbing(Size(missed.to_int_clamped())) }
+    last_frame = now
+    if session.advance(edit tank, seconds) {
+      @water_picture =
+        ImageData(Uint8ClampedArray(tank.paint(session.shows_glow)), tank.grid().columns * detail)
+    }
+  }
+}
 
 pub view Stage() {
   <div
@@ -39,102 +62,72 @@ pub view Stage() {
 view WaterLayer() {
   live grid = ground.on_screen.grid
 
-  <canvas
+  <Canvas
     id="water"
     style.left="{session.lens.origin.x}px"
     style.top="{session.lens.origin.y}px"
     style.width="{F64(@grid.columns) * session.lens.scale}px"
     style.height="{F64(@grid.rows) * session.lens.scale * squash}px"
-    on.mount={await animate(element)}
-  ></canvas>
+    shows={@water_picture}
+    on.draw={if @water_picture is some(picture) { draw_water(value, picture) }}
+  />
 }
 
-var is_water_wiped = false
-
-fn animate(canvas: HTMLCanvasElement) {
-  pen = canvas.get_context("2d") else return
-  canvas.on_contextrestored(_ => @is_water_wiped = true)
-  var tank = session.opening_tank()
-  var last_frame = await Window.next_frame()
-  loop {
-    now = await Window.next_frame()
-
-    // A very fast screen gets every other frame, which is smooth enough and saves its battery.
-    if now - last_frame < 9.5 { continue }
-
-    // A hidden tab gets no frames, so a long gap counts as a short one.
-    seconds = min(now - last_frame, 250.0) / 1000.0
-    missed = ((now - last_frame) / 1000.0 - seconds) * F64(steps_per_second)
-    if missed >= 1.0 { tank.skip_bobbing(Size(missed.to_int_clamped())) }
-    last_frame = now
-    if session.advance(edit tank, seconds) or @is_water_wiped {
-      @is_water_wiped = false
-      picture =
-        ImageData(Uint8ClampedArray(tank.paint(session.shows_glow)), tank.grid().columns * detail)
-      resize(canvas, picture.width, picture.height)
-      pen.put_image_data(picture, 0, 0)
-    }
-  }
+fn draw_water(canvas: HTMLCanvasElement, picture: ImageData) {
+  resize(canvas, picture.width, picture.height)
+  pen_for(canvas).put_image_data(picture, 0, 0)
 }
 
 view LandLayer() {
-  var canvas: HTMLCanvasElement? = none
   var lawn = lawn_tile()
-  var resets = 0
+  var lawn_resets = 0
 
-  task redraw {
-    restart on @canvas, @resets, ground.revision, viewport.size
+  // The tile isn't on the page, so it can't be a Canvas, and a reset can take it and spare the
+  // land.
+  task keep_lawn {
+    @lawn.on_contextrestored(_ => {
+      paint_lawn(@lawn)
+      @lawn_resets += 1
+    })
 
-    draw_land(wipe(@canvas else return), session.lens, ground.on_screen, @lawn)
+    await until false  // The listener lasts as long as this task.
   }
 
-  <canvas
+  <Canvas
     id="land"
     class="full"
-    on.mount={
-      @canvas = element
-      element.on_contextrestored(_ => @resets += 1)
-      @lawn.on_contextrestored(_ => {
-        paint_lawn(@lawn)
-        @resets += 1
-      })
-    }
-  ></canvas>
+    shows={(ground.revision, viewport.size, @lawn_resets)}
+    on.draw={draw_land(wipe(value), session.lens, ground.on_screen, @lawn)}
+  />
 }
 
 view AirLayer() {
-  var canvas: HTMLCanvasElement? = none
-  var resets = 0
-
-  task redraw {
-    restart on @canvas,
-      @resets,
-      session.balloon,
-      session.lens,
-      viewport.size,
-      hand.preview,
-      ground.bobbers,
-      session.bobbers_lift
-
-    pen = wipe(@canvas else return)
-    for place in ground.bobbers.sorted_by(place => place.y) {
-      draw_bobber(pen, session.lens, place, session.bobbers_lift)
-    }
-
-    below = ground.on_screen.footing_at(session.balloon.place)
-    draw_shadow(pen, session.lens, session.balloon, below)
-    draw_balloon(pen, session.lens, session.balloon)
-    if hand.preview is some(mark) { draw_preview(pen, session.lens, mark) }
-  }
-
-  <canvas
+  <Canvas
     id="air"
     class="full"
-    on.mount={
-      @canvas = element
-      element.on_contextrestored(_ => @resets += 1)
+    shows={
+      (
+        session.balloon,
+        session.lens,
+        viewport.size,
+        hand.preview,
+        ground.bobbers,
+        session.bobbers_lift,
+      )
     }
-  ></canvas>
+    on.draw={draw_air(wipe(value))}
+  />
+}
+
+fn draw_air(pen: Pen) {
+  for place in ground.bobbers.sorted_by(place => place.y) {
+    draw_bobber(pen, session.lens, place, session.bobbers_lift)
+  }
+
+  below = ground.on_screen.footing_at(session.balloon.place)
+  draw_shadow(pen, session.lens, session.balloon, below)
+  draw_balloon(pen, session.lens, session.balloon)
+  if hand.preview is some(mark) { draw_preview(pen, session.lens, mark) }
 }
 
 // Clears a canvas that fills the window, and returns a pen that draws on it in CSS pixels.
@@ -143,7 +136,7 @@ fn wipe(canvas: HTMLCanvasElement) -> Pen {
   width = (viewport.size.x * sharpness).to_int_clamped()
   height = (viewport.size.y * sharpness).to_int_clamped()
   resize(canvas, width, height)
-  pen = canvas.get_context("2d") else panic("this canvas has no other kind of context")
+  pen = pen_for(canvas)
   pen.reset_transform()
   pen.clear_rect(0, 0, width, height)
   pen.scale(sharpness, sharpness)

@@ -5,7 +5,7 @@ import ../rules/grid { Point, point }
 import ../rules/layout { Brush, Layout, Place }
 import ../rules/terrain { natural_shoreline }
 import ./camera { squash }
-import ./pen { Pen, fill_oval }
+import ./pen { Pen, fill_oval, pen_for }
 
 const turf = "#5b8a3c"
 const water = "#17606c"
@@ -20,7 +20,7 @@ const float_radius = 7.0
 const straw = "rgb(240 170 40 / 0.6)"
 
 pub fn draw_miniature(canvas: HTMLCanvasElement, layout: Layout) {
-  pen = canvas.get_context("2d") else panic("this canvas has no other kind of context")
+  pen = pen_for(canvas)
   room = point(F64(canvas.width), F64(canvas.height))
   size = layout.grid.far_corner() * point(1, squash)
   scale = min(room.x / size.x, room.y / size.y)

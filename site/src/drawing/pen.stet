@@ -6,6 +6,10 @@ import ../rules/grid { Point }
 
 pub type Pen = CanvasRenderingContext2D
 
+pub fn pen_for(canvas: HTMLCanvasElement) -> Pen {
+  canvas.get_context("2d") else panic("this canvas has no other kind of context")
+}
+
 pub fn fill_oval(pen: Pen, center: Point, across: F64, down: F64, turn: F64 = 0.0) {
   pen.begin_path()
   pen.ellipse(center.x, center.y, across, down, turn, 0, tau)

@@ -1,7 +1,7 @@
 // Grass, daisies and bulrushes on the lawn, and reeds in the water. Sizes are in cells.
 import browser
 import ../rules/grid { Point, point }
-import ./pen { Pen, draw_at, fill_oval, whim }
+import ./pen { Pen, draw_at, fill_oval, pen_for, whim }
 
 const tile_size = 512.0
 
@@ -15,7 +15,7 @@ pub fn lawn_tile() -> HTMLCanvasElement {
 }
 
 pub fn paint_lawn(tile: HTMLCanvasElement) {
-  pen = tile.get_context("2d") else panic("this canvas has no other kind of context")
+  pen = pen_for(tile)
   pen.fill_style = "hsl(104 34% 28%)"
   pen.fill_rect(0, 0, tile_size, tile_size)
   for blade in 0..7000 {
