@@ -3,7 +3,7 @@
 import browser
 
 // `on.draw` is given the canvas once it has been on the page for `delay`, whenever `shows` changes,
-// and after each reset. So `shows` has to hold all that the picture depends on.
+// and after each reset. It may read other state too, but a change in that draws nothing.
 pub view Canvas<T: Copy + Equal + Owned>(
   shows: T,
   delay: Duration = 0s,

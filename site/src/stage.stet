@@ -13,8 +13,8 @@ import ./light/image { detail }
 import ./rules/water { steps_per_second }
 import ./session
 import ./viewport
-import ./workshop
 
+// This is kept so that a pond at rest can be drawn again after a reset of the graphics.
 var water_picture: ImageData? = none
 
 task animate {
@@ -82,8 +82,7 @@ view LandLayer() {
   var lawn = lawn_tile()
   var lawn_resets = 0
 
-  // The tile isn't on the page, so it can't be a Canvas, and a reset can take it and spare the
-  // land.
+  // The tile isn't on the page, so it can't be a Canvas. A reset can take it and spare the land.
   task keep_lawn {
     @lawn.on_contextrestored(_ => {
       paint_lawn(@lawn)
